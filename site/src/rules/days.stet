@@ -1,0 +1,60 @@
+// Rides on the same date are added up before anything is ranked.
+import time { Date }
+import ./distance { Distance, Unit }
+
+pub data Ride { date: Date, distance: Distance }
+
+// All the riding on one date.
+pub data Day { date: Date, distance: Distance }
+
+// Whether the day qualifies for a target, which takes the full distance.
+pub fn Day.reaches(self, target: Int, unit: Unit) -> Bool {
+  claim result == (@distance >= target * unit.ticks)
+
+  unit.whole(@distance) >= target
+}
+
+pub spec fn total_on(rides: [Ride], date: Date) -> Int {
+  rides.sum(ride => if ride.date == date { ride.distance } else { 0 })
+}
+
+// Returns one day for each date that has a ride, in calendar order.
+pub fn add_up(rides: [Ride]) -> List<Day> {
+  claim every day in result { day.distance == total_on(rides, day.date) }
+
+  // No date is lost, made up or counted twice.
+  claim every ride in rides {
+    any day in result { day.date == ride.date }
+  }
+
+  claim every day in result {
+    any ride in rides { ride.date == day.date }
+  }
+
+  claim every i in 1..result.size { result[i - 1].date < result[i].date }
+
+  totals = totals_by_date(rides)
+  dates = totals.keys().sorted()
+  dates.map(date => Day { date, distance: totals[date] })
+}
+
+fn totals_by_date(rides: [Ride]) -> Map<Date, Distance> {
+  claim every date, total in result { total == total_on(rides, date) }
+  claim every ride in rides { result.has(ride.date) }
+  claim every date, _ in result {
+    any ride in rides { ride.date == date }
+  }
+
+  var totals = Map<Date, Distance>()
+  for at, ride in rides {
+    invariant every date: Date { (totals.get(date) else 0) == total_on(rides[..at], date) }
+    invariant every done in rides[..at] { totals.has(done.date) }
+    invariant every date, _ in totals {
+      any other in rides { other.date == date }
+    }
+
+    totals.get_or_insert(ride.date, 0) += ride.distance
+  }
+
+  totals
+}

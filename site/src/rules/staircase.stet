@@ -1,0 +1,73 @@
+// Days in descending order, and the largest square that fits beneath them.
+import ./days { Day }
+import ./distance { Unit }
+
+// The rules as the brief gives them. They count days in any order, and use exact distances.
+pub spec fn qualifying(days: [Day], target: Int, unit: Unit) -> Int {
+  days.count(day => day.distance >= target * unit.ticks)
+}
+
+pub spec fn supports(days: [Day], side: Int, unit: Unit) -> Bool {
+  qualifying(days, side, unit) >= side
+}
+
+pub type Staircase { pub readonly days: List<Day>, pub readonly unit: Unit }
+  claim every later in 0..@days.size {
+    every earlier in 0..later { @days[earlier].distance >= @days[later].distance }
+  }
+
+// Days of the same length stay in the order that they're given in.
+pub fn Staircase.new(days: [Day], unit: Unit) -> Staircase {
+  claim is_permutation(result.days, days) and result.unit == unit
+
+  Staircase { days: days.sorted_by(day => -day.distance), unit }
+}
+
+pub fn Staircase.days_reaching(self, target: Int) -> Size {
+  claim result == qualifying(@days, target, @unit)
+
+  for count, day in @days {
+    invariant qualifying(@days[..count], target, @unit) == count
+
+    if not day.reaches(target, @unit) { return count }
+  }
+
+  @days.size
+}
+
+// The side of the square, which cyclists call the Eddington number.
+pub fn Staircase.side(self) -> Size {
+  claim every smaller in 0..=result { supports(@days, smaller, @unit) }
+  claim every larger: Int {
+    if larger > result { not supports(@days, larger, @unit) }
+  }
+
+  var side: Size = 0
+  while @days_reaching(side + 1) > side {
+    invariant every smaller in 0..=side { supports(@days, smaller, @unit) }
+
+    side += 1
+  }
+
+  side
+}
+
+// How many more days of at least `target` it takes to make the square that large.
+pub fn Staircase.days_needed(self, target: Size) -> Size {
+  claim result == max(0, target - qualifying(@days, target, @unit))
+
+  max(0, target - @days_reaching(target))
+}
+
+// The longest days that fall short of a target, closest first.
+pub fn Staircase.near_misses(self, target: Int, most: Size) -> List<Day> {
+  first = @days_reaching(target)
+  @days[first..min(first + most, @days.size)]
+}
+
+// A rider who does what a target asks gets her square, and one who does less doesn't.
+pub proof fn days_needed_is_exact(days: [Day], unit: Unit, target: Size, more: [Day], all: [Day]) {
+  require identical(all, days + more)
+  claim (Staircase(all, unit).side() >= target)
+    == (qualifying(more, target, unit) >= Staircase(days, unit).days_needed(target))
+}

@@ -1,0 +1,50 @@
+// What an imagined ride would do for the square.
+import time { Date }
+import ./days { Day, Ride, total_on }
+import ./distance { Distance, Unit }
+
+// A ride gives one more qualifying day to each target from `first` to `last`, if there are any.
+// `already` is the distance that its date had without it.
+pub data Help { already: Distance, first: Int, last: Int }
+
+pub fn Help.covers(self, target: Int) -> Bool { @first <= target <= @last }
+
+// `earlier` has the logged rides, and those that were imagined before this one. So if two rides
+// share a date, only the one that carries the day past a target gets the credit for it.
+pub fn help_from(ride: Ride, earlier: [Ride], side: Size, unit: Unit) -> Help {
+  claim result.already == total_on(earlier, ride.date)
+  claim every target: Int {
+    result.covers(target)
+      == (target > side
+        and total_on(earlier, ride.date)
+          < target * unit.ticks
+          <= total_on(earlier + [ride], ride.date))
+  }
+
+  already = earlier.sum(other => if other.date == ride.date { other.distance } else { 0 })
+  Help {
+    already,
+    first: max(side, unit.whole(already)) + 1,
+    last: unit.whole(already + ride.distance),
+  }
+}
+
+// The shortest extra ride that would have made this day qualify.
+pub fn top_up(day: Day, target: Int, unit: Unit) -> Ride {
+  claim result.date == day.date
+  claim day.distance + result.distance == max(day.distance, target * unit.ticks)
+
+  Ride { date: day.date, distance: max(0, target * unit.ticks - day.distance) }
+}
+
+// The next Saturdays after today that have no ride, so that a ride on each is a day of its own.
+pub fn free_saturdays(rides: [Ride], today: Date, count: Size) -> List<Date> {
+  taken = Set.of(rides.map(ride => ride.date))
+  var found = List<Date>(), date = today
+  while found.size < count {
+    date = date.plus_days(1) else panic("no log fills every Saturday until the year 9999")
+    if date.weekday() == 6 and not taken.has(date) { found.push(date) }
+  }
+
+  found
+}

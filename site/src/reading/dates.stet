@@ -1,0 +1,82 @@
+// Reads dates as logs and spreadsheets write them.
+import json { Json }
+import time { Date }
+
+// How to read a date such as 03/04/2024.
+pub table DateOrder | label: Str {
+  day_first         | "Day, then month"
+  month_first       | "Month, then day"
+}
+
+pub DateOrder is Json
+
+const month_names: List<Text> = [
+  "january", "february", "march", "april", "may", "june",
+  "july", "august", "september", "october", "november", "december",
+]
+
+const digits = ascii_set("0123456789")
+const in_part = ascii_set_where(c => c is '0'..='9' | 'a'..='z' | 'A'..='Z')
+const between_parts = ascii_set(" ,./-")
+const before_time = ascii_set(" ,T")
+const in_time = ascii_set("0123456789:.+-Z")
+
+// Reads the date that the text starts with, and returns it with the rest of the text.
+// A time of day is passed over, so the date is the one that's written, whatever its zone.
+pub fn read_date(text: Str, order: DateOrder) -> (Date, Str)? {
+  (first, from_second) = next_part(text.trim())
+  (second, from_third) = next_part(from_second)
+  end = from_third.skip(0, digits)
+  date = try date_of(first, second, from_third[..end], order)
+  (date, without_time(from_third[end..]))
+}
+
+fn next_part(text: Str) -> (Str, Str) {
+  end = text.skip(0, in_part)
+  (text[..end], text[text.skip(end, between_parts)..])
+}
+
+fn date_of(first: Str, second: Str, third: Str, order: DateOrder) -> Date? {
+  (year, month, day) = if first.size == 4 and first.parse_digits(10) is not none {
+    (first, second, third)
+  } else if named_month(first) is not none
+      or (order == :month_first and named_month(second) is none) {
+    (third, first, second)
+  } else {
+    (third, second, first)
+  }
+
+  Date.of(try read_year(year), named_month(month) else try month.to_int(), try read_day(day))
+}
+
+fn read_year(text: Str) -> Int? {
+  year = try text.to_int()
+  match text.size {
+    4 => year
+    2 => if year < 70 { 2000 + year } else { 1900 + year }
+    else => none
+  }
+}
+
+fn named_month(text: Str) -> Int? {
+  if text.size < 3 { return none }
+  start = text.lower_ascii()
+  month_names.find_where(name => name.starts_with(start)).map(at => at + 1)
+}
+
+fn read_day(text: Str) -> Int? {
+  end = text.skip(0, digits)
+  if text[end..] is "" | "st" | "nd" | "rd" | "th" { text[..end].to_int() } else { none }
+}
+
+fn without_time(text: Str) -> Str {
+  clock = text[text.skip(0, before_time)..]
+  if not clock[clock.skip(0, digits)..].starts_with(":") { return text }
+
+  rest = clock[clock.skip(0, in_time)..]
+  for half in [" am", " pm", "am", "pm"] {
+    if rest.lower_ascii().starts_with(half) { return rest[half.size..] }
+  }
+
+  rest
+}

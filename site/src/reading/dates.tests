@@ -1,0 +1,32 @@
+import ../rules/helpers { date }
+
+fn date_in(text: Str, order: DateOrder) -> Date? { read_date(text, order).map(found => found.0) }
+
+test "a date that can only mean one thing reads the same in either order" (order: DateOrder) {
+  text = each(
+    "2024-03-04",
+    "2024/3/4",
+    "4 March 2024",
+    "4th Mar 2024",
+    "04-MAR-24",
+    "Mar 4, 2024, 8:12:00 PM",
+    "2024-03-04T23:30:00-08:00",
+  )
+  expect date_in(text, order) == date("2024-03-04")
+}
+
+test "any other follows the order that's given" {
+  expect date_in("03/04/2024", :day_first) == date("2024-04-03")
+  expect date_in("3.4.98", :month_first) == date("1998-03-04")
+  expect date_in("13/04/2024", :month_first) is none
+}
+
+test "a date that doesn't exist is refused" (order: DateOrder) {
+  text = each("", "2023-02-29", "2024-13-01", "2024-03", "4 Ma 2024", "1/2/202", "4x May 2024", "é")
+  expect date_in(text, order) is none
+}
+
+test "the rest of the line starts after the time" {
+  text = each("2024-03-04, 12 mi", "2024-03-04 08:12, 12 mi", "Mar 4, 2024, 8:12:00 AM, 12 mi")
+  expect read_date(text, :day_first) is some((_, ", 12 mi"))
+}

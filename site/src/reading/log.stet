@@ -1,0 +1,28 @@
+// A log is kept as the rider wrote it, so that she can mend it or add to it later.
+import ../rules/distance { Unit }
+import ./dates { DateOrder }
+import ./figures { measure_of }
+import ./lines { read_lines }
+import ./reading { Reading }
+import ./tables { read_table }
+
+// `unit` is for the distances that don't name their own.
+pub data RideLog { text: Text, unit: Unit = :miles, order: DateOrder = :day_first }
+
+pub fn RideLog.read(self) -> Reading { @read_with(@order) }
+
+pub fn RideLog.read_with(self, order: DateOrder) -> Reading {
+  // A file that a spreadsheet saved may begin with a byte-order mark.
+  text = @text.strip_prefix("\u{feff}") else @text
+  read_table(text, measure_of(@unit), order) else read_lines(text, measure_of(@unit), order)
+}
+
+// The order that makes sense of more of the dates, if either does.
+pub fn RideLog.likelier_order(self) -> DateOrder? {
+  lead = @read_with(:day_first).rides.size - @read_with(:month_first).rides.size
+  if lead > 0 { :day_first } else if lead < 0 { :month_first } else { none }
+}
+
+pub fn RideLog.depends_on_order(self) -> Bool {
+  @read_with(:day_first).rides != @read_with(:month_first).rides
+}

@@ -1,0 +1,64 @@
+// Reads a log that has a heading, such as a spreadsheet or an export from Strava or Garmin.
+import csv
+import ../rules/days { Ride }
+import ./columns { Columns, cell_at, columns_in }
+import ./dates { DateOrder, read_date }
+import ./figures { Measure, named_measure, read_distance }
+import ./problem { Problem }
+import ./reading { Reading }
+
+// A spreadsheet often has a title and a note or two above its heading.
+const last_heading_row = 5
+
+// Returns none if the text has no heading.
+pub fn read_table(text: Str, usual: Measure, order: DateOrder) -> Reading? {
+  separator = csv.guess_separator(text)
+  repaired = csv.repair(text, separator, csv.Leniency { quotes: :allow_bare })
+  var rows = csv.reader(repaired, separator)
+  columns = try find_heading(edit rows, order)
+
+  var found = Reading {}
+  loop {
+    has_row = rows.next() catch error {
+      found.skip(error.line, :broken_quote)
+      false
+    }
+
+    if not has_row { return found }
+    if rows.row.all(cell => cell.is_blank()) { continue }
+    if columns.is_ride(rows.row) {
+      found.rides.push(read_row(rows.row, columns, usual, order)) catch problem {
+        found.skip(rows.line, problem)
+      }
+    } else {
+      found.other_sports += 1
+    }
+  }
+}
+
+fn find_heading(edit rows: csv.Reader, order: DateOrder) -> Columns? {
+  for _ in 0..last_heading_row {
+    if not (rows.next() catch _ { false }) { return none }
+
+    // The rides have begun, so a later row that looks like a heading is only a ride's notes.
+    if read_date(cell_at(rows.row, 0), order) is not none { return none }
+    if columns_in(rows.row) is some(columns) { return columns }
+  }
+
+  none
+}
+
+fn read_row(row: [Text], columns: Columns, usual: Measure, order: DateOrder) -> Ride fails Problem {
+  // A separator inside a cell shifts the rest along, so the distance might be some other number.
+  if row.size > columns.count and row[columns.count..].any(cell => not cell.is_blank()) {
+    fail Problem.extra_cells
+  }
+
+  (date, _) = read_date(cell_at(row, columns.date), order) else fail Problem.no_date
+  measure = match cell_at(row, columns.unit) {
+    "" => columns.measure else usual
+    word => named_measure(word) else fail Problem.unknown_unit
+  }
+
+  Ride { date, distance: read_distance(cell_at(row, columns.distance), measure) }
+}

@@ -1,0 +1,58 @@
+import ../rules/helpers { ride }
+import ./reading { Skipped }
+
+fn read(lines: [Text]) -> Reading? { read_table(lines.join("\n"), :miles, :day_first) }
+
+test "Strava's export is read from its exact meters, without the other sports" {
+  found = read([
+    "Activity ID,Activity Date,Activity Name,Activity Type,Distance,Moving Time,Distance",
+    `1,"May 18, 2024, 7:30:00 AM","Up, and over",Ride,100.58,14000,100584.0`,
+    `2,"May 19, 2024, 7:30:00 AM",Parkrun,Run,5.00,1500,5000.0`,
+    `3,"May 20, 2024, 6:30:00 PM",Indoors,Virtual Ride,40.23,5000,40233.6`,
+  ])
+
+  expect found
+    == Reading { rides: [ride("2024-05-18", 62.5), ride("2024-05-20", 25.0)], other_sports: 1 }
+}
+
+test "Garmin's export is in the rider's own unit" {
+  found = read([
+    "Activity Type,Date,Favorite,Title,Distance,Calories",
+    `Road Cycling,2024-05-18 07:30:00,false,"Dales","62.50","2,100"`,
+    `Pool Swim,2024-05-19 07:30:00,false,"Laps","1,500","300"`,
+  ])
+
+  expect found == Reading { rides: [ride("2024-05-18", 62.5)], other_sports: 1 }
+}
+
+test "a spreadsheet's unit comes from its heading or its row" {
+  text = each(
+    "My rides\nDay\tDate\tKm\nSat\t18/05/2024\t100,5840",
+    "Date;Distance (km);Type\n18.05.2024;100,5840;commute",
+    "start_date,distance_m\n2024-05-18,100584",
+    "Distance,Unit,Date\n100.584,km,2024-05-18\n,,",
+  )
+
+  expect read([text]) == Reading { rides: [ride("2024-05-18", 62.5)] }
+}
+
+test "a row that can't be trusted is reported by its line" {
+  found = read([
+    "Date,Name,Distance",
+    "2024-05-18,Stage,3,40",
+    "2024-05-19,Short",
+    "2024-05-20,Fine,30",
+    `2024-05-21,"Open,50`,
+  ])
+
+  expect found?.rides == [ride("2024-05-20", 30.0)]
+  expect found?.skipped == [
+    Skipped { line: 2, problem: :extra_cells },
+    Skipped { line: 3, problem: :no_distance },
+    Skipped { line: 5, problem: :broken_quote },
+  ]
+}
+
+test "a ride's notes aren't taken for a heading" {
+  expect read(["2024-05-18,40,first date,long distance", "2024-05-19,30,,"]) is none
+}

@@ -1,0 +1,21 @@
+.page {
+  display: grid;
+  grid-template-columns: minmax(0, 1fr);
+  gap: 1rem;
+  max-width: 88rem;
+  margin: 0 auto;
+  padding: 1rem clamp(0.625rem, 2vw, 2rem) 3rem;
+}
+
+header {
+  display: flex;
+  flex-wrap: wrap;
+  align-items: center;
+  justify-content: space-between;
+  gap: 0.75rem;
+}
+
+h1 { margin: 0; font-size: 1.9rem }
+hgroup p { margin: 0 }
+
+.stage { display: grid; grid-template-columns: minmax(0, 1fr); gap: 0.75rem }

@@ -1,0 +1,16 @@
+.headline { display: flex; align-items: center; gap: 1rem }
+
+strong {
+  display: grid;
+  flex: none;
+  place-items: center;
+  width: 4.25rem;
+  height: 4.25rem;
+  background: var(--square);
+  color: var(--on-square);
+  font: 700 2.4rem / 1 var(--font-heading);
+  font-variant-numeric: lining-nums;
+}
+
+h2 { margin: 0; font-size: clamp(1.2rem, 2.4vw, 1.75rem) }
+p { margin: 0 }

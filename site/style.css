@@ -16,7 +16,8 @@
   --missing: light-dark(#d6341f, #ff7a66);
 }
 
-body { background: var(--paper) }
+html, body { background: var(--paper) }
+h2 { font-family: var(--font-heading) }
 
 .sheet {
   padding: 1.25rem;

@@ -1,6 +1,7 @@
 import ./rules/distance { Unit }
 import ./state/rider
 import ./views/headline { Headline }
+import ./views/log_editor { LogButton }
 
 view Page() {
   <div class="page">
@@ -29,6 +30,7 @@ view Masthead() {
           </button>
         }
       </div>
+      <LogButton/>
     </div>
   </header>
 }

@@ -1,4 +1,5 @@
 // A log is kept as the rider wrote it, so that she can mend it or add to it later.
+import json { Json }
 import ../rules/distance { Unit }
 import ./dates { DateOrder }
 import ./figures { measure_of }
@@ -8,6 +9,7 @@ import ./tables { read_table }
 
 // `unit` is for the distances that don't name their own.
 pub data RideLog { text: Text, unit: Unit = :miles, order: DateOrder = :day_first }
+pub RideLog is Json
 
 pub fn RideLog.read(self) -> Reading { @read_with(@order) }
 

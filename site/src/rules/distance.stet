@@ -1,5 +1,6 @@
 // Distances are whole numbers of ticks, so that adding rides and changing units are both exact.
 // A tick is 64 nanometers, which divides a millionth of a mile and a millionth of a kilometer.
+import json { Json }
 
 pub type Distance = Int where it >= 0
 
@@ -7,6 +8,8 @@ pub table Unit | symbol: Str | singular: Str | plural: Str  | ticks: Int {
   miles        | "mi"        | "mile"        | "miles"      | 25_146_000_000
   kilometers   | "km"        | "kilometer"   | "kilometers" | 15_625_000_000
 }
+
+pub Unit is Json
 
 // How many whole miles or kilometers a distance covers.
 pub fn Unit.whole(self, distance: Distance) -> Int {

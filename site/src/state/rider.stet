@@ -1,15 +1,28 @@
 // The rider's log, and all that follows from it alone.
+import storage
+import ../reading/log { RideLog }
 import ../rules/days { add_up }
 import ../rules/distance { Unit }
 import ../rules/staircase { Staircase }
 import ../sample { sample_log }
 
-// The unit that the square is counted in.
-pub var unit = Unit.miles
+live saved_log = storage.slot<RideLog?>("log", none)
+live saved_unit = storage.slot("unit", Unit.miles)
 
-pub live reading = sample_log.read()
-pub live calendar = add_up(@reading.rides)
+pub live own_log = @saved_log.value
+
+// The unit that the square is counted in.
+pub live unit = @saved_unit.value
+
+pub live rides = (@own_log else sample_log).read().rides
+pub live calendar = add_up(@rides)
 pub live stairs = Staircase(@calendar, @unit)
 pub live side = @stairs.side()
 
-pub fn count_in(chosen: Unit) { @unit = chosen }
+pub fn count_in(chosen: Unit) { @saved_unit.set(chosen) }
+
+// With none, the page goes back to the sample.
+pub fn use_log(log: RideLog?) {
+  if @own_log is none and log is some(first) { count_in(first.unit) }
+  @saved_log.set(log)
+}

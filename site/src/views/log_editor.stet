@@ -1,0 +1,138 @@
+// The dialog in which a rider pastes her log, opens a file, or mends what she gave before.
+import icons { Icon }
+import locale
+import uploads { DropZone, FileButton }
+import widgets/dialog { Dialog }
+import ../reading/dates { DateOrder }
+import ../reading/log { RideLog }
+import ../rules/distance { Unit }
+import ../state/rider
+import ./log_preview { LogPreview }
+
+var is_open = false
+
+// The draft outlasts the dialog, so that a stray click outside doesn't lose what was typed.
+var is_draft_kept = false
+var text = ""
+var unit = Unit.miles
+var chosen_order: DateOrder? = none
+
+live usual_order: DateOrder = rider.own_log?.order
+  else if locale.is_month_first() { :month_first } else { :day_first }
+
+live order = @chosen_order else RideLog { text: @text }.likelier_order() else @usual_order
+live draft = RideLog { text: @text, unit: @unit, order: @order }
+live reading = @draft.read()
+
+fn open() {
+  @is_open = true
+  if @is_draft_kept { return }
+  @text = rider.own_log?.text else ""
+  @unit = rider.own_log?.unit else rider.unit
+  @chosen_order = none
+}
+
+fn close(keeps_draft: Bool = false) {
+  @is_open = false
+  @is_draft_kept = keeps_draft and @text != (rider.own_log?.text else "")
+}
+
+fn finish(log: RideLog?) {
+  rider.use_log(log)
+  close()
+}
+
+pub view LogButton() {
+  <button class.primary={rider.own_log is none} on.click={open()}>
+    <Icon name={icons.clipboard_paste}/>
+    if rider.own_log is none { "Paste your log" } else { "Edit your log" }
+  </button>
+  if @is_open {
+    <Dialog class="editor" aria-label="Your log" on.close={close(keeps_draft: true)}>
+      <form on.submit={finish(@draft)}>
+        <h2>"Your log"</h2>
+        <Source/>
+        <Options/>
+        if not @text.is_blank() {
+          <LogPreview text={@text} reading={@reading} unit={@unit}/>
+        }
+        <footer>
+          if rider.own_log is not none { <Forget/> }
+          <button type="button" on.click={close()}>"Cancel"</button>
+          <button class="primary" disabled={@reading.rides.is_empty()}>"Build my staircase"</button>
+        </footer>
+      </form>
+    </Dialog>
+  }
+}
+
+view Source() {
+  var is_unreadable = false
+
+  action open_file(files: List<File>) {
+    restart if running
+
+    file = files.first() else return
+    contents = await Files.read_text(file)
+    @is_unreadable = contents is none
+    @text = contents else return
+    @chosen_order = none
+  }
+
+  <DropZone class="stack" on.files={open_file(value)}>
+    <p class="muted">
+      "Paste a date and a distance on each line, columns from a spreadsheet, or a CSV export "
+      "from Strava or Garmin. Your log never leaves this browser."
+    </p>
+    <textarea
+      aria-label="Rides"
+      autofocus
+      wrap="off"
+      spellcheck="false"
+      placeholder="2026-05-16 62.5\n17 May 2026, 104 km"
+      value={edit @text}
+    ></textarea>
+    <div class="row">
+      <FileButton accept=".csv,.tsv,.txt" multiple={false} on.files={open_file(value)}>
+        <Icon name={icons.folder_open}/>"Open a file"
+      </FileButton>
+      if @is_unreadable {
+        <span class="danger" role="alert">"That file isn’t UTF-8 text. Try saving it as CSV."</span>
+      }
+    </div>
+  </DropZone>
+}
+
+view Options() {
+  <div class="columns options">
+    <label>
+      "Bare numbers are in"
+      <select value={edit @unit}>
+        for choice in Unit.all { <option value={choice.name}>{choice.plural}</option> }
+      </select>
+    </label>
+    if @draft.depends_on_order() {
+      <label>
+        "Dates are written"
+        <select value={@order} on.change={@chosen_order = value}>
+          for choice in DateOrder.all { <option value={choice.name}>{choice.label}</option> }
+        </select>
+      </label>
+    }
+  </div>
+}
+
+view Forget() {
+  var is_asking = false
+
+  <button type="button" class="ghost forget" on.click={@is_asking = true}>"Forget my log"</button>
+  if @is_asking {
+    <Dialog aria-label="Forget your log?" on.close={@is_asking = false}>
+      <p>"Remove your log from this browser, and go back to the made-up one?"</p>
+      <footer>
+        <button type="button" on.click={@is_asking = false}>"Keep it"</button>
+        <button type="button" class="danger" on.click={finish(none)}>"Forget it"</button>
+      </footer>
+    </Dialog>
+  }
+}

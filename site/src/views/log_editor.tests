@@ -1,0 +1,88 @@
+import test_tabs { css, open_tab }
+import ../helpers { open_still, open_with, small_log, text_of }
+
+with test_tabs
+
+test "a pasted log replaces the sample, in every tab and after a reload" {
+  other = open_still()
+  tab = open_with(small_log)
+  expect text_of(tab, "#side, #totals") == "4 | 33.49 mi in 6 days of riding"
+  expect text_of(other, "#side") == "4"
+  tab.reload()
+  expect text_of(tab, "#side") == "4"
+  tab.click("Edit your log")
+  expect tab.value("Rides") == small_log
+}
+
+test "the preview says what was found, and which lines weren't read" {
+  tab = open_still()
+  tab.click("Paste your log")
+  tab.type("Rides", "last Tuesday 40")
+  expect text_of(tab, "#found") == "No rides were found." and tab.is_disabled("Build my staircase")
+  tab.type("Rides", "2024-05-18 40\n\n2024-05-19 45 min\n2024-05-18 22.5\n2024-05-20 50")
+  expect text_of(tab, "#found")
+    == "Found 3 rides on 2 days. The longest day is 62.5 mi, on 18 May 2024."
+  expect text_of(tab, "#skipped li")
+    == "Line 3: 2024-05-19 45 min Write mi or km after the distance."
+}
+
+test "the rider can say how her log is written" {
+  tab = open_still()
+  tab.click("Paste your log")
+  tab.type("Rides", "2024-04-03 40")
+  expect not tab.is_visible("Dates are written")
+  tab.type("Rides", "03/04/2024 40")
+  tab.type("Dates are written", "Day, then month")
+  tab.type("Bare numbers are in", "kilometers")
+  tab.click("Build my staircase")
+  expect text_of(tab, "#totals") == "40 km in 1 day of riding"
+  tab.click("Edit your log")
+  expect text_of(tab, "#found").ends_with("40 km, on 3 Apr 2024.")
+}
+
+test "a file can be dropped in, and one that isn't text changes nothing" {
+  tab = open_still()
+  tab.add_file("a.csv", "text/csv", "Date,Sport,Miles\n2024-05-18,Ride,40\n2024-05-19,Run,50")
+  tab.add_file("a.fit", "application/octet-stream", [255, 254, 255])
+  tab.click("Paste your log")
+  tab.drop_files("Rides", ["a.csv"])
+  tab.drop_files("Rides", ["a.fit"])
+  expect tab.is_visible("That file isn’t UTF-8 text. Try saving it as CSV.")
+  expect text_of(tab, "#found")
+    == "Found 1 ride on 1 day. The longest day is 40 mi, on 18 May 2024. "
+      + "Left out 1 activity from other sports."
+}
+
+test "Escape keeps a half-written log, and Cancel drops it" {
+  tab = open_with(small_log)
+  tab.click("Edit your log")
+  tab.type("Rides", "2024-05-18 40")
+  tab.press("escape")
+  expect text_of(tab, "#side") == "4"
+  tab.click("Edit your log")
+  expect tab.value("Rides") == "2024-05-18 40"
+  tab.click("Cancel")
+  tab.click("Edit your log")
+  expect tab.value("Rides") == small_log
+}
+
+test "a log is only forgotten once the rider confirms it" {
+  tab = open_with(small_log)
+  tab.click("Edit your log")
+  tab.click("Forget my log")
+  tab.click("Keep it")
+  expect text_of(tab, "#side") == "4"
+  tab.click("Forget my log")
+  tab.click("Forget it")
+  tab.reload()
+  expect text_of(tab, "#side") == "68"
+}
+
+test "a log is still shown if the browser has no room to save it" {
+  tab = open_still()
+  tab.set_storage_full(true)
+  tab.click("Paste your log")
+  tab.type("Rides", small_log)
+  tab.click("Build my staircase")
+  expect text_of(tab, "#side") == "4"
+}

@@ -1,5 +1,6 @@
 import ./rules/distance { Unit }
 import ./state/rider
+import ./views/chart { Chart }
 import ./views/headline { Headline }
 import ./views/log_editor { LogButton }
 
@@ -9,6 +10,7 @@ view Page() {
     <main>
       <section class="sheet stage" aria-label="The staircase">
         <Headline/>
+        <Chart/>
       </section>
     </main>
   </div>

@@ -1,4 +1,5 @@
-import test_tabs { BrowserTab, css, open_blank_tab, wait }
+import page { Rect }
+import test_tabs { BrowserTab, css, open_blank_tab }
 
 // Its days are 9, 7.5, 6, 4.999, 4 and 2 miles long, so its square is 4. The 6 miles are two rides,
 // and the square would be 3 if they weren't added up.
@@ -12,12 +13,11 @@ pub const small_log = """
   2026-04-04 9
   """
 
-// Opens the page, and lets it come to rest.
+// Opens the page with its animations off.
 pub fn open_still() -> BrowserTab {
   tab = open_blank_tab()
-  tab.set_frame_rate(4)
+  tab.set_reduced_motion(true)
   tab.visit("/")
-  wait(8s)
   tab
 }
 
@@ -26,8 +26,32 @@ pub fn open_with(log: Str) -> BrowserTab {
   tab.click("Paste your log")
   tab.type("Rides", log)
   tab.click("Build my staircase")
-  wait(8s)
   tab
 }
 
 pub fn text_of(tab: BrowserTab, selector: Str) -> Text { tab.texts(css(selector)).join(" | ") }
+
+pub fn number_of(tab: BrowserTab, selector: Str, attribute: Str) -> F64 {
+  tab.attribute(css(selector), attribute)?.to_float() else panic("that isn't a number")
+}
+
+// Reads a length on the chart against its distance axis, as a person would, to a tenth.
+pub fn on_axis(tab: BrowserTab, pixels: F64) -> F64 {
+  step = tab.texts(css("#distance-axis text"))[1].to_float() else panic("the axis has no number")
+  apart = number_of(tab, "#distance-axis line:nth-of-type(1)", "y1")
+    - number_of(tab, "#distance-axis line:nth-of-type(2)", "y1")
+  (pixels * step / apart * 10.0).round() / 10.0
+}
+
+// The boxes that a path is made of.
+pub fn boxes_in(tab: BrowserTab, selector: Str) -> List<Rect> {
+  path = tab.attribute(css(selector), "d") else ""
+  spaced = path.bytes.map(byte => if byte is '0'..='9' | '.' | '-' { byte } else { ' ' })
+  numbers = spaced.utf8_lossy().split(' ').list().filter_map(word => word.to_float())
+  numbers.chunks(5).map(box => Rect { x: box[0], y: box[1], width: box[2], height: box[3] })
+}
+
+// Each box in one of the chart's paths, as the number of days to its left and its own length.
+pub fn bars_in(tab: BrowserTab, selector: Str) -> List<(F64, F64)> {
+  boxes_in(tab, selector).map(box => (on_axis(tab, box.x), on_axis(tab, box.height)))
+}

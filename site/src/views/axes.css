@@ -1,0 +1,2 @@
+line { stroke: var(--border) }
+text { fill: var(--muted-foreground); font-size: 12px }

@@ -1,15 +1,18 @@
 import ./rules/distance { Unit }
+import ./state/march { Stop }
 import ./state/rider
 import ./views/chart { Chart }
 import ./views/headline { Headline }
 import ./views/log_editor { LogButton }
 
 view Page() {
+  task begin { march.from_the_start() }
+
   <div class="page">
     <Masthead/>
     <main>
       <section class="sheet stage" aria-label="The staircase">
-        <Headline/>
+        <header><Headline/><Stops/></header>
         <Chart/>
       </section>
     </main>
@@ -35,4 +38,12 @@ view Masthead() {
       <LogButton/>
     </div>
   </header>
+}
+
+view Stops() {
+  <div class="segmented" role="group" aria-label="Arrange the days">
+    for stop in Stop.all {
+      <button aria-pressed={stop == march.stop} on.click={march.go_to(stop)}>{stop.label}</button>
+    }
+  </div>
 }

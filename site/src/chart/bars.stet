@@ -3,6 +3,8 @@ import page { Rect }
 import ../rules/days { Day }
 import ../rules/staircase { Staircase }
 import ./frame { Frame }
+import ./motion { ease, mix }
+import ./span { Span }
 
 pub data Bar { day: Day, box: Rect }
 
@@ -15,6 +17,20 @@ pub fn ranked_bars(stairs: Staircase, frame: Frame) -> List<Bar> {
     y = frame.y(stairs.unit.measure(day.distance))
     Bar { day, box: Rect { x: frame.x(F64(rank)), y, width: slot - gap, height: frame.height - y } }
   })
+}
+
+// The bars on their way from their dates, at 0, to their ranks, at 1. The longest sets off first.
+pub fn marching_bars(stairs: Staircase, frame: Frame, span: Span, progress: F64) -> List<Bar> {
+  var bars = ranked_bars(stairs, frame)
+  day_width = max(frame.width / F64(span.days()) * 0.9, 1.25)
+  for rank, edit bar in bars {
+    amount = ease(2.0 * progress - F64(rank) / F64(stairs.days.size))
+    start = min(span.along(bar.day.date) * frame.width, frame.width - day_width)
+    bar.box.x = mix(start, bar.box.x, amount)
+    bar.box.width = mix(day_width, bar.box.width, amount)
+  }
+
+  bars
 }
 
 // Thousands of boxes move smoothly as one path, which they wouldn't as elements of their own.

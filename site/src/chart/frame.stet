@@ -1,5 +1,6 @@
 // How days and distances map to the pixels of a plot.
 import ../rules/staircase { Staircase }
+import ./motion { mix }
 
 // The plot has room for `days` bars side by side, and its top edge is at the distance `top`.
 pub data Frame { width: F64, height: F64, days: F64, top: F64 }
@@ -7,6 +8,16 @@ pub data Frame { width: F64, height: F64, days: F64, top: F64 }
 pub fn Frame.x(self, days: F64) -> F64 { days * @width / @days }
 
 pub fn Frame.y(self, distance: F64) -> F64 { @height - distance * @height / @top }
+
+pub fn Frame.toward(self, other: Frame, amount: F64) -> Frame {
+  Frame { ..self, days: mix(@days, other.days, amount), top: mix(@top, other.top, amount) }
+}
+
+// There's room for every day, at its full height.
+pub fn whole_frame(width: F64, height: F64, stairs: Staircase) -> Frame {
+  longest = stairs.unit.measure(stairs.days.first()?.distance else 0)
+  Frame { width, height, days: F64(max(stairs.days.size, 1)), top: max(longest, 1.0) * 1.08 }
+}
 
 // A day is as wide as a mile is tall, so that the square looks like one. There's room for a square
 // whose side is `reach`, and the longest few days may run off the top so as not to dwarf it.

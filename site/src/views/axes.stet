@@ -1,5 +1,7 @@
 import ../chart/frame { Frame, ticks }
+import ../chart/span { Span }
 import ../rules/distance { Unit }
+import ./words { show_date }
 
 pub view DistanceAxis(frame: Frame, unit: Unit) {
   <g id="distance-axis">
@@ -19,5 +21,22 @@ pub view RankAxis(frame: Frame) {
       if x < frame.width - 48.0 { <text x={x} text-anchor="middle">"{days}"</text> }
     }
     <text x={frame.width} text-anchor="end">"days"</text>
+  </g>
+}
+
+pub view DateAxis(span: Span, width: F64, y: F64, ...g) {
+  live new_years = span.new_years(width).filter(date => (1.0 - span.along(date)) * width > 28.0)
+
+  <g transform="translate(0 {y})" ...>
+    if @new_years.size >= 2 {
+      for date in @new_years key date.year {
+        x = span.along(date) * width
+        <line x1={x} x2={x} y2="17"/>
+        <text x={x + 3.0} y="16">"{date.year}"</text>
+      }
+    } else {
+      <text y="16">{show_date(span.first)}</text>
+      <text x={width} y="16" text-anchor="end">{show_date(span.last)}</text>
+    }
   </g>
 }

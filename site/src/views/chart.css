@@ -1,6 +1,9 @@
 #chart { display: block; width: 100%; height: clamp(20rem, 100dvh - 22.5rem, 40rem) }
-#short-days { fill: var(--short-day) }
+#short-days { fill: var(--long-day); transition: fill 0.8s }
+.has-square #short-days { fill: var(--short-day) }
 #long-days { fill: var(--long-day) }
+stop { stop-color: var(--sheet) }
+.fade { fill: url(#fade) }
 #square { fill: var(--square) }
 
 @media (width < 40rem) {

@@ -1,8 +1,11 @@
 // The staircase, with its square.
-import ../chart/bars { Bar, outline, ranked_bars }
-import ../chart/frame { Frame, square_frame }
+import ../chart/bars { Bar, marching_bars, outline }
+import ../chart/frame { Frame, square_frame, whole_frame }
+import ../chart/motion { ease }
+import ../chart/span { span_of }
+import ../state/march
 import ../state/rider
-import ./axes { DistanceAxis, RankAxis }
+import ./axes { DateAxis, DistanceAxis, RankAxis }
 import ./measured { measured }
 
 // These leave room for the axes' labels.
@@ -14,20 +17,29 @@ pub view Chart() {
   live size = measured("#chart")
   live width = @size.width - left_margin
   live height = @size.height - top_margin - bottom_margin
-  live frame = square_frame(@width, @height, rider.stairs, rider.side)
-  live bars = ranked_bars(rider.stairs, @frame)
+  live close = square_frame(@width, @height, rider.stairs, rider.side)
+  live frame =
+    whole_frame(@width, @height, rider.stairs).toward(@close, ease(2.0 * (march.progress - 1.0)))
+  live span = span_of(rider.calendar)
+  live bars = marching_bars(rider.stairs, @frame, @span, march.progress)
 
   <svg
     id="chart"
+    class.has-square={march.progress > 1.5}
     role="img"
     aria-label="A bar for each day, and a square of {rider.side} beneath them"
   >
     <g transform="translate({left_margin} {top_margin})">
       <DistanceAxis frame={@frame} unit={rider.unit}/>
-      <RankAxis frame={@frame}/>
+      if march.progress < 0.5 {
+        <DateAxis id="date-axis" span={@span} width={@width} y={@height}/>
+      } else {
+        <RankAxis frame={@frame}/>
+      }
       // An inner svg cuts off whatever is outside the plot.
       <svg width={@width} height={@height}>
         <Bars bars={@bars}/>
+        <Fade width={@width}/>
         <Square frame={@frame}/>
       </svg>
     </g>
@@ -42,8 +54,17 @@ view Bars(bars: List<Bar>) {
   <path id="long-days" d={outline(@boxes[..@long])}/>
 }
 
+// A bar that runs off the top fades out, so that it doesn't seem to end there.
+view Fade(width: F64) {
+  <linearGradient id="fade" x2="0" y2="1">
+    <stop offset="0"/>
+    <stop offset="1" stop-opacity="0"/>
+  </linearGradient>
+  <rect class="fade" width={width} height="18"/>
+}
+
 view Square(frame: Frame) {
-  live side = F64(rider.side)
+  live side = F64(rider.side) * ease((march.progress - 1.3) / 0.7)
 
   <rect
     id="square"

@@ -1,5 +1,5 @@
-import test_tabs
-import ../helpers { bars_in, number_of, on_axis, open_with, small_log }
+import test_tabs { BrowserTab, open_tab, wait }
+import ../helpers { bars_in, boxes_in, number_of, on_axis, open_with, small_log, text_of }
 
 with test_tabs
 
@@ -15,4 +15,46 @@ test "the bars descend, and the square stands beneath those that qualify" {
 test "a log with no whole mile has no square" {
   tab = open_with("2024-05-18 {each("0", "0.99")}")
   expect number_of(tab, "#square", "width") == 0.0 and bars_in(tab, "#long-days") == []
+}
+
+fn is_descending(tab: BrowserTab) -> Bool {
+  boxes = boxes_in(tab, "#long-days") + boxes_in(tab, "#short-days")
+  tops = boxes.sorted_by(box => box.x).map(box => box.y)
+  tops == tops.sorted()
+}
+
+test "by date, each bar stands at its place in the calendar" {
+  tab = open_with("2024-05-11 30\n2024-05-01 20\n2024-05-03 40")
+  tab.click("By date")
+  [third, eleventh, first] = boxes_in(tab, "#long-days") else panic("there are three days")
+  expect first.x == 0.0 and (eleventh.x / third.x - 5.0).abs() < 0.01
+  expect text_of(tab, "#date-axis text") == "1 May 2024 | 11 May 2024"
+}
+
+test "the bars march into order before the square grows, and do so again for a new log" {
+  tab = open_tab("/")
+  tab.set_frame_rate(4)
+  expect not is_descending(tab) and text_of(tab, "#date-axis text").starts_with("2018 | 2019")
+  wait(3.5s)
+  expect is_descending(tab) and number_of(tab, "#square", "width") == 0.0
+  wait(4s)
+  expect on_axis(tab, number_of(tab, "#square", "width")) == 68.0
+
+  tab.click("Paste your log")
+  tab.type("Rides", small_log)
+  tab.click("Build my staircase")
+  expect not is_descending(tab)
+  wait(7.5s)
+  expect on_axis(tab, number_of(tab, "#square", "width")) == 4.0
+}
+
+test "a march can be turned back halfway" {
+  tab = open_tab("/")
+  tab.set_frame_rate(4)
+  start = boxes_in(tab, "#long-days")
+  wait(2s)
+  expect boxes_in(tab, "#long-days") != start
+  tab.click("By date")
+  wait(8s)
+  expect boxes_in(tab, "#long-days") == start
 }

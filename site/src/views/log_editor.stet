@@ -6,6 +6,7 @@ import widgets/dialog { Dialog }
 import ../reading/dates { DateOrder }
 import ../reading/log { RideLog }
 import ../rules/distance { Unit }
+import ../state/march
 import ../state/rider
 import ./log_preview { LogPreview }
 
@@ -39,6 +40,7 @@ fn close(keeps_draft: Bool = false) {
 
 fn finish(log: RideLog?) {
   rider.use_log(log)
+  march.from_the_start()
   close()
 }
 

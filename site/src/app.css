@@ -19,3 +19,10 @@ h1 { margin: 0; font-size: 1.9rem }
 hgroup p { margin: 0 }
 
 .stage { display: grid; grid-template-columns: minmax(0, 1fr); gap: 0.75rem }
+
+main { display: grid; grid-template-columns: minmax(0, 1fr); align-items: start; gap: 1rem }
+aside { --gap: 1rem }
+
+@media (width >= 62rem) {
+  main { grid-template-columns: minmax(0, 1fr) 23.5rem }
+}

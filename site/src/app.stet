@@ -4,6 +4,7 @@ import ./state/rider
 import ./views/chart { Chart }
 import ./views/headline { Headline }
 import ./views/log_editor { LogButton }
+import ./views/target { Target }
 
 view Page() {
   task begin { march.from_the_start() }
@@ -15,6 +16,7 @@ view Page() {
         <header><Headline/><Stops/></header>
         <Chart/>
       </section>
+      <aside class="stack"><Target/></aside>
     </main>
   </div>
 }

@@ -2,21 +2,26 @@
 import page { Rect }
 import ../rules/days { Day }
 import ../rules/staircase { Staircase }
-import ./frame { Frame }
+import ./frame { Frame, length_at }
 import ./motion { ease, mix }
 import ./span { Span }
 
 pub data Bar { day: Day, box: Rect }
 
 pub fn ranked_bars(stairs: Staircase, frame: Frame) -> List<Bar> {
-  // Gaps between thin bars would only shimmer.
-  slot = frame.x(1.0)
-  gap = ((slot - 2.5) * 0.3).clamp(0.0, 2.0)
-  List.filled_by(stairs.days.size, rank => {
-    day = stairs.days[rank]
-    y = frame.y(stairs.unit.measure(day.distance))
-    Bar { day, box: Rect { x: frame.x(F64(rank)), y, width: slot - gap, height: frame.height - y } }
+  List.filled_by(stairs.days.size, rank => Bar {
+    day: stairs.days[rank],
+    box: frame.column(rank, 0.0, length_at(stairs, rank)),
   })
+}
+
+// What the staircase lacks of a target's square. There's one box for each day that's needed.
+pub fn gaps(stairs: Staircase, target: Size, frame: Frame) -> List<Rect> {
+  first = stairs.days_reaching(target)
+  List.filled_by(
+    stairs.days_needed(target),
+    i => frame.column(first + i, length_at(stairs, first + i), F64(target)),
+  )
 }
 
 // The bars on their way from their dates, at 0, to their ranks, at 1. The longest sets off first.

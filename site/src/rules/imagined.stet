@@ -29,12 +29,18 @@ pub fn help_from(ride: Ride, earlier: [Ride], side: Size, unit: Unit) -> Help {
   }
 }
 
-// The shortest extra ride that would have made this day qualify.
+// The shortest extra ride that would have made this day qualify, in whole hundredths of the unit.
+// Distances are shown rounded down to those, so a finer one would look shorter than it has to be.
 pub fn top_up(day: Day, target: Int, unit: Unit) -> Ride {
   claim result.date == day.date
-  claim day.distance + result.distance == max(day.distance, target * unit.ticks)
+  claim result.distance * 100 % unit.ticks == 0
+  claim 0
+    <= day.distance + result.distance - max(day.distance, target * unit.ticks)
+    < unit.ticks / 100
 
-  Ride { date: day.date, distance: max(0, target * unit.ticks - day.distance) }
+  hundredth = unit.ticks / 100
+  short = max(0, target * unit.ticks - day.distance)
+  Ride { date: day.date, distance: short.ceil_div(hundredth) * hundredth }
 }
 
 // The next Saturdays after today that have no ride, so that a ride on each is a day of its own.

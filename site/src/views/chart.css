@@ -4,7 +4,6 @@
 #long-days { fill: var(--long-day) }
 stop { stop-color: var(--sheet) }
 .fade { fill: url(#fade) }
-#square { fill: var(--square) }
 
 @media (width < 40rem) {
   #chart { height: 21rem }

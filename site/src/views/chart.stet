@@ -7,6 +7,7 @@ import ../state/march
 import ../state/rider
 import ./axes { DateAxis, DistanceAxis, RankAxis }
 import ./measured { measured }
+import ./squares { Goal, Square }
 
 // These leave room for the axes' labels.
 const left_margin = 34.0
@@ -41,6 +42,7 @@ pub view Chart() {
         <Bars bars={@bars}/>
         <Fade width={@width}/>
         <Square frame={@frame}/>
+        if march.is_at_square { <Goal frame={@frame}/> }
       </svg>
     </g>
   </svg>
@@ -61,15 +63,4 @@ view Fade(width: F64) {
     <stop offset="1" stop-opacity="0"/>
   </linearGradient>
   <rect class="fade" width={width} height="18"/>
-}
-
-view Square(frame: Frame) {
-  live side = F64(rider.side) * ease((march.progress - 1.3) / 0.7)
-
-  <rect
-    id="square"
-    y={frame.y(@side)}
-    width={frame.x(@side)}
-    height={frame.height - frame.y(@side)}
-  />
 }

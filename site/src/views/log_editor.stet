@@ -7,6 +7,7 @@ import ../reading/dates { DateOrder }
 import ../reading/log { RideLog }
 import ../rules/distance { Unit }
 import ../state/march
+import ../state/plan
 import ../state/rider
 import ./log_preview { LogPreview }
 
@@ -40,6 +41,7 @@ fn close(keeps_draft: Bool = false) {
 
 fn finish(log: RideLog?) {
   rider.use_log(log)
+  plan.aim_for_next()
   march.from_the_start()
   close()
 }

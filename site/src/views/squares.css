@@ -1,0 +1,4 @@
+#square { fill: var(--square) }
+#gaps { fill: var(--missing); opacity: 0.8 }
+#goal { fill: none; stroke: var(--missing); stroke-width: 1.5; stroke-dasharray: 5 3 }
+text.goal { fill: var(--missing); font-size: 14px; font-weight: 700 }

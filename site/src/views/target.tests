@@ -1,0 +1,36 @@
+import test_tabs
+import ../helpers { bars_in, number_of, on_axis, open_with, small_log, text_of }
+
+with test_tabs
+
+test "the next square needs two more days, since 4.999 miles isn't 5" {
+  tab = open_with(small_log)
+  expect text_of(tab, "#needed, #so-far")
+    == "2 more days of at least 5 miles | Your log has 3 of the 5."
+  expect text_of(tab, "#misses span")
+    == "5 Jul 2025 | 4.99 mi | 0.01 mi short | 2 Mar 2024 | 4 mi | 1 mi short"
+  expect tab.is_disabled("Smaller target")
+}
+
+test "the chart has a gap for each day that's needed, even past the last one ridden" {
+  tab = open_with(small_log)
+  tab.type("Target", "6")
+  tab.click("Larger target")
+  expect text_of(tab, "#needed") == "5 more days of at least 7 miles"
+  expect bars_in(tab, "#gaps") == [(2.0, 1.0), (3.0, 2.0), (4.0, 3.0), (5.0, 5.0), (6.0, 7.0)]
+  expect on_axis(tab, number_of(tab, "#goal", "width")) == 7.0
+}
+
+test "each unit keeps its own target, until there's a new log" {
+  tab = open_with(small_log)
+  tab.type("Target", "20")
+  tab.click("km")
+  expect text_of(tab, "#needed") == "1 more day of at least 6 kilometers"
+  tab.click("mi")
+  expect text_of(tab, "#needed") == "20 more days of at least 20 miles"
+  expect tab.value("Target") == "20"
+  tab.click("Edit your log")
+  tab.type("Rides", "2024-05-18 40")
+  tab.click("Build my staircase")
+  expect text_of(tab, "#needed") == "1 more day of at least 2 miles"
+}

@@ -1,8 +1,10 @@
+import widgets/toasts
 import ./rules/distance { Unit }
 import ./state/march { Stop }
 import ./state/rider
 import ./views/chart { Chart }
 import ./views/headline { Headline }
+import ./views/imagine { Imagine }
 import ./views/log_editor { LogButton }
 import ./views/target { Target }
 
@@ -16,8 +18,9 @@ view Page() {
         <header><Headline/><Stops/></header>
         <Chart/>
       </section>
-      <aside class="stack"><Target/></aside>
+      <aside class="stack"><Target/><Imagine/></aside>
     </main>
+    <toasts.ToastList/>
   </div>
 }
 

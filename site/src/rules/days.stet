@@ -1,8 +1,10 @@
 // Rides on the same date are added up before anything is ranked.
+import json { Json }
 import time { Date }
 import ./distance { Distance, Unit }
 
 pub data Ride { date: Date, distance: Distance }
+pub Ride is Json
 
 // All the riding on one date.
 pub data Day { date: Date, distance: Distance }

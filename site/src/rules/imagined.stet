@@ -29,6 +29,10 @@ pub fn help_from(ride: Ride, earlier: [Ride], side: Size, unit: Unit) -> Help {
   }
 }
 
+pub fn help_from_each(imagined: [Ride], logged: [Ride], side: Size, unit: Unit) -> List<Help> {
+  List.filled_by(imagined.size, at => help_from(imagined[at], logged + imagined[..at], side, unit))
+}
+
 // The shortest extra ride that would have made this day qualify, in whole hundredths of the unit.
 // Distances are shown rounded down to those, so a finer one would look shorter than it has to be.
 pub fn top_up(day: Day, target: Int, unit: Unit) -> Ride {

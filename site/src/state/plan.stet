@@ -1,17 +1,46 @@
-// What the rider is aiming for.
+// What the rider is aiming for, and the rides that she has imagined.
+import locale
+import storage
+import time { Date }
+import ../rules/days { Ride, add_up }
 import ../rules/distance { Unit }
+import ../rules/imagined { free_saturdays }
+import ../rules/staircase { Staircase }
 import ./rider
+
+live saved = storage.slot("imagined", List<Ride>())
 
 // A number that suits miles doesn't suit kilometers, so each unit has its own.
 var chosen = Map<Unit, Int>()
 
+var today = locale.local_date(Clock.now()) else panic("the clock is far outside the calendar")
+
+pub live imagined_rides = @saved.value
+
+// These count the imagined rides along with the logged ones.
+pub live rides = rider.rides + @imagined_rides
+pub live calendar = add_up(@rides)
+pub live stairs = Staircase(@calendar, rider.unit)
+pub live side = @stairs.side()
+
+live longest = rider.unit.whole(@stairs.days.first()?.distance else 0)
 pub live first_target = rider.side + 1
-
-pub live last_target =
-  max(rider.side + 25, rider.unit.whole(rider.stairs.days.first()?.distance else 0))
-
+pub live last_target = max(@side + 25, @longest)
 pub live target = (@chosen.get(rider.unit) else 0).clamp(@first_target, @last_target)
 
-pub fn aim_for(side: Int) { @chosen[rider.unit] = side }
+pub fn aim_for(wanted: Int) { @chosen[rider.unit] = wanted }
 
 pub fn aim_for_next() { @chosen.clear() }
+
+pub fn saturdays(count: Size) -> List<Date> { free_saturdays(@rides, @today, count) }
+
+pub fn imagine(more: [Ride]) { @saved.change(all => all.extend(more)) }
+
+// Rides are found by value, since another tab may have moved them in the list.
+pub fn forget(unwanted: [Ride]) {
+  @saved.change(all => {
+    for ride in unwanted {
+      if all.find_last_where(other => other == ride) is some(at) { _ = all.remove(at) }
+    }
+  })
+}

@@ -40,6 +40,8 @@ fn close(keeps_draft: Bool = false) {
 }
 
 fn finish(log: RideLog?) {
+  // What was imagined for the made-up rider isn't carried over to a real one, or back.
+  if (log is none) != (rider.own_log is none) { plan.forget(plan.imagined_rides) }
   rider.use_log(log)
   plan.aim_for_next()
   march.from_the_start()
@@ -132,7 +134,7 @@ view Forget() {
   <button type="button" class="ghost forget" on.click={@is_asking = true}>"Forget my log"</button>
   if @is_asking {
     <Dialog aria-label="Forget your log?" on.close={@is_asking = false}>
-      <p>"Remove your log from this browser, and go back to the made-up one?"</p>
+      <p>"Remove your log and imagined rides from this browser, and go back to the made-up one?"</p>
       <footer>
         <button type="button" on.click={@is_asking = false}>"Keep it"</button>
         <button type="button" class="danger" on.click={finish(none)}>"Forget it"</button>

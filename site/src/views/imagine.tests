@@ -1,0 +1,76 @@
+import test_tabs { BrowserTab, css }
+import ../helpers { number_of, open_still, open_with, small_log, text_of }
+
+with test_tabs
+
+fn add(tab: BrowserTab, distance: Str, date: Str) {
+  tab.type("Distance", distance)
+  tab.type("Date (optional)", date)
+  tab.click("Add")
+}
+
+test "each imagined ride lists the targets that it would help, newest first" {
+  tab = open_with(small_log)
+  add(tab, "8.9", "2030-01-01")
+  add(tab, "4.99", "2030-01-02")
+  add(tab, "3", "2024-06-01")
+  expect tab.texts(css("#imagined small")) == [
+    "Takes that day to 10.5 mi. Helps targets 8 to 10.",
+    "Helps no target.",
+    "Helps targets 5 to 8.",
+  ]
+
+  expect text_of(tab, "#imagined .helps strong") == "8.9 mi on 1 Jan 2030"
+  strip = "#imagined li:first-child .helped"
+  expect (number_of(tab, strip, "x"), number_of(tab, strip, "width")) == (8.0, 3.0)
+}
+
+test "two imagined rides on one date are one day" {
+  tab = open_with(small_log)
+  add(tab, "2.5", "2030-01-01")
+  add(tab, "2.5", "2030-01-01")
+  expect text_of(tab, "#imagined small")
+    == "Takes that day to 5 mi. Helps target 5. | Helps no target."
+}
+
+test "the form explains an entry before it's added, and adds it only once" {
+  tab = open_with(small_log)
+  tab.type("Date (optional)", "2030-01-01")
+  for typed in ["far", "0", "-5"] {
+    tab.type("Distance", typed)
+    expect text_of(tab, "#preview") == "Give a distance, such as 42.5 or 68 km."
+    expect tab.is_disabled("Add")
+  }
+
+  tab.type("Distance", "10 km")
+  expect text_of(tab, "#preview") == "1 Jan 2030: Helps targets 5 to 6."
+  tab.press_in("Distance", "enter")
+  tab.press_in("Distance", "enter")
+  expect text_of(tab, "#imagined strong") == "6.21 mi on 1 Jan 2030"
+}
+
+test "undoing a removal keeps what another tab has added meanwhile" {
+  tab = open_with(small_log)
+  other = open_still()
+  add(tab, "5", "2030-01-01")
+  add(other, "6", "2030-01-02")
+  tab.click("Clear all")
+  add(other, "7", "2030-01-03")
+  tab.click("Undo")
+  other.click("Remove 5 mi on 1 Jan 2030")
+  tab.reload()
+  expect text_of(tab, "#imagined strong") == "6 mi on 2 Jan 2030 | 7 mi on 3 Jan 2030"
+}
+
+test "imagined rides go with the sample, but outlast an edit of the rider's own log" {
+  tab = open_still()
+  add(tab, "80", "2030-01-01")
+  for button in ["Paste your log", "Edit your log"] {
+    tab.click(button)
+    tab.type("Rides", small_log)
+    tab.click("Build my staircase")
+    add(tab, "5", "2030-01-02")
+  }
+
+  expect text_of(tab, "#imagined strong") == "5 mi on 2 Jan 2030 | 5 mi on 2 Jan 2030"
+}

@@ -1,6 +1,6 @@
 // Where each day's bar stands.
 import page { Rect }
-import ../rules/days { Day }
+import ../rules/days { Day, Ride, add_up }
 import ../rules/staircase { Staircase }
 import ./frame { Frame, length_at }
 import ./motion { ease, mix }
@@ -36,6 +36,15 @@ pub fn marching_bars(stairs: Staircase, frame: Frame, span: Span, progress: F64)
   }
 
   bars
+}
+
+// The tops of the bars that are owed to these rides.
+pub fn caps(bars: [Bar], rides: [Ride]) -> List<Rect> {
+  added = Map.of(add_up(rides), day => (day.date, day.distance))
+  bars.filter_map(bar => {
+    share = F64(try added.get(bar.day.date)) / F64(max(bar.day.distance, 1))
+    Rect { ..bar.box, height: bar.box.height * share }
+  })
 }
 
 // Thousands of boxes move smoothly as one path, which they wouldn't as elements of their own.

@@ -36,6 +36,12 @@ pub fn saturdays(count: Size) -> List<Date> { free_saturdays(@rides, @today, cou
 
 pub fn imagine(more: [Ride]) { @saved.change(all => all.extend(more)) }
 
+// Imagines just the days that the target still needs.
+pub fn imagine_needed() {
+  distance = @target * rider.unit.ticks
+  imagine(saturdays(@stairs.days_needed(@target)).map(date => Ride { date, distance }))
+}
+
 // Rides are found by value, since another tab may have moved them in the list.
 pub fn forget(unwanted: [Ride]) {
   @saved.change(all => {

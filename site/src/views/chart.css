@@ -2,6 +2,7 @@
 #short-days { fill: var(--long-day); transition: fill 0.8s }
 .has-square #short-days { fill: var(--short-day) }
 #long-days { fill: var(--long-day) }
+#caps { fill: var(--imagined) }
 stop { stop-color: var(--sheet) }
 .fade { fill: url(#fade) }
 

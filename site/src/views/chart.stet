@@ -1,9 +1,10 @@
 // The staircase, with its square.
-import ../chart/bars { Bar, marching_bars, outline }
+import ../chart/bars { Bar, caps, marching_bars, outline }
 import ../chart/frame { Frame, square_frame, whole_frame }
 import ../chart/motion { ease }
 import ../chart/span { span_of }
 import ../state/march
+import ../state/plan
 import ../state/rider
 import ./axes { DateAxis, DistanceAxis, RankAxis }
 import ./measured { measured }
@@ -18,11 +19,11 @@ pub view Chart() {
   live size = measured("#chart")
   live width = @size.width - left_margin
   live height = @size.height - top_margin - bottom_margin
-  live close = square_frame(@width, @height, rider.stairs, rider.side)
+  live close = square_frame(@width, @height, rider.stairs, max(plan.target, plan.side))
   live frame =
-    whole_frame(@width, @height, rider.stairs).toward(@close, ease(2.0 * (march.progress - 1.0)))
-  live span = span_of(rider.calendar)
-  live bars = marching_bars(rider.stairs, @frame, @span, march.progress)
+    whole_frame(@width, @height, plan.stairs).toward(@close, ease(2.0 * (march.progress - 1.0)))
+  live span = span_of(plan.calendar)
+  live bars = marching_bars(plan.stairs, @frame, @span, march.progress)
 
   <svg
     id="chart"
@@ -42,6 +43,8 @@ pub view Chart() {
         <Bars bars={@bars}/>
         <Fade width={@width}/>
         <Square frame={@frame}/>
+        // Imagined rides show faintly through the square.
+        <use href="#caps" opacity="0.35"/>
         if march.is_at_square { <Goal frame={@frame}/> }
       </svg>
     </g>
@@ -50,10 +53,11 @@ pub view Chart() {
 
 view Bars(bars: List<Bar>) {
   live boxes = bars.map(bar => bar.box)
-  live long = bars.count(bar => bar.day.reaches(max(rider.side, 1), rider.unit))
+  live long = bars.count(bar => bar.day.reaches(max(plan.side, 1), rider.unit))
 
   <path id="short-days" d={outline(@boxes[@long..])}/>
   <path id="long-days" d={outline(@boxes[..@long])}/>
+  <path id="caps" d={outline(caps(bars, plan.imagined_rides))}/>
 }
 
 // A bar that runs off the top fades out, so that it doesn't seem to end there.

@@ -12,5 +12,18 @@ strong {
   font-variant-numeric: lining-nums;
 }
 
+#could-be {
+  flex: none;
+  align-content: center;
+  width: 4.25rem;
+  height: 4.25rem;
+  border: 2px dashed;
+  color: var(--imagined);
+  font-size: 0.75rem;
+  text-align: center;
+}
+
+#could-be b { font: 700 1.9rem / 1 var(--font-heading); font-variant-numeric: lining-nums }
+
 h2 { margin: 0; font-size: clamp(1.2rem, 2.4vw, 1.75rem) }
 p { margin: 0 }

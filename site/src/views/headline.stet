@@ -1,3 +1,4 @@
+import ../state/plan
 import ../state/rider
 import ./words { count_days }
 
@@ -12,5 +13,6 @@ pub view Headline() {
         "{rider.unit.show(total)} in {count_days(rider.calendar.size)} of riding"
       </p>
     </div>
+    if plan.side > rider.side { <span id="could-be"><b>"{plan.side}"</b>" imagined"</span> }
   </div>
 }

@@ -7,3 +7,4 @@ form {
 
 input { width: 100%; min-width: 0 }
 p { grid-column: 1 / -1; margin: 0.375rem 0 0; font-size: 0.9em }
+button { align-self: end }

@@ -10,6 +10,9 @@ import ../state/rider
 pub view Square(frame: Frame) {
   live growth = ease((march.progress - 1.3) / 0.7)
 
+  if plan.side > rider.side {
+    <Block id="imagined-square" box={frame.square(F64(plan.side) * @growth)}/>
+  }
   <Block id="square" box={frame.square(F64(rider.side) * @growth)}/>
 }
 
@@ -17,7 +20,8 @@ pub view Square(frame: Frame) {
 pub view Goal(frame: Frame) {
   live box = frame.square(F64(plan.target))
 
-  <path id="gaps" d={outline(gaps(rider.stairs, plan.target, frame))}/>
+  if plan.side >= plan.target { return }
+  <path id="gaps" d={outline(gaps(plan.stairs, plan.target, frame))}/>
   <Block id="goal" box={@box}/>
   <text class="goal" x={@box.width + 4.0} y={@box.y - 8.0}>"{plan.target}"</text>
 }

@@ -7,10 +7,11 @@ p { display: grid; margin: 0 }
 
 #needed { font-size: 1.1rem }
 #needed strong, .short { color: var(--missing) }
+#needed .reached { color: var(--imagined) }
 
 ul {
   display: grid;
-  grid-template-columns: repeat(3, auto);
+  grid-template-columns: repeat(4, auto);
   gap: 0.25rem 0.5rem;
   margin: 0;
   padding: 0;

@@ -6,20 +6,33 @@ import ../state/rider
 import ./words { show_date }
 
 pub view Target() {
-  live needed = rider.stairs.days_needed(plan.target)
+  live needed = plan.stairs.days_needed(plan.target)
+  live logged = rider.stairs.days_reaching(plan.target)
+  live added = plan.stairs.days_reaching(plan.target) - @logged
 
   <section class="sheet stack" aria-label="Your target">
     <Chooser/>
-    <p>
+    <p role="status">
       <span id="needed">
-        <strong>{@needed.with_noun("more day", "more days")}</strong>
-        " of at least {rider.unit.spell(plan.target)}"
+        if @needed == 0 {
+          <strong class="reached">"Your imagined rides would do it."</strong>
+        } else {
+          <strong>{@needed.with_noun("more day", "more days")}</strong>
+          " of at least {rider.unit.spell(plan.target)}"
+        }
       </span>
       <span id="so-far" class="muted">
-        "Your log has {rider.stairs.days_reaching(plan.target)} of the {plan.target}."
+        "Your log has {@logged} of the {plan.target}"
+        if @added > 0 { ", and imagined rides add {@added}." } else { "." }
       </span>
     </p>
-    <NearMisses/>
+    if @needed > 0 {
+      <button on.click={plan.imagine_needed()}>
+        <Icon name={icons.sparkles}/>
+        if @needed == 1 { "Imagine that day" } else { "Imagine those {@needed} days" }
+      </button>
+    }
+    <NearMisses most={min(@needed, 4)}/>
   </section>
 }
 
@@ -53,8 +66,8 @@ view Chooser() {
   </div>
 }
 
-view NearMisses() {
-  live misses = rider.stairs.near_misses(plan.target, min(rider.stairs.days_needed(plan.target), 4))
+view NearMisses(most: Size) {
+  live misses = plan.stairs.near_misses(plan.target, most)
 
   if @misses.is_empty() { return }
   <div>
@@ -66,6 +79,13 @@ view NearMisses() {
           <span>{show_date(day.date)}</span>
           <span>{rider.unit.show(day.distance)}</span>
           <span class="short">"{rider.unit.show(extra.distance)} short"</span>
+          <button
+            class="link"
+            aria-label="Top up {show_date(day.date)}"
+            on.click={plan.imagine([extra])}
+          >
+            "Top up"
+          </button>
         </li>
       }
     </ul>

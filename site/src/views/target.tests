@@ -34,3 +34,35 @@ test "each unit keeps its own target, until there's a new log" {
   tab.click("Build my staircase")
   expect text_of(tab, "#needed") == "1 more day of at least 2 miles"
 }
+
+test "imagining the days that are needed makes the square exactly that large" {
+  tab = open_with(small_log)
+  tab.type("Target", "7")
+  tab.click("Imagine those 5 days")
+  expect text_of(tab, "#side, #could-be") == "4 | 7 imagined"
+  expect text_of(tab, "#needed, #so-far")
+    == "Your imagined rides would do it. | Your log has 2 of the 7, and imagined rides add 5."
+  expect bars_in(tab, "#caps") == [(2.0, 7.0), (3.0, 7.0), (4.0, 7.0), (5.0, 7.0), (6.0, 7.0)]
+  expect on_axis(tab, number_of(tab, "#imagined-square", "width")) == 7.0
+  expect on_axis(tab, number_of(tab, "#square", "width")) == 4.0
+
+  // Those days do nothing for the next target.
+  tab.click("Larger target")
+  expect text_of(tab, "#needed") == "7 more days of at least 8 miles"
+}
+
+test "topping up a near miss makes that day qualify" {
+  tab = open_with(small_log)
+  tab.click("Top up 2 Mar 2024")
+  expect text_of(tab, "#needed") == "1 more day of at least 5 miles"
+  expect text_of(tab, "#imagined small") == "Takes that day to 5 mi. Helps target 5."
+  expect bars_in(tab, "#caps") == [(3.0, 1.0)] and text_of(tab, "#could-be") == ""
+  tab.click("Top up 5 Jul 2025")
+  expect text_of(tab, "#could-be") == "5 imagined"
+}
+
+test "the chart makes room for a distant target" {
+  tab = open_with(small_log)
+  tab.type("Target", "29")
+  expect number_of(tab, "#goal", "y") > 0.0 and tab.is_disabled("Larger target")
+}

@@ -27,9 +27,11 @@ fn Unit.hundredths(self, distance: Distance) -> Int {
 }
 
 // Writes a distance such as "62.9 mi".
-pub fn Unit.show(self, distance: Distance) -> Text {
+pub fn Unit.show(self, distance: Distance) -> Text { "{@figure(distance)} {@symbol}" }
+
+pub fn Unit.figure(self, distance: Distance) -> Text {
   hundredths = @hundredths(distance)
-  if hundredths == 0 and distance > 0 { return "under 0.01 {@symbol}" }
+  if hundredths == 0 and distance > 0 { return "under 0.01" }
 
   fraction = hundredths % 100
   decimals = if fraction == 0 {
@@ -40,7 +42,7 @@ pub fn Unit.show(self, distance: Distance) -> Text {
     ".{fraction.zero_pad(2)}"
   }
 
-  "{(hundredths / 100).with_commas()}{decimals} {@symbol}"
+  "{(hundredths / 100).with_commas()}{decimals}"
 }
 
 // Writes a whole number of this unit, such as "63 miles".

@@ -1,8 +1,6 @@
 #chart { display: block; width: 100%; height: clamp(20rem, 100dvh - 22.5rem, 40rem) }
-#short-days { fill: var(--long-day); transition: fill 0.8s }
-.has-square #short-days { fill: var(--short-day) }
-#long-days { fill: var(--long-day) }
-#caps { fill: var(--imagined) }
+.unranked { --short-day: var(--long-day) }
+.callout { fill: none; stroke: var(--muted-foreground) }
 stop { stop-color: var(--sheet) }
 .fade { fill: url(#fade) }
 

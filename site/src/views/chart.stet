@@ -7,6 +7,8 @@ import ../state/march
 import ../state/plan
 import ../state/rider
 import ./axes { DateAxis, DistanceAxis, RankAxis }
+import ./close_up { CloseUp, close_up_height, close_up_width }
+import ./day_bars { Caps, DayBars }
 import ./measured { measured }
 import ./squares { Goal, Square }
 
@@ -27,7 +29,6 @@ pub view Chart() {
 
   <svg
     id="chart"
-    class.has-square={march.progress > 1.5}
     role="img"
     aria-label="A bar for each day, and a square of {rider.side} beneath them"
   >
@@ -40,24 +41,31 @@ pub view Chart() {
       }
       // An inner svg cuts off whatever is outside the plot.
       <svg width={@width} height={@height}>
-        <Bars bars={@bars}/>
+        <g id="bars" class.unranked={march.progress < 1.5}>
+          <DayBars bars={@bars} imagined={plan.imagined_rides} long={max(plan.side, 1)}/>
+        </g>
         <Fade width={@width}/>
         <Square frame={@frame}/>
         // Imagined rides show faintly through the square.
-        <use href="#caps" opacity="0.35"/>
+        <g opacity="0.35"><Caps bars={@bars} imagined={plan.imagined_rides}/></g>
         if march.is_at_square { <Goal frame={@frame}/> }
       </svg>
+      if march.is_at_square and close_up.is_useful { <Inset frame={@frame}/> }
     </g>
   </svg>
 }
 
-view Bars(bars: List<Bar>) {
-  live boxes = bars.map(bar => bar.box)
-  live long = bars.count(bar => bar.day.reaches(max(plan.side, 1), rider.unit))
+// The close-up goes in the empty space above the short days, with a line to what it shows.
+view Inset(frame: Frame) {
+  live goal = frame.square(F64(plan.target))
+  live left = frame.width - close_up_width
 
-  <path id="short-days" d={outline(@boxes[@long..])}/>
-  <path id="long-days" d={outline(@boxes[..@long])}/>
-  <path id="caps" d={outline(caps(bars, plan.imagined_rides))}/>
+  if @left < @goal.width + 40.0 { return }
+  <g class="callout">
+    <circle cx={@goal.width} cy={@goal.y} r="12"/>
+    <line x1={@goal.width + 12.0} y1={@goal.y} x2={@left} y2={close_up_height}/>
+  </g>
+  <CloseUp id="close-up" x={@left} width={close_up_width} height={close_up_height}/>
 }
 
 // A bar that runs off the top fades out, so that it doesn't seem to end there.

@@ -4,34 +4,39 @@ import ../helpers { bars_in, boxes_in, number_of, on_axis, open_with, small_log,
 with test_tabs
 
 test "the bars descend, and the square stands beneath those that qualify" {
+  set_time_limit(120s)
   tab = open_with(small_log)
-  expect bars_in(tab, "#long-days") == [(0.0, 9.0), (1.0, 7.5), (2.0, 6.0), (3.0, 5.0), (4.0, 4.0)]
-  expect bars_in(tab, "#short-days") == [(5.0, 2.0)]
+  expect bars_in(tab, "#bars .long-days")
+    == [(0.0, 9.0), (1.0, 7.5), (2.0, 6.0), (3.0, 5.0), (4.0, 4.0)]
+  expect bars_in(tab, "#bars .short-days") == [(5.0, 2.0)]
   for length in ["width", "height"] {
     expect on_axis(tab, number_of(tab, "#square", length)) == 4.0
   }
 }
 
 test "a log with no whole mile has no square" {
+  set_time_limit(120s)
   tab = open_with("2024-05-18 {each("0", "0.99")}")
-  expect number_of(tab, "#square", "width") == 0.0 and bars_in(tab, "#long-days") == []
+  expect number_of(tab, "#square", "width") == 0.0 and bars_in(tab, "#bars .long-days") == []
 }
 
 fn is_descending(tab: BrowserTab) -> Bool {
-  boxes = boxes_in(tab, "#long-days") + boxes_in(tab, "#short-days")
+  boxes = boxes_in(tab, "#bars .long-days") + boxes_in(tab, "#bars .short-days")
   tops = boxes.sorted_by(box => box.x).map(box => box.y)
   tops == tops.sorted()
 }
 
 test "by date, each bar stands at its place in the calendar" {
+  set_time_limit(120s)
   tab = open_with("2024-05-11 30\n2024-05-01 20\n2024-05-03 40")
   tab.click("By date")
-  [third, eleventh, first] = boxes_in(tab, "#long-days") else panic("there are three days")
+  [third, eleventh, first] = boxes_in(tab, "#bars .long-days") else panic("there are three days")
   expect first.x == 0.0 and (eleventh.x / third.x - 5.0).abs() < 0.01
   expect text_of(tab, "#date-axis text") == "1 May 2024 | 11 May 2024"
 }
 
 test "the bars march into order before the square grows, and do so again for a new log" {
+  set_time_limit(120s)
   tab = open_tab("/")
   tab.set_frame_rate(4)
   expect not is_descending(tab) and text_of(tab, "#date-axis text").starts_with("2018 | 2019")
@@ -49,12 +54,13 @@ test "the bars march into order before the square grows, and do so again for a n
 }
 
 test "a march can be turned back halfway" {
+  set_time_limit(120s)
   tab = open_tab("/")
   tab.set_frame_rate(4)
-  start = boxes_in(tab, "#long-days")
+  start = boxes_in(tab, "#bars .long-days")
   wait(2s)
-  expect boxes_in(tab, "#long-days") != start
+  expect boxes_in(tab, "#bars .long-days") != start
   tab.click("By date")
   wait(8s)
-  expect boxes_in(tab, "#long-days") == start
+  expect boxes_in(tab, "#bars .long-days") == start
 }

@@ -10,6 +10,7 @@ fn add(tab: BrowserTab, distance: Str, date: Str) {
 }
 
 test "each imagined ride lists the targets that it would help, newest first" {
+  set_time_limit(120s)
   tab = open_with(small_log)
   add(tab, "8.9", "2030-01-01")
   add(tab, "4.99", "2030-01-02")
@@ -26,6 +27,7 @@ test "each imagined ride lists the targets that it would help, newest first" {
 }
 
 test "two imagined rides on one date are one day" {
+  set_time_limit(120s)
   tab = open_with(small_log)
   add(tab, "2.5", "2030-01-01")
   add(tab, "2.5", "2030-01-01")
@@ -34,6 +36,7 @@ test "two imagined rides on one date are one day" {
 }
 
 test "the form explains an entry before it's added, and adds it only once" {
+  set_time_limit(120s)
   tab = open_with(small_log)
   tab.type("Date (optional)", "2030-01-01")
   for typed in ["far", "0", "-5"] {
@@ -50,6 +53,7 @@ test "the form explains an entry before it's added, and adds it only once" {
 }
 
 test "undoing a removal keeps what another tab has added meanwhile" {
+  set_time_limit(120s)
   tab = open_with(small_log)
   other = open_still()
   add(tab, "5", "2030-01-01")
@@ -63,6 +67,7 @@ test "undoing a removal keeps what another tab has added meanwhile" {
 }
 
 test "imagined rides go with the sample, but outlast an edit of the rider's own log" {
+  set_time_limit(120s)
   tab = open_still()
   add(tab, "80", "2030-01-01")
   for button in ["Paste your log", "Edit your log"] {

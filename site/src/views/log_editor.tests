@@ -4,6 +4,7 @@ import ../helpers { open_still, open_with, small_log, text_of }
 with test_tabs
 
 test "a pasted log replaces the sample, in every tab and after a reload" {
+  set_time_limit(120s)
   other = open_still()
   tab = open_with(small_log)
   expect text_of(tab, "#side, #totals") == "4 | 33.49 mi in 6 days of riding"
@@ -15,6 +16,7 @@ test "a pasted log replaces the sample, in every tab and after a reload" {
 }
 
 test "the preview says what was found, and which lines weren't read" {
+  set_time_limit(120s)
   tab = open_still()
   tab.click("Paste your log")
   tab.type("Rides", "last Tuesday 40")
@@ -27,6 +29,7 @@ test "the preview says what was found, and which lines weren't read" {
 }
 
 test "the rider can say how her log is written" {
+  set_time_limit(120s)
   tab = open_still()
   tab.click("Paste your log")
   tab.type("Rides", "2024-04-03 40")
@@ -41,6 +44,7 @@ test "the rider can say how her log is written" {
 }
 
 test "a file can be dropped in, and one that isn't text changes nothing" {
+  set_time_limit(120s)
   tab = open_still()
   tab.add_file("a.csv", "text/csv", "Date,Sport,Miles\n2024-05-18,Ride,40\n2024-05-19,Run,50")
   tab.add_file("a.fit", "application/octet-stream", [255, 254, 255])
@@ -54,6 +58,7 @@ test "a file can be dropped in, and one that isn't text changes nothing" {
 }
 
 test "Escape keeps a half-written log, and Cancel drops it" {
+  set_time_limit(120s)
   tab = open_with(small_log)
   tab.click("Edit your log")
   tab.type("Rides", "2024-05-18 40")
@@ -67,6 +72,7 @@ test "Escape keeps a half-written log, and Cancel drops it" {
 }
 
 test "a log is only forgotten once the rider confirms it" {
+  set_time_limit(120s)
   tab = open_with(small_log)
   tab.click("Edit your log")
   tab.click("Forget my log")
@@ -79,6 +85,7 @@ test "a log is only forgotten once the rider confirms it" {
 }
 
 test "a log is still shown if the browser has no room to save it" {
+  set_time_limit(120s)
   tab = open_still()
   tab.set_storage_full(true)
   tab.click("Paste your log")

@@ -23,7 +23,7 @@ pub view Goal(frame: Frame) {
   if plan.side >= plan.target { return }
   <path id="gaps" d={outline(gaps(plan.stairs, plan.target, frame))}/>
   <Block id="goal" box={@box}/>
-  <text class="goal" x={@box.width + 4.0} y={@box.y - 8.0}>"{plan.target}"</text>
+  <text class="goal" x={@box.width + 6.0} y={@box.y - 14.0}>"{plan.target}"</text>
 }
 
 view Block(box: Rect, ...rect) {

@@ -3,6 +3,7 @@ import icons { Icon }
 import ../rules/imagined { top_up }
 import ../state/plan
 import ../state/rider
+import ./close_up { CloseUp }
 import ./words { show_date }
 
 pub view Target() {
@@ -26,6 +27,7 @@ pub view Target() {
         if @added > 0 { ", and imagined rides add {@added}." } else { "." }
       </span>
     </p>
+    if close_up.is_useful { <CloseUp class="narrow-only"/> }
     if @needed > 0 {
       <button on.click={plan.imagine_needed()}>
         <Icon name={icons.sparkles}/>

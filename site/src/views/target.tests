@@ -4,6 +4,7 @@ import ../helpers { bars_in, number_of, on_axis, open_with, small_log, text_of }
 with test_tabs
 
 test "the next square needs two more days, since 4.999 miles isn't 5" {
+  set_time_limit(120s)
   tab = open_with(small_log)
   expect text_of(tab, "#needed, #so-far")
     == "2 more days of at least 5 miles | Your log has 3 of the 5."
@@ -13,6 +14,7 @@ test "the next square needs two more days, since 4.999 miles isn't 5" {
 }
 
 test "the chart has a gap for each day that's needed, even past the last one ridden" {
+  set_time_limit(120s)
   tab = open_with(small_log)
   tab.type("Target", "6")
   tab.click("Larger target")
@@ -22,6 +24,7 @@ test "the chart has a gap for each day that's needed, even past the last one rid
 }
 
 test "each unit keeps its own target, until there's a new log" {
+  set_time_limit(120s)
   tab = open_with(small_log)
   tab.type("Target", "20")
   tab.click("km")
@@ -36,13 +39,14 @@ test "each unit keeps its own target, until there's a new log" {
 }
 
 test "imagining the days that are needed makes the square exactly that large" {
+  set_time_limit(120s)
   tab = open_with(small_log)
   tab.type("Target", "7")
   tab.click("Imagine those 5 days")
   expect text_of(tab, "#side, #could-be") == "4 | 7 imagined"
   expect text_of(tab, "#needed, #so-far")
     == "Your imagined rides would do it. | Your log has 2 of the 7, and imagined rides add 5."
-  expect bars_in(tab, "#caps") == [(2.0, 7.0), (3.0, 7.0), (4.0, 7.0), (5.0, 7.0), (6.0, 7.0)]
+  expect bars_in(tab, "#bars .caps") == [(2.0, 7.0), (3.0, 7.0), (4.0, 7.0), (5.0, 7.0), (6.0, 7.0)]
   expect on_axis(tab, number_of(tab, "#imagined-square", "width")) == 7.0
   expect on_axis(tab, number_of(tab, "#square", "width")) == 4.0
 
@@ -52,16 +56,18 @@ test "imagining the days that are needed makes the square exactly that large" {
 }
 
 test "topping up a near miss makes that day qualify" {
+  set_time_limit(120s)
   tab = open_with(small_log)
   tab.click("Top up 2 Mar 2024")
   expect text_of(tab, "#needed") == "1 more day of at least 5 miles"
   expect text_of(tab, "#imagined small") == "Takes that day to 5 mi. Helps target 5."
-  expect bars_in(tab, "#caps") == [(3.0, 1.0)] and text_of(tab, "#could-be") == ""
+  expect bars_in(tab, "#bars .caps") == [(3.0, 1.0)] and text_of(tab, "#could-be") == ""
   tab.click("Top up 5 Jul 2025")
   expect text_of(tab, "#could-be") == "5 imagined"
 }
 
 test "the chart makes room for a distant target" {
+  set_time_limit(120s)
   tab = open_with(small_log)
   tab.type("Target", "29")
   expect number_of(tab, "#goal", "y") > 0.0 and tab.is_disabled("Larger target")

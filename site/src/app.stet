@@ -7,6 +7,7 @@ import ./views/headline { Headline }
 import ./views/imagine { Imagine }
 import ./views/log_editor { LogButton }
 import ./views/target { Target }
+import ./views/timeline { Timeline }
 
 view Page() {
   task begin { march.from_the_start() }
@@ -17,6 +18,7 @@ view Page() {
       <section class="sheet stage" aria-label="The staircase">
         <header><Headline/><Stops/></header>
         <Chart/>
+        <Timeline/>
       </section>
       <aside class="stack"><Target/><Imagine/></aside>
     </main>

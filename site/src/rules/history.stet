@@ -4,8 +4,8 @@ import ./days { Day }
 import ./distance { Distance, Unit }
 import ./staircase { qualifying, supports }
 
-// The square first had this side on this date.
-pub data Step { side: Int, date: Date }
+// The square first had this side on this date, after this much riding since the step before.
+pub data Step { side: Int, date: Date, days: Int, distance: Distance }
 
 // `side` is the square's at the end of the year, and `gain` is how much of it the year added.
 pub data Season { key year: Int, days: Int, distance: Distance, side: Int, gain: Int }
@@ -58,9 +58,13 @@ fn sides_by_day(days: [Day], unit: Unit) -> List<Size> {
 }
 
 pub fn steps(days: [Day], unit: Unit) -> List<Step> {
-  var found = List<Step>()
+  var found = List<Step>(), since = 0
   for at, side in sides_by_day(days, unit) {
-    if side > found.size { found.push(Step { side, date: days[at].date }) }
+    if side == found.size { continue }
+    effort = days[since..at + 1]
+    distance = effort.sum(day => day.distance)
+    found.push(Step { side, date: days[at].date, days: effort.size, distance })
+    since = at + 1
   }
 
   found

@@ -4,9 +4,9 @@ import ./staircase { Staircase }
 
 test "each step is dated by the day that completed it" {
   expect steps(days_of([0.5, 9.0, 1.9, 2.0, 3.0, 2.9, 3.0]), :miles) == [
-    Step { side: 1, date: date("2024-01-02") },
-    Step { side: 2, date: date("2024-01-04") },
-    Step { side: 3, date: date("2024-01-07") },
+    Step { side: 1, date: date("2024-01-02"), days: 2, distance: miles(9.5) },
+    Step { side: 2, date: date("2024-01-04"), days: 2, distance: miles(3.9) },
+    Step { side: 3, date: date("2024-01-07"), days: 3, distance: miles(8.9) },
   ]
 }
 

@@ -3,6 +3,7 @@ import storage
 import ../reading/log { RideLog }
 import ../rules/days { add_up }
 import ../rules/distance { Unit }
+import ../rules/history
 import ../rules/staircase { Staircase }
 import ../sample { sample_log }
 
@@ -18,6 +19,8 @@ pub live rides = (@own_log else sample_log).read().rides
 pub live calendar = add_up(@rides)
 pub live stairs = Staircase(@calendar, @unit)
 pub live side = @stairs.side()
+pub live steps = history.steps(@calendar, @unit)
+pub live seasons = history.seasons(@calendar, @unit)
 
 pub fn count_in(chosen: Unit) { @saved_unit.set(chosen) }
 

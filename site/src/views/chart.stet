@@ -1,5 +1,5 @@
 // The staircase, with its square.
-import ../chart/bars { Bar, caps, marching_bars, outline }
+import ../chart/bars { marching_bars }
 import ../chart/frame { Frame, square_frame, whole_frame }
 import ../chart/motion { ease }
 import ../chart/span { span_of }

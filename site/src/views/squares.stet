@@ -14,6 +14,24 @@ pub view Square(frame: Frame) {
     <Block id="imagined-square" box={frame.square(F64(plan.side) * @growth)}/>
   }
   <Block id="square" box={frame.square(F64(rider.side) * @growth)}/>
+  <Rings frame={frame} side={F64(rider.side) * @growth}/>
+}
+
+// Like a tree, the square has a ring for each year's growth. The oldest is the darkest.
+view Rings(frame: Frame, side: F64) {
+  live grown = rider.seasons.filter(season => season.gain > 0)
+
+  <g id="rings" fill-opacity={0.7 / F64(@grown.size + 1)}>
+    for season in reverse @grown {
+      inner = F64(season.side - season.gain)
+      if inner >= side { continue }
+      box = frame.square(min(F64(season.side), side))
+      <Block box={box}/>
+      if frame.y(inner) - box.y >= 12.0 and box.width >= 34.0 {
+        <text x={box.width - 4.0} y={box.y + 10.5}>"{season.year}"</text>
+      }
+    }
+  </g>
 }
 
 // The target's square, and what's missing from it.

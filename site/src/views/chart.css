@@ -1,6 +1,7 @@
 #chart { display: block; width: 100%; height: clamp(20rem, 100dvh - 22.5rem, 40rem) }
 .unranked { --short-day: var(--long-day) }
 .callout { fill: none; stroke: var(--muted-foreground) }
+#then { fill: var(--muted-foreground); font: 700 2.25rem var(--font-heading); text-anchor: end }
 stop { stop-color: var(--sheet) }
 .fade { fill: url(#fade) }
 

@@ -5,12 +5,15 @@ import ../chart/motion { ease }
 import ../chart/span { span_of }
 import ../state/march
 import ../state/plan
+import ../state/replay
 import ../state/rider
+import ../state/scene
 import ./axes { DateAxis, DistanceAxis, RankAxis }
 import ./close_up { CloseUp, close_up_height, close_up_width }
 import ./day_bars { Caps, DayBars }
 import ./measured { measured }
 import ./squares { Goal, Square }
+import ./words { show_month }
 
 // These leave room for the axes' labels.
 const left_margin = 34.0
@@ -21,16 +24,18 @@ pub view Chart() {
   live size = measured("#chart")
   live width = @size.width - left_margin
   live height = @size.height - top_margin - bottom_margin
+
+  // The frame holds still during a replay, so that the square is seen to grow.
   live close = square_frame(@width, @height, rider.stairs, max(plan.target, plan.side))
   live frame =
     whole_frame(@width, @height, plan.stairs).toward(@close, ease(2.0 * (march.progress - 1.0)))
   live span = span_of(plan.calendar)
-  live bars = marching_bars(plan.stairs, @frame, @span, march.progress)
+  live bars = marching_bars(scene.stairs, @frame, @span, march.progress)
 
   <svg
     id="chart"
     role="img"
-    aria-label="A bar for each day, and a square of {rider.side} beneath them"
+    aria-label="A bar for each day, and a square of {scene.logged_side} beneath them"
   >
     <g transform="translate({left_margin} {top_margin})">
       <DistanceAxis frame={@frame} unit={rider.unit}/>
@@ -42,15 +47,19 @@ pub view Chart() {
       // An inner svg cuts off whatever is outside the plot.
       <svg width={@width} height={@height}>
         <g id="bars" class.unranked={march.progress < 1.5}>
-          <DayBars bars={@bars} imagined={plan.imagined_rides} long={max(plan.side, 1)}/>
+          <DayBars bars={@bars} imagined={scene.imagined_rides} long={max(scene.side, 1)}/>
         </g>
         <Fade width={@width}/>
         <Square frame={@frame}/>
         // Imagined rides show faintly through the square.
-        <g opacity="0.35"><Caps bars={@bars} imagined={plan.imagined_rides}/></g>
+        <g opacity="0.35"><Caps bars={@bars} imagined={scene.imagined_rides}/></g>
         if march.is_at_square { <Goal frame={@frame}/> }
       </svg>
-      if march.is_at_square and close_up.is_useful { <Inset frame={@frame}/> }
+      if replay.date is some(date) {
+        <text id="then" x={@width} y="28">{show_month(date)}</text>
+      } else if march.is_at_square and close_up.is_useful {
+        <Inset frame={@frame}/>
+      }
     </g>
   </svg>
 }

@@ -1,18 +1,22 @@
-import ../state/plan
 import ../state/rider
+import ../state/scene
 import ./words { count_days }
 
 pub view Headline() {
   <div class="headline">
-    <strong id="side">"{rider.side}"</strong>
+    <strong id="side">"{scene.logged_side}"</strong>
     <div>
-      <h2 id="meaning">"{count_days(rider.side)} of at least {rider.unit.spell(rider.side)}"</h2>
+      <h2 id="meaning">
+        "{count_days(scene.logged_side)} of at least {rider.unit.spell(scene.logged_side)}"
+      </h2>
       <p id="totals" class="muted">
         if rider.own_log is none { "A made-up rider’s log: " }
-        total = rider.calendar.sum(day => day.distance)
-        "{rider.unit.show(total)} in {count_days(rider.calendar.size)} of riding"
+        total = scene.logged.days.sum(day => day.distance)
+        "{rider.unit.show(total)} in {count_days(scene.logged.days.size)} of riding"
       </p>
     </div>
-    if plan.side > rider.side { <span id="could-be"><b>"{plan.side}"</b>" imagined"</span> }
+    if scene.side > scene.logged_side {
+      <span id="could-be"><b>"{scene.side}"</b>" imagined"</span>
+    }
   </div>
 }

@@ -4,17 +4,17 @@ import ../chart/bars { gaps, outline }
 import ../chart/frame { Frame }
 import ../chart/motion { ease }
 import ../state/march
-import ../state/plan
 import ../state/rider
+import ../state/scene
 
 pub view Square(frame: Frame) {
   live growth = ease((march.progress - 1.3) / 0.7)
 
-  if plan.side > rider.side {
-    <Block id="imagined-square" box={frame.square(F64(plan.side) * @growth)}/>
+  if scene.side > scene.logged_side {
+    <Block id="imagined-square" box={frame.square(F64(scene.side) * @growth)}/>
   }
-  <Block id="square" box={frame.square(F64(rider.side) * @growth)}/>
-  <Rings frame={frame} side={F64(rider.side) * @growth}/>
+  <Block id="square" box={frame.square(F64(scene.logged_side) * @growth)}/>
+  <Rings frame={frame} side={F64(scene.logged_side) * @growth}/>
 }
 
 // Like a tree, the square has a ring for each year's growth. The oldest is the darkest.
@@ -36,12 +36,12 @@ view Rings(frame: Frame, side: F64) {
 
 // The target's square, and what's missing from it.
 pub view Goal(frame: Frame) {
-  live box = frame.square(F64(plan.target))
+  live box = frame.square(F64(scene.target))
 
-  if plan.side >= plan.target { return }
-  <path id="gaps" d={outline(gaps(plan.stairs, plan.target, frame))}/>
+  if scene.side >= scene.target { return }
+  <path id="gaps" d={outline(gaps(scene.stairs, scene.target, frame))}/>
   <Block id="goal" box={@box}/>
-  <text class="goal" x={@box.width + 6.0} y={@box.y - 14.0}>"{plan.target}"</text>
+  <text class="goal" x={@box.width + 6.0} y={@box.y - 14.0}>"{scene.target}"</text>
 }
 
 view Block(box: Rect, ...rect) {

@@ -1,5 +1,5 @@
-import test_tabs
-import ../helpers { boxes_in, number_of, on_axis, open_with, small_log, text_of }
+import test_tabs { wait }
+import ../helpers { bars_in, boxes_in, number_of, on_axis, open_with, small_log, text_of }
 
 with test_tabs
 
@@ -19,4 +19,47 @@ test "the square has a ring for each year that added to it" {
   tab = open_with(small_log)
   expect text_of(tab, "#rings text") == "2025 | 2024"
   expect on_axis(tab, number_of(tab, "#rings rect:last-of-type", "width")) == 2.0
+}
+
+test "a replayed date shows the log as it stood that evening, without what's imagined" {
+  set_time_limit(120s)
+  tab = open_with(small_log)
+  tab.click("Imagine those 2 days")
+  tab.type("Replay date", "335")
+  expect text_of(tab, "#side, #totals") == "2 | 13.5 mi in 3 days of riding"
+  tab.type("Replay date", "336")
+  expect text_of(tab, "#side, #could-be, #then") == "3 | Feb 2025"
+  expect text_of(tab, "#story") == "The step to 3, on 1 Feb 2025, took 8 mi in 2 days of riding."
+  expect bars_in(tab, "#bars .long-days") == [(0.0, 7.5), (1.0, 6.0), (2.0, 4.0)]
+  expect bars_in(tab, "#gaps") == [(3.0, 2.0)]
+  expect on_axis(tab, number_of(tab, "#square", "width")) == 3.0
+  tab.click("Back to now")
+  expect text_of(tab, "#side, #could-be, #then") == "4 | 5 imagined"
+}
+
+test "the replay can be paused, and ends in the present" {
+  set_time_limit(120s)
+  tab = open_with(small_log)
+  tab.set_frame_rate(5)
+  tab.click("Replay the years")
+  expect text_of(tab, "#side") == "1"
+  wait(2s)
+  tab.click("Pause")
+  wait(10s)
+  expect text_of(tab, "#side") == "2"
+  tab.click("Go on")
+  wait(1.6s)
+  expect text_of(tab, "#side") == "3"
+  wait(4s)
+  expect text_of(tab, "#side") == "4" and tab.is_visible("Replay the years")
+}
+
+test "making a plan ends a replay" {
+  set_time_limit(120s)
+  tab = open_with(small_log)
+  for button in ["Imagine those 2 days", "Larger target"] {
+    tab.click("Replay the years")
+    tab.click(button)
+    expect text_of(tab, "#side") == "4"
+  }
 }

@@ -21,6 +21,14 @@ hgroup p { margin: 0 }
 .stage { display: grid; grid-template-columns: minmax(0, 1fr); gap: 0.75rem }
 
 main { display: grid; grid-template-columns: minmax(0, 1fr); align-items: start; gap: 1rem }
+.tables {
+  display: grid;
+  grid-column: 1 / -1;
+  grid-template-columns: repeat(auto-fit, minmax(min(28rem, 100%), 1fr));
+  align-items: start;
+  gap: 1rem;
+}
+
 aside { --gap: 1rem }
 
 @media (width >= 62rem) {

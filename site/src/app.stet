@@ -7,6 +7,7 @@ import ./views/headline { Headline }
 import ./views/imagine { Imagine }
 import ./views/log_editor { LogButton }
 import ./views/target { Target }
+import ./views/targets_table { TargetsTable }
 import ./views/timeline { Timeline }
 
 view Page() {
@@ -21,6 +22,7 @@ view Page() {
         <Timeline/>
       </section>
       <aside class="stack"><Target/><Imagine/></aside>
+      <div class="tables"><TargetsTable/></div>
     </main>
     <toasts.ToastList/>
   </div>

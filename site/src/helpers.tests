@@ -55,3 +55,9 @@ pub fn boxes_in(tab: BrowserTab, selector: Str) -> List<Rect> {
 pub fn bars_in(tab: BrowserTab, selector: Str) -> List<(F64, F64)> {
   boxes_in(tab, selector).map(box => (on_axis(tab, box.x), on_axis(tab, box.height)))
 }
+
+pub fn rows_of(tab: BrowserTab, selector: Str) -> List<Text> {
+  columns = tab.count(css("{selector} thead th"))
+  cells = tab.texts(css("{selector} tbody td")).filter(cell => not cell.is_empty())
+  cells.chunks(columns).map(row => row.join(", "))
+}

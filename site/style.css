@@ -5,7 +5,7 @@
 :root {
   --font-heading: "Iowan Old Style", "Palatino Linotype", Georgia, "Liberation Serif", serif;
   --paper: light-dark(#f6f1e7, #16161a);
-  --sheet: light-dark(#fffdf8, #202027);
+  --background: light-dark(#fffdf8, #202027);
 
   /* Each of these means one thing, wherever it's used. */
   --square: light-dark(#ffcb2e, #f0bd28);
@@ -17,13 +17,13 @@
 }
 
 html, body { background: var(--paper) }
-h2 { font-family: var(--font-heading) }
+h2 { margin: 0; font-family: var(--font-heading); font-size: 1.35rem }
 
 .sheet {
   padding: 1.25rem;
   border: 1px solid var(--border);
   border-radius: 14px;
-  background: var(--sheet);
+  background: var(--background);
 }
 
 @media (width < 40rem) {

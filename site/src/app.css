@@ -25,7 +25,6 @@ main { display: grid; grid-template-columns: minmax(0, 1fr); align-items: start;
   display: grid;
   grid-column: 1 / -1;
   grid-template-columns: repeat(auto-fit, minmax(min(28rem, 100%), 1fr));
-  align-items: start;
   gap: 1rem;
 }
 

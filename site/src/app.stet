@@ -6,6 +6,7 @@ import ./views/chart { Chart }
 import ./views/headline { Headline }
 import ./views/imagine { Imagine }
 import ./views/log_editor { LogButton }
+import ./views/log_tables { LogTables }
 import ./views/target { Target }
 import ./views/targets_table { TargetsTable }
 import ./views/timeline { Timeline }
@@ -22,7 +23,7 @@ view Page() {
         <Timeline/>
       </section>
       <aside class="stack"><Target/><Imagine/></aside>
-      <div class="tables"><TargetsTable/></div>
+      <div class="tables"><TargetsTable/><LogTables/></div>
     </main>
     <toasts.ToastList/>
   </div>

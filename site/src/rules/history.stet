@@ -1,4 +1,5 @@
 // How the square grew. Each function here takes the days in calendar order.
+import fields { Fields }
 import time { Date }
 import ./days { Day }
 import ./distance { Distance, Unit }
@@ -9,6 +10,7 @@ pub data Step { side: Int, date: Date, days: Int, distance: Distance }
 
 // `side` is the square's at the end of the year, and `gain` is how much of it the year added.
 pub data Season { key year: Int, days: Int, distance: Distance, side: Int, gain: Int }
+pub Season is Fields
 
 spec fn is_largest(days: [Day], side: Int, unit: Unit) -> Bool {
   supports(days, side, unit) and every larger: Int {

@@ -2,7 +2,7 @@
 .unranked { --short-day: var(--long-day) }
 .callout { fill: none; stroke: var(--muted-foreground) }
 #then { fill: var(--muted-foreground); font: 700 2.25rem var(--font-heading); text-anchor: end }
-stop { stop-color: var(--sheet) }
+stop { stop-color: var(--background) }
 .fade { fill: url(#fade) }
 
 @media (width < 40rem) {

@@ -1,5 +1,4 @@
 header { display: flex; align-items: center; justify-content: space-between }
-h2 { margin: 0; font-size: 1.35rem }
 p { margin: 0 }
 
 ul { max-height: 19rem; margin: 0; padding: 0; overflow-y: auto }

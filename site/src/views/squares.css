@@ -1,5 +1,5 @@
 #square { fill: var(--square) }
-#imagined-square { fill: color-mix(in srgb, var(--imagined) 55%, var(--sheet)) }
+#imagined-square { fill: color-mix(in srgb, var(--imagined) 55%, var(--background)) }
 #gaps { fill: var(--missing); opacity: 0.8 }
 #goal { fill: none; stroke: var(--missing); stroke-width: 1.5; stroke-dasharray: 5 3 }
 text.goal { fill: var(--missing); font-size: 14px; font-weight: 700 }

@@ -1,4 +1,3 @@
-h2 { margin: 0; font-size: 1.35rem }
 h3 { margin: 0 0 0.25rem; font-size: 1em }
 p { display: grid; margin: 0 }
 

@@ -19,16 +19,16 @@ fn row_for(target: Int) -> TargetRow {
 pub view TargetsTable() {
   live rows = List.filled_by(plan.last_target - rider.side, at => row_for(plan.first_target + at))
   live columns = [
-    column("target", "Target", sortable: false),
+    column("target", "Target", sortable: false, width: 64),
     column("logged", "Days so far", sortable: false),
-    column("needed", "More needed", sortable: false, numeric: true),
-    column("still_needed", "As imagined", sortable: false, numeric: true),
+    column("needed", "To go", sortable: false, width: 60),
+    column("still_needed", "As imagined", sortable: false, width: 88),
   ].filter(shown => shown.field != "still_needed" or not plan.imagined_rides.is_empty())
   live table = data_table.table(@rows, row => "{row.target}", @columns, is_paged: false)
 
   <section id="targets" class="sheet stack">
     <h2>"The targets ahead"</h2>
-    <Table table={@table} label="Targets" cards={false} style.max-height="27rem">
+    <Table table={@table} label="Targets" cards={false} style.max-height="29.25rem">
       view cell(row, field) {
         match field {
           "target" => <Aim target={row.target}/>

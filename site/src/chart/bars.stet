@@ -47,6 +47,13 @@ pub fn caps(bars: [Bar], rides: [Ride]) -> List<Rect> {
   })
 }
 
+// Finds the bar at a pointer. A thin one only has to be within a few pixels.
+pub fn bar_at(bars: [Bar], x: F64) -> Int? {
+  misses = bars.map(bar => max(bar.box.x - x, x - bar.box.x - bar.box.width))
+  least = try misses.min()
+  if least <= 6.0 { misses.find(least) } else { none }
+}
+
 // Thousands of boxes move smoothly as one path, which they wouldn't as elements of their own.
 pub fn outline(boxes: [Rect]) -> Text {
   var path = ""

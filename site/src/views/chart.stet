@@ -1,5 +1,5 @@
 // The staircase, with its square.
-import ../chart/bars { marching_bars }
+import ../chart/bars { Bar, bar_at, marching_bars, outline }
 import ../chart/frame { Frame, square_frame, whole_frame }
 import ../chart/motion { ease }
 import ../chart/span { span_of }
@@ -9,6 +9,7 @@ import ../state/replay
 import ../state/rider
 import ../state/scene
 import ./axes { DateAxis, DistanceAxis, RankAxis }
+import ./caption { Caption }
 import ./close_up { CloseUp, close_up_height, close_up_width }
 import ./day_bars { Caps, DayBars }
 import ./measured { measured }
@@ -32,35 +33,51 @@ pub view Chart() {
   live span = span_of(plan.calendar)
   live bars = marching_bars(scene.stairs, @frame, @span, march.progress)
 
-  <svg
-    id="chart"
-    role="img"
-    aria-label="A bar for each day, and a square of {scene.logged_side} beneath them"
-  >
-    <g transform="translate({left_margin} {top_margin})">
-      <DistanceAxis frame={@frame} unit={rider.unit}/>
-      if march.progress < 0.5 {
-        <DateAxis id="date-axis" span={@span} width={@width} y={@height}/>
-      } else {
-        <RankAxis frame={@frame}/>
-      }
-      // An inner svg cuts off whatever is outside the plot.
-      <svg width={@width} height={@height}>
-        <g id="bars" class.unranked={march.progress < 1.5}>
-          <DayBars bars={@bars} imagined={scene.imagined_rides} long={max(scene.side, 1)}/>
-        </g>
-        <Fade width={@width}/>
-        <Square frame={@frame}/>
-        // Imagined rides show faintly through the square.
-        <g opacity="0.35"><Caps bars={@bars} imagined={scene.imagined_rides}/></g>
-        if march.is_at_square { <Goal frame={@frame}/> }
-      </svg>
-      if replay.date is some(date) {
-        <text id="then" x={@width} y="28">{show_month(date)}</text>
-      } else if march.is_at_square and close_up.is_useful {
-        <Inset frame={@frame}/>
-      }
+  var pointer_x: F64? = none
+  live pointed = if @pointer_x is some(x) { bar_at(@bars, x - left_margin) } else { none }
+
+  <div class="chart">
+    <svg
+      id="chart"
+      role="img"
+      aria-label="A bar for each day, and a square of {scene.logged_side} beneath them"
+      on.pointermove={@pointer_x = event.x}
+      on.click={@pointer_x = event.x}
+      on.pointerleave={@pointer_x = none}
+    >
+      <g transform="translate({left_margin} {top_margin})">
+        <DistanceAxis frame={@frame} unit={rider.unit}/>
+        if march.progress < 0.5 {
+          <DateAxis id="date-axis" span={@span} width={@width} y={@height}/>
+        } else {
+          <RankAxis frame={@frame}/>
+        }
+        <Plot frame={@frame} bars={@bars} pointed={@pointed}/>
+        if replay.date is some(date) {
+          <text id="then" x={@width} y="28">{show_month(date)}</text>
+        } else if march.is_at_square and close_up.is_useful {
+          <Inset frame={@frame}/>
+        }
+      </g>
+    </svg>
+    <Caption rank={@pointed}/>
+  </div>
+}
+
+// This is an svg of its own, so that it cuts off whatever is outside the frame.
+view Plot(frame: Frame, bars: List<Bar>, pointed: Int?) {
+  <svg width={frame.width} height={frame.height}>
+    <g id="bars" class.unranked={march.progress < 1.5}>
+      <DayBars bars={bars} imagined={scene.imagined_rides} long={max(scene.side, 1)}/>
     </g>
+    <Fade width={frame.width}/>
+    <Square frame={frame}/>
+    // Imagined rides show faintly through the square.
+    <g opacity="0.35"><Caps bars={bars} imagined={scene.imagined_rides}/></g>
+    if march.is_at_square { <Goal frame={frame}/> }
+    if pointed is some(rank) and bars.get(rank) is some(bar) {
+      <path class="pointed" d={outline([bar.box])}/>
+    }
   </svg>
 }
 

@@ -1,4 +1,4 @@
-import test_tabs { BrowserTab, open_tab, wait }
+import test_tabs { BrowserTab, css, open_tab, wait }
 import ../helpers { bars_in, boxes_in, number_of, on_axis, open_with, small_log, text_of }
 
 with test_tabs
@@ -63,4 +63,17 @@ test "a march can be turned back halfway" {
   tab.click("By date")
   wait(8s)
   expect boxes_in(tab, "#bars .long-days") == start
+}
+
+test "pointing at a bar names its day" {
+  set_time_limit(120s)
+  tab = open_with(small_log)
+  tab.click("Top up 2 Mar 2024")
+  boxes = boxes_in(tab, "#bars .long-days")
+  tab.point_at(css("#chart"), left_margin + boxes[2].x + 3.0, 200.0)
+  expect text_of(tab, "#caption") == "No. 3: 6 mi on 1 Feb 2025, in 2 rides"
+  tab.point_at(css("#chart"), left_margin + boxes[3].x + 3.0, 200.0)
+  expect text_of(tab, "#caption") == "No. 4: 5 mi on 2 Mar 2024, partly imagined"
+  tab.point_at(css("#chart"), 700.0, 200.0)
+  expect text_of(tab, "#caption span") == "4+ mi | shorter | missing | imagined"
 }

@@ -42,8 +42,8 @@ pub view Chart() {
       role="img"
       aria-label="A bar for each day, and a square of {scene.logged_side} beneath them"
       on.pointermove={@pointer_x = event.x}
-      on.click={@pointer_x = event.x}
-      on.pointerleave={@pointer_x = none}
+      on.pointerdown={@pointer_x = event.x}
+      on.pointerleave={if not event.touch { @pointer_x = none }}
     >
       <g transform="translate({left_margin} {top_margin})">
         <DistanceAxis frame={@frame} unit={rider.unit}/>

@@ -77,3 +77,11 @@ test "pointing at a bar names its day" {
   tab.point_at(css("#chart"), 700.0, 200.0)
   expect text_of(tab, "#caption span") == "4+ mi | shorter | missing | imagined"
 }
+
+test "a tapped bar stays named once the finger lifts" {
+  set_time_limit(120s)
+  tab = open_with(small_log)
+  tab.finger_down(css("#chart"), left_margin + 5.0, 200.0)
+  tab.finger_up()
+  expect text_of(tab, "#caption") == "No. 1: 9 mi on 4 Apr 2026"
+}

@@ -30,6 +30,7 @@ fn read_line(line: Str, usual: Measure, order: DateOrder) -> Ride fails Problem 
     return Ride { date, distance: read_distance(cells[1], measure) }
   }
 
-  figure = after.strip_prefix(": ") else after.strip_prefix("- ") else after
+  figure_and_notes = after.strip_prefix(": ") else after.strip_prefix("- ") else after
+  (figure, _) = figure_and_notes.cut_text(", ")
   Ride { date, distance: read_distance(figure, usual) }
 }

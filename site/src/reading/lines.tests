@@ -5,6 +5,7 @@ test "a line can be laid out in several ways" {
   line = each(
     "2024-05-18 62.5",
     "2024-05-18 62,5",
+    "2024-05-18 62.5 mi, into the wind",
     "2024-05-18, 62.5, over the moor",
     "2024-05-18T07:30:00Z\t62.5",
     "18/05/2024;62,5",

@@ -26,7 +26,8 @@ pub fn gaps(stairs: Staircase, target: Size, frame: Frame) -> List<Rect> {
 
 // The bars on their way from their dates, at 0, to their ranks, at 1. The longest sets off first.
 pub fn marching_bars(stairs: Staircase, frame: Frame, span: Span, progress: F64) -> List<Bar> {
-  var bars = ranked_bars(stairs, frame)
+  // Close in on the square, most of a long log is off the right edge, and needn't be drawn.
+  var bars = ranked_bars(stairs, frame).filter(bar => bar.box.x < frame.width)
   day_width = max(frame.width / F64(span.days()) * 0.9, 1.25)
   for rank, edit bar in bars {
     amount = ease(2.0 * progress - F64(rank) / F64(stairs.days.size))

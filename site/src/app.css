@@ -33,3 +33,5 @@ aside { --gap: 1rem }
 @media (width >= 62rem) {
   main { grid-template-columns: minmax(0, 1fr) 23.5rem }
 }
+
+footer { text-align: center }

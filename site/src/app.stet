@@ -25,6 +25,10 @@ view Page() {
       <aside class="stack"><Target/><Imagine/></aside>
       <div class="tables"><TargetsTable/><LogTables/></div>
     </main>
+    <footer class="muted">
+      "Rides on the same date count as one day, and nothing is rounded up: 68.99 isn’t 69. "
+      "The astronomer Arthur Eddington, whose idea this was, reached 84 in miles."
+    </footer>
     <toasts.ToastList/>
   </div>
 }

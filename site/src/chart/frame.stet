@@ -41,7 +41,7 @@ pub fn square_frame(width: F64, height: F64, stairs: Staircase, reach: Int) -> F
   side = stairs.side()
   long_day = length_at(stairs, side / 12)
   room = 1.15 * F64(max(reach, side + 1))
-  top = max(max(room, 1.6 * F64(side)), min(1.05 * long_day, 20.0 * F64(side)))
+  top = max(max(room, 1.6 * F64(side)), min(1.05 * long_day, 4.0 * F64(side)))
   scale = min(height / top, width / room)
   Frame { width, height, days: width / scale, top: height / scale }
 }

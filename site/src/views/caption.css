@@ -1,6 +1,6 @@
 #caption {
   position: absolute;
-  inset: -4px 0 auto 34px;
+  inset: -2px 0 auto 34px;
   display: flex;
   gap: 0.75rem;
   margin: 0;

@@ -84,14 +84,16 @@ view Plot(frame: Frame, bars: List<Bar>, pointed: Int?) {
 // The close-up goes in the empty space above the short days, with a line to what it shows.
 view Inset(frame: Frame) {
   live goal = frame.square(F64(plan.target))
-  live left = frame.width - close_up_width
+  live width = min(close_up_width, frame.width - @goal.width - 48.0)
+  live height = close_up_height * @width / close_up_width
+  live left = frame.width - @width
 
-  if @left < @goal.width + 40.0 { return }
+  if @width < 240.0 { return }
   <g class="callout">
     <circle cx={@goal.width} cy={@goal.y} r="12"/>
-    <line x1={@goal.width + 12.0} y1={@goal.y} x2={@left} y2={close_up_height}/>
+    <line x1={@goal.width + 12.0} y1={@goal.y} x2={@left} y2={@height}/>
   </g>
-  <CloseUp id="close-up" x={@left} width={close_up_width} height={close_up_height}/>
+  <CloseUp id="close-up" x={@left} width={@width} height={@height}/>
 }
 
 // A bar that runs off the top fades out, so that it doesn't seem to end there.

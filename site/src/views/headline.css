@@ -1,4 +1,5 @@
-.headline { display: flex; align-items: center; gap: 1rem }
+/* The width doesn't follow the text, or a replay would make the header wrap and unwrap. */
+.headline { display: flex; flex: 1 1 28rem; align-items: center; gap: 1rem }
 
 strong {
   display: grid;

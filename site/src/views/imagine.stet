@@ -20,7 +20,10 @@ pub view Imagine() {
     </header>
     <RideForm/>
     if @helps.is_empty() {
-      <p class="muted">"Imagined rides show in green, and never change your log."</p>
+      <p class="muted">
+        "Imagined rides show in green, and never change your log. "
+        "One with no date goes on your next free Saturday."
+      </p>
     } else {
       <ul id="imagined">
         for at, help in reverse @helps key at {

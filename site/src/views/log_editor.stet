@@ -88,7 +88,8 @@ view Source() {
   <DropZone class="stack" on.files={open_file(value)}>
     <p class="muted">
       "Paste a date and a distance on each line, columns from a spreadsheet, or a CSV export "
-      "from Strava or Garmin. Your log never leaves this browser."
+      "from Strava or Garmin. Dates count as they’re written, which for Strava is in UTC. "
+      "Your log never leaves this browser."
     </p>
     <textarea
       aria-label="Rides"

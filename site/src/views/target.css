@@ -6,7 +6,7 @@ p { display: grid; margin: 0 }
 
 #needed { font-size: 1.1rem }
 #needed strong, .short { color: var(--missing) }
-#needed .reached { color: var(--imagined) }
+#needed .reached, .imagined { color: var(--imagined) }
 
 ul {
   display: grid;

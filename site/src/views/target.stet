@@ -77,7 +77,7 @@ view NearMisses(most: Size) {
     <ul id="misses">
       for day in @misses key day.date {
         extra = top_up(day, plan.target, rider.unit)
-        <li>
+        <li class.imagined={plan.imagined_rides.any(ride => ride.date == day.date)}>
           <span>{show_date(day.date)}</span>
           <span>{rider.unit.show(day.distance)}</span>
           <span class="short">"{rider.unit.show(extra.distance)} short"</span>

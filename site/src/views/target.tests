@@ -53,6 +53,7 @@ test "imagining the days that are needed makes the square exactly that large" {
   // Those days do nothing for the next target.
   tab.click("Larger target")
   expect text_of(tab, "#needed") == "7 more days of at least 8 miles"
+  expect text_of(tab, "#misses .imagined .short") == "1 mi short | 1 mi short | 1 mi short"
 }
 
 test "topping up a near miss makes that day qualify" {

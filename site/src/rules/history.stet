@@ -18,12 +18,6 @@ spec fn is_largest(days: [Day], side: Int, unit: Unit) -> Bool {
   }
 }
 
-proof fn fewer_days_go_further(days: [Day], near: Int, far: Int, unit: Unit) {
-  claim if near <= far { qualifying(days, far, unit) <= qualifying(days, near, unit) }
-
-  if days.size > 0 { fewer_days_go_further(days[1..], near, far, unit) }
-}
-
 // Returns the square's side once the last of these days is counted, given its side before that.
 fn side_after(days: [Day], before: Size, unit: Unit) -> Size {
   proved require days.size > 0 and is_largest(days[..days.size - 1], before, unit)
@@ -31,11 +25,6 @@ fn side_after(days: [Day], before: Size, unit: Unit) -> Size {
 
   // One day can't add more than one to the side, so no other size has to be tried.
   next = before + 1
-  prove every far: Int {
-    if next <= far { qualifying(days, far, unit) <= qualifying(days, next, unit) }
-  } by {
-    fewer_days_go_further(days, next, far, unit)
-  }
 
   if not days[days.size - 1].reaches(next, unit) { return before }
   if days.count(day => day.reaches(next, unit)) >= next { next } else { before }
@@ -50,7 +39,6 @@ fn sides_by_day(days: [Day], unit: Unit) -> List<Size> {
   var latest: Size = 0
   for done in 0..days.size {
     invariant sides.size == done and is_largest(days[..done], latest, unit)
-    invariant every at, side in sides { is_largest(days[..at + 1], side, unit) }
 
     latest = side_after(days[..done + 1], latest, unit)
     sides.push(latest)

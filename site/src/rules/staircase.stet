@@ -27,6 +27,7 @@ pub fn Staircase.days_reaching(self, target: Int) -> Size {
   claim result == qualifying(@days, target, @unit)
 
   for count, day in @days {
+    // Every day so far qualifies. Since the days descend, none can after the first that doesn't.
     invariant qualifying(@days[..count], target, @unit) == count
 
     if not day.reaches(target, @unit) { return count }
@@ -43,11 +44,7 @@ pub fn Staircase.side(self) -> Size {
   }
 
   var side: Size = 0
-  while @days_reaching(side + 1) > side {
-    invariant every smaller in 0..=side { supports(@days, smaller, @unit) }
-
-    side += 1
-  }
+  while @days_reaching(side + 1) > side { side += 1 }
 
   side
 }

@@ -12,6 +12,9 @@ test "the close-up shows the days on either side of the corner, with their gaps 
   expect (one_and_a_half.height / half.height - 3.0).abs() < 0.01
   expect half.y > 0.0 and one_and_a_half.y + one_and_a_half.height < close_up_height
 
+  tab.click("Top up 1 Jun 2024")
+  expect boxes_in(tab, "#close-up .gaps").size == 1
+
   tab.type("Target", "40")
   expect text_of(tab, "#close-up .figure") == ""
 }

@@ -33,6 +33,9 @@ test "two imagined rides on one date are one day" {
   add(tab, "2.5", "2030-01-01")
   expect text_of(tab, "#imagined small")
     == "Takes that day to 5 mi. Helps target 5. | Helps no target."
+  tab.type("Date (optional)", "2030-01-01")
+  tab.type("Distance", "1")
+  expect text_of(tab, "#preview") == "1 Jan 2030: Takes that day to 6 mi. Helps target 6."
 }
 
 test "the form explains an entry before it's added, and adds it only once" {

@@ -73,3 +73,13 @@ test "the chart makes room for a distant target" {
   tab.type("Target", "29")
   expect number_of(tab, "#goal", "y") > 0.0 and tab.is_disabled("Larger target")
 }
+
+test "only the days that are still missing are drawn and imagined, each on a date of its own" {
+  set_time_limit(120s)
+  tab = open_with(small_log)
+  tab.type("Distance", "8")
+  tab.click("Add")
+  expect bars_in(tab, "#gaps") == [(4.0, 0.0)]
+  tab.click("Imagine that day")
+  expect text_of(tab, "#imagined small") == "Helps target 5. | Helps targets 5 to 8."
+}

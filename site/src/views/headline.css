@@ -13,6 +13,8 @@ strong {
   font-variant-numeric: lining-nums;
 }
 
+.long { font-size: 1.9rem }
+
 #could-be {
   flex: none;
   align-content: center;

@@ -4,7 +4,7 @@ import ./words { count_days }
 
 pub view Headline() {
   <div class="headline">
-    <strong id="side">"{scene.logged_side}"</strong>
+    <strong id="side" class.long={scene.logged_side >= 100}>"{scene.logged_side}"</strong>
     <div>
       <h2 id="meaning">
         "{count_days(scene.logged_side)} of at least {rider.unit.spell(scene.logged_side)}"

@@ -58,6 +58,18 @@ pub fn Staircase.days_needed(self, target: Size) -> Size {
 
 // The longest days that fall short of a target, closest first.
 pub fn Staircase.near_misses(self, target: Int, most: Size) -> List<Day> {
+  claim result.size == min(most, @days.size - qualifying(@days, target, @unit))
+  claim every miss in result { @days.has(miss) and miss.distance < target * @unit.ticks }
+  claim every i in 1..result.size { result[i - 1].distance >= result[i].distance }
+
+  // No day is listed twice, and none that's left out came closer than one that's listed.
+  claim every miss in result { result.count_of(miss) <= @days.count_of(miss) }
+  claim every day in @days {
+    if day.distance < target * @unit.ticks and not result.has(day) {
+      every miss in result { miss.distance >= day.distance }
+    }
+  }
+
   first = @days_reaching(target)
   @days[first..min(first + most, @days.size)]
 }

@@ -24,6 +24,12 @@ test "each target needs its own number of days" {
   expect staircase.near_misses(1, 2).is_empty()
 }
 
+test "a day of just the target's length is no near miss, and tied misses stay in date order" {
+  days = days_of([4.0, 5.0, 4.999, 4.0, 0.0])
+  expect Staircase(days, :miles).near_misses(5, 9) == [days[2], days[0], days[3], days[4]]
+  expect Staircase(days, :miles).near_misses(5, 0).is_empty()
+}
+
 test "the square matches a count of every possible side" (tenths: List<u8>) {
   var expected = 0
   for side in 1..=tenths.size {

@@ -20,6 +20,15 @@ pub spec fn total_on(rides: [Ride], date: Date) -> Int {
   rides.sum(ride => if ride.date == date { ride.distance } else { 0 })
 }
 
+// How many dates have rides that add up to `least` or more, where that's above zero. Each is
+// counted at the ride that takes it there.
+pub spec fn dates_reaching(rides: [Ride], least: Int) -> Int {
+  ride = rides.last() else return 0
+  earlier = rides[..rides.size - 1]
+  already = total_on(earlier, ride.date)
+  dates_reaching(earlier, least) + Int(already < least <= already + ride.distance)
+}
+
 // Returns one day for each date that has a ride, in calendar order.
 pub fn add_up(rides: [Ride]) -> List<Day> {
   claim every day in result { day.distance == total_on(rides, day.date) }
@@ -34,6 +43,11 @@ pub fn add_up(rides: [Ride]) -> List<Day> {
   }
 
   claim every i in 1..result.size { result[i - 1].date < result[i].date }
+
+  // This lets a rule about rides speak for the days that are ranked.
+  claim every least: Int {
+    if least > 0 { result.count(day => day.distance >= least) == dates_reaching(rides, least) }
+  } by { each_date_counts_once(result, rides, least) }
 
   totals = totals_by_date(rides)
   dates = totals.keys().sorted()
@@ -59,4 +73,29 @@ fn totals_by_date(rides: [Ride]) -> Map<Date, Distance> {
   }
 
   totals
+}
+
+proof fn each_date_counts_once(days: [Day], rides: [Ride], least: Int) {
+  require every later in 0..days.size {
+    every earlier in 0..later { days[earlier].date != days[later].date }
+  }
+  require every ride in rides {
+    any day in days { day.date == ride.date }
+  }
+  claim if least > 0 {
+    days.count(day => total_on(rides, day.date) >= least) == dates_reaching(rides, least)
+  }
+
+  ride = rides.last() else return
+  earlier = rides[..rides.size - 1]
+  each_date_counts_once(days, earlier, least)
+
+  // The last ride changes just the day that has its date.
+  at = days.find_where(day => day.date == ride.date) else return
+  count_differs_at(
+    days,
+    at,
+    day => total_on(rides, day.date) >= least,
+    day => total_on(earlier, day.date) >= least,
+  )
 }

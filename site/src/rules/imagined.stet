@@ -1,7 +1,8 @@
 // What an imagined ride would do for the square.
 import time { Date }
-import ./days { Day, Ride, total_on }
+import ./days { Day, Ride, add_up, dates_reaching, total_on }
 import ./distance { Distance, Unit }
+import ./staircase { qualifying }
 
 // A ride gives one more qualifying day to each target from `first` to `last`, if there are any.
 // `already` is the distance that its date had without it.
@@ -29,8 +30,51 @@ pub fn help_from(ride: Ride, earlier: [Ride], side: Size, unit: Unit) -> Help {
   }
 }
 
+// Each imagined ride comes after all the logged ones, and after those that were imagined before it.
 pub fn help_from_each(imagined: [Ride], logged: [Ride], side: Size, unit: Unit) -> List<Help> {
+  claim result.size == imagined.size
+  claim every at, help in result {
+    ride = imagined[at]
+    already = total_on(logged, ride.date) + total_on(imagined[..at], ride.date)
+    help.already == already and every target: Int {
+      help.covers(target)
+        == (target > side and already < target * unit.ticks <= already + ride.distance)
+    }
+  }
+
   List.filled_by(imagined.size, at => help_from(imagined[at], logged + imagined[..at], side, unit))
+}
+
+// The list promises a target as many days as it really gains, even if rides share a date.
+pub proof fn help_adds_up(
+  imagined: [Ride],
+  logged: [Ride],
+  all: [Ride],
+  side: Size,
+  target: Int,
+  unit: Unit,
+) {
+  require identical(all, logged + imagined) and target > side
+  claim help_from_each(imagined, logged, side, unit).count(help => help.covers(target))
+    == qualifying(add_up(all), target, unit) - qualifying(add_up(logged), target, unit)
+
+  helps = help_from_each(imagined, logged, side, unit)
+  credits_add_up(helps, imagined, logged, target, target * unit.ticks)
+}
+
+proof fn credits_add_up(helps: [Help], imagined: [Ride], logged: [Ride], target: Int, least: Int) {
+  require helps.size == imagined.size
+  require every at, ride in imagined {
+    already = total_on(logged, ride.date) + total_on(imagined[..at], ride.date)
+    helps[at].covers(target) == (already < least <= already + ride.distance)
+  }
+
+  claim helps.count(help => help.covers(target))
+    == dates_reaching(logged + imagined, least) - dates_reaching(logged, least)
+
+  if imagined.is_empty() { return }
+  last = imagined.size - 1
+  credits_add_up(helps[..last], imagined[..last], logged, target, least)
 }
 
 // The shortest extra ride that would have made this day qualify, in whole hundredths of the unit.

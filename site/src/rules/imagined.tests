@@ -35,3 +35,12 @@ test "a ride helps just the future targets that it gives another day" (
     expect before.days_needed(target) - after.days_needed(target) == Int(help.covers(target))
   }
 }
+
+test "imagined rides on one date share out its targets, after the logged ones" {
+  imagined = [ride("2027-01-08", 2.0), ride("2027-01-09", 6.0), ride("2027-01-08", 0.5)]
+  expect help_from_each(imagined, [ride("2027-01-08", 4.5)], 1, :miles) == [
+    Help { already: miles(4.5), first: 5, last: 6 },
+    Help { already: 0, first: 2, last: 6 },
+    Help { already: miles(6.5), first: 7, last: 7 },
+  ]
+}

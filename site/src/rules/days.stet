@@ -23,6 +23,8 @@ pub spec fn total_on(rides: [Ride], date: Date) -> Int {
 // How many dates have rides that add up to `least` or more, where that's above zero. Each is
 // counted at the ride that takes it there.
 pub spec fn dates_reaching(rides: [Ride], least: Int) -> Int {
+  claim result >= 0
+
   ride = rides.last() else return 0
   earlier = rides[..rides.size - 1]
   already = total_on(earlier, ride.date)

@@ -2,7 +2,7 @@
 import time { Date }
 import ./days { Day, Ride, add_up, dates_reaching, total_on }
 import ./distance { Distance, Unit }
-import ./staircase { qualifying }
+import ./staircase { Staircase, counted_from_days, qualifying }
 
 // A ride gives one more qualifying day to each target from `first` to `last`, if there are any.
 // `already` is the distance that its date had without it.
@@ -91,14 +91,113 @@ pub fn top_up(day: Day, target: Int, unit: Unit) -> Ride {
   Ride { date: day.date, distance: short.ceil_div(hundredth) * hundredth }
 }
 
+spec fn is_free(rides: [Ride], date: Date) -> Bool {
+  every ride in rides { ride.date != date }
+}
+
+spec fn is_free_saturday(rides: [Ride], date: Date) -> Bool {
+  date.weekday() == 6 and is_free(rides, date)
+}
+
 // The next Saturdays after today that have no ride, so that a ride on each is a day of its own.
 pub fn free_saturdays(rides: [Ride], today: Date, count: Size) -> List<Date> {
+  claim result.size == count
+  claim every date in result { date > today and is_free_saturday(rides, date) }
+  claim every later in 0..result.size {
+    every earlier in 0..later { result[earlier] < result[later] }
+  }
+
+  // No free Saturday is passed over.
+  claim every other: Date {
+    if other > today and is_free_saturday(rides, other) {
+      result.has(other) or every date in result { date < other }
+    }
+  }
+
   taken = Set.of(rides.map(ride => ride.date))
   var found = List<Date>(), date = today
   while found.size < count {
+    invariant found.size <= count and date >= today
+    invariant every earlier in found {
+      today < earlier <= date and is_free_saturday(rides, earlier)
+    }
+
+    invariant every later in 0..found.size {
+      every earlier in 0..later { found[earlier] < found[later] }
+    }
+
+    invariant every other: Date {
+      if today < other <= date and is_free_saturday(rides, other) { found.has(other) }
+    }
+
     date = date.plus_days(1) else panic("no log fills every Saturday until the year 9999")
     if date.weekday() == 6 and not taken.has(date) { found.push(date) }
   }
 
   found
+}
+
+// The rides that "Imagine those days" adds, which are one for each day that the target needs.
+pub fn rides_needed(rides: [Ride], target: Size, unit: Unit, today: Date) -> List<Ride> {
+  claim result.size == Staircase(add_up(rides), unit).days_needed(target)
+  claim every ride in result {
+    ride.distance == target * unit.ticks and is_free(rides, ride.date)
+  }
+
+  claim every later in 0..result.size {
+    every earlier in 0..later { result[earlier].date < result[later].date }
+  }
+
+  needed = Staircase(add_up(rides), unit).days_needed(target)
+  free_saturdays(rides, today, needed).map(date => Ride { date, distance: target * unit.ticks })
+}
+
+// Adding those rides gives the rider her square.
+pub proof fn needed_rides_are_enough(
+  rides: [Ride],
+  all: [Ride],
+  target: Size,
+  unit: Unit,
+  today: Date,
+) {
+  require identical(all, rides + rides_needed(rides, target, unit, today))
+  claim Staircase(add_up(all), unit).side() >= target
+
+  counted_from_days(add_up(rides), target, unit)
+  counted_from_days(add_up(all), target, unit)
+  each_is_a_new_day(rides, rides_needed(rides, target, unit, today), target * unit.ticks)
+}
+
+// No fewer rides would, however long they were and whatever their dates.
+pub proof fn fewer_rides_are_not(
+  rides: [Ride],
+  more: [Ride],
+  all: [Ride],
+  target: Size,
+  unit: Unit,
+) {
+  require identical(all, rides + more)
+  require more.size < Staircase(add_up(rides), unit).days_needed(target)
+  claim Staircase(add_up(all), unit).side() < target
+
+  counted_from_days(add_up(rides), target, unit)
+  counted_from_days(add_up(all), target, unit)
+  each_is_one_day_at_most(rides, more, target * unit.ticks)
+}
+
+proof fn each_is_a_new_day(rides: [Ride], more: [Ride], least: Int) {
+  require every ride in more { ride.distance >= least > 0 and is_free(rides, ride.date) }
+  require every later in 0..more.size {
+    every earlier in 0..later { more[earlier].date != more[later].date }
+  }
+
+  claim dates_reaching(rides + more, least) == dates_reaching(rides, least) + more.size
+
+  if not more.is_empty() { each_is_a_new_day(rides, more[..more.size - 1], least) }
+}
+
+proof fn each_is_one_day_at_most(rides: [Ride], more: [Ride], least: Int) {
+  claim dates_reaching(rides + more, least) <= dates_reaching(rides, least) + more.size
+
+  if not more.is_empty() { each_is_one_day_at_most(rides, more[..more.size - 1], least) }
 }

@@ -44,3 +44,10 @@ test "imagined rides on one date share out its targets, after the logged ones" {
     Help { already: miles(6.5), first: 7, last: 7 },
   ]
 }
+
+test "the rides that a target needs go on Saturdays that have none, however short" {
+  rides = [ride("2027-01-16", 0.0), ride("2027-01-02", 3.0), ride("2027-01-30", 2.5)]
+  expect rides_needed(rides, 3, :miles, date("2027-01-08"))
+    == [ride("2027-01-09", 3.0), ride("2027-01-23", 3.0)]
+  expect rides_needed(rides, 2, :miles, date("2027-01-08")).is_empty()
+}

@@ -74,9 +74,20 @@ pub fn Staircase.near_misses(self, target: Int, most: Size) -> List<Day> {
   @days[first..min(first + most, @days.size)]
 }
 
+// Ranking the days changes no answer, so the rules can be read off the days as they're given.
+pub proof fn counted_from_days(days: [Day], target: Size, unit: Unit) {
+  claim (Staircase(days, unit).side() >= target) == supports(days, target, unit)
+  claim Staircase(days, unit).days_needed(target) == max(0, target - qualifying(days, target, unit))
+
+  prove qualifying(Staircase(days, unit).days, target, unit) == qualifying(days, target, unit)
+}
+
 // A rider who does what a target asks gets her square, and one who does less doesn't.
 pub proof fn days_needed_is_exact(days: [Day], unit: Unit, target: Size, more: [Day], all: [Day]) {
   require identical(all, days + more)
   claim (Staircase(all, unit).side() >= target)
     == (qualifying(more, target, unit) >= Staircase(days, unit).days_needed(target))
+
+  counted_from_days(days, target, unit)
+  counted_from_days(all, target, unit)
 }

@@ -4,7 +4,7 @@ import storage
 import time { Date }
 import ../rules/days { Ride, add_up }
 import ../rules/distance { Unit }
-import ../rules/imagined { free_saturdays }
+import ../rules/imagined { free_saturdays, rides_needed }
 import ../rules/staircase { Staircase }
 import ./rider
 
@@ -37,10 +37,7 @@ pub fn saturdays(count: Size) -> List<Date> { free_saturdays(@rides, @today, cou
 pub fn imagine(more: [Ride]) { @saved.change(all => all.extend(more)) }
 
 // Imagines just the days that the target still needs.
-pub fn imagine_needed() {
-  distance = @target * rider.unit.ticks
-  imagine(saturdays(@stairs.days_needed(@target)).map(date => Ride { date, distance }))
-}
+pub fn imagine_needed() { imagine(rides_needed(@rides, @target, rider.unit, @today)) }
 
 // Rides are found by value, since another tab may have moved them in the list.
 pub fn forget(unwanted: [Ride]) {

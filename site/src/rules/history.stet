@@ -3,7 +3,7 @@ import fields { Fields }
 import time { Date }
 import ./days { Day }
 import ./distance { Distance, Unit }
-import ./staircase { qualifying, supports }
+import ./staircase { Staircase, counted_from_days, qualifying, supports }
 
 // The square first had this side on this date, after this much riding since the step before.
 pub data Step { side: Int, date: Date, days: Int, distance: Distance }
@@ -47,9 +47,35 @@ fn sides_by_day(days: [Day], unit: Unit) -> List<Size> {
   sides
 }
 
+// How many days of riding these steps took in all.
+spec fn days_in(taken: [Step]) -> Int { taken.sum(step => step.days) }
+
+// The step was taken on the last of the first `end` days, and counts the riding from `start` on.
+spec fn is_step(step: Step, days: [Day], start: Int, end: Int, unit: Unit) -> Bool {
+  0 <= start < end <= days.size
+    and step.date == days[end - 1].date
+    and step.distance == days[start..end].sum(day => day.distance)
+    and supports(days[..end], step.side, unit)
+    and not supports(days[..end - 1], step.side, unit)
+}
+
+// Returns a step for each side from 1 up to the square's.
 pub fn steps(days: [Day], unit: Unit) -> List<Step> {
+  claim is_largest(days, result.size, unit)
+  claim every at, step in result {
+    start = days_in(result[..at])
+    step.side == at + 1 and is_step(step, days, start, start + step.days, unit)
+  }
+
   var found = List<Step>(), since = 0
   for at, side in sides_by_day(days, unit) {
+    invariant since == days_in(found) and 0 <= since <= at
+    invariant is_largest(days[..at], found.size, unit)
+    invariant every i, step in found {
+      start = days_in(found[..i])
+      step.side == i + 1 and is_step(step, days, start, start + step.days, unit)
+    }
+
     if side == found.size { continue }
     effort = days[since..at + 1]
     distance = effort.sum(day => day.distance)
@@ -58,6 +84,15 @@ pub fn steps(days: [Day], unit: Unit) -> List<Step> {
   }
 
   found
+}
+
+// So the timeline can take the steps up to any side that the staircase has.
+pub proof fn steps_end_at_the_square(days: [Day], unit: Unit) {
+  claim steps(days, unit).size == Staircase(days, unit).side()
+
+  side = steps(days, unit).size
+  counted_from_days(days, side, unit)
+  counted_from_days(days, side + 1, unit)
 }
 
 // Sums up each year that has a ride.

@@ -1,4 +1,4 @@
-import test_tabs { wait }
+import test_tabs { css, wait }
 import ../helpers { bars_in, boxes_in, number_of, on_axis, open_with, small_log, text_of }
 
 with test_tabs
@@ -62,4 +62,15 @@ test "making a plan ends a replay" {
     tab.click(button)
     expect text_of(tab, "#side") == "4"
   }
+}
+
+test "the story splits an odd square unevenly, and has nothing to say of the smallest" {
+  set_time_limit(120s)
+  tab = open_with("2024-01-01 9\n2024-01-02 0.5\n2024-01-03 4\n2024-01-04 3\n2024-01-05 1")
+  expect text_of(tab, "#side, #story")
+    == "3 | Reaching 1 took 9 mi of riding. Going on to 3 took 7.5 mi more."
+  tab.click("Edit your log")
+  tab.type("Rides", "2024-01-01 9")
+  tab.click("Build my staircase")
+  expect text_of(tab, "#side") == "1" and not tab.has_text(css(".timeline"), "Reaching")
 }

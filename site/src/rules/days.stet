@@ -31,6 +31,14 @@ pub spec fn dates_reaching(rides: [Ride], least: Int) -> Int {
   dates_reaching(earlier, least) + Int(already < least <= already + ride.distance)
 }
 
+pub fn is_in_calendar_order(days: [Day]) -> Bool {
+  claim result == every later in 0..days.size {
+    every earlier in 0..later { days[earlier].date < days[later].date }
+  }
+
+  every i in 1..days.size { days[i - 1].date < days[i].date }
+}
+
 // Returns one day for each date that has a ride, in calendar order.
 pub fn add_up(rides: [Ride]) -> List<Day> {
   claim every day in result { day.distance == total_on(rides, day.date) }
@@ -44,7 +52,7 @@ pub fn add_up(rides: [Ride]) -> List<Day> {
     any ride in rides { ride.date == day.date }
   }
 
-  claim every i in 1..result.size { result[i - 1].date < result[i].date }
+  claim is_in_calendar_order(result)
 
   // This lets a rule about rides speak for the days that are ranked.
   claim every least: Int {
@@ -78,9 +86,7 @@ fn totals_by_date(rides: [Ride]) -> Map<Date, Distance> {
 }
 
 proof fn each_date_counts_once(days: [Day], rides: [Ride], least: Int) {
-  require every later in 0..days.size {
-    every earlier in 0..later { days[earlier].date != days[later].date }
-  }
+  require is_in_calendar_order(days)
   require every ride in rides {
     any day in days { day.date == ride.date }
   }

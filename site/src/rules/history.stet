@@ -1,7 +1,7 @@
 // How the square grew. Each function here takes the days in calendar order.
 import fields { Fields }
 import time { Date }
-import ./days { Day }
+import ./days { Day, is_in_calendar_order }
 import ./distance { Distance, Unit }
 import ./staircase { Staircase, counted_from_days, qualifying, supports }
 
@@ -95,18 +95,75 @@ pub proof fn steps_end_at_the_square(days: [Day], unit: Unit) {
   counted_from_days(days, side + 1, unit)
 }
 
+// Whether this is the square's side when a year begins.
+spec fn is_largest_before(days: [Day], year: Int, side: Int, unit: Unit) -> Bool {
+  is_largest(days.filter(day => day.date.year < year), side, unit)
+}
+
+spec fn sums_up(season: Season, days: [Day], unit: Unit) -> Bool {
+  year = season.year
+  season.days == days.count(day => day.date.year == year)
+    and season.distance == days.sum(day => if day.date.year == year { day.distance } else { 0 })
+    and is_largest_before(days, year, season.side - season.gain, unit)
+    and is_largest_before(days, year + 1, season.side, unit)
+}
+
 // Sums up each year that has a ride.
 pub fn seasons(days: [Day], unit: Unit) -> List<Season> {
+  require is_in_calendar_order(days)
+  claim every season in result { season.days > 0 and sums_up(season, days, unit) }
+  claim every day in days {
+    any season in result { season.year == day.date.year }
+  }
+
+  claim every i in 1..result.size { result[i - 1].year < result[i].year }
+
   var years = Map<Int, Season>(), before = 0
   for at, side in sides_by_day(days, unit) {
+    invariant is_largest(days[..at], before, unit)
+    invariant every year, season in years {
+      season.year == year and season.days > 0 and at > 0 and year <= days[at - 1].date.year
+    }
+
+    invariant if at > 0 { years.get(days[at - 1].date.year)?.side == before }
+    invariant every _, season in years { sums_up(season, days[..at], unit) }
+    invariant every day in days[..at] { years.has(day.date.year) }
+    invariant every i in 1..years.size { years.keys()[i - 1] < years.keys()[i] }
+
     year = days[at].date.year
+    prove every _, other in years {
+      other.year == year or sums_up(other, days[..at + 1], unit)
+    } by {
+      past_year_is_settled(other, days, at, unit)
+    }
+
     edit season = years.get_or_insert(year, Season { year, days: 0, distance: 0, side, gain: 0 })
     season.days += 1
     season.distance += days[at].distance
     season.side = side
     season.gain += side - before
+    proof this_year_is_latest(days, at, season.side - season.gain, side, unit)
+    prove sums_up(season, days[..at + 1], unit)
     before = side
   }
 
   years.values()
+}
+
+proof fn past_year_is_settled(season: Season, days: [Day], at: Int, unit: Unit) {
+  require 0 <= at < days.size and sums_up(season, days[..at], unit)
+  claim if season.year < days[at].date.year { sums_up(season, days[..at + 1], unit) }
+}
+
+proof fn this_year_is_latest(days: [Day], at: Int, first: Int, last: Int, unit: Unit) {
+  require 0 <= at < days.size and is_in_calendar_order(days)
+
+  spec year = days[at].date.year
+  claim is_largest_before(days[..at + 1], year + 1, last, unit)
+    == is_largest(days[..at + 1], last, unit)
+  claim is_largest_before(days[..at + 1], year, first, unit)
+    == is_largest_before(days[..at], year, first, unit)
+  claim if at == 0 or days[at - 1].date.year < year {
+    is_largest_before(days[..at], year, first, unit) == is_largest(days[..at], first, unit)
+  }
 }

@@ -31,3 +31,11 @@ test "the steps up to any day add up to that day's square" (tenths: List<u8>, un
     expect all_steps.count(step => step.date <= day.date) == Staircase(log[..at + 1], unit).side()
   }
 }
+
+test "a first year with no square is listed, and an empty log has no years or steps" {
+  expect seasons(add_up([ride("9999-12-31", 1.0), ride("0001-01-01", 0.0)]), :miles) == [
+    Season { year: 1, days: 1, distance: 0, side: 0, gain: 0 },
+    Season { year: 9999, days: 1, distance: miles(1.0), side: 1, gain: 1 },
+  ]
+  expect seasons([], :miles).is_empty() and steps([], :miles).is_empty()
+}

@@ -95,6 +95,75 @@ pub proof fn steps_end_at_the_square(days: [Day], unit: Unit) {
   counted_from_days(days, side + 1, unit)
 }
 
+// The last of these steps that had been taken by the evening of a date.
+pub fn latest_step(taken: [Step], date: Date) -> Step? {
+  claim if result is some(step) { taken.has(step) and step.date <= date }
+
+  taken.last_where(step => step.date <= date)
+}
+
+// On any date of a replay, the step that the timeline names is to the square that the chart shows.
+pub proof fn replay_keeps_in_step(days: [Day], date: Date, unit: Unit) {
+  require is_in_calendar_order(days)
+  claim (latest_step(steps(days, unit), date)?.side else 0)
+    == Staircase(days, unit).as_of(date).side()
+
+  ridden = days.count(day => day.date <= date)
+  ridden_days_come_first(days, date)
+  past = Staircase(days, unit).as_of(date)
+  prove is_permutation(past.days, days[..ridden])
+  side_is_largest(past, days[..ridden])
+
+  taken = steps(days, unit)
+  no_larger_earlier(days, ridden, past.side(), taken.size, unit)
+  prove every at, step in taken { (step.date <= date) == (at < past.side()) } by {
+    step_is_taken_once(step, days, days_in(taken[..at]), ridden, date, unit)
+  }
+
+  prove if past.side() > 0 { taken[past.side() - 1].date <= date }
+}
+
+proof fn side_is_largest(stairs: Staircase, days: [Day]) {
+  require is_permutation(stairs.days, days)
+  claim every side: Int { supports(days, side, stairs.unit) == (side <= stairs.side()) }
+
+  prove every side: Int {
+    qualifying(stairs.days, side, stairs.unit) == qualifying(days, side, stairs.unit)
+  }
+}
+
+proof fn no_larger_earlier(days: [Day], ridden: Int, earlier: Int, side: Int, unit: Unit) {
+  require 0 <= ridden <= days.size
+    and supports(days[..ridden], earlier, unit)
+    and is_largest(days, side, unit)
+  claim earlier <= side
+
+  prove qualifying(days[..ridden], earlier, unit) <= qualifying(days, earlier, unit)
+}
+
+proof fn ridden_days_come_first(days: [Day], date: Date) {
+  require is_in_calendar_order(days)
+
+  spec ridden = days.count(day => day.date <= date)
+  claim every at, day in days { (day.date <= date) == (at < ridden) }
+  claim identical(days.filter(day => day.date <= date), days[..ridden])
+
+  if not days.is_empty() { ridden_days_come_first(days[..days.size - 1], date) }
+}
+
+proof fn step_is_taken_once(
+  step: Step,
+  days: [Day],
+  start: Int,
+  ridden: Int,
+  date: Date,
+  unit: Unit,
+) {
+  require is_step(step, days, start, start + step.days, unit) and 0 <= ridden <= days.size
+  require every at, day in days { (day.date <= date) == (at < ridden) }
+  claim (step.date <= date) == supports(days[..ridden], step.side, unit)
+}
+
 // Whether this is the square's side when a year begins.
 spec fn is_largest_before(days: [Day], year: Int, side: Int, unit: Unit) -> Bool {
   is_largest(days.filter(day => day.date.year < year), side, unit)

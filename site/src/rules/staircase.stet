@@ -1,4 +1,5 @@
 // Days in descending order, and the largest square that fits beneath them.
+import time { Date }
 import ./days { Day }
 import ./distance { Unit }
 
@@ -21,6 +22,13 @@ pub fn Staircase.new(days: [Day], unit: Unit) -> Staircase {
   claim is_permutation(result.days, days) and result.unit == unit
 
   Staircase { days: days.sorted_by(day => -day.distance), unit }
+}
+
+// The staircase as it stood on the evening of a date.
+pub fn Staircase.as_of(self, date: Date) -> Staircase {
+  claim is_permutation(result.days, @days.filter(day => day.date <= date)) and result.unit == @unit
+
+  Staircase(@days.filter(day => day.date <= date), @unit)
 }
 
 pub fn Staircase.days_reaching(self, target: Int) -> Size {

@@ -1,4 +1,4 @@
-import ./helpers { days_of, miles }
+import ./helpers { date, days_of, miles }
 
 fn staircase_of(lengths: [F64]) -> Staircase { Staircase(days_of(lengths), :miles) }
 
@@ -37,4 +37,10 @@ test "the square matches a count of every possible side" (tenths: List<u8>) {
   }
 
   expect staircase_of(tenths.map(length => F64(length) / 10.0)).side() == expected
+}
+
+test "a past staircase has that date's own riding, and nothing later" {
+  days = days_of([2.0, 9.0, 3.0])
+  expect Staircase(days, :miles).as_of(days[1].date).days == [days[1], days[0]]
+  expect Staircase(days, :miles).as_of(date("2023-12-31")).days.is_empty()
 }

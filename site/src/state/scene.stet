@@ -1,6 +1,5 @@
 // What the chart and its headline show. That's the present along with the rider's plans, or else
 // just her log as it stood on the date that's being replayed.
-import ../rules/staircase { Staircase }
 import ./plan
 import ./replay
 import ./rider
@@ -8,7 +7,7 @@ import ./rider
 pub live is_present = replay.date is none
 
 pub live logged = match replay.date {
-  some(date) => Staircase(rider.stairs.days.filter(day => day.date <= date), rider.unit)
+  some(date) => rider.stairs.as_of(date)
   none => rider.stairs
 }
 

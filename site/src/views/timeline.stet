@@ -3,6 +3,7 @@ import icons { Icon }
 import time { Date }
 import ../chart/bars { outline }
 import ../chart/growth { growth_layers }
+import ../rules/history { latest_step }
 import ../state/replay
 import ../state/rider
 import ./axes { DateAxis }
@@ -28,7 +29,7 @@ pub view Timeline() {
       <button class="ghost" on.click={replay.stop()}>"Back to now"</button>
     }
     <p id="story">
-      {if replay.date is some(date) { latest_step(date) } else { whole_story() }}
+      {if replay.date is some(date) { story_on(date) } else { whole_story() }}
     </p>
   </div>
 }
@@ -75,8 +76,8 @@ fn whole_story() -> Text {
     + "Going on to {rider.side} took {rider.unit.show(late)} more."
 }
 
-fn latest_step(date: Date) -> Text {
-  step = rider.steps.last_where(other => other.date <= date) else return "There’s no square yet."
+fn story_on(date: Date) -> Text {
+  step = latest_step(rider.steps, date) else return "There’s no square yet."
   "The step to {step.side}, on {show_date(step.date)}, "
     + "took {rider.unit.show(step.distance)} in {count_days(step.days)} of riding."
 }

@@ -1,6 +1,7 @@
 // Distances are whole numbers of ticks, so that adding rides and changing units are both exact.
 // A tick is 64 nanometers, which divides a millionth of a mile and a millionth of a kilometer.
 import json { Json }
+import ./numeral { numeral, six_decimals_are_enough }
 
 pub type Distance = Int where it >= 0
 
@@ -30,19 +31,39 @@ fn Unit.hundredths(self, distance: Distance) -> Int {
 pub fn Unit.show(self, distance: Distance) -> Text { "{@figure(distance)} {@symbol}" }
 
 pub fn Unit.figure(self, distance: Distance) -> Text {
-  hundredths = @hundredths(distance)
-  if hundredths == 0 and distance > 0 { return "under 0.01" }
-
-  fraction = hundredths % 100
-  decimals = if fraction == 0 {
-    ""
-  } else if fraction % 10 == 0 {
-    ".{fraction / 10}"
+  // The text itself is the distance to a hundredth, and is never more than was ridden.
+  claim if 0 < distance * 100 < @ticks {
+    result == "under 0.01"
   } else {
-    ".{fraction.zero_pad(2)}"
+    is_in_hundredths(result, distance * 100 / @ticks)
   }
 
-  "{(hundredths / 100).with_commas()}{decimals}"
+  hundredths = @hundredths(distance)
+  if hundredths == 0 and distance > 0 { "under 0.01" } else { write_hundredths(hundredths) }
+}
+
+spec fn is_in_hundredths(figure: [u8], hundredths: Int) -> Bool {
+  shown = numeral(figure, '.')
+  shown.is_valid() and shown.decimals.size <= 2 and shown.millionths() == hundredths * 10_000
+}
+
+fn write_hundredths(hundredths: Int) -> Text {
+  proved require hundredths >= 0
+  claim is_in_hundredths(result, hundredths)
+
+  fraction = hundredths % 100
+  decimals = if fraction % 10 == 0 { "{fraction / 10}" } else { fraction.zero_pad(2) }
+  whole = (hundredths / 100).with_commas()
+  figure = if fraction == 0 { whole } else { "{whole}.{decimals}" }
+
+  spec shown = numeral(figure, '.')
+  proof decimal_without_commas(hundredths / 100)
+  prove identical(shown.whole, signed_decimal(hundredths / 100))
+  prove value_of_digits(shown.whole, 10) == hundredths / 100
+  prove shown.is_valid() and shown.decimals.size <= 2
+  proof six_decimals_are_enough(shown)
+  prove value_of_digits((shown.decimals + "000000")[..6], 10) == fraction * 10_000
+  figure
 }
 
 // Writes a whole number of this unit, such as "63 miles".

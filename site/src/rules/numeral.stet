@@ -43,6 +43,14 @@ pub proof fn six_decimals_are_enough(number: Numeral) {
     == value_of_digits(number.whole + kept, 10) * number.denominator() + value_of_digits(dropped, 10)
 }
 
+pub proof fn scaling_rounds_down(number: Numeral, scale: Int) {
+  require scale > 0
+  claim number.millionths() * scale / 1_000_000 * number.denominator() <= number.numerator() * scale
+
+  mul_monotonic(number.millionths() * number.denominator(), number.numerator() * 1_000_000, scale)
+  mul_monotonic(number.millionths() * scale / 1_000_000 * 1_000_000, number.millionths() * scale, number.denominator())
+}
+
 pub proof fn digits_join(high: [u8], low: [u8]) {
   require are_digits(low)
   claim value_of_digits(high + low, 10)

@@ -26,8 +26,8 @@ pub table measure_of(unit: Unit) -> Measure {
 pub fn named_measure(word: Str) -> Measure? {
   match word.lower_ascii() {
     "mi" | "mile" | "miles" => :miles
-    "k" | "km" | "kms" | "kilometers" | "kilometres" => :kilometers
-    "meters" | "metres" => :meters
+    "k" | "km" | "kms" | "kilometer" | "kilometers" | "kilometre" | "kilometres" => :kilometers
+    "meter" | "meters" | "metre" | "metres" => :meters
     else => none
   }
 }

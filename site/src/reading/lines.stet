@@ -5,11 +5,16 @@ import ./figures { Measure, named_measure, read_distance }
 import ./problem { Problem }
 import ./reading { Reading }
 
+const spaces = ascii_set(" ")
+const in_figure = ascii_set("0123456789.")
+
 pub fn read_lines(text: Str, usual: Measure, order: DateOrder) -> Reading {
   var found = Reading {}
   for at, line in text.lines() {
     if line.is_blank() { continue }
-    ride = read_line(line.replace("\"", ""), usual, order) catch problem {
+
+    // With spaces for its quotes, a cell such as "42,5" stays in one piece.
+    ride = read_line(line.replace("\"", " "), usual, order) catch problem {
       found.skip(at + 1, problem)
       continue
     }
@@ -20,17 +25,50 @@ pub fn read_lines(text: Str, usual: Measure, order: DateOrder) -> Reading {
   found
 }
 
-// Whatever follows the date separates the cells, so "2024-05-18 42,5" has a decimal comma.
 fn read_line(line: Str, usual: Measure, order: DateOrder) -> Ride fails Problem {
   (date, rest) = read_date(line, order) else fail Problem.no_date
-  after = if rest.starts_with("\t") { rest } else { rest.trim() }
-  if after.bytes.first() is some(separator) and separator is ',' | ';' | '\t' | '|' {
-    cells = after.split(separator).list()
-    measure = named_measure((cells.get(2) else "").trim()) else usual
-    return Ride { date, distance: read_distance(cells[1], measure) }
+  cells = cells_in(rest[rest.skip(0, spaces)..])
+
+  // The unit may have the next cell to itself. A bare "m" is passed on there too, to be refused.
+  next = (cells.get(1) else "").trim()
+  is_unit = named_measure(next) is not none or next.lower_ascii() == "m"
+  Ride {
+    date,
+    distance: read_distance(if is_unit { "{cells[0]} {next}" } else { cells[0] }, usual),
+  }
+}
+
+// Whatever follows the date separates the cells, so "2024-05-18 42,5" has a decimal comma.
+fn cells_in(after_date: Str) -> List<Str> fails Problem {
+  if after_date.starts_with(", ") { return loose_cells(after_date[1..]) }
+  if after_date.bytes.first() is some(separator) and separator is ',' | ';' | '\t' | '|' {
+    cells = after_date[1..].split(separator).list()
+    if separator == ',' and may_split_a_figure(cells) { fail Problem.split_figure }
+    return cells
   }
 
-  figure_and_notes = after.strip_prefix(": ") else after.strip_prefix("- ") else after
-  (figure, _) = figure_and_notes.cut_text(", ")
-  Ride { date, distance: read_distance(figure, usual) }
+  loose_cells(after_date.strip_prefix(":") else after_date.strip_prefix("- ") else after_date)
+}
+
+// Splits at each comma that isn't between two digits.
+fn loose_cells(text: Str) -> List<Str> {
+  var cells = List<Str>(), start = 0
+  for at, byte in text.bytes {
+    if byte != ',' { continue }
+    if 0 < at < text.size - 1 and text[at - 1].is_digit() and text[at + 1].is_digit() { continue }
+    cells.push(text[start..at])
+    start = at + 1
+  }
+
+  cells.push(text[start..])
+  cells
+}
+
+// To take "42,5 km" or "42,5,km" for a bare 42 might count its kilometers as miles.
+fn may_split_a_figure(cells: [Str]) -> Bool {
+  [whole, next, ..] = cells else return false
+  end = next.skip(0, in_figure)
+  if whole.bytes.parse_digits(10) is none or end == 0 { return false }
+  unit = if next[end..].is_blank() { cells.get(2) else "" } else { next[end..] }
+  named_measure(unit.trim().cut(' ').0) is not none
 }

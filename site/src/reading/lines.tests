@@ -17,6 +17,36 @@ test "a line can be laid out in several ways" {
   expect read_lines(line, :miles, :day_first) == Reading { rides: [ride("2024-05-18", 62.5)] }
 }
 
+test "a figure keeps its comma and its unit, so kilometers aren't counted as miles" {
+  line = each(
+    `"2024-05-18","100,5840 km"`,
+    `2024-05-18,"100,5840",km`,
+    "2024-05-18, 100,5840 km",
+    "2024-05-18 100.584, km",
+    "2024-05-18,100.584,kilometer",
+    `"2024-05-18","100,584.0","metres"`,
+  )
+
+  expect read_lines(line, :miles, :day_first) == Reading { rides: [ride("2024-05-18", 62.5)] }
+}
+
+test "between bare commas, a number after the distance is another column" {
+  line = each("2024-05-18,42,5", "2024-05-18,42,18.5 km/h", "2024-05-18,42.0,67.6 km")
+  expect read_lines(line, :miles, :day_first) == Reading { rides: [ride("2024-05-18", 42.0)] }
+}
+
+test "a line that could mean two distances is reported" {
+  (line, problem) = each(
+    ("2024-05-18,42,5 km", Problem.split_figure),
+    ("2024-05-18,42,5,km", Problem.split_figure),
+    (`2024-05-18,"1,200"`, Problem.unclear_comma),
+    ("2024-05-18,4500,m", Problem.unknown_unit),
+    (`2024-05-18 4"2`, Problem.unknown_unit),
+  )
+
+  expect read_lines(line, :miles, :day_first) == Reading { skipped: [Skipped { line: 1, problem }] }
+}
+
 test "a line that can't be read is reported by its number, and the others are kept" {
   found = read_lines(
     "2024-05-18 40\r\n\r\n2024-02-30 50\r\n2024-05-19\r\n2024-05-20 -5\r\n2024-05-18 22",

@@ -1,4 +1,6 @@
 import ../rules/helpers { ride }
+import ./entries { Entry, quoted }
+import ./reading { Skipped }
 
 test "a log is read with or without a heading, in its own unit" {
   text = each("\u{feff}2024-05-18,100.584", "\u{feff}Date,Distance\n2024-05-18,100.584")
@@ -19,4 +21,72 @@ test "the order only matters if it changes a ride" {
 test "no text makes the reading panic" (cells: List<Text>, has_heading: Bool) {
   heading = if has_heading { "Date,Distance,Unit\n" } else { "" }
   _ = RideLog { text: "{heading}2024-05-18,{cells.join(",")}" }.read()
+}
+
+// What comes after the date, and then between any later cells.
+table Layout | first: Str | later: Str {
+  spaces     | " "        | ", "
+  colon      | ": "       | ", "
+  dash       | " - "      | ", "
+  commas     | ","        | ","
+  loose      | ", "       | ", "
+  semicolons | ";"        | ";"
+  tabs       | "\t"       | "\t"
+  bars       | " | "      | " | "
+}
+
+type UnitPlace = joined | spaced | own_cell
+type Quoting = where_needed | distance | every_cell
+
+table Ending | written: Str {
+  unix       | "\n"
+  windows    | "\r\n"
+}
+
+data Line { entry: Entry, layout: Layout, place: UnitPlace, quoting: Quoting, ending: Ending }
+
+fn distance_cells(entry: Entry, place: UnitPlace) -> List<Text> {
+  match place {
+    :joined => ["{entry.figure()}{entry.unit.written}"]
+    :spaced => ["{entry.figure()} {entry.unit.written}"]
+    :own_cell => [entry.figure(), entry.unit.written]
+  }
+}
+
+fn Line.write(self, order: DateOrder) -> Text {
+  date = @entry.date_text(order)
+  var cells = distance_cells(@entry, @place) + [Text(@entry.notes.written)]
+  for at, edit cell in cells {
+    is_needed = @layout == :commas and cell.has(',')
+    if is_needed or @quoting == :every_cell or (@quoting == :distance and at == 0) {
+      cell = quoted(cell)
+    }
+  }
+
+  if @entry.notes == :no_notes { _ = cells.pop() }
+  start = if @quoting == :every_cell { quoted(date) } else { date }
+  "{start}{@layout.first}{cells.join(@layout.later)}{@ending.written}"
+}
+
+// `first_line` is the number of the line that has the first entry.
+fn meaning_of(entries: [Entry], unit: Unit, first_line: Int) -> Reading {
+  var meant = Reading {}
+  for at, entry in entries {
+    if entry.is_unclear() {
+      meant.skipped.push(Skipped { line: first_line + at, problem: :unclear_comma })
+    } else {
+      meant.rides.push(entry.ride(unit))
+    }
+  }
+
+  meant
+}
+
+test "each line is read with the date, distance and unit that were written" (
+  lines: List<Line>,
+  unit: Unit,
+  order: DateOrder,
+) {
+  text = lines.map(line => line.write(order)).join("")
+  expect RideLog { text, unit, order }.read() == meaning_of(lines.map(line => line.entry), unit, 1)
 }

@@ -4,6 +4,7 @@ pub table Problem | advice: Str {
   no_distance     | "Give a distance, such as 42.5 or 68 km."
   unknown_unit    | "Write mi or km after the distance."
   unclear_comma   | "That comma could mean thousands or decimals. Use a point, or leave it out."
+  split_figure    | "The comma after the distance might be part of it. Use a point, or put a space after it."
   too_long        | "That's over 5,000 miles. Is it in the right unit?"
   extra_cells     | "This row has more cells than the heading has."
   broken_quote    | "A stray quote or line break stopped the reading here, so the rest is left out too."

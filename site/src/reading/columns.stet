@@ -49,8 +49,9 @@ fn distance_column(names: [Text]) -> (Int, Measure?)? {
 }
 
 fn measure_in(name: Str) -> Measure? {
-  if name.ends_with("(m)") or name.ends_with("_m") { return :meters }
-  words_in(name).filter_map(word => named_measure(word)).first()
+  words = words_in(name)
+  if words.filter_map(word => named_measure(word)).first() is some(named) { return named }
+  if words.has("m") { :meters } else { none }
 }
 
 fn words_in(name: Str) -> List<Text> {

@@ -27,8 +27,16 @@ pub fn read_date(text: Str, order: DateOrder) -> (Date, Str)? {
   (first, from_second) = next_part(text.trim())
   (second, from_third) = next_part(from_second)
   end = from_third.skip(0, digits)
+
+  // "18 May 62.5" has no year, and isn't half a mile in 2062.
+  if digit_follows(from_third[end..], ".") { return none }
   date = try date_of(first, second, from_third[..end], order)
   (date, without_time(from_third[end..]))
+}
+
+// Whether the text starts with this mark and then a digit.
+fn digit_follows(text: Str, mark: Str) -> Bool {
+  text.strip_prefix(mark) is some(rest) and rest.skip(0, digits) > 0
 }
 
 fn next_part(text: Str) -> (Str, Str) {
@@ -71,7 +79,8 @@ fn read_day(text: Str) -> Int? {
 
 fn without_time(text: Str) -> Str {
   clock = text[text.skip(0, before_time)..]
-  if not clock[clock.skip(0, digits)..].starts_with(":") { return text }
+  hour_size = clock.skip(0, digits)
+  if hour_size == 0 or not digit_follows(clock[hour_size..], ":") { return text }
 
   rest = clock[clock.skip(0, in_time)..]
   for half in [" am", " pm", "am", "pm"] {

@@ -5,6 +5,7 @@ test "a line can be laid out in several ways" {
   line = each(
     "2024-05-18 62.5",
     "2024-05-18 62,5",
+    "2024-05-18:62,5",
     "2024-05-18 62.5 mi, into the wind",
     "2024-05-18, 62.5, over the moor",
     "2024-05-18T07:30:00Z\t62.5",
@@ -42,9 +43,15 @@ test "a line that could mean two distances is reported" {
     (`2024-05-18,"1,200"`, Problem.unclear_comma),
     ("2024-05-18,4500,m", Problem.unknown_unit),
     (`2024-05-18 4"2`, Problem.unknown_unit),
+    ("2024-05-18 62: 30 km of gravel", Problem.unknown_unit),
   )
 
   expect read_lines(line, :miles, :day_first) == Reading { skipped: [Skipped { line: 1, problem }] }
+}
+
+test "a date that lacks a part doesn't take it from the distance" {
+  expect read_lines(each("18 May 62.5", "18/05 62.5", "2024-05 12.5"), :miles, :day_first)
+    == Reading { skipped: [Skipped { line: 1, problem: :no_date }] }
 }
 
 test "a line that can't be read is reported by its number, and the others are kept" {

@@ -15,9 +15,12 @@ pub fn RideLog.read(self) -> Reading { @read_with(@order) }
 
 pub fn RideLog.read_with(self, order: DateOrder) -> Reading {
   // A file that a spreadsheet saved may begin with a byte-order mark.
-  text = @text.strip_prefix("\u{feff}") else @text
+  text = with_plain_endings(@text.strip_prefix("\u{feff}") else @text)
   read_table(text, measure_of(@unit), order) else read_lines(text, measure_of(@unit), order)
 }
+
+// A file from an old Mac ends its lines in just a carriage return.
+pub fn with_plain_endings(text: Str) -> Text { text.replace("\r\n", "\n").replace("\r", "\n") }
 
 // The order that makes sense of more of the dates, if either does.
 pub fn RideLog.likelier_order(self) -> DateOrder? {

@@ -41,6 +41,7 @@ type Quoting = where_needed | distance | every_cell
 table Ending | written: Str {
   unix       | "\n"
   windows    | "\r\n"
+  old_mac    | "\r"
 }
 
 data Line { entry: Entry, layout: Layout, place: UnitPlace, quoting: Quoting, ending: Ending }
@@ -89,4 +90,53 @@ test "each line is read with the date, distance and unit that were written" (
 ) {
   text = lines.map(line => line.write(order)).join("")
   expect RideLog { text, unit, order }.read() == meaning_of(lines.map(line => line.entry), unit, 1)
+}
+
+table Separator | written: Str {
+  comma         | ","
+  semicolon     | ";"
+  tab           | "\t"
+  bar           | "|"
+}
+
+// The notes come last, unless `is_backward`. The unit in a heading is only for bare numbers.
+data Sheet { separator: Separator, is_backward: Bool, heading_unit: Unit?, ending: Ending }
+
+fn Sheet.row(self, cells: [Text], quotes_all: Bool = false) -> Text {
+  separator = @separator.written
+  var row =
+    cells.map(cell => if quotes_all or cell.contains(separator) { quoted(cell) } else { cell })
+  if @is_backward { row.reverse() }
+  "{row.join(separator)}{@ending.written}"
+}
+
+test "each row under a heading is read with the date, distance and unit that were written" (
+  sheet: Sheet,
+  rows: List<(Entry, UnitPlace, Bool)>,
+  unit: Unit,
+  order: DateOrder,
+) {
+  distance = if sheet.heading_unit is some(named) {
+    "Distance ({named.symbol})"
+  } else {
+    "Distance"
+  }
+
+  var text = sheet.row(["Date", distance, "Unit", "Notes"])
+  for (entry, place, quotes_all) in rows {
+    cells = distance_cells(entry, place)
+    unit_cell = cells.get(1) else ""
+    text.add(
+      sheet.row([entry.date_text(order), cells[0], unit_cell, entry.notes.written], quotes_all)
+    )
+  }
+
+  expect RideLog { text, unit, order }.read()
+    == meaning_of(rows.map(row => row.0), sheet.heading_unit else unit, 2)
+}
+
+test "a line that ends in just a carriage return doesn't hide the next in its notes" {
+  found = RideLog { text: "2024-05-18,40,wet\r2024-05-19,far\r\n2024-05-20,50,dry\n" }.read()
+  expect found.rides == [ride("2024-05-18", 40.0), ride("2024-05-20", 50.0)]
+  expect found.skipped == [Skipped { line: 2, problem: :no_distance }]
 }

@@ -30,6 +30,8 @@ test "a spreadsheet's unit comes from its heading or its row" {
     "My rides\nDay\tDate\tKm\nSat\t18/05/2024\t100,5840",
     "Date;Distance (km);Type\n18.05.2024;100,5840;commute",
     "start_date,distance_m\n2024-05-18,100584",
+    "Date,Distance [m]\n2024-05-18,100584",
+    "Date,Distance in m\n2024-05-18,100584",
     "Distance,Unit,Date\n100.584,km,2024-05-18\n,,",
   )
 

@@ -93,3 +93,13 @@ test "a log is still shown if the browser has no room to save it" {
   tab.click("Build my staircase")
   expect text_of(tab, "#side") == "4"
 }
+
+test "the preview quotes the right line of a file from an old Mac" {
+  set_time_limit(120s)
+  tab = open_still()
+  tab.add_file("a.txt", "text/plain", "2024-05-18,40,wet\r2024-05-19,far\r2024-05-20,50")
+  tab.click("Paste your log")
+  tab.drop_files("Rides", ["a.txt"])
+  expect text_of(tab, "#found").starts_with("Found 2 rides")
+  expect text_of(tab, "#skipped code") == "2024-05-19,far"
+}

@@ -1,4 +1,5 @@
 // Says how a log was understood, so that a wrong unit or a lost line is seen before it's used.
+import ../reading/log { with_plain_endings }
 import ../reading/reading { Reading }
 import ../rules/days { add_up }
 import ../rules/distance { Unit }
@@ -8,7 +9,7 @@ const most_listed = 50
 
 pub view LogPreview(text: Str, reading: Reading, unit: Unit) {
   live days = add_up(reading.rides)
-  live lines = text.lines().map(line => Text(line.first_bytes(60)))
+  live lines = with_plain_endings(text).lines().map(line => Text(line.first_bytes(60)))
 
   <p id="found" role="status">
     if @days.max_by(day => day.distance) is some(longest) {

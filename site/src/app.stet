@@ -11,7 +11,11 @@ import ./views/target { Target }
 import ./views/targets_table { TargetsTable }
 import ./views/timeline { Timeline }
 
-view Page() {
+// The log is only replaced by finishing its editor, so no imagined ride can change it.
+claim never uses rider.use_log except [log_editor.finish]
+
+// Check refuses any effect that isn't listed here, such as a request that would send the log away.
+view Page() uses Storage, Files.read_text, Clock, Intl, Window {
   task begin { march.from_the_start() }
 
   <div class="page">

@@ -1,5 +1,5 @@
 import test_tabs { BrowserTab, css }
-import ../helpers { number_of, open_still, open_with, small_log, text_of }
+import ../helpers { number_of, open_still, open_with, rows_of, small_log, text_of }
 
 with test_tabs
 
@@ -81,4 +81,33 @@ test "imagined rides go with the sample, but outlast an edit of the rider's own 
   }
 
   expect text_of(tab, "#imagined strong") == "5 mi on 2 Jan 2030 | 5 mi on 2 Jan 2030"
+}
+
+// All that the page says of the log alone, and what it has saved of it.
+fn log_as_seen(tab: BrowserTab) -> (Text?, Text, List<Text>) {
+  (tab.stored(:local, "log"), text_of(tab, "#side, #totals, #story"), rows_of(tab, "#figures"))
+}
+
+test "no way of imagining a ride, or of taking one back, changes the log" {
+  set_time_limit(120s)
+  tab = open_with(small_log)
+  before = log_as_seen(tab)
+  expect before.0 is some(saved) and saved.contains("2026-04-04 9")
+  expect before.2.size == 3
+
+  // This one is just like a logged ride, so removing it by value mustn't take that instead.
+  add(tab, "9", "2026-04-04")
+  for button in [
+    "Top up 2 Mar 2024",
+    "Imagine that day",
+    "Remove 9 mi on 4 Apr 2026",
+    "Undo",
+    "Clear all",
+  ] {
+    expect log_as_seen(tab) == before
+    tab.click(button)
+  }
+
+  tab.reload()
+  expect log_as_seen(tab) == before
 }

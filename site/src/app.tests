@@ -1,3 +1,4 @@
+import random
 import test_tabs { css, open_tab }
 import time { Date }
 import ./helpers { open_still, open_with, small_log, text_of }
@@ -51,9 +52,82 @@ test "the page fits a phone" {
   expect not tab.overflows_horizontally(css("html"))
 }
 
+// Chromium scrolls for a key in real time, which a test can't wait for, so a click after End may
+// miss a control that's still moving. In a window this tall, the page has nowhere to scroll.
+const tall_window = 2400
+
 test "random use doesn't break the page" {
-  set_time_limit(120s)
+  set_time_limit(240s)
   tab = if each(true, false) { open_still() } else { open_with(small_log) }
+  tab.resize(1280, tall_window)
   tab.set_frame_rate(4)
   tab.run_random_steps(60)
+  expect tab.bounding_box(css("html")).height <= F64(tall_window)
+}
+
+// The model keeps each date's thousandths of a mile, and shares no code with the rules.
+fn days_of_at_least(model: Map<Text, Int>, miles: Int) -> Int {
+  model.count((_, length) => length >= miles * 1000)
+}
+
+fn square_of(model: Map<Text, Int>) -> Int {
+  var largest = 0
+  for side in 1..=model.size {
+    if days_of_at_least(model, side) >= side { largest = side }
+  }
+
+  largest
+}
+
+const small_days: List<(Text, Int)> = [
+  ("2024-03-02", 4000),
+  ("2024-06-01", 7500),
+  ("2024-09-07", 2000),
+  ("2025-02-01", 6000),
+  ("2025-07-05", 4999),
+  ("2026-04-04", 9000),
+]
+
+test "random planning in an ordinary window agrees with a plain count of the days" {
+  set_time_limit(240s)
+  tab = open_with(small_log)
+  dates = small_days.map(day => day.0) + ["2025-01-01", "2025-01-02"]
+  var rng = random.new(1), model = Map.of(small_days, day => day), target = 5
+  for step in 0..40 {
+    match rng.below(8) {
+      0..=3 => {
+        (date, length) = (dates[rng.below(dates.size)], 1 + 500 * rng.below(12))
+        tab.type("Distance", "{length / 1000}.{(length % 1000).zero_pad(3)}")
+        tab.type("Date (optional)", date)
+        tab.click("Add")
+        model.get_or_insert(date, 0) += length
+      }
+      4 | 5 => {
+        target = 5 + rng.below(12)
+        tab.type("Target", "{target}")
+      }
+      6 => {
+        count = target - days_of_at_least(model, target)
+        if count > 0 {
+          tab.click(if count == 1 { "Imagine that day" } else { "Imagine those {count} days" })
+          for day in 0..count { model["Saturday {step}.{day}"] = target * 1000 }
+        }
+      }
+      else => {
+        tab.reload()
+        target = 5
+      }
+    }
+
+    (side, needed) = (square_of(model), target - days_of_at_least(model, target))
+    expect text_of(tab, "#side, #could-be") == if side > 4 { "4 | {side} imagined" } else { "4" }
+    expect text_of(tab, "#needed")
+      == if needed > 0 {
+        "{needed.with_noun("more day", "more days")} of at least {target} miles"
+      } else {
+        "Your imagined rides would do it."
+      }
+  }
+
+  expect square_of(model) > 8
 }

@@ -28,3 +28,15 @@ test "what might be misread is refused" {
   expect read_distance("1,200", :miles) fails Problem.unclear_comma
   expect read_distance(each("5000.1", "999999999999999999"), :miles) fails Problem.too_long
 }
+
+// The claims take the unit as `measure_after` finds it, so only tests check these words.
+test "every word for a unit means that unit, whatever the log's own" (usual: Measure) {
+  for word in ["mi", "mile", "miles"] { expect read_distance("62.5 {word}", usual) == miles(62.5) }
+  for word in ["k", "km", "kms", "kilometer", "kilometers", "kilometre", "kilometres"] {
+    expect read_distance("100.584 {word}", usual) == miles(62.5)
+  }
+
+  for word in ["meter", "meters", "metre", "metres"] {
+    expect read_distance("100584 {word}", usual) == miles(62.5)
+  }
+}

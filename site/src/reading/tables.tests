@@ -58,3 +58,14 @@ test "a row that can't be trusted is reported by its line" {
 test "a ride's notes aren't taken for a heading" {
   expect read(["2024-05-18,40,first date,long distance", "2024-05-19,30,,"]) is none
 }
+
+test "indoor and e-bike rides are kept, and a repeated row is a second ride" {
+  row = "2024-05-18,{each("Indoor Cycling", "E-Bike Ride", "eBiking", "Mountain Biking", "")},30"
+  expect read(["Date,Activity Type,Distance", row, row])
+    == Reading { rides: List.filled(2, ride("2024-05-18", 30.0)) }
+}
+
+test "a column of types only leaves out the rows that name another sport" {
+  expect read(["Date,Type,Distance", "2024-05-18,School run,3", "2024-05-19,Run,5"])
+    == Reading { rides: [ride("2024-05-18", 3.0)], other_sports: 1 }
+}

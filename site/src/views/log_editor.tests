@@ -1,4 +1,4 @@
-import test_tabs { css, open_tab }
+import test_tabs { css, open_blank_tab }
 import ../helpers { open_still, open_with, small_log, text_of }
 
 with test_tabs
@@ -102,4 +102,30 @@ test "the preview quotes the right line of a file from an old Mac" {
   tab.drop_files("Rides", ["a.txt"])
   expect text_of(tab, "#found").starts_with("Found 2 rides")
   expect text_of(tab, "#skipped code") == "2024-05-19,far"
+}
+
+test "the first 50 unread lines are listed, and the rest are counted" {
+  set_time_limit(120s)
+  tab = open_still()
+  tab.add_file("a.txt", "text/plain", "2024-05-18 40\n{"rest day\n".repeat(52)}".bytes)
+  tab.click("Paste your log")
+  tab.drop_files("Rides", ["a.txt"])
+  listed = tab.texts(css("#skipped li"))
+  expect text_of(tab, "#skipped strong") == "52 lines couldn’t be read, and won’t count"
+  expect listed.size == 51 and listed[49].starts_with("Line 51:") and listed[50] == "And 2 more."
+}
+
+test "a date is read in the browser's order, unless the log shows the other" {
+  set_time_limit(120s)
+  (language, usual, other_log, other) =
+    each(("en-US", "4 Mar", "25/04/2024 1", "3 Apr"), ("en-GB", "3 Apr", "04/25/2024 1", "4 Mar"))
+
+  tab = open_blank_tab()
+  tab.set_language(language)
+  tab.visit("/")
+  tab.click("Paste your log")
+  tab.type("Rides", "03/04/2024 40")
+  expect text_of(tab, "#found").ends_with("on {usual} 2024.")
+  tab.type("Rides", "03/04/2024 40\n{other_log}")
+  expect text_of(tab, "#found").ends_with("on {other} 2024.")
 }

@@ -70,6 +70,8 @@ pub fn read_distance(text: Str, usual: Measure) -> Distance fails Problem {
   figure = trimmed[..trimmed.skip(0, in_number)]
   prove identical(figure.bytes, figure_in(text))
   (whole, millionths) = read_number(with_point(figure)) else fail Problem.no_distance
+
+  // Without this step the proof takes far longer to find.
   prove whole * 1_000_000 + millionths == written.millionths()
   measure = measure_after(text, usual) else fail Problem.unknown_unit
   in_ticks(whole, millionths, measure) else fail Problem.too_long

@@ -56,8 +56,12 @@ pub fn add_up(rides: [Ride]) -> List<Day> {
 
   // This lets a rule about rides speak for the days that are ranked.
   claim every least: Int {
-    if least > 0 { result.count(day => day.distance >= least) == dates_reaching(rides, least) }
-  } by { each_date_counts_once(result, rides, least) }
+    if least > 0 {
+      result.count(day => day.distance >= least) == dates_reaching(rides, least)
+    }
+  } by {
+    each_date_counts_once(result, rides, least)
+  }
 
   totals = totals_by_date(rides)
   dates = totals.keys().sorted()
@@ -90,6 +94,7 @@ proof fn each_date_counts_once(days: [Day], rides: [Ride], least: Int) {
   require every ride in rides {
     any day in days { day.date == ride.date }
   }
+
   claim if least > 0 {
     days.count(day => total_on(rides, day.date) >= least) == dates_reaching(rides, least)
   }

@@ -38,6 +38,7 @@ fn sides_by_day(days: [Day], unit: Unit) -> List<Size> {
   var sides = List<Size>()
   var latest: Size = 0
   for done in 0..days.size {
+    // This is what `side_after` asks for.
     invariant sides.size == done and is_largest(days[..done], latest, unit)
 
     latest = side_after(days[..done + 1], latest, unit)
@@ -90,6 +91,7 @@ pub fn steps(days: [Day], unit: Unit) -> List<Step> {
 pub proof fn steps_end_at_the_square(days: [Day], unit: Unit) {
   claim steps(days, unit).size == Staircase(days, unit).side()
 
+  // The staircase reaches that side, and not the next.
   side = steps(days, unit).size
   counted_from_days(days, side, unit)
   counted_from_days(days, side + 1, unit)
@@ -108,10 +110,10 @@ pub proof fn replay_keeps_in_step(days: [Day], date: Date, unit: Unit) {
   claim (latest_step(steps(days, unit), date)?.side else 0)
     == Staircase(days, unit).as_of(date).side()
 
+  // The past staircase has the first days of the log, so it has the steps that those took.
   ridden = days.count(day => day.date <= date)
   ridden_days_come_first(days, date)
   past = Staircase(days, unit).as_of(date)
-  prove is_permutation(past.days, days[..ridden])
   side_is_largest(past, days[..ridden])
 
   taken = steps(days, unit)
@@ -126,10 +128,6 @@ pub proof fn replay_keeps_in_step(days: [Day], date: Date, unit: Unit) {
 proof fn side_is_largest(stairs: Staircase, days: [Day]) {
   require is_permutation(stairs.days, days)
   claim every side: Int { supports(days, side, stairs.unit) == (side <= stairs.side()) }
-
-  prove every side: Int {
-    qualifying(stairs.days, side, stairs.unit) == qualifying(days, side, stairs.unit)
-  }
 }
 
 proof fn no_larger_earlier(days: [Day], ridden: Int, earlier: Int, side: Int, unit: Unit) {
@@ -137,8 +135,6 @@ proof fn no_larger_earlier(days: [Day], ridden: Int, earlier: Int, side: Int, un
     and supports(days[..ridden], earlier, unit)
     and is_largest(days, side, unit)
   claim earlier <= side
-
-  prove qualifying(days[..ridden], earlier, unit) <= qualifying(days, earlier, unit)
 }
 
 proof fn ridden_days_come_first(days: [Day], date: Date) {

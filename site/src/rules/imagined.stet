@@ -122,10 +122,6 @@ pub fn free_saturdays(rides: [Ride], today: Date, count: Size) -> List<Date> {
       today < earlier <= date and is_free_saturday(rides, earlier)
     }
 
-    invariant every later in 0..found.size {
-      every earlier in 0..later { found[earlier] < found[later] }
-    }
-
     invariant every other: Date {
       if today < other <= date and is_free_saturday(rides, other) { found.has(other) }
     }

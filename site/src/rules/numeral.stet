@@ -32,15 +32,15 @@ pub proof fn six_decimals_are_enough(number: Numeral) {
       + value_of_digits((number.decimals + "000000")[..6], 10)
   claim value_of_digits((number.decimals + "000000")[..6], 10) < 1_000_000
 
+  // The digits that are dropped are worth less than one millionth.
   padded = number.decimals + "000000"
   (kept, dropped) = (padded[..6], padded[6..])
   digits_join(number.whole + number.decimals, "000000")
   digits_join(number.whole + kept, dropped)
   digits_join(number.whole, kept)
-  prove identical(number.whole + number.decimals + "000000", number.whole + kept + dropped)
-  prove 10.power(6) == 1_000_000 and value_of_digits("000000", 10) == 0
   prove number.numerator() * 1_000_000
-    == value_of_digits(number.whole + kept, 10) * number.denominator() + value_of_digits(dropped, 10)
+    == value_of_digits(number.whole + kept, 10) * number.denominator()
+      + value_of_digits(dropped, 10)
 }
 
 pub proof fn scaling_rounds_down(number: Numeral, scale: Int) {
@@ -48,7 +48,6 @@ pub proof fn scaling_rounds_down(number: Numeral, scale: Int) {
   claim number.millionths() * scale / 1_000_000 * number.denominator() <= number.numerator() * scale
 
   mul_monotonic(number.millionths() * number.denominator(), number.numerator() * 1_000_000, scale)
-  mul_monotonic(number.millionths() * scale / 1_000_000 * 1_000_000, number.millionths() * scale, number.denominator())
 }
 
 pub proof fn digits_join(high: [u8], low: [u8]) {

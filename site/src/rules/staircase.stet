@@ -96,6 +96,7 @@ pub proof fn days_needed_is_exact(days: [Day], unit: Unit, target: Size, more: [
   claim (Staircase(all, unit).side() >= target)
     == (qualifying(more, target, unit) >= Staircase(days, unit).days_needed(target))
 
+  // Each side of the claim is then a count of qualifying days.
   counted_from_days(days, target, unit)
   counted_from_days(all, target, unit)
 }

@@ -136,9 +136,8 @@ pub fn free_saturdays(rides: [Ride], today: Date, count: Size) -> List<Date> {
 // The rides that "Imagine those days" adds, which are one for each day that the target needs.
 pub fn rides_needed(rides: [Ride], target: Size, unit: Unit, today: Date) -> List<Ride> {
   claim result.size == Staircase(add_up(rides), unit).days_needed(target)
-  claim every ride in result {
-    ride.distance == target * unit.ticks and is_free(rides, ride.date)
-  }
+  claim every ride in result { ride.distance == target * unit.ticks }
+  claim every ride in result { ride.date > today and is_free_saturday(rides, ride.date) }
 
   claim every later in 0..result.size {
     every earlier in 0..later { result[earlier].date < result[later].date }

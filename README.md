@@ -31,7 +31,9 @@ Where the brief is silent, the page does this:
 - It counts in miles or kilometers, and converts exactly. Digits past the sixth decimal are dropped.
 - Distances are shown rounded down to a hundredth, and shortfalls rounded up.
 - A ride belongs to the date that's written, whatever its time or zone. Strava's export is in UTC, so a ride there may fall a day away from the rider's own date.
-- A line that can't be read is left out, and the first 50 are listed with reasons before the log is used. That includes `1,200` and `45m`, which could each mean two things, and a ride of over 5,000 miles.
+- A line that can't be read is left out, and the first 50 are listed with reasons before the log is used. That includes `1,200` and `45m`, which could each mean two things, a ride of over 5,000 miles, and `18 May 62.5`, which has no year.
+- With no heading, the unit follows the distance or has the next cell to itself. Anything else there is notes, even `km to the coast`. In a heading, a bare `m` as in `Distance (m)` means meters.
+- A comma between two digits is part of the distance, unless bare commas separate the cells and it's outside quotes. So `2024-05-18, 42,5` is 42.5, and `2024-05-18,42,5` is 42 and another column. With no heading, `2024-05-18,42,5 km` is reported. `18 May 62,5` is taken for a ride of 5 in 2062.
 - A date such as 03/04/2024 is read in whichever order fits more of the log, or else the browser's. The rider can overrule that.
 - Rows for other sports are left out and counted. Indoor and e-bike rides are kept, and a repeated line is a second ride.
 - An imagined ride is added to whatever else is on its date. If several share a date, a target is credited to the one that carries the day past it.
@@ -40,17 +42,45 @@ Where the brief is silent, the page does this:
 
 ## What's proved, and what's tested
 
-These are proved for every list of rides, in site/src/rules:
+### Proved
+
+For every text and every distance:
+
+- A distance is read as the number that's written, to six decimals, and never as more. It's accepted just if its figure is clear, its unit is known and it's at most 5,000 miles.
+- The figure that's shown for a distance is that distance rounded down to a hundredth, or "under 0.01".
+
+For every list of rides:
 
 - Each date with a ride becomes just one day, whose distance is the sum of its rides.
 - A day qualifies only if it covers the whole distance, and always does if so.
 - The staircase has the same days, longest first.
 - The log supports the square, and supports no larger one.
 - Adding the days that a target is said to need reaches it, and adding fewer doesn't.
-- Given the rides before it, an imagined ride is credited with just those targets above the square that it carries its date past.
+- "Imagine those days" makes that many rides, on future Saturdays that are free and all different. They reach the target, and no fewer rides would, whatever their lengths and dates.
+- In the list of imagined rides, each is credited with just those targets above the square that it carries its date past, counting the log and the rides imagined before it. A target's credits add up to the days that it gains.
+- Near misses fall short of the target and come closest first. There are as many as were asked for, if the log has them, and no day that's left out came closer.
 - A top-up makes its day qualify, and adds less than a hundredth more than it has to.
+- The timeline has one step for each side up to the square's. Each has the date on which that side was first reached, and the days and distance since the step before.
+- Each year with a ride is listed once, with its days, its distance, its last square and its gain.
+- A replayed date has just the days up to that evening, and its square is the one that the timeline's latest step names.
 
-The rest is only tested: reading a log's text, writing figures out, dating each step and summing up each year, picking the days for a replayed date, finding near misses and free Saturdays, deciding which rides come before an imagined one, saving, and all that's drawn. The page tests read the figures and the drawings back, and compare them with answers that were worked out by hand. The Strava and Garmin tests use hand-written rows in those layouts, and not real exports.
+### Where the proofs stop
+
+- They cover calls that return. None says that the code can't panic or hang.
+- They begin at a distance's own text. Finding that text in a line, finding its unit and reading its date are only tested. So are the sizes of the units.
+- They end at a function's result. That the page gives each rule the right rides, square and unit, and shows its answer, is only tested. So are the sums in the headline and the timeline's story, and the commas and unit in a figure.
+- Summing up the years needs the days in calendar order. Adding up rides is proved to give that, and that the page passes it on is checked at run time, on every call.
+
+### Checked by the compiler
+
+- **The log is sent nowhere.** package.stet forbids requests, navigation, links and loading from an address, and `Page` lists the only effects that the page may have. That doesn't cover index.html, the style sheets or Stet's own runtime.
+- **Imagined rides never change the log.** A claim in app.stet lets only the editor's last step call the function that replaces it, and only rider.stet and plan.stet may use storage. That those two write nothing else over it is only tested: a test imagines and removes rides in each way, and compares the saved log and its figures.
+
+### Only tested
+
+Reading a log is tested on generated ones, with and without a heading. They mix date styles, separators, quotes, decimal marks, units, notes and line endings, and each line has to come back as the ride that was written. The Strava and Garmin tests use hand-written rows in those layouts, and not real exports.
+
+Saving, and all that's drawn, are only tested too. The page tests read the figures and the drawings back, and compare them with answers that were worked out by hand. One plans at random and compares the page with a plain count of the days. Another clicks and types at random, in a window too tall to scroll, and only looks for a panic, a hang or a control that moves under a click.
 
 ## The code
 

@@ -131,3 +131,16 @@ test "random planning in an ordinary window agrees with a plain count of the day
 
   expect square_of(model) > 8
 }
+
+// A saved log is read afresh on each visit, so a line that once counted may now be refused.
+test "the headline says when the saved log has lines that don't count" {
+  set_time_limit(120s)
+  tab = open_with(small_log)
+  expect text_of(tab, "#unread") == ""
+  tab.store(
+    :local,
+    "log",
+    `{"text":"2024-05-18 40\n18 May 62.5","unit":"miles","order":"day_first"}`,
+  )
+  expect text_of(tab, "#side, #unread") == "1 | 1 line couldn’t be read. Edit your log to see why."
+}

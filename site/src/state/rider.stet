@@ -15,7 +15,9 @@ pub live own_log = @saved_log.value
 // The unit that the square is counted in.
 pub live unit = @saved_unit.value
 
-pub live rides = (@own_log else sample_log).read().rides
+live reading = (@own_log else sample_log).read()
+pub live unread_lines = @reading.skipped.size
+pub live rides = @reading.rides
 pub live calendar = add_up(@rides)
 pub live stairs = Staircase(@calendar, @unit)
 pub live side = @stairs.side()

@@ -14,6 +14,11 @@ pub view Headline() {
         total = scene.logged.days.sum(day => day.distance)
         "{rider.unit.show(total)} in {count_days(scene.logged.days.size)} of riding"
       </p>
+      if rider.unread_lines > 0 {
+        <p id="unread" class="danger">
+          "{rider.unread_lines.with_noun("line", "lines")} couldn’t be read. Edit your log to see why."
+        </p>
+      }
     </div>
     if scene.side > scene.logged_side {
       <span id="could-be"><b>"{scene.side}"</b>" imagined"</span>

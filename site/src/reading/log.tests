@@ -140,3 +140,14 @@ test "a line that ends in just a carriage return doesn't hide the next in its no
   expect found.rides == [ride("2024-05-18", 40.0), ride("2024-05-20", 50.0)]
   expect found.skipped == [Skipped { line: 2, problem: :no_distance }]
 }
+
+test "an hour or a distance isn't taken for a missing year" {
+  (text, line) = each(
+    ("18-May,62,1200", 1),
+    ("18 May 62,5", 1),
+    ("18 May 07:30, 62.5", 1),
+    ("Date,Distance\n18 May 17:30,30", 2),
+  )
+
+  expect RideLog { text }.read() == Reading { skipped: [Skipped { line, problem: :no_date }] }
+}

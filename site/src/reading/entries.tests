@@ -72,6 +72,21 @@ pub fn Entry.date_text(self, order: DateOrder) -> Text {
   "{date}{@time.written}"
 }
 
+pub type YearlessStyle = slashes | dashed_name | points | day_then_name | name_then_day
+
+pub fn Entry.without_year(self, style: YearlessStyle) -> Text {
+  Date { month, day, .. } = Date.from_day_number(@day)
+  date = match style {
+    :slashes => "{day}/{month}"
+    :dashed_name => "{day}-{months[month - 1]}"
+    :points => "{day}.{month}."
+    :day_then_name => "{day} {months[month - 1]}"
+    :name_then_day => "{months[month - 1]} {day}"
+  }
+
+  "{date}{@time.written}"
+}
+
 pub fn Entry.figure(self) -> Text {
   decimals = @decimals.map(digit => "{digit}").join("")
   if decimals.is_empty() { return "{@whole}" }

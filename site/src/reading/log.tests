@@ -1,5 +1,5 @@
 import ../rules/helpers { ride }
-import ./entries { Entry, quoted }
+import ./entries { Entry, YearlessStyle, quoted }
 import ./reading { Skipped }
 
 test "a log is read with or without a heading, in its own unit" {
@@ -150,4 +150,26 @@ test "an hour or a distance isn't taken for a missing year" {
   )
 
   expect RideLog { text }.read() == Reading { skipped: [Skipped { line, problem: :no_date }] }
+}
+
+type TwoDigits = Int where 10 <= it <= 99
+
+test "a date that has no year never gives a ride, whatever follows it" (
+  entry: Entry,
+  style: YearlessStyle,
+  layout: Layout,
+  distance: TwoDigits,
+  climb: u8,
+  order: DateOrder,
+) {
+  date = entry.without_year(style)
+  figure = Entry { ..entry, whole: distance }.figure()
+  text = each(
+    "{date}{layout.first}{figure}{layout.later}{climb}",
+    "Date;Distance\n{date};{figure}",
+    "Date;Distance\n{date} {distance % 3 + 10} am;{figure}",
+  )
+
+  found = RideLog { text, order }.read()
+  expect found.rides == [] and found.skipped.size == 1
 }

@@ -31,9 +31,10 @@ Where the brief is silent, the page does this:
 - It counts in miles or kilometers, and converts exactly. Digits past the sixth decimal are dropped.
 - Distances are shown rounded down to a hundredth, and shortfalls rounded up.
 - A ride belongs to the date that's written, whatever its time or zone. Strava's export is in UTC, so a ride there may fall a day away from the rider's own date.
-- A line that can't be read is left out, and the first 50 are listed with reasons before the log is used. That includes `1,200` and `45m`, which could each mean two things, a ride of over 5,000 miles, and `18 May 62.5`, which has no year.
+- A line that can't be read is left out, and the first 50 are listed with reasons before the log is used. That includes `1,200` and `45m`, which could each mean two things, a ride of over 5,000 miles, and a date with no year.
 - With no heading, the unit follows the distance or has the next cell to itself. Anything else there is notes, even `km to the coast`. In a heading, a bare `m` as in `Distance (m)` means meters.
-- A comma between two digits is part of the distance, unless bare commas separate the cells and it's outside quotes. So `2024-05-18, 42,5` is 42.5, and `2024-05-18,42,5` is 42 and another column. With no heading, `2024-05-18,42,5 km` is reported. `18 May 62,5` is taken for a ride of 5 in 2062.
+- A comma between two digits is part of the distance, unless bare commas separate the cells and it's outside quotes. So `2024-05-18, 42,5` is 42.5, and `2024-05-18,42,5` is 42 and another column. With no heading, `2024-05-18,42,5 km` is reported.
+- A year of two digits has to be joined to its date, as in `18-May-24`, if a comma follows it. `18 May 24, 62` is reported, since it could be a ride of 24 with no year.
 - A date such as 03/04/2024 is read in whichever order fits more of the log, or else the browser's. The rider can overrule that.
 - Rows for other sports are left out and counted. Indoor and e-bike rides are kept, and a repeated line is a second ride.
 - An imagined ride is added to whatever else is on its date. If several share a date, a target is credited to the one that carries the day past it.

@@ -27,11 +27,20 @@ pub fn read_date(text: Str, order: DateOrder) -> (Date, Str)? {
   (first, from_second) = next_part(text.trim())
   (second, from_third) = next_part(from_second)
   end = from_third.skip(0, digits)
+  (third, rest) = (from_third[..end], from_third[end..])
 
-  // "18 May 62.5" has no year, and isn't half a mile in 2062.
-  if digit_follows(from_third[end..], ".") { return none }
-  date = try date_of(first, second, from_third[..end], order)
-  (date, without_time(from_third[end..]))
+  // "18 May 62.5" and "18-May,62,1200" have no year, and aren't rides in 2062.
+  if digit_follows(rest, ".") { return none }
+  gap = from_second[second.size..from_second.size - from_third.size]
+  has_loose_year = not is_full_year(first) and third.size == 2 and gap is not "-" | "/" | "."
+  if has_loose_year and may_follow_an_hour_or_distance(rest) { return none }
+  (try date_of(first, second, third, order), without_time(rest))
+}
+
+fn may_follow_an_hour_or_distance(text: Str) -> Bool {
+  text.starts_with(",")
+    or digit_follows(text, ":")
+    or text.trim().first_bytes(2).lower_ascii() is "am" | "pm"
 }
 
 // Whether the text starts with this mark and then a digit.
@@ -45,7 +54,7 @@ fn next_part(text: Str) -> (Str, Str) {
 }
 
 fn date_of(first: Str, second: Str, third: Str, order: DateOrder) -> Date? {
-  (year, month, day) = if first.size == 4 and first.parse_digits(10) is not none {
+  (year, month, day) = if is_full_year(first) {
     (first, second, third)
   } else if named_month(first) is not none
       or (order == :month_first and named_month(second) is none) {
@@ -56,6 +65,8 @@ fn date_of(first: Str, second: Str, third: Str, order: DateOrder) -> Date? {
 
   Date.of(try read_year(year), named_month(month) else try month.to_int(), try read_day(day))
 }
+
+fn is_full_year(text: Str) -> Bool { text.size == 4 and text.parse_digits(10) is not none }
 
 fn read_year(text: Str) -> Int? {
   year = try text.to_int()

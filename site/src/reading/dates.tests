@@ -30,3 +30,8 @@ test "the rest of the line starts after the time" {
   text = each("2024-03-04, 12 mi", "2024-03-04 08:12, 12 mi", "Mar 4, 2024, 8:12:00 AM, 12 mi")
   expect read_date(text, :day_first) is some((_, ", 12 mi"))
 }
+
+test "a year of two digits is kept wherever it can't be an hour or a distance" {
+  text = each("4 Mar 24", "4 Mar 24 62.5", "4 Mar 24\t62", "Mar 4, 24 07:30", "4-Mar-24,62")
+  expect date_in(text, :day_first) == date("2024-03-04")
+}

@@ -1,6 +1,6 @@
 // Why a line of a log couldn't be read.
 pub table Problem | advice: Str {
-  no_date         | "There's no real date here, such as 2024-05-18."
+  no_date         | "Give a real date with its year in full, such as 2024-05-18."
   no_distance     | "Give a distance, such as 42.5 or 68 km."
   unknown_unit    | "Write mi or km after the distance."
   unclear_comma   | "That comma could mean thousands or decimals. Use a point, or leave it out."

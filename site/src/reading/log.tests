@@ -173,3 +173,33 @@ test "a date that has no year never gives a ride, whatever follows it" (
   found = RideLog { text, order }.read()
   expect found.rides == [] and found.skipped.size == 1
 }
+
+test "kilometers that are named in the next cell aren't counted as miles" {
+  text = each(
+    "2024-05-18,100.584,km.",
+    "2024-05-18,100.584,(km)",
+    "2024-05-18,100.584,\u{a0}km",
+    "2024-05-18\t100.584\t\tkm",
+    "Date,Distance,\n2024-05-18,100.584,km",
+    "Date,Distance,Distance unit\n2024-05-18,100.584,km",
+  )
+
+  expect RideLog { text }.read() == Reading { rides: [ride("2024-05-18", 62.5)] }
+}
+
+test "notes that begin with another unit are reported, unless the distance has its own" {
+  found = RideLog {
+    text: """
+      2024-05-18, 100, km to the coast
+      2024-05-19,42,5 km.
+      2024-05-20, 30, Mile End loop
+      2024-05-21, 40 mi, km markers missing
+      2024-05-22, 50, Köln
+      """,
+  }.read()
+
+  expect found.skipped
+    == [Skipped { line: 1, problem: :unknown_unit }, Skipped { line: 2, problem: :split_figure }]
+  expect found.rides
+    == [ride("2024-05-20", 30.0), ride("2024-05-21", 40.0), ride("2024-05-22", 50.0)]
+}

@@ -203,3 +203,37 @@ test "notes that begin with another unit are reported, unless the distance has i
   expect found.rides
     == [ride("2024-05-20", 30.0), ride("2024-05-21", 40.0), ride("2024-05-22", 50.0)]
 }
+
+table Dressing | before: Str | after: Str      | is_notes: Bool {
+  plain        | ""          | ""              | false
+  point        | ""          | "."             | false
+  brackets     | "("         | ")"             | false
+  hard_space   | "\u{a0}"    | ""              | false
+  sentence     | ""          | " to the coast" | true
+}
+
+test "a distance is never counted in one unit while the next cell names another" (
+  entry: Entry,
+  dressing: Dressing,
+  separator: Separator,
+  unit: Unit,
+) {
+  heading = if dressing.is_notes { none } else { each(none, "", "Notes", "Units", "DistanceUnit") }
+  word = if entry.unit == :bare {
+    ""
+  } else {
+    "{dressing.before}{entry.unit.written}{dressing.after}"
+  }
+
+  sheet = Sheet { separator, is_backward: false, heading_unit: none, ending: :unix }
+  row = sheet.row([entry.date_text(:day_first), entry.figure(), word], quotes_all: true)
+  text = if heading is some(name) { sheet.row(["Date", "Distance", name]) + row } else { row }
+
+  // Only notes may be reported, and only if it matters whether they begin with the unit.
+  found = RideLog { text, unit }.read()
+  if dressing.is_notes and entry.ride(unit) != Entry { ..entry, unit: :bare }.ride(unit) {
+    expect found.rides == [] and found.skipped.size == 1
+  } else {
+    expect found == meaning_of([entry], unit, text.lines().size)
+  }
+}

@@ -1,5 +1,6 @@
 // Finds the columns that matter in the heading of a spreadsheet or an export.
 import ./figures { Measure, named_measure }
+import ./words { words_in }
 
 // `measure` is the unit that the heading gives, and `unit` is a column that gives one for each row.
 // A `sport` column names a sport, while a `kind` column may just as well say "commute" or "race".
@@ -21,7 +22,7 @@ const not_cycling: List<Text> = [
 
 // Returns none unless the row names both a date and a distance.
 pub fn columns_in(row: [Text]) -> Columns? {
-  names = row.map(cell => cell.trim().lower_ascii())
+  names = row.map(cell => words_in(cell).join(" "))
   date = names.find_where(name => words_in(name).has("date"))
     else try names.find_where(name => name is "day" | "when" | "start time")
   (distance, measure) = try distance_column(names)
@@ -30,7 +31,7 @@ pub fn columns_in(row: [Text]) -> Columns? {
     date,
     distance,
     measure,
-    unit: names.find_where(name => name is "unit" | "units"),
+    unit: names.find_where(name => name is "unit" | "units" | "distance unit" | "distance units"),
     sport: names.find_where(name => name is "activity type" | "sport"),
     kind: names.find("type"),
   }
@@ -52,11 +53,6 @@ fn measure_in(name: Str) -> Measure? {
   words = words_in(name)
   if words.filter_map(word => named_measure(word)).first() is some(named) { return named }
   if words.has("m") { :meters } else { none }
-}
-
-fn words_in(name: Str) -> List<Text> {
-  letters = name.bytes.map(byte => if byte is 'a'..='z' { byte } else { ' ' })
-  letters.utf8_lossy().split(' ').list().map(word => Text(word))
 }
 
 pub fn Columns.is_ride(self, row: [Text]) -> Bool {

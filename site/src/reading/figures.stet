@@ -4,6 +4,7 @@ import ../rules/numeral {
   Numeral, digits_join, numeral, scaling_rounds_down, six_decimals_are_enough,
 }
 import ./problem { Problem }
+import ./words { words_in }
 
 // The units that a log may be written in, which needn't be the one that the square is counted in.
 pub table Measure | ticks: Int {
@@ -30,6 +31,13 @@ pub fn named_measure(word: Str) -> Measure? {
     "meter" | "meters" | "metre" | "metres" => :meters
     else => none
   }
+}
+
+// The unit that has this cell to itself, as in "km" or "(km)". A bare "m" is given too, so that it
+// can be refused.
+pub fn lone_unit(cell: Str) -> Text? {
+  [word] = words_in(cell) else return none
+  if word == "m" or named_measure(word) is not none { word } else { none }
 }
 
 spec fn is_figure(text: [u8]) -> Bool {

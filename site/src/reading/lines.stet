@@ -1,9 +1,11 @@
 // Reads a log that has no heading, in which each line is a date and then a distance.
 import ../rules/days { Ride }
+import ../rules/distance { Distance }
 import ./dates { DateOrder, read_date }
-import ./figures { Measure, named_measure, read_distance }
+import ./figures { Measure, lone_unit, named_measure, read_distance }
 import ./problem { Problem }
 import ./reading { Reading }
+import ./words { words_in }
 
 const spaces = ascii_set(" ")
 const in_figure = ascii_set("0123456789.")
@@ -28,14 +30,18 @@ pub fn read_lines(text: Str, usual: Measure, order: DateOrder) -> Reading {
 fn read_line(line: Str, usual: Measure, order: DateOrder) -> Ride fails Problem {
   (date, rest) = read_date(line, order) else fail Problem.no_date
   cells = cells_in(rest[rest.skip(0, spaces)..])
+  Ride { date, distance: distance_in(cells, usual) }
+}
 
-  // The unit may have the next cell to itself. A bare "m" is passed on there too, to be refused.
-  next = (cells.get(1) else "").trim()
-  is_unit = named_measure(next) is not none or next.lower_ascii() == "m"
-  Ride {
-    date,
-    distance: read_distance(if is_unit { "{cells[0]} {next}" } else { cells[0] }, usual),
-  }
+fn distance_in(cells: [Str], usual: Measure) -> Distance fails Problem {
+  next = cells[1..].first_where(cell => not cell.is_blank()) else ""
+  if lone_unit(next) is some(unit) { return read_distance("{cells[0]} {unit}", usual) }
+  distance = read_distance(cells[0], usual)
+
+  // "km to the coast" may begin with the unit, but "Mile End loop" doesn't.
+  hinted = named_measure(words_in(next).first() else "") else return distance
+  if read_distance(cells[0], hinted) != distance { fail Problem.unknown_unit }
+  distance
 }
 
 // Whatever follows the date separates the cells, so "2024-05-18 42,5" has a decimal comma.
@@ -70,5 +76,5 @@ fn may_split_a_figure(cells: [Str]) -> Bool {
   end = next.skip(0, in_figure)
   if whole.bytes.parse_digits(10) is none or end == 0 { return false }
   unit = if next[end..].is_blank() { cells.get(2) else "" } else { next[end..] }
-  named_measure(unit.trim().cut(' ').0) is not none
+  named_measure(words_in(unit.trim().cut(' ').0).join(" ")) is not none
 }

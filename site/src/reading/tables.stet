@@ -3,7 +3,7 @@ import csv
 import ../rules/days { Ride }
 import ./columns { Columns, cell_at, columns_in }
 import ./dates { DateOrder, read_date }
-import ./figures { Measure, named_measure, read_distance }
+import ./figures { Measure, lone_unit, named_measure, read_distance }
 import ./problem { Problem }
 import ./reading { Reading }
 
@@ -55,10 +55,21 @@ fn read_row(row: [Text], columns: Columns, usual: Measure, order: DateOrder) -> 
   }
 
   (date, _) = read_date(cell_at(row, columns.date), order) else fail Problem.no_date
-  measure = match cell_at(row, columns.unit) {
-    "" => columns.measure else usual
-    word => named_measure(word) else fail Problem.unknown_unit
+  Ride {
+    date,
+    distance: read_distance(cell_at(row, columns.distance), measure_for(row, columns, usual)),
+  }
+}
+
+// If the heading says nothing of units, one may still have the cell after the distance to itself.
+fn measure_for(row: [Text], columns: Columns, usual: Measure) -> Measure fails Problem {
+  word = if not cell_at(row, columns.unit).is_empty() {
+    lone_unit(cell_at(row, columns.unit)) else fail Problem.unknown_unit
+  } else if columns.measure is some(named) {
+    return named
+  } else {
+    lone_unit(cell_at(row, columns.distance + 1)) else return usual
   }
 
-  Ride { date, distance: read_distance(cell_at(row, columns.distance), measure) }
+  named_measure(word) else fail Problem.unknown_unit
 }

@@ -69,3 +69,21 @@ test "a column of types only leaves out the rows that name another sport" {
   expect read(["Date,Type,Distance", "2024-05-18,School run,3", "2024-05-19,Run,5"])
     == Reading { rides: [ride("2024-05-18", 3.0)], other_sports: 1 }
 }
+
+test "another column isn't taken for the distance or the date" {
+  text = each(
+    "Date,Miles,Total distance\n2024-05-18,30,1000",
+    "Date,Planned distance,Distance\n2024-05-18,100,30",
+    "Date,District,Miles\n2024-05-18,75,30",
+    "Date,Minutes,Miles ridden\n2024-05-18,120,30",
+    "Upload date,Date,Miles\n2024-06-01,2024-05-18,30",
+    "Distance by date\nDate,Miles\n2024-05-18,30",
+  )
+
+  expect read([text]) == Reading { rides: [ride("2024-05-18", 30.0)] }
+}
+
+test "the rows are reported if it isn't clear which column is the distance" {
+  found = read(["Date,Run distance,Bike distance", "2024-05-18,10,100"])
+  expect found?.rides == [] and found?.skipped.map(skipped => skipped.line) == [2]
+}

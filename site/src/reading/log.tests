@@ -237,3 +237,43 @@ test "a distance is never counted in one unit while the next cell names another"
     expect found == meaning_of([entry], unit, text.lines().size)
   }
 }
+
+table DistanceHeading | written: Str     | unit: Unit? {
+  distance            | "Distance"       | none
+  mileage             | "Mileage"        | none
+  miles               | "Miles"          | :miles
+  ridden              | "Miles ridden"   | :miles
+  length              | "Length (km)"    | :kilometers
+  short               | "Dist. in km"    | :kilometers
+  joined              | "RideDistanceKm" | :kilometers
+}
+
+table OtherColumn | heading: Str       | cell: Str {
+  total           | "Total distance"   | "1000"
+  so_far          | "Miles to date"    | "1000"
+  planned         | "Planned distance" | "100"
+  district        | "District"         | "75"
+  speed           | "Avg km/h"         | "25"
+  climb           | "Meters"           | "900"
+  minutes         | "Minutes"          | "120"
+  upload          | "Upload date"      | "2030-01-01"
+}
+
+test "a table's other columns change nothing, wherever they stand" (
+  sheet: Sheet,
+  entry: Entry,
+  heading: DistanceHeading,
+  others: List<(OtherColumn, u8)>,
+  unit: Unit,
+) {
+  var columns: List<(Text, Text)> = [
+    ("Date", entry.date_text(:day_first)),
+    (heading.written, "{entry.figure()} {entry.unit.written}"),
+  ]
+  for (other, place) in others {
+    columns.insert(Int(place) % (columns.size + 1), (other.heading, other.cell))
+  }
+
+  text = sheet.row(columns.map(column => column.0)) + sheet.row(columns.map(column => column.1))
+  expect RideLog { text, unit }.read() == meaning_of([entry], heading.unit else unit, 2)
+}

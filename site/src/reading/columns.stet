@@ -2,12 +2,13 @@
 import ./figures { Measure, named_measure }
 import ./words { words_in }
 
+// `distance` is none if the heading leaves it unclear which column that is.
 // `measure` is the unit that the heading gives, and `unit` is a column that gives one for each row.
 // A `sport` column names a sport, while a `kind` column may just as well say "commute" or "race".
 pub data Columns {
   count: Int,
   date: Int,
-  distance: Int,
+  distance: Int?,
   measure: Measure?,
   unit: Int?,
   sport: Int?,
@@ -23,30 +24,70 @@ const not_cycling: List<Text> = [
 // Returns none unless the row names both a date and a distance.
 pub fn columns_in(row: [Text]) -> Columns? {
   names = row.map(cell => words_in(cell).join(" "))
-  date = names.find_where(name => words_in(name).has("date"))
-    else try names.find_where(name => name is "day" | "when" | "start time")
-  (distance, measure) = try distance_column(names)
+  date = try date_column(names)
+  (distance, measure) = try distance_column(names, date)
   Columns {
     count: names.size,
     date,
     distance,
     measure,
-    unit: names.find_where(name => name is "unit" | "units" | "distance unit" | "distance units"),
+    unit: names.find_where(name => is_unit_column(name)),
     sport: names.find_where(name => name is "activity type" | "sport"),
     kind: names.find("type"),
   }
 }
 
-fn distance_column(names: [Text]) -> (Int, Measure?)? {
+fn date_column(names: [Text]) -> Int? {
+  if names.find_where(name => is_plainly_date(name)) is some(at) { return at }
+  names.find_where(name => words_in(name).has("date") and not may_be_distance(name))
+    else try names.find_where(name => name is "day" | "when" | "start time")
+}
+
+fn distance_column(names: [Text], date: Int) -> (Int?, Measure?)? {
   // Whatever the rider's settings, Strava gives rounded kilometers and then exact meters.
   if names.has("activity id") and names.has("activity date") {
     last = try names.find_last_where(name => name == "distance")
     return (last, if names.find("distance") == last { :kilometers } else { :meters })
   }
 
-  at = names.find_where(name => name.contains("dist"))
-    else try names.find_where(name => name == "mileage" or named_measure(name) is not none)
-  (at, measure_in(names[at]))
+  if names.find_where(name => is_plainly_distance(name)) is some(at) {
+    return (at, measure_in(names[at]))
+  }
+
+  // Any other name might be a running total or a plan, so it only counts if it has no rival.
+  at = names.find_where(name => may_be_distance(name))
+    else return (try names.find_where(name => named_measure(name) == :meters), :meters)
+  is_clear = names.count(name => may_be_distance(name)) == 1
+    and (names[at].contains("dist") or at == date + 1)
+  if is_clear { (at, measure_in(names[at])) } else { (none, none) }
+}
+
+fn is_plainly_date(name: Str) -> Bool {
+  name is "date" | "ride date" | "activity date" | "start date"
+}
+
+fn is_unit_column(name: Str) -> Bool {
+  name is "unit" | "units" | "distance unit" | "distance units"
+}
+
+// Meters alone are more likely to be the climbing, and miles per hour are a speed.
+fn may_be_distance(name: Str) -> Bool {
+  words = words_in(name)
+  if is_unit_column(name) or words.any(word => word is "h" | "hr" | "hour" | "speed") {
+    return false
+  }
+
+  name.contains("dist")
+    or words.any(word => word == "mileage" or named_measure(word) is some(:miles | :kilometers))
+}
+
+// Whether the name says nothing but that, as "Distance (km)" and "Miles ridden" do.
+fn is_plainly_distance(name: Str) -> Bool {
+  may_be_distance(name)
+    and words_in(name).all(
+      word => named_measure(word) is not none
+        or word is "distance" | "dist" | "mileage" | "length" | "ride" | "ridden" | "in" | "m"
+    )
 }
 
 fn measure_in(name: Str) -> Measure? {

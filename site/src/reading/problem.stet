@@ -7,5 +7,6 @@ pub table Problem | advice: Str {
   split_figure    | "The comma after the distance might be part of it. Use a point, or put a space after it."
   too_long        | "That's over 5,000 miles. Is it in the right unit?"
   extra_cells     | "This row has more cells than the heading has."
+  unclear_column  | "It isn't clear which column is the distance. Head that one just Miles or Km."
   broken_quote    | "A stray quote or line break stopped the reading here, so the rest is left out too."
 }

@@ -49,16 +49,15 @@ fn find_heading(edit rows: csv.Reader, order: DateOrder) -> Columns? {
 }
 
 fn read_row(row: [Text], columns: Columns, usual: Measure, order: DateOrder) -> Ride fails Problem {
+  at = columns.distance else fail Problem.unclear_column
+
   // A separator inside a cell shifts the rest along, so the distance might be some other number.
   if row.size > columns.count and row[columns.count..].any(cell => not cell.is_blank()) {
     fail Problem.extra_cells
   }
 
   (date, _) = read_date(cell_at(row, columns.date), order) else fail Problem.no_date
-  Ride {
-    date,
-    distance: read_distance(cell_at(row, columns.distance), measure_for(row, columns, usual)),
-  }
+  Ride { date, distance: read_distance(cell_at(row, at), measure_for(row, columns, usual)) }
 }
 
 // If the heading says nothing of units, one may still have the cell after the distance to itself.
@@ -68,7 +67,7 @@ fn measure_for(row: [Text], columns: Columns, usual: Measure) -> Measure fails P
   } else if columns.measure is some(named) {
     return named
   } else {
-    lone_unit(cell_at(row, columns.distance + 1)) else return usual
+    lone_unit(cell_at(row, columns.distance.map(at => at + 1))) else return usual
   }
 
   named_measure(word) else fail Problem.unknown_unit

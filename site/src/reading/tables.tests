@@ -84,6 +84,17 @@ test "another column isn't taken for the distance or the date" {
 }
 
 test "the rows are reported if it isn't clear which column is the distance" {
-  found = read(["Date,Run distance,Bike distance", "2024-05-18,10,100"])
-  expect found?.rides == [] and found?.skipped.map(skipped => skipped.line) == [2]
+  heading = each("Date,Run distance,Bike distance", "Date,Ride,Total miles")
+  expect read([heading, "2024-05-18,10,100"])
+    == Reading { skipped: [Skipped { line: 2, problem: :unclear_column }] }
+}
+
+test "a less plain name is the distance if it has no rival" {
+  text = each(
+    "Date,Avg km/h,Total distance (km)\n2024-05-18,25,100.584",
+    "Date,Km cycled\n2024-05-18,100.584",
+    "Date,Meters\n2024-05-18,100584",
+  )
+
+  expect read([text]) == Reading { rides: [ride("2024-05-18", 62.5)] }
 }

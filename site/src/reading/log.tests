@@ -277,3 +277,24 @@ test "a table's other columns change nothing, wherever they stand" (
   text = sheet.row(columns.map(column => column.0)) + sheet.row(columns.map(column => column.1))
   expect RideLog { text, unit }.read() == meaning_of([entry], heading.unit else unit, 2)
 }
+
+test "a heading counts wherever it is" {
+  start = each("2024-05-18 40\n", "Date,Miles\n2024-05-18,40\n")
+  more = each(
+    "Date,Km\n2024-05-19,100.584",
+    "Date\tCalories\tKm\n2024-05-19\t900\t100.584",
+    "Date Distance (km)\n2024-05-19 100.584",
+  )
+
+  expect RideLog { text: start + more }.read()
+    == Reading { rides: [ride("2024-05-18", 40.0), ride("2024-05-19", 62.5)] }
+}
+
+test "a title isn't reported, and neither notes nor a total is taken for a heading" {
+  found = RideLog {
+    text: "My rides\n\nDate,Miles,Unit,Notes\n2024-05-18,40,mi,Date\nYear to date,,km\n2024-05-19,30",
+  }.read()
+
+  expect found.rides == [ride("2024-05-18", 40.0), ride("2024-05-19", 30.0)]
+  expect found.skipped == [Skipped { line: 5, problem: :no_date }]
+}

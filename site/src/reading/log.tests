@@ -110,29 +110,45 @@ fn Sheet.row(self, cells: [Text], quotes_all: Bool = false) -> Text {
   "{row.join(separator)}{@ending.written}"
 }
 
+fn Sheet.write(self, rows: [(Entry, UnitPlace, Bool)], order: DateOrder) -> Text {
+  distance = if @heading_unit is some(named) { "Distance ({named.symbol})" } else { "Distance" }
+  var text = @row(["Date", distance, "Unit", "Notes"])
+  for (entry, place, quotes_all) in rows {
+    cells = distance_cells(entry, place)
+    unit_cell = cells.get(1) else ""
+    text.add(@row([entry.date_text(order), cells[0], unit_cell, entry.notes.written], quotes_all))
+  }
+
+  text
+}
+
 test "each row under a heading is read with the date, distance and unit that were written" (
   sheet: Sheet,
   rows: List<(Entry, UnitPlace, Bool)>,
   unit: Unit,
   order: DateOrder,
 ) {
-  distance = if sheet.heading_unit is some(named) {
-    "Distance ({named.symbol})"
-  } else {
-    "Distance"
-  }
-
-  var text = sheet.row(["Date", distance, "Unit", "Notes"])
-  for (entry, place, quotes_all) in rows {
-    cells = distance_cells(entry, place)
-    unit_cell = cells.get(1) else ""
-    text.add(
-      sheet.row([entry.date_text(order), cells[0], unit_cell, entry.notes.written], quotes_all)
-    )
-  }
-
-  expect RideLog { text, unit, order }.read()
+  expect RideLog { text: sheet.write(rows, order), unit, order }.read()
     == meaning_of(rows.map(row => row.0), sheet.heading_unit else unit, 2)
+}
+
+test "sheets that are pasted below a log are each read by their own heading" (
+  lines: List<Line>,
+  sheets: List<(Sheet, List<(Entry, UnitPlace, Bool)>)>,
+  unit: Unit,
+  order: DateOrder,
+) {
+  var text = lines.map(line => line.write(order)).join(""), line_count = lines.size
+  var meant = meaning_of(lines.map(line => line.entry), unit, 1)
+  for (sheet, rows) in sheets {
+    text.add(sheet.write(rows, order))
+    more = meaning_of(rows.map(row => row.0), sheet.heading_unit else unit, line_count + 2)
+    meant.rides.extend(more.rides)
+    meant.skipped.extend(more.skipped)
+    line_count += rows.size + 1
+  }
+
+  expect RideLog { text, unit, order }.read() == meant
 }
 
 test "a line that ends in just a carriage return doesn't hide the next in its notes" {

@@ -1,4 +1,5 @@
 // Finds the columns that matter in the heading of a spreadsheet or an export.
+import csv
 import ./figures { Measure, named_measure }
 import ./words { words_in }
 
@@ -35,6 +36,25 @@ pub fn columns_in(row: [Text]) -> Columns? {
     sport: names.find_where(name => name is "activity type" | "sport"),
     kind: names.find("type"),
   }
+}
+
+// Whether a line is so plainly a heading that it may come in the middle of a log. A ride's line has
+// a cell that starts with a digit, whatever its notes say.
+pub fn is_heading(line: Str) -> Bool {
+  if not line.lower_ascii().contains("date") { return false }
+  cells = line.split(csv.guess_separator(line)).list().map(cell => words_in(cell).join(" "))
+  if cells.any(cell => cell.bytes.first() is some('0'..='9')) { return false }
+  spaced_heading(line) is not none
+    or (cells.any(cell => is_plainly_date(cell)) and columns_in(cells) is not none)
+}
+
+// The distance's name in a heading that may have just spaces between its names, as "Date Km" has.
+pub fn spaced_heading(line: Str) -> Text? {
+  words = words_in(line)
+  if words.first() != "date" or line.bytes.any(byte => byte.is_digit()) { return none }
+  end = words[1..].find_where(word => not is_plain_word(word)) else words.size - 1
+  name = words[1..end + 1].join(" ")
+  if may_be_distance(name) { name } else { none }
 }
 
 fn date_column(names: [Text]) -> Int? {
@@ -83,14 +103,15 @@ fn may_be_distance(name: Str) -> Bool {
 
 // Whether the name says nothing but that, as "Distance (km)" and "Miles ridden" do.
 fn is_plainly_distance(name: Str) -> Bool {
-  may_be_distance(name)
-    and words_in(name).all(
-      word => named_measure(word) is not none
-        or word is "distance" | "dist" | "mileage" | "length" | "ride" | "ridden" | "in" | "m"
-    )
+  may_be_distance(name) and words_in(name).all(word => is_plain_word(word))
 }
 
-fn measure_in(name: Str) -> Measure? {
+fn is_plain_word(word: Str) -> Bool {
+  named_measure(word) is not none
+    or word is "distance" | "dist" | "mileage" | "length" | "ride" | "ridden" | "in" | "m"
+}
+
+pub fn measure_in(name: Str) -> Measure? {
   words = words_in(name)
   if words.filter_map(word => named_measure(word)).first() is some(named) { return named }
   if words.has("m") { :meters } else { none }

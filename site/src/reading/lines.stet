@@ -1,6 +1,7 @@
-// Reads a log that has no heading, in which each line is a date and then a distance.
+// Reads a log that isn't a table, in which each line is a date and then a distance.
 import ../rules/days { Ride }
 import ../rules/distance { Distance }
+import ./columns { measure_in, spaced_heading }
 import ./dates { DateOrder, read_date }
 import ./figures { Measure, lone_unit, named_measure, read_distance }
 import ./problem { Problem }
@@ -11,12 +12,16 @@ const spaces = ascii_set(" ")
 const in_figure = ascii_set("0123456789.")
 
 pub fn read_lines(text: Str, usual: Measure, order: DateOrder) -> Reading {
-  var found = Reading {}
+  var found = Reading {}, measure = usual
   for at, line in text.lines() {
     if line.is_blank() { continue }
+    if spaced_heading(line) is some(name) {
+      measure = measure_in(name) else usual
+      continue
+    }
 
     // With spaces for its quotes, a cell such as "42,5" stays in one piece.
-    ride = read_line(line.replace("\"", " "), usual, order) catch problem {
+    ride = read_line(line.replace("\"", " "), measure, order) catch problem {
       found.skip(at + 1, problem)
       continue
     }

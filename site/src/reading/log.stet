@@ -1,11 +1,12 @@
 // A log is kept as the rider wrote it, so that she can mend it or add to it later.
 import json { Json }
 import ../rules/distance { Unit }
+import ./columns { is_heading }
 import ./dates { DateOrder }
 import ./figures { measure_of }
 import ./lines { read_lines }
 import ./reading { Reading }
-import ./tables { read_table }
+import ./tables { last_heading_row, read_table }
 
 // `unit` is for the distances that don't name their own.
 pub data RideLog { text: Text, unit: Unit = :miles, order: DateOrder = :day_first }
@@ -16,7 +17,28 @@ pub fn RideLog.read(self) -> Reading { @read_with(@order) }
 pub fn RideLog.read_with(self, order: DateOrder) -> Reading {
   // A file that a spreadsheet saved may begin with a byte-order mark.
   text = with_plain_endings(@text.strip_prefix("\u{feff}") else @text)
-  read_table(text, measure_of(@unit), order) else read_lines(text, measure_of(@unit), order)
+  lines = text.lines()
+  usual = measure_of(@unit)
+
+  // A sheet may be pasted below another, so each heading starts a part that's read by itself.
+  var found = Reading {}, start = 0
+  for end in 1..=lines.size {
+    if end < lines.size and not is_heading(lines[end]) { continue }
+    part = lines[start..end].join("\n")
+    more = read_table(part, usual, order) else read_lines(part, usual, order)
+    if start > 0 or end == lines.size or not is_title(more) { found.add(more, start) }
+    start = end
+  }
+
+  found
+}
+
+// A spreadsheet often has a title and a note or two above its heading.
+fn is_title(top: Reading) -> Bool {
+  top.rides.is_empty()
+    and top.other_sports == 0
+    and top.skipped.size < last_heading_row
+    and top.skipped.all(skipped => skipped.problem == :no_date)
 }
 
 // A file from an old Mac ends its lines in just a carriage return.

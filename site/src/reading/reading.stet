@@ -11,3 +11,10 @@ pub data Reading { rides: List<Ride> = [], skipped: List<Skipped> = [], other_sp
 pub fn Reading.skip(edit self, line: Int, problem: Problem) {
   @skipped.push(Skipped { line, problem })
 }
+
+// Adds what was found further down the log, below this many lines.
+pub fn Reading.add(edit self, more: Reading, lines_above: Int) {
+  @rides.extend(more.rides)
+  for skipped in more.skipped { @skip(lines_above + skipped.line, skipped.problem) }
+  @other_sports += more.other_sports
+}

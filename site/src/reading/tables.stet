@@ -8,7 +8,7 @@ import ./problem { Problem }
 import ./reading { Reading }
 
 // A spreadsheet often has a title and a note or two above its heading.
-const last_heading_row = 5
+pub const last_heading_row = 5
 
 // Returns none if the text has no heading.
 pub fn read_table(text: Str, usual: Measure, order: DateOrder) -> Reading? {

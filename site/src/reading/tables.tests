@@ -98,3 +98,27 @@ test "a less plain name is the distance if it has no rival" {
 
   expect read([text]) == Reading { rides: [ride("2024-05-18", 62.5)] }
 }
+
+test "rows that fall between two ditto marks are reported" {
+  found = read([
+    "Date,Route,Distance",
+    "2024-05-18,Moor,40",
+    `2024-05-19,",50`,
+    `2024-05-20,",60`,
+    "2024-05-21,Coast,70",
+  ])
+
+  expect found?.rides == [ride("2024-05-18", 40.0), ride("2024-05-21", 70.0)]
+  expect found?.skipped.map(skipped => skipped.line) == [3, 4]
+}
+
+test "a quote that stops the reading is reported on the line where it opens" {
+  found = read(["Date,Distance,Notes", `2024-05-18,40,"Big`, "2024-05-19,50,", `2024-05-20,60,"b"`])
+  expect found == Reading { skipped: [Skipped { line: 2, problem: :broken_quote }] }
+}
+
+test "notes may begin with a quoted word, or run over several lines" {
+  notes = each(`"Big" loop`, "\"Wet,\n2020-01-01 was wetter\"")
+  expect read(["Date,Distance,Notes", "2024-05-18,40,{notes}", "2024-05-19,50,"])
+    == Reading { rides: [ride("2024-05-18", 40.0), ride("2024-05-19", 50.0)] }
+}

@@ -122,3 +122,44 @@ test "notes may begin with a quoted word, or run over several lines" {
   expect read(["Date,Distance,Notes", "2024-05-18,40,{notes}", "2024-05-19,50,"])
     == Reading { rides: [ride("2024-05-18", 40.0), ride("2024-05-19", 50.0)] }
 }
+
+type Column = Int where 0 <= it <= 2
+
+table Remark | written: Str {
+  plain      | "Moor"
+  ditto      | `"`
+  opens      | `"Big loop`
+  closes     | `new 29"`
+  word       | `"Big" loop`
+  whole      | `"Big loop"`
+  empty      | `""`
+}
+
+test "every row is read as written or reported, whatever quotes its notes have" (
+  remarks: List<Remark>,
+  notes_at: Column,
+) {
+  var heading: List<Text> = ["Date", "Distance"]
+  heading.insert(notes_at, "Notes")
+  var lines: List<Text> = [heading.join(",")]
+  var written = List<Ride>()
+  for at, remark in remarks {
+    meant = ride("2024-05-{(at % 28 + 1).zero_pad(2)}", F64(at + 1))
+    var cells: List<Text> = ["{meant.date}", "{at + 1}"]
+    cells.insert(notes_at, remark.written)
+    lines.push(cells.join(","))
+    written.push(meant)
+  }
+
+  // The report of a broken quote says that the rest is left out too.
+  found = read(lines) else panic("there's a heading")
+  var unreported = List<Ride>()
+  for at, meant in written {
+    report = found.skipped.first_where(skipped => skipped.line == at + 2)
+    if report?.problem == :broken_quote { break }
+    if report is none { unreported.push(meant) }
+  }
+
+  expect found.rides == unreported
+  if remarks.all(remark => remark is not :ditto | :opens) { expect found.rides == written }
+}

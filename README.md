@@ -33,6 +33,7 @@ Where the brief is silent, the page does this:
 - A ride belongs to the date that's written, whatever its time or zone. Strava's export is in UTC, so a ride there may fall a day away from the rider's own date.
 - A line that can't be read is left out, and the first 50 are listed with reasons before the log is used. That includes `1,200` and `45m`, which could each mean two things, a ride of over 5,000 miles, and a date with no year.
 - A unit follows the distance, or has the next cell to itself. With no heading, notes there that begin with another unit than the log's are reported, as `100, km to the coast` is in a log of miles. In a heading, a bare `m` as in `Distance (m)` means meters.
+- Quoted notes in a table may run over several lines. If one of those looks like a ride, as it does between two ditto marks, they're all reported.
 - A heading further down, with a column named `Date`, starts a new table with its own columns and unit.
 - The distance is the first column that's headed plainly, as `Distance (km)` and `Miles ridden` are. One such as `Total distance` only counts if it has no rival, and otherwise the rows are reported.
 - A comma between two digits is part of the distance, unless bare commas separate the cells and it's outside quotes. So `2024-05-18, 42,5` is 42.5, and `2024-05-18,42,5` is 42 and another column. With no heading, `2024-05-18,42,5 km` is reported.

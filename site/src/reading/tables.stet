@@ -13,20 +13,32 @@ pub const last_heading_row = 5
 // Returns none if the text has no heading.
 pub fn read_table(text: Str, usual: Measure, order: DateOrder) -> Reading? {
   separator = csv.guess_separator(text)
-  repaired = csv.repair(text, separator, csv.Leniency { quotes: :allow_bare })
+  repaired = csv.repair(text, separator, csv.Leniency { quotes: :allow_stray })
   var rows = csv.reader(repaired, separator)
   columns = try find_heading(edit rows, order)
 
+  lines = text.lines()
   var found = Reading {}
   loop {
-    has_row = rows.next() catch error {
-      found.skip(error.line, :broken_quote)
+    done = last_line(rows)
+    has_row = rows.next() catch _ {
+      // The error names the line where the reader gave up, which may be far below the quote.
+      blanks = lines[done..].find_where(line => not line.is_empty()) else panic("a row failed")
+      found.skip(done + blanks + 1, :broken_quote)
       false
     }
 
     if not has_row { return found }
     if rows.row.all(cell => cell.is_blank()) { continue }
-    if columns.is_ride(rows.row) {
+
+    // Notes may run over several lines, but two ditto marks also make one cell of the rows between.
+    if lines[rows.line..last_line(rows)].any(
+      line => looks_like_a_row(line, separator, columns, order)
+    ) {
+      for line in rows.line..=last_line(rows) {
+        if not lines[line - 1].is_blank() { found.skip(line, :joined_rows) }
+      }
+    } else if columns.is_ride(rows.row) {
       found.rides.push(read_row(rows.row, columns, usual, order)) catch problem {
         found.skip(rows.line, problem)
       }
@@ -34,6 +46,22 @@ pub fn read_table(text: Str, usual: Measure, order: DateOrder) -> Reading? {
       found.other_sports += 1
     }
   }
+}
+
+// The number of the line on which the reader's current row ends.
+fn last_line(rows: csv.Reader) -> Int {
+  rows.line + rows.row.sum(cell => cell.bytes.count(byte => byte == '\n'))
+}
+
+fn looks_like_a_row(
+  line: Str,
+  separator: csv.Separator,
+  columns: Columns,
+  order: DateOrder,
+) -> Bool {
+  cells = line.split(separator).list().map(cell => cell.replace("\"", ""))
+  read_date(cell_at(cells, columns.date), order) is not none
+    and cell_at(cells, columns.distance).bytes.any(byte => byte.is_digit())
 }
 
 fn find_heading(edit rows: csv.Reader, order: DateOrder) -> Columns? {

@@ -163,3 +163,19 @@ test "every row is read as written or reported, whatever quotes its notes have" 
   expect found.rides == unreported
   if remarks.all(remark => remark is not :ditto | :opens) { expect found.rides == written }
 }
+
+test "another sport isn't counted as a ride" {
+  (heading, sport) = each(
+    ("Activity Type", "Motorcycling"),
+    ("sport_type", "Run"),
+    ("Activity", "Run"),
+    ("Type", "Trail Run"),
+  )
+
+  expect read(["Date,{heading},Distance", "2024-05-18,{sport},200"]) == Reading { other_sports: 1 }
+}
+
+test "a mountain bike ride isn't left out as another sport" {
+  expect read(["Date,Sport,Distance", "2024-05-18,MTB,20"])
+    == Reading { rides: [ride("2024-05-18", 20.0)] }
+}

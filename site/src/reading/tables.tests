@@ -179,3 +179,40 @@ test "a mountain bike ride isn't left out as another sport" {
   expect read(["Date,Sport,Distance", "2024-05-18,MTB,20"])
     == Reading { rides: [ride("2024-05-18", 20.0)] }
 }
+
+const rides: List<Text> = [
+  "Ride",
+  "Virtual Ride",
+  "E-Mountain Bike Ride",
+  "Gravel Ride",
+  "Handcycle",
+  "Velomobile",
+  "Cycling",
+  "Cyclocross",
+  "Gravel/Unpaved Cycling",
+  "Downhill Biking",
+  "BMX",
+  "MTB",
+  "Bike",
+  "Road",
+  "Gravel",
+]
+
+const other_sports: List<Text> = [
+  "Run", "Trail Run", "Virtual Run", "Treadmill Running", "Road Running", "Walk", "Casual Walking",
+  "Hike", "Swim", "Pool Swim", "Open Water Swimming", "Rowing", "Virtual Row", "Kayaking",
+  "Canoeing", "Sail", "Alpine Ski", "Cross Country Skiing", "Snowboard", "Snowshoe", "Inline Skate",
+  "Workout", "Motorcycling", "Motorbike Ride", "Horse Ride", "Horseback Riding",
+]
+
+test "a row counts just if its sport is cycling, however that's headed and spelled" {
+  heading = each("Activity Type", "Sport", "Sport Type", "sportType", "Type", "Activity")
+  name = (rides + other_sports)[each(0..rides.size + other_sports.size)]
+  spelled = each(name, name.replace(" ", ""), name.lower_ascii().replace(" ", "_"))
+  expect read(["Date,{heading},Distance", "2024-05-18,{spelled},20"])
+    == if rides.has(name) {
+      Reading { rides: [ride("2024-05-18", 20.0)] }
+    } else {
+      Reading { other_sports: 1 }
+    }
+}

@@ -39,7 +39,7 @@ Where the brief is silent, the page does this:
 - A comma between two digits is part of the distance, unless bare commas separate the cells and it's outside quotes. So `2024-05-18, 42,5` is 42.5, and `2024-05-18,42,5` is 42 and another column. With no heading, `2024-05-18,42,5 km` is reported.
 - A year of two digits has to be joined to its date, as in `18-May-24`, if a comma follows it. `18 May 24, 62` is reported, since it could be a ride of 24 with no year.
 - A date such as 03/04/2024 is read in whichever order fits more of the log, or else the browser's. The rider can overrule that.
-- Rows for other sports are left out and counted. Indoor and e-bike rides are kept, and a repeated line is a second ride.
+- Rows for other sports are left out and counted. Under `Sport`, `Sport Type` or `Activity Type`, that's any name that isn't known as cycling. Under `Type` or `Activity`, it's only those that are known as something else. Indoor and e-bike rides are kept, and a repeated line is a second ride.
 - An imagined ride is added to whatever else is on its date. If several share a date, a target is credited to the one that carries the day past it.
 - Imagined rides are saved, and outlast an edit of the log. They go when the made-up log is swapped for your own, or back. A replay leaves them out.
 - The targets run up to the longest day, and at least 25 past the square.

@@ -1,6 +1,7 @@
 // Finds the columns that matter in the heading of a spreadsheet or an export.
 import csv
 import ./figures { Measure, named_measure }
+import ./sports { is_cycling, is_other_sport }
 import ./words { words_in }
 
 // `distance` is none if the heading leaves it unclear which column that is.
@@ -16,12 +17,6 @@ pub data Columns {
   kind: Int?,
 }
 
-const cycling: List<Text> = ["ride", "cycl", "bik"]
-
-const not_cycling: List<Text> = [
-  "run", "running", "walk", "walking", "hike", "hiking", "swim", "swimming", "rowing", "workout",
-]
-
 // Returns none unless the row names both a date and a distance.
 pub fn columns_in(row: [Text]) -> Columns? {
   names = row.map(cell => words_in(cell).join(" "))
@@ -33,8 +28,8 @@ pub fn columns_in(row: [Text]) -> Columns? {
     distance,
     measure,
     unit: names.find_where(name => is_unit_column(name)),
-    sport: names.find_where(name => name is "activity type" | "sport"),
-    kind: names.find("type"),
+    sport: names.find_where(name => name is "activity type" | "sport" | "sport type"),
+    kind: names.find(if names.has("type") { "type" } else { "activity" }),
   }
 }
 
@@ -118,9 +113,8 @@ pub fn measure_in(name: Str) -> Measure? {
 }
 
 pub fn Columns.is_ride(self, row: [Text]) -> Bool {
-  sport = cell_at(row, @sport).lower_ascii()
-  if not sport.is_empty() { return cycling.any(word => sport.contains(word)) }
-  not not_cycling.has(cell_at(row, @kind).lower_ascii())
+  sport = cell_at(row, @sport)
+  if sport.is_empty() { not is_other_sport(cell_at(row, @kind)) } else { is_cycling(sport) }
 }
 
 // A row may leave off its last cells, which then count as empty.

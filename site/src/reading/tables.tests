@@ -175,6 +175,11 @@ test "another sport isn't counted as a ride" {
   expect read(["Date,{heading},Distance", "2024-05-18,{sport},200"]) == Reading { other_sports: 1 }
 }
 
+test "a column of types outranks one of activities, which may be their titles" {
+  expect read(["Date,Activity,Type,Distance", "2024-05-18,Round the park,Run,5"])
+    == Reading { other_sports: 1 }
+}
+
 test "a mountain bike ride isn't left out as another sport" {
   expect read(["Date,Sport,Distance", "2024-05-18,MTB,20"])
     == Reading { rides: [ride("2024-05-18", 20.0)] }

@@ -129,3 +129,15 @@ test "a date is read in the browser's order, unless the log shows the other" {
   tab.type("Rides", "03/04/2024 40\n{other_log}")
   expect text_of(tab, "#found").ends_with("on {other} 2024.")
 }
+
+test "an editor that was left open doesn't undo what another tab has added" {
+  set_time_limit(120s)
+  tab = open_with("2024-05-18 40")
+  other = open_still()
+  tab.click("Edit your log")
+  other.click("Edit your log")
+  other.type("Rides", "2024-05-18 40\n2024-05-19 50")
+  other.click("Build my staircase")
+  tab.click("Build my staircase")
+  expect text_of(other, "#totals") == "90 mi in 2 days of riding"
+}

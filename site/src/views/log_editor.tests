@@ -1,3 +1,4 @@
+import random
 import test_tabs { css, open_blank_tab }
 import ../helpers { open_still, open_with, small_log, text_of }
 
@@ -140,4 +141,29 @@ test "an editor that was left open doesn't undo what another tab has added" {
   other.click("Build my staircase")
   tab.click("Build my staircase")
   expect text_of(other, "#totals") == "90 mi in 2 days of riding"
+}
+
+test "however two tabs take turns at editing, a ride that was saved stays saved" {
+  set_time_limit(240s)
+  tabs = [open_with("2024-05-18 1"), open_still()]
+  var rng = random.new(each(1, 2)), saved: List<Text> = ["2024-05-18 1"]
+  for step in 2..40 {
+    tab = tabs[rng.below(2)]
+    if tab.count(css("textarea")) == 0 { tab.click("Edit your log") }
+    match rng.below(5) {
+      0 | 1 => tab.type("Rides", "{tab.value("Rides")}\n2024-05-18 {step}")
+      2 => tab.press_in("Rides", "escape")
+      else => if tab.is_disabled("Build my staircase") {
+        tab.click("Use that version")
+      } else {
+        saved.extend(tab.value("Rides").lines().map(line => Text(line)))
+        tab.click("Build my staircase")
+      }
+    }
+
+    stored = tab.stored(:local, "log") else ""
+    expect saved.all(line => stored.contains("{line}\\n") or stored.contains("{line}\""))
+  }
+
+  expect Set.of(saved).size > 3
 }

@@ -19,6 +19,11 @@ var text = ""
 var unit = Unit.miles
 var chosen_order: DateOrder? = none
 
+// The saved log that the draft began from. Another tab may have replaced it since.
+var original: RideLog? = none
+live is_edited = @text != (@original?.text else "")
+live is_outdated = @original != rider.own_log
+
 live usual_order: DateOrder = rider.own_log?.order
   else if locale.is_month_first() { :month_first } else { :day_first }
 
@@ -28,15 +33,25 @@ live reading = @draft.read()
 
 fn open() {
   @is_open = true
-  if @is_draft_kept { return }
+  if not @is_draft_kept { start_draft() }
+}
+
+fn start_draft() {
+  @original = rider.own_log
   @text = rider.own_log?.text else ""
   @unit = rider.own_log?.unit else rider.unit
   @chosen_order = none
 }
 
+task follow_other_tabs {
+  restart on rider.own_log
+
+  if @is_open and not @is_edited { start_draft() }
+}
+
 fn close(keeps_draft: Bool = false) {
   @is_open = false
-  @is_draft_kept = keeps_draft and @text != (rider.own_log?.text else "")
+  @is_draft_kept = keeps_draft and @is_edited
 }
 
 fn finish(log: RideLog?) {
@@ -62,10 +77,13 @@ pub view LogButton() {
         if not @text.is_blank() {
           <LogPreview text={@text} reading={@reading} unit={@unit}/>
         }
+        if @is_outdated { <Outdated/> }
         <footer>
           if rider.own_log is not none { <Forget/> }
           <button type="button" on.click={close()}>"Cancel"</button>
-          <button class="primary" disabled={@reading.rides.is_empty()}>"Build my staircase"</button>
+          <button class="primary" disabled={@reading.rides.is_empty() or @is_outdated}>
+            "Build my staircase"
+          </button>
         </footer>
       </form>
     </Dialog>
@@ -126,6 +144,14 @@ view Options() {
         </select>
       </label>
     }
+  </div>
+}
+
+view Outdated() {
+  <div class="row" role="alert">
+    <span class="danger">"Your log has been changed in another tab."</span>
+    <button type="button" on.click={start_draft()}>"Use that version"</button>
+    <button type="button" on.click={@original = rider.own_log}>"Keep this one"</button>
   </div>
 }
 

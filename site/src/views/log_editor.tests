@@ -167,3 +167,15 @@ test "however two tabs take turns at editing, a ride that was saved stays saved"
 
   expect Set.of(saved).size > 3
 }
+
+test "a draft can replace what another tab has saved, once the rider says so" {
+  set_time_limit(120s)
+  tab = open_with("2024-05-18 40")
+  tab.click("Edit your log")
+  tab.type("Rides", "2024-05-18 45")
+  tab.store(:local, "log", `{"text":"2024-05-19 50","unit":"miles","order":"day_first"}`)
+  expect tab.value("Rides") == "2024-05-18 45" and tab.is_disabled("Build my staircase")
+  tab.click("Keep this one")
+  tab.click("Build my staircase")
+  expect text_of(tab, "#totals") == "45 mi in 1 day of riding"
+}

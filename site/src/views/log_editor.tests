@@ -179,3 +179,13 @@ test "a draft can replace what another tab has saved, once the rider says so" {
   tab.click("Build my staircase")
   expect text_of(tab, "#totals") == "45 mi in 1 day of riding"
 }
+
+test "a date order that the rider has overruled stays overruled" {
+  set_time_limit(120s)
+  tab = open_with("03/04/2024 40\n25/04/2024 1")
+  tab.click("Edit your log")
+  tab.type("Dates are written", "Month, then day")
+  if each(false, true) { tab.press("escape") } else { tab.click("Build my staircase") }
+  tab.click("Edit your log")
+  expect text_of(tab, "#found").ends_with("on 4 Mar 2024.")
+}

@@ -1,3 +1,4 @@
+import json
 import random
 import test_tabs { css, open_blank_tab }
 import ../helpers { open_still, open_with, small_log, text_of }
@@ -188,4 +189,20 @@ test "a date order that the rider has overruled stays overruled" {
   if each(false, true) { tab.press("escape") } else { tab.click("Build my staircase") }
   tab.click("Edit your log")
   expect text_of(tab, "#found").ends_with("on 4 Mar 2024.")
+}
+
+test "opening the editor and building again changes nothing that's saved" {
+  set_time_limit(120s)
+  tab = open_still()
+  for dates in ["2024-04-03", "03/04/2024", "25/04/2024", "04/25/2024"] {
+    for unit in Unit.all {
+      for order in DateOrder.all {
+        saved = json.encode(RideLog { text: "03/04/2024 40\n{dates} 1", unit, order })
+        tab.store(:local, "log", saved)
+        tab.click("Edit your log")
+        tab.click("Build my staircase")
+        expect tab.stored(:local, "log") == saved
+      }
+    }
+  }
 }

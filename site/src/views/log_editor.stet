@@ -21,13 +21,14 @@ var chosen_order: DateOrder? = none
 
 // The saved log that the draft began from. Another tab may have replaced it since.
 var original: RideLog? = none
-live is_edited = @text != (@original?.text else "")
+live is_edited = if @original is some(log) { @draft != log } else { not @text.is_empty() }
 live is_outdated = @original != rider.own_log
 
-live usual_order: DateOrder = rider.own_log?.order
+live usual_order: DateOrder = @original?.order
   else if locale.is_month_first() { :month_first } else { :day_first }
 
-live order = @chosen_order else RideLog { text: @text }.likelier_order() else @usual_order
+live guessed_order = RideLog { text: @text }.likelier_order() else @usual_order
+live order = @chosen_order else @guessed_order
 live draft = RideLog { text: @text, unit: @unit, order: @order }
 live reading = @draft.read()
 
@@ -40,7 +41,9 @@ fn start_draft() {
   @original = rider.own_log
   @text = rider.own_log?.text else ""
   @unit = rider.own_log?.unit else rider.unit
-  @chosen_order = none
+
+  // A saved order that goes against the guess was the rider's own choice.
+  @chosen_order = if @guessed_order == @usual_order { none } else { @original?.order }
 }
 
 task follow_other_tabs {

@@ -206,3 +206,24 @@ test "opening the editor and building again changes nothing that's saved" {
     }
   }
 }
+
+test "a reload doesn't lose a half-written log without asking" {
+  set_time_limit(120s)
+  tab = open_still()
+  tab.click("Paste your log")
+  tab.type("Rides", "2024-05-18 40")
+  tab.reload()
+  expect tab.count(css("textarea")) == 1 and tab.value("Rides") == "2024-05-18 40"
+}
+
+test "a file that replaces what was typed can be undone" {
+  set_time_limit(120s)
+  tab = open_still()
+  tab.add_file("a.txt", "text/plain", "2020-01-01 9")
+  tab.click("Paste your log")
+  tab.type("Rides", "2024-05-18 40")
+  tab.drop_files("Rides", ["a.txt"])
+  expect tab.value("Rides") == "2020-01-01 9" and tab.is_visible("Undo")
+  tab.click("Undo")
+  expect tab.value("Rides") == "2024-05-18 40"
+}

@@ -213,7 +213,7 @@ test "a reload doesn't lose a half-written log without asking" {
   tab.click("Paste your log")
   tab.type("Rides", "2024-05-18 40")
   tab.reload()
-  expect tab.count(css("textarea")) == 1 and tab.value("Rides") == "2024-05-18 40"
+  expect tab.browser_messages() == ["Leave site?"]
 }
 
 test "a file that replaces what was typed can be undone" {
@@ -226,4 +226,45 @@ test "a file that replaces what was typed can be undone" {
   expect tab.value("Rides") == "2020-01-01 9" and tab.is_visible("Undo")
   tab.click("Undo")
   expect tab.value("Rides") == "2024-05-18 40"
+}
+
+type Mishap = escape | reload | wrong_file
+
+test "no two mishaps lose a draft without asking, and nothing is asked once it's built" {
+  set_time_limit(240s)
+  tab = if each(true, false) { open_still() } else { open_with(small_log) }
+  tab.add_file("a.txt", "text/plain", "2020-01-01 9")
+  editor = css("header > .row > button")
+  tab.click(editor)
+  tab.type("Rides", "2024-05-18 40")
+  for first in Mishap.all {
+    for second in Mishap.all {
+      for mishap in [first, second] {
+        is_editing = tab.count(css("textarea")) == 1
+        match mishap {
+          :escape => if is_editing { tab.press_in("Rides", "escape") }
+          :reload => {
+            // A test's tab always agrees to leave, so the draft has to be typed again.
+            asked = tab.browser_messages().size
+            tab.reload()
+            expect tab.browser_messages()[asked..] == ["Leave site?"]
+            tab.click(editor)
+            tab.type("Rides", "2024-05-18 40")
+          }
+          :wrong_file => if is_editing {
+            tab.drop_files("Rides", ["a.txt"])
+            if tab.is_visible("Undo") { tab.click("Undo") }
+          }
+        }
+      }
+
+      if tab.count(css("textarea")) == 0 { tab.click(editor) }
+      expect tab.value("Rides") == "2024-05-18 40"
+    }
+  }
+
+  tab.click("Build my staircase")
+  warnings = tab.browser_messages()
+  tab.reload()
+  expect tab.browser_messages() == warnings
 }

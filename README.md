@@ -42,6 +42,7 @@ Where the brief is silent, the page does this:
 - Rows for other sports are left out and counted. Under `Sport`, `Sport Type` or `Activity Type`, that's any name that isn't known as cycling. Under `Type` or `Activity`, it's only those that are known as something else. Indoor and e-bike rides are kept, and a repeated line is a second ride.
 - An imagined ride is added to whatever else is on its date. If several share a date, a target is credited to the one that carries the day past it.
 - Imagined rides are saved, and outlast an edit of the log. They go when the made-up log is swapped for your own, or back. A replay leaves them out.
+- An edit isn't saved until it's built. The browser asks before the page is left with one, and opening a file over it can be undone.
 - If another tab changes the log while it's being edited, the rider has to choose between the two versions.
 - The targets run up to the longest day, and at least 25 past the square.
 

@@ -1,8 +1,10 @@
 // The dialog in which a rider pastes her log, opens a file, or mends what she gave before.
 import icons { Icon }
 import locale
+import router
 import uploads { DropZone, FileButton }
 import widgets/dialog { Dialog }
+import widgets/toasts
 import ../reading/dates { DateOrder }
 import ../reading/log { RideLog }
 import ../rules/distance { Unit }
@@ -50,6 +52,12 @@ task follow_other_tabs {
   restart on rider.own_log
 
   if @is_open and not @is_edited { start_draft() }
+}
+
+task ask_before_losing_draft {
+  run while (@is_open or @is_draft_kept) and @is_edited
+
+  await router.ask_before_leaving("Leave without building your staircase?")
 }
 
 fn close(keeps_draft: Bool = false) {
@@ -102,8 +110,18 @@ view Source() {
     file = files.first() else return
     contents = await Files.read_text(file)
     @is_unreadable = contents is none
-    @text = contents else return
+    opened = contents else return
+    if not @text.is_blank() { offer_undo(@text, @chosen_order) }
+    @text = opened
     @chosen_order = none
+  }
+
+  action offer_undo(typed: Text, typed_order: DateOrder?) {
+    overlap if running
+
+    if await toasts.show_with_button("The file replaced your text.", "Undo") {
+      (@text, @chosen_order) = (typed, typed_order)
+    }
   }
 
   <DropZone class="stack" on.files={open_file(value)}>

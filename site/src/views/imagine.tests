@@ -111,3 +111,15 @@ test "no way of imagining a ride, or of taking one back, changes the log" {
   tab.reload()
   expect log_as_seen(tab) == before
 }
+
+test "Undo doesn't bring the made-up rider's plans into a real log" {
+  set_time_limit(120s)
+  tab = open_still()
+  add(tab, "80", "2030-01-01")
+  tab.click("Remove 80 mi on 1 Jan 2030")
+  tab.click("Paste your log")
+  tab.type("Rides", small_log)
+  tab.click("Build my staircase")
+  if tab.is_visible("Undo") { tab.click("Undo") }
+  expect text_of(tab, "#imagined strong") == ""
+}

@@ -123,3 +123,23 @@ test "Undo doesn't bring the made-up rider's plans into a real log" {
   if tab.is_visible("Undo") { tab.click("Undo") }
   expect text_of(tab, "#imagined strong") == ""
 }
+
+test "whichever tab changes the log, Undo works just if it's still the same rider's" {
+  set_time_limit(240s)
+  (is_sample, keeps_rider) = each((true, false), (false, false), (false, true))
+  tab = if is_sample { open_still() } else { open_with(small_log) }
+  editing = if each(true, false) { tab } else { open_still() }
+  add(tab, "80", "2030-01-01")
+  tab.click("Remove 80 mi on 1 Jan 2030")
+  editing.click(if is_sample { "Paste your log" } else { "Edit your log" })
+  if is_sample or keeps_rider {
+    editing.type("Rides", "2024-05-18 40")
+    editing.click("Build my staircase")
+  } else {
+    editing.click("Forget my log")
+    editing.click("Forget it")
+  }
+
+  if tab.is_visible("Undo") { tab.click("Undo") }
+  expect tab.count(css("#imagined li")) == Int(keeps_rider)
+}

@@ -43,6 +43,15 @@ action remove(rides: List<Ride>) {
   if await toasts.show_with_button(notice, "Undo") { plan.imagine(rides) }
 }
 
+live has_own_log = rider.own_log is not none
+
+// What was imagined for the made-up rider isn't brought back for a real one, or the other way.
+task withdraw_undo {
+  restart on @has_own_log
+
+  remove.stop()
+}
+
 view ImaginedRide(ride: Ride, help: Help) {
   live name = "{rider.unit.show(ride.distance)} on {show_date(ride.date)}"
 

@@ -1,4 +1,6 @@
-import test_tabs { BrowserTab, css }
+import tasks
+import test_tabs { BrowserTab, css, wait }
+import time { Date }
 import ../helpers { number_of, open_still, open_with, rows_of, small_log, text_of }
 
 with test_tabs
@@ -142,4 +144,21 @@ test "whichever tab changes the log, Undo works just if it's still the same ride
 
   if tab.is_visible("Undo") { tab.click("Undo") }
   expect tab.count(css("#imagined li")) == Int(keeps_rider)
+}
+
+// Opens the page just before the midnight that begins this day of March 2027, and waits past it.
+fn open_overnight(day: Int) -> BrowserTab {
+  midnight = Date { year: 2027, month: 3, day }.start_of_day()
+  _ = tasks.sleep(midnight - 10s - Clock.now())
+  tab = open_with(small_log)
+  tab.set_frame_rate(1)
+  wait(20s)
+  tab
+}
+
+test "a page that's left open doesn't imagine a ride on a Saturday that has come" {
+  set_time_limit(120s)
+  tab = open_overnight(6)
+  tab.click("Imagine those 2 days")
+  expect tab.texts(css("#imagined strong")) == ["5 mi on 20 Mar 2027", "5 mi on 13 Mar 2027"]
 }

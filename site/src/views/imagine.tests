@@ -162,3 +162,16 @@ test "a page that's left open doesn't imagine a ride on a Saturday that has come
   tab.click("Imagine those 2 days")
   expect tab.texts(css("#imagined strong")) == ["5 mi on 20 Mar 2027", "5 mi on 13 Mar 2027"]
 }
+
+test "on any morning, each way of imagining a ride takes the next Saturday that's free" {
+  set_time_limit(240s)
+  day = each(2..=8)
+  tab = open_overnight(day)
+  tab.type("Distance", "9")
+  tab.click("Add")
+  tab.click("Imagine that day")
+
+  first = if day < 6 { 6 } else { 13 }
+  expect tab.texts(css("#imagined strong"))
+    == ["5 mi on {first + 7} Mar 2027", "9 mi on {first} Mar 2027"]
+}

@@ -13,7 +13,19 @@ live saved = storage.slot("imagined", List<Ride>())
 // A number that suits miles doesn't suit kilometers, so each unit has its own.
 var chosen = Map<Unit, Int>()
 
-var today = locale.local_date(Clock.now()) else panic("the clock is far outside the calendar")
+var today = date_now()
+
+fn date_now() -> Date {
+  locale.local_date(Clock.now()) else panic("the clock is far outside the calendar")
+}
+
+// A page may be left open for days. One long sleep until midnight would run late on a laptop.
+task follow_the_calendar {
+  loop {
+    await sleep(5s)
+    @today = date_now()
+  }
+}
 
 pub live imagined_rides = @saved.value
 

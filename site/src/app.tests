@@ -144,3 +144,9 @@ test "the headline says when the saved log has lines that don't count" {
   )
   expect text_of(tab, "#side, #unread") == "1 | 1 line couldn’t be read. Edit your log to see why."
 }
+
+test "a day of impossible length doesn't give targets that no ride could reach" {
+  set_time_limit(240s)
+  tab = open_with("2024-05-18 5000\n".repeat(100))
+  expect tab.attribute("Target", "max") == "5000"
+}

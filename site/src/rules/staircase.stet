@@ -64,6 +64,20 @@ pub fn Staircase.days_needed(self, target: Size) -> Size {
   max(0, target - @days_reaching(target))
 }
 
+// The largest target to offer.
+pub fn Staircase.last_target(self) -> Size {
+  // There are always 25 past the square, and any more are for rides that a log could have.
+  claim result >= @side() + 25
+  claim result == @side() + 25 or result * @unit.ticks <= 5000 * Unit.miles.ticks
+
+  // None of those is left out if a day has reached it.
+  claim every day in @days {
+    (result + 1) * @unit.ticks > min(day.distance, 5000 * Unit.miles.ticks)
+  }
+
+  max(@side() + 25, @unit.whole(@days.first()?.distance else 0))
+}
+
 // The longest days that fall short of a target, closest first.
 pub fn Staircase.near_misses(self, target: Int, most: Size) -> List<Day> {
   claim result.size == min(most, @days.size - qualifying(@days, target, @unit))

@@ -35,9 +35,8 @@ pub live calendar = add_up(@rides)
 pub live stairs = Staircase(@calendar, rider.unit)
 pub live side = @stairs.side()
 
-live longest = rider.unit.whole(@stairs.days.first()?.distance else 0)
 pub live first_target = rider.side + 1
-pub live last_target = max(@side + 25, @longest)
+pub live last_target = @stairs.last_target()
 pub live target = (@chosen.get(rider.unit) else 0).clamp(@first_target, @last_target)
 
 pub fn aim_for(wanted: Int) { @chosen[rider.unit] = wanted }

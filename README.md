@@ -44,7 +44,7 @@ Where the brief is silent, the page does this:
 - Imagined rides are saved, and outlast an edit of the log. They go when the made-up log is swapped for your own, or back. A replay leaves them out.
 - An edit isn't saved until it's built. The browser asks before the page is left with one, and opening a file over it can be undone.
 - If another tab changes the log while it's being edited, the rider has to choose between the two versions.
-- The targets run up to the longest day, and at least 25 past the square.
+- The targets run up to the longest day or 5,000 miles, whichever is less, and at least 25 past the square.
 
 ## What's proved, and what's tested
 

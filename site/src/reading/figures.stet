@@ -1,5 +1,5 @@
 // Reads a distance digit by digit, since a float could round it up.
-import ../rules/distance { Distance, Unit }
+import ../rules/distance { Distance, Unit, longest_ride }
 import ../rules/numeral {
   Numeral, digits_join, numeral, scaling_rounds_down, six_decimals_are_enough,
 }
@@ -12,9 +12,6 @@ pub table Measure | ticks: Int {
   kilometers      | Unit.kilometers.ticks
   meters          | Unit.kilometers.ticks / 1000
 }
-
-// A race across a continent fits, even if it's recorded as one ride.
-const longest_ride = 5000 * Unit.miles.ticks
 
 const in_number = ascii_set("0123456789.,")
 

@@ -12,6 +12,9 @@ pub table Unit | symbol: Str | singular: Str | plural: Str  | ticks: Int {
 
 pub Unit is Json
 
+// A race across a continent fits, even if it's recorded as one ride.
+pub const longest_ride = 5000 * Unit.miles.ticks
+
 // How many whole miles or kilometers a distance covers.
 pub fn Unit.whole(self, distance: Distance) -> Int {
   claim result >= 0

@@ -1,7 +1,7 @@
 // Days in descending order, and the largest square that fits beneath them.
 import time { Date }
 import ./days { Day }
-import ./distance { Unit }
+import ./distance { Unit, longest_ride }
 
 // The rules as the brief gives them. They count days in any order, and use exact distances.
 pub spec fn qualifying(days: [Day], target: Int, unit: Unit) -> Int {
@@ -75,7 +75,7 @@ pub fn Staircase.last_target(self) -> Size {
     (result + 1) * @unit.ticks > min(day.distance, 5000 * Unit.miles.ticks)
   }
 
-  max(@side() + 25, @unit.whole(@days.first()?.distance else 0))
+  max(@side() + 25, @unit.whole(min(@days.first()?.distance else 0, longest_ride)))
 }
 
 // The longest days that fall short of a target, closest first.

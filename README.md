@@ -53,6 +53,7 @@ Where the brief is silent, the page does this:
 For every text and every distance:
 
 - A distance is read as the number that's written, to six decimals, and never as more. It's accepted just if its figure is clear, its unit is known and it's at most 5,000 miles.
+- A mile is exactly 1,609.344 meters, a kilometer is 1,000, and a log's units are the same size as the square's.
 - The figure that's shown for a distance is that distance rounded down to a hundredth, or "under 0.01".
 
 For every list of rides:
@@ -62,6 +63,7 @@ For every list of rides:
 - The staircase has the same days, longest first.
 - The log supports the square, and supports no larger one.
 - Adding the days that a target is said to need reaches it, and adding fewer doesn't.
+- The last target is 25 past the square, or else as far as the longest day goes, up to 5,000 miles.
 - "Imagine those days" makes that many rides, on future Saturdays that are free and all different. They reach the target, and no fewer rides would, whatever their lengths and dates.
 - In the list of imagined rides, each is credited with just those targets above the square that it carries its date past, counting the log and the rides imagined before it. A target's credits add up to the days that it gains.
 - Near misses fall short of the target and come closest first. There are as many as were asked for, if the log has them, and no day that's left out came closer.
@@ -73,7 +75,7 @@ For every list of rides:
 ### Where the proofs stop
 
 - They cover calls that return. None says that the code can't panic or hang.
-- They begin at a distance's own text. Finding that text in a line, finding its unit and reading its date are only tested. So are the sizes of the units.
+- They begin at a distance's own text. Finding that text in a line, finding its unit and reading its date are only tested.
 - They end at a function's result. That the page gives each rule the right rides, square and unit, and shows its answer, is only tested. So are the sums in the headline and the timeline's story, and the commas and unit in a figure.
 - Summing up the years needs the days in calendar order. Adding up rides is proved to give that, and that the page passes it on is checked at run time, on every call.
 

@@ -13,6 +13,14 @@ pub table Measure | ticks: Int {
   meters          | Unit.kilometers.ticks / 1000
 }
 
+// Every claim about a distance counts in these, so a wrong size would leave them all true.
+claim Measure.miles.ticks * 1000 == Measure.meters.ticks * 1_609_344
+claim Measure.kilometers.ticks == Measure.meters.ticks * 1000
+
+claim every unit: Unit {
+  measure_of(unit).ticks == unit.ticks and unit.ticks % 1_000_000 == 0
+}
+
 const in_number = ascii_set("0123456789.,")
 
 pub table measure_of(unit: Unit) -> Measure {

@@ -15,7 +15,7 @@ pub fn Help.covers(self, target: Int) -> Bool { @first <= target <= @last }
 pub fn help_from(ride: Ride, earlier: [Ride], side: Size, unit: Unit) -> Help {
   claim result.already == total_on(earlier, ride.date)
   claim every target: Int {
-    result.covers(target)
+    (result.first <= target <= result.last)
       == (target > side
         and total_on(earlier, ride.date)
           < target * unit.ticks
@@ -37,7 +37,7 @@ pub fn help_from_each(imagined: [Ride], logged: [Ride], side: Size, unit: Unit) 
     ride = imagined[at]
     already = total_on(logged, ride.date) + total_on(imagined[..at], ride.date)
     help.already == already and every target: Int {
-      help.covers(target)
+      (help.first <= target <= help.last)
         == (target > side and already < target * unit.ticks <= already + ride.distance)
     }
   }

@@ -66,11 +66,13 @@ pub fn Staircase.days_needed(self, target: Size) -> Size {
 
 // The largest target to offer.
 pub fn Staircase.last_target(self) -> Size {
-  // There are always 25 past the square, and any more are for rides that a log could have.
+  // There are always 25 past the square, and any more are lengths that a day has reached and
+  // that one ride could have.
   claim result >= @side() + 25
-  claim result == @side() + 25 or result * @unit.ticks <= 5000 * Unit.miles.ticks
+  claim result == @side() + 25
+    or (result * @unit.ticks <= 5000 * Unit.miles.ticks and qualifying(@days, result, @unit) > 0)
 
-  // None of those is left out if a day has reached it.
+  // None of those is left out.
   claim every day in @days {
     (result + 1) * @unit.ticks > min(day.distance, 5000 * Unit.miles.ticks)
   }

@@ -85,3 +85,13 @@ test "a tapped bar stays named once the finger lifts" {
   tab.finger_up()
   expect text_of(tab, "#caption") == "No. 1: 9 mi on 4 Apr 2026"
 }
+
+test "the arrow keys name a bar's day too" {
+  set_time_limit(120s)
+  tab = open_with(small_log)
+  tab.focus(css("#chart"))
+  for _ in 0..3 { tab.press("right") }
+  expect text_of(tab, "#caption") == "No. 3: 6 mi on 1 Feb 2025, in 2 rides"
+  tab.press("tab")
+  expect text_of(tab, "#caption span") == "4+ mi | shorter | missing"
+}

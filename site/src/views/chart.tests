@@ -95,3 +95,28 @@ test "the arrow keys name a bar's day too" {
   tab.press("tab")
   expect text_of(tab, "#caption span") == "4+ mi | shorter | missing"
 }
+
+test "in each arrangement, the keys find all that the pointer does, from left to right" {
+  set_time_limit(240s)
+  tab = open_with(small_log)
+  tab.click("Imagine those 2 days")
+  tab.click(each("By date", "Longest first", "The square"))
+  if each(false, true) { tab.type("Replay date", "400") }
+
+  var pointed = List<Text>()
+  boxes = boxes_in(tab, "#bars .long-days") + boxes_in(tab, "#bars .short-days")
+  for box in boxes.sorted_by(box => box.x) {
+    tab.point_at(css("#chart"), left_margin + box.x + box.width / 2.0, 200.0)
+    pointed.push(text_of(tab, "#caption strong"))
+  }
+
+  expect Set.of(pointed).size == boxes.size >= 4
+  tab.focus(css("#chart"))
+  for (start, key, captions) in [("home", "right", pointed), ("end", "left", pointed.reversed())] {
+    tab.press(start)
+    for caption in captions + [captions[captions.size - 1]] {
+      expect text_of(tab, "#caption strong") == caption
+      tab.press(key)
+    }
+  }
+}

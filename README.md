@@ -14,7 +14,7 @@ It's written in Stet, whose pages are experimental. It has only been tried in Ch
 The page opens on a made-up rider's log.
 
 - **Paste your log,** or open a file. It takes lines such as `2026-05-16 62.5`, a spreadsheet with date and distance columns, or a CSV export from Strava or Garmin. It's kept in your browser, and sent nowhere.
-- **Watch the days march** from the calendar into order. Point at a bar to see its day.
+- **Watch the days march** from the calendar into order. Point at a bar to see its day, or step along the bars with the arrow keys, Home and End.
 - **Replay the years,** or drag along the timeline. The square has a ring for each year's growth.
 - **Choose a target** to see how many days it needs, and which days came closest.
 - **Imagine rides** to see which targets each would help, and how large the square would be.
@@ -98,4 +98,4 @@ The page uses Stet's look, data_table, dialog, tabs, toasts, uploads and icons. 
 
 - tooltips needs an element for each tip, and the bars are a few long paths, so that thousands move smoothly.
 - zoomable would scale the labels along with the bars, and the chart has to set each axis's scale itself.
-- shortcuts has no commands to serve, since every control is a button, a field or a slider.
+- shortcuts has no commands to serve, since the chart's keys only work while it has the focus, and every other control is a button, a field or a slider.

@@ -55,6 +55,12 @@ pub fn bar_at(bars: [Bar], x: F64) -> Int? {
   if least <= 6.0 { misses.find(least) } else { none }
 }
 
+// Finds the bar that has this many to its left.
+pub fn bar_from_left(bars: [Bar], place: Int) -> Int? {
+  ranks = List.filled_by(bars.size, rank => rank).sorted_by(rank => bars[rank].box.x)
+  try ranks.get(place)
+}
+
 // Thousands of boxes move smoothly as one path, which they wouldn't as elements of their own.
 pub fn outline(boxes: [Rect]) -> Text {
   var path = ""

@@ -1,5 +1,5 @@
 // The staircase, with its square.
-import ../chart/bars { Bar, bar_at, marching_bars, outline }
+import ../chart/bars { Bar, bar_at, bar_from_left, marching_bars, outline }
 import ../chart/frame { Frame, square_frame, whole_frame }
 import ../chart/motion { ease }
 import ../chart/span { span_of }
@@ -34,13 +34,34 @@ pub view Chart() {
   live bars = marching_bars(scene.stairs, @frame, @span, march.progress)
 
   var pointer_x: F64? = none
-  live pointed = if @pointer_x is some(x) { bar_at(@bars, x - left_margin) } else { none }
+  var key_place: Int? = none
+  live pointed = match (@pointer_x, @key_place) {
+    (some(x), _) => bar_at(@bars, x - left_margin)
+    (none, some(place)) => bar_from_left(@bars, place)
+    (none, none) => none
+  }
 
   <div class="chart">
     <svg
       id="chart"
       role="img"
       aria-label="A bar for each day, and a square of {scene.logged_side} beneath them"
+      tabindex="0"
+      on.keydown={
+        if event.alt or event.ctrl or event.meta { return }
+        wanted = match event.key {
+          "ArrowLeft" => (@key_place else 1) - 1
+          "ArrowRight" => (@key_place else -1) + 1
+          "Home" => 0
+          "End" => @bars.size
+          else => return
+        }
+
+        event.prevent_default()
+        @pointer_x = none
+        @key_place = max(0, min(wanted, @bars.size - 1))
+      }
+      on.blur={@key_place = none}
       on.pointermove={@pointer_x = event.x}
       on.pointerdown={@pointer_x = event.x}
       on.pointerleave={if not event.touch { @pointer_x = none }}

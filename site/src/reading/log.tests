@@ -314,3 +314,20 @@ test "a title isn't reported, and neither notes nor a total is taken for a headi
   expect found.rides == [ride("2024-05-18", 40.0), ride("2024-05-19", 30.0)]
   expect found.skipped == [Skipped { line: 5, problem: :no_date }]
 }
+
+const scraps: List<Text> = [
+  "Date,Km\n", "Date;Notes;Distance\n", "Date km\n", "2024-05-18", "18 May 24", "07:30", "42", "km",
+  ",", ";", "\t", " ", "\"", "\n", "\r", "\u{feff}", "é",
+]
+
+test "any jumble of a log's parts is read without a panic, and reports a line only once" (
+  picks: List<u8>,
+) {
+  text = picks.map(pick => scraps[Int(pick) % scraps.size]).join("")
+  lines = with_plain_endings(text).lines()
+  found = RideLog { text }.read()
+  reported = found.skipped.map(skipped => skipped.line)
+  expect reported == reported.sorted() and Set.of(reported).size == reported.size
+  expect reported.all(line => 1 <= line <= lines.size)
+  expect found.rides.size + reported.size <= lines.size
+}

@@ -12,6 +12,9 @@ pub const last_heading_row = 5
 
 // Returns none if the text has no heading.
 pub fn read_table(text: Str, usual: Measure, order: DateOrder) -> Reading? {
+  // The rows and the lines have to be numbered alike.
+  require not text.has('\r')
+
   separator = csv.guess_separator(text)
   repaired = csv.repair(text, separator, csv.Leniency { quotes: :allow_stray })
   var rows = csv.reader(repaired, separator)

@@ -65,8 +65,10 @@ fn distance_column(names: [Text], date: Int) -> (Int?, Measure?)? {
     return (last, if names.find("distance") == last { :kilometers } else { :meters })
   }
 
-  if names.find_where(name => is_plainly_distance(name)) is some(at) {
-    return (at, measure_in(names[at]))
+  // "Mileage" beside "Distance" is likely to be the odometer's.
+  plain = names.filter(name => is_plainly_distance(name))
+  if plain.min_by(name => not name.contains("dist")) is some(name) {
+    return (names.find(name), measure_in(name))
   }
 
   // Any other name might be a running total or a plan, so it only counts if it has no rival.

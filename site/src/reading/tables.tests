@@ -74,6 +74,7 @@ test "another column isn't taken for the distance or the date" {
   text = each(
     "Date,Miles,Total distance\n2024-05-18,30,1000",
     "Date,Planned distance,Distance\n2024-05-18,100,30",
+    "Date,Mileage,Distance\n2024-05-18,1000,30",
     "Date,District,Miles\n2024-05-18,75,30",
     "Date,Minutes,Miles ridden\n2024-05-18,120,30",
     "Upload date,Date,Miles\n2024-06-01,2024-05-18,30",

@@ -9,6 +9,17 @@ It's written in Stet, whose pages are experimental. It has only been tried in Ch
     stet prove
     stet release        # writes the site to site/dist
 
+## Questions for the owner
+
+The brief doesn't settle these. Each gives what the page does, and then the alternative.
+
+1. **Should Strava's dates be moved to the rider's time zone?** Its export is in UTC, and dates count as written. Far from Greenwich, one day's rides can be split, or two days' joined, so the square can be too small or too large. The browser's zone would mend that, except for rides abroad.
+2. **Should an imagined ride go once it's been ridden?** It stays, and is added to the logged one, so a planned 69 miles that's then ridden shows as an imagined day of 138. The real square isn't affected. It could be dropped when its date gains a logged ride.
+3. **Should a bare comma that might be a decimal mark always be reported?** `2024-05-18,42,5` is 42 and another column, which loses the half. Under `Date,Distance,Notes`, even `42,5 km` is a bare 42 with notes, and so may count as miles. Reporting these would also refuse sound rows.
+4. **Should a table be refused if its heading isn't understood?** Under `Datum,Minuten,Strecke`, the heading is reported and the second column is taken for the distance. An unknown unit, as in `Distance (ft)`, is taken for the log's own. The page could ask the rider to pick the column.
+5. **Is a line with a distance of 0 a day of riding?** It's counted among the days, though it never changes the square. It could be left out as a rest day.
+6. **Are six decimals enough?** Later digits are dropped from each ride, so 33.3333333 and 66.6666667 on one date fall just short of 100.
+
 ## Using it
 
 The page opens on a made-up rider's log.
@@ -31,11 +42,12 @@ Where the brief is silent, the page does this:
 - It counts in miles or kilometers, and converts exactly. Digits past the sixth decimal are dropped.
 - Distances are shown rounded down to a hundredth, and shortfalls rounded up.
 - A ride belongs to the date that's written, whatever its time or zone. Strava's export is in UTC, so a ride there may fall a day away from the rider's own date.
-- A line that can't be read is left out, and the first 50 are listed with reasons before the log is used. That includes `1,200` and `45m`, which could each mean two things, a ride of over 5,000 miles, and a date with no year.
+- A line that can't be read is left out, and the first 50 are listed with reasons before the log is used. That includes `1,200` and `45m`, which could each mean two things, a ride of over 5,000 miles, and a date with no year. The headline says how many there are.
+- Up to four lines with no date above the first heading are taken for a title, and aren't reported.
 - A unit follows the distance, or has the next cell to itself. With no heading, notes there that begin with another unit than the log's are reported, as `100, km to the coast` is in a log of miles. In a heading, a bare `m` as in `Distance (m)` means meters.
 - Quoted notes in a table may run over several lines. If one of those looks like a ride, as it does between two ditto marks, they're all reported.
 - A heading further down, with a column named `Date`, starts a new table with its own columns and unit.
-- The distance is the first column that's headed plainly, as `Distance (km)` and `Miles ridden` are. One such as `Total distance` only counts if it has no rival, and otherwise the rows are reported.
+- The distance is a column that's headed plainly, as `Distance (km)` and `Miles ridden` are. One such as `Total distance` only counts if it has no rival, and otherwise the rows are reported.
 - A comma between two digits is part of the distance, unless bare commas separate the cells and it's outside quotes. So `2024-05-18, 42,5` is 42.5, and `2024-05-18,42,5` is 42 and another column. With no heading, `2024-05-18,42,5 km` is reported.
 - A year of two digits has to be joined to its date, as in `18-May-24`, if a comma follows it. `18 May 24, 62` is reported, since it could be a ride of 24 with no year.
 - A date such as 03/04/2024 is read in whichever order fits more of the log, or else the browser's. The rider can overrule that.
@@ -75,8 +87,8 @@ For every list of rides:
 ### Where the proofs stop
 
 - They cover calls that return. None says that the code can't panic or hang.
-- They begin at a distance's own text. Finding that text in a line, finding its unit and reading its date are only tested.
-- They end at a function's result. That the page gives each rule the right rides, square and unit, and shows its answer, is only tested. So are the sums in the headline and the timeline's story, and the commas and unit in a figure.
+- They begin at a distance's own text. Finding that text in a line or a table, finding its unit, reading its date and telling its sport are only tested.
+- They end at a function's result. That the page gives each rule the right rides, square, unit and date for today, and shows its answer, is only tested. So are the sums in the headline and the timeline's story, and the commas and unit in a figure.
 - Summing up the years needs the days in calendar order. Adding up rides is proved to give that, and that the page passes it on is checked at run time, on every call.
 
 ### Checked by the compiler
@@ -86,9 +98,9 @@ For every list of rides:
 
 ### Only tested
 
-Reading a log is tested on generated ones, with and without a heading. They mix date styles, separators, quotes, decimal marks, units, notes and line endings, and each line has to come back as the ride that was written. The Strava and Garmin tests use hand-written rows in those layouts, and not real exports.
+Reading a log is tested on generated ones, with and without a heading. They mix date styles, separators, quotes, decimal marks, units, notes and line endings, and each line has to come back as the ride that was written. Others add more columns, more sheets, stray quotes or dates with no year. The Strava and Garmin tests use hand-written rows in those layouts, and not real exports.
 
-Saving, and all that's drawn, are only tested too. The page tests read the figures and the drawings back, and compare them with answers that were worked out by hand. One plans at random and compares the page with a plain count of the days. Another clicks and types at random, in a window too tall to scroll, and only looks for a panic, a hang or a control that moves under a click.
+Saving, and all that's drawn, are only tested too. The page tests read the figures and the drawings back, and compare them with answers that were worked out by hand. One plans at random and compares the page with a plain count of the days, and one edits the log at random in two tabs. Another clicks and types at random, in a window too tall to scroll, and only looks for a panic, a hang or a control that moves under a click.
 
 ## The code
 

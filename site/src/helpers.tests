@@ -14,8 +14,9 @@ pub const small_log = """
   """
 
 // Opens the page with its animations off.
-pub fn open_still() -> BrowserTab {
+pub fn open_still(zone: Str = "UTC") -> BrowserTab {
   tab = open_blank_tab()
+  tab.set_time_zone(zone)
   tab.set_reduced_motion(true)
   tab.visit("/")
   tab

@@ -1,7 +1,7 @@
 import json
 import random
-import test_tabs { css, open_blank_tab }
-import ../helpers { open_still, open_with, small_log, text_of }
+import test_tabs { BrowserTab, css, open_blank_tab }
+import ../helpers { open_still, open_with, rows_of, small_log, text_of }
 
 with test_tabs
 
@@ -267,4 +267,28 @@ test "no two mishaps lose a draft without asking, and nothing is asked once it's
   warnings = tab.browser_messages()
   tab.reload()
   expect tab.browser_messages() == warnings
+}
+
+// In Sydney these are a Saturday afternoon and a Sunday morning.
+const weekend = """
+  Activity ID,Activity Date,Activity Name,Activity Type,Distance,Distance
+  1,"May 18, 2024, 3:00:00 AM",Out,Ride,40.00,40000.0
+  2,"May 18, 2024, 9:00:00 PM",Out,Ride,60.00,60000.0
+  """
+
+fn paste_weekend(zone: Str) -> BrowserTab {
+  tab = open_still(zone: zone)
+  tab.click("km")
+  tab.click("Paste your log")
+  tab.type("Rides", weekend)
+  tab
+}
+
+test "Strava's rides land on the days that the browser's zone had" {
+  set_time_limit(120s)
+  tab = paste_weekend("Australia/Sydney")
+  tab.click("Build my staircase")
+  expect text_of(tab, "#side, #totals") == "2 | 100 km in 2 days of riding"
+  tab.click("Days")
+  expect rows_of(tab, "#figures") == ["1, 19 May 2024, 60 km", "2, 18 May 2024, 40 km"]
 }

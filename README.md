@@ -13,7 +13,6 @@ It's written in Stet, whose pages are experimental. It has only been tried in Ch
 
 The brief doesn't settle these. Each gives what the page does, and then the alternative.
 
-1. **Should Strava's dates be moved to the rider's time zone?** Its export is in UTC, and dates count as written. Far from Greenwich, one day's rides can be split, or two days' joined, so the square can be too small or too large. The browser's zone would mend that, except for rides abroad.
 2. **Should an imagined ride go once it's been ridden?** It stays, and is added to the logged one, so a planned 69 miles that's then ridden shows as an imagined day of 138. The real square isn't affected. It could be dropped when its date gains a logged ride.
 3. **Should a bare comma that might be a decimal mark always be reported?** `2024-05-18,42,5` is 42 and another column, which loses the half. Under `Date,Distance,Notes`, even `42,5 km` is a bare 42 with notes, and so may count as miles. Reporting these would also refuse sound rows.
 4. **Should a table be refused if its heading isn't understood?** Under `Datum,Minuten,Strecke`, the heading is reported and the second column is taken for the distance. An unknown unit, as in `Distance (ft)`, is taken for the log's own. The page could ask the rider to pick the column.
@@ -41,7 +40,8 @@ Where the brief is silent, the page does this:
 
 - It counts in miles or kilometers, and converts exactly. Digits past the sixth decimal are dropped.
 - Distances are shown rounded down to a hundredth, and shortfalls rounded up.
-- A ride belongs to the date that's written, whatever its time or zone. Strava's export is in UTC, so a ride there may fall a day away from the rider's own date.
+- Strava's times are in UTC, so a Strava ride counts on the date that the clocks in the browser's zone showed when it began, with daylight saving as it was then. Its rows are those under a heading with `Activity ID` and `Activity Date`. One with no time keeps its date, one with an offset of its own is moved from that, and one whose time can't be read is reported.
+- All other dates count as written, even with a time or a `Z`.
 - A line that can't be read is left out, and the first 50 are listed with reasons before the log is used. That includes `1,200` and `45m`, which could each mean two things, a ride of over 5,000 miles, and a date with no year. The headline says how many there are.
 - Up to four lines with no date above the first heading are taken for a title, and aren't reported.
 - A unit follows the distance, or has the next cell to itself. With no heading, notes there that begin with another unit than the log's are reported, as `100, km to the coast` is in a log of miles. In a heading, a bare `m` as in `Distance (m)` means meters.

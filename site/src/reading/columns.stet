@@ -15,13 +15,20 @@ pub data Columns {
   unit: Int?,
   sport: Int?,
   kind: Int?,
+  is_strava: Bool,
 }
 
 // Returns none unless the row names both a date and a distance.
 pub fn columns_in(row: [Text]) -> Columns? {
   names = row.map(cell => words_in(cell).join(" "))
-  date = try date_column(names)
-  (distance, measure) = try distance_column(names, date)
+  is_strava = names.has("activity id") and names.has("activity date")
+  date = try if is_strava { names.find("activity date") } else { date_column(names) }
+  (distance, measure) = try if is_strava {
+    strava_distance(names)
+  } else {
+    distance_column(names, date)
+  }
+
   Columns {
     count: names.size,
     date,
@@ -30,6 +37,7 @@ pub fn columns_in(row: [Text]) -> Columns? {
     unit: names.find_where(name => is_unit_column(name)),
     sport: names.find_where(name => name is "activity type" | "sport" | "sport type"),
     kind: names.find(if names.has("type") { "type" } else { "activity" }),
+    is_strava,
   }
 }
 
@@ -58,13 +66,13 @@ fn date_column(names: [Text]) -> Int? {
     else try names.find_where(name => name is "day" | "when" | "start time")
 }
 
-fn distance_column(names: [Text], date: Int) -> (Int?, Measure?)? {
-  // Whatever the rider's settings, Strava gives rounded kilometers and then exact meters.
-  if names.has("activity id") and names.has("activity date") {
-    last = try names.find_last_where(name => name == "distance")
-    return (last, if names.find("distance") == last { :kilometers } else { :meters })
-  }
+// Whatever the rider's settings, Strava gives rounded kilometers and then exact meters.
+fn strava_distance(names: [Text]) -> (Int?, Measure?)? {
+  last = try names.find_last_where(name => name == "distance")
+  (last, if names.find("distance") == last { :kilometers } else { :meters })
+}
 
+fn distance_column(names: [Text], date: Int) -> (Int?, Measure?)? {
   // "Mileage" beside "Distance" is likely to be the odometer's.
   plain = names.filter(name => is_plainly_distance(name))
   if plain.min_by(name => not name.contains("dist")) is some(name) {

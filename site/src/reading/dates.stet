@@ -18,12 +18,18 @@ const month_names: List<Text> = [
 const digits = ascii_set("0123456789")
 const in_part = ascii_set_where(c => c is '0'..='9' | 'a'..='z' | 'A'..='Z')
 const between_parts = ascii_set(" ,./-")
-const before_time = ascii_set(" ,T")
+pub const before_time = ascii_set(" ,T")
 const in_time = ascii_set("0123456789:.+-Z")
 
 // Reads the date that the text starts with, and returns it with the rest of the text.
 // A time of day is passed over, so the date is the one that's written, whatever its zone.
 pub fn read_date(text: Str, order: DateOrder) -> (Date, Str)? {
+  (date, rest) = try read_date_alone(text, order)
+  (date, without_time(rest))
+}
+
+// The same, but any time of day is left in the rest.
+pub fn read_date_alone(text: Str, order: DateOrder) -> (Date, Str)? {
   (first, from_second) = next_part(text.trim())
   (second, from_third) = next_part(from_second)
   end = from_third.skip(0, digits)
@@ -34,7 +40,7 @@ pub fn read_date(text: Str, order: DateOrder) -> (Date, Str)? {
   gap = from_second[second.size..from_second.size - from_third.size]
   has_loose_year = not is_full_year(first) and third.size == 2 and gap is not "-" | "/" | "."
   if has_loose_year and may_follow_an_hour_or_distance(rest) { return none }
-  (try date_of(first, second, third, order), without_time(rest))
+  (try date_of(first, second, third, order), rest)
 }
 
 fn may_follow_an_hour_or_distance(text: Str) -> Bool {

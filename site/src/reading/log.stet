@@ -1,5 +1,6 @@
 // A log is kept as the rider wrote it, so that she can mend it or add to it later.
 import json { Json }
+import tzdata
 import ../rules/distance { Unit }
 import ./columns { is_heading }
 import ./dates { DateOrder }
@@ -8,24 +9,39 @@ import ./lines { read_lines }
 import ./reading { Reading }
 import ./tables { last_heading_row, read_table }
 
-// `unit` is for the distances that don't name their own.
-pub data RideLog { text: Text, unit: Unit = :miles, order: DateOrder = :day_first }
+// `unit` is for the distances that don't name their own. `zone` is for Strava's times, and is a
+// name such as "Australia/Sydney".
+pub data RideLog {
+  text: Text,
+  unit: Unit = :miles,
+  order: DateOrder = :day_first,
+  zone: Text? = none,
+}
+
 pub RideLog is Json
 
-pub fn RideLog.read(self) -> Reading { @read_with(@order) }
+// The browser's zone only stands in for a log that has none.
+pub fn RideLog.or_in_zone(self, browser_zone: Text?) -> RideLog {
+  claim if @zone is not none { identical(result, self) }
+  claim if @zone is none { identical(result, RideLog { ..self, zone: browser_zone }) }
 
-pub fn RideLog.read_with(self, order: DateOrder) -> Reading {
+  RideLog { ..self, zone: @zone else browser_zone }
+}
+
+// The zones come with the page, and not from the browser, so a log reads the same in any.
+pub fn RideLog.read(self) -> Reading {
   // A file that a spreadsheet saved may begin with a byte-order mark.
   text = with_plain_endings(@text.strip_prefix("\u{feff}") else @text)
   lines = text.lines()
   usual = measure_of(@unit)
+  home = if @zone is some(name) { tzdata.load(name) } else { none }
 
   // A sheet may be pasted below another, so each heading starts a part that's read by itself.
   var found = Reading {}, start = 0
   for end in 1..=lines.size {
     if end < lines.size and not is_heading(lines[end]) { continue }
     part = lines[start..end].join("\n")
-    more = read_table(part, usual, order) else read_lines(part, usual, order)
+    more = read_table(part, usual, @order, home) else read_lines(part, usual, @order)
     if start > 0 or end == lines.size or not is_title(more) { found.add(more, start) }
     start = end
   }
@@ -43,6 +59,11 @@ fn is_title(top: Reading) -> Bool {
 
 // A file from an old Mac ends its lines in just a carriage return.
 pub fn with_plain_endings(text: Str) -> Text { text.replace("\r\n", "\n").replace("\r", "\n") }
+
+// Any zone will do for comparing the orders, so long as Strava's rows get read.
+fn RideLog.read_with(self, order: DateOrder) -> Reading {
+  RideLog { ..self, order, zone: "UTC" }.read()
+}
 
 // The order that makes sense of more of the dates, if either does.
 pub fn RideLog.likelier_order(self) -> DateOrder? {

@@ -1,6 +1,8 @@
 // Why a line of a log couldn't be read.
 pub table Problem | advice: Str {
   no_date         | "Give a real date with its year in full, such as 2024-05-18."
+  unclear_time    | "Write the time as Strava does, such as 7:30:00 PM or 19:30:00."
+  no_zone         | "Choose a time zone, since Strava’s times are in UTC."
   no_distance     | "Give a distance, such as 42.5 or 68 km."
   unknown_unit    | "Write mi or km after the distance."
   unclear_comma   | "That comma could mean thousands or decimals. Use a point, or leave it out."

@@ -1,9 +1,7 @@
-import json
-import time { Date }
 import ../rules/helpers { ride }
 import ./entries { Entry, quoted }
 import ./log { RideLog }
-import ./reading { Reading }
+import ./reading { Reading, Skipped }
 
 const heading = "Activity ID,Activity Date,Activity Name,Activity Type,Distance,Distance"
 
@@ -11,8 +9,7 @@ const heading = "Activity ID,Activity Date,Activity Name,Activity Type,Distance,
 fn row(start: Str) -> Text { "1,{quoted(start)},Out,Ride,40.23,40233.6" }
 
 fn read_in(zone_name: Str, lines: [Text]) -> Reading {
-  json.decode<RideLog>("\{\"text\":{json.encode(lines.join("\n"))},\"zone\":\"{zone_name}\"}")
-    .read()
+  RideLog { text: lines.join("\n"), zone: zone_name }.read()
 }
 
 // The clocks of these places are modeled from their laws since 2008, and not from the tz database.
@@ -95,4 +92,68 @@ test "any other date counts as it's written, in every zone" (place: Place, entry
   start = if top.starts_with("Activity") { "Ride;" } else { "" }
   found = read_in(place.zone_name, [top, "{start}{entry.date_text(:day_first)};25"])
   expect found.rides == [ride("{Date.from_day_number(entry.day)}", 25.0)]
+}
+
+test "an evening ride in UTC is the next morning's in Sydney, however its time is written" {
+  second = each(
+    "May 18, 2024, 9:00:00 PM",
+    "18 May 2024, 21:00:00",
+    "May 18, 2024, 9:00:00\u{202f}PM",
+    "May 18, 2024, 9:00 p.m.",
+    "2024-05-18 21:00:00 UTC",
+    "2024-05-18T13:00:00-08:00",
+  )
+
+  expect read_in("Australia/Sydney", [heading, row("May 18, 2024, 3:00:00 AM"), row(second)]).rides
+    == [ride("2024-05-18", 25.0), ride("2024-05-19", 25.0)]
+}
+
+test "summer time, the hours of twelve and the new year are all followed" {
+  (zone_name, start, day) = each(
+    ("America/Los_Angeles", "Jan 15, 2024, 7:30:00 AM", "2024-01-14"),
+    ("America/Los_Angeles", "Jul 15, 2024, 7:30:00 AM", "2024-07-15"),
+    ("America/Los_Angeles", "May 18, 2024, 12:30:00 AM", "2024-05-17"),
+    ("America/Los_Angeles", "May 18, 2024, 12:30:00 PM", "2024-05-18"),
+    ("Australia/Sydney", "Dec 31, 2023, 1:00:00 PM", "2024-01-01"),
+    // Until 2007, summer time there began in April.
+    ("America/Los_Angeles", "Mar 20, 2006, 7:30:00 AM", "2006-03-19"),
+  )
+
+  expect read_in(zone_name, [heading, row(start)]).rides == [ride(day, 25.0)]
+}
+
+test "only the rows under Strava's heading are moved" {
+  plain = "2023-12-31T13:00:00Z,60"
+  lines: List<Text> = [plain, heading, row("Dec 31, 2023, 1:00:00 PM"), "Date,Miles", plain]
+  expect read_in("Australia/Sydney", lines).rides
+    == [ride("2023-12-31", 60.0), ride("2024-01-01", 25.0), ride("2023-12-31", 60.0)]
+}
+
+test "a Strava row with no time keeps its date" (place: Place) {
+  expect read_in(place.zone_name, [heading, row(each("May 18, 2024", "2024-05-18 "))]).rides
+    == [ride("2024-05-18", 25.0)]
+}
+
+test "a Strava row with an unreadable time is reported" {
+  clock = each("25:00:00", "9:60:00 PM", "13:00:00 AM", "9:00:00 XM", "9.00", "9:00 PST", "noon")
+  found = read_in("Australia/Sydney", [heading, row("May 18, 2024, {clock}")])
+  expect found.rides == [] and found.skipped == [Skipped { line: 2, problem: :unclear_time }]
+}
+
+test "a ride that's moved off the end of the calendar is reported" {
+  (zone_name, start) =
+    each(("Australia/Sydney", "9999-12-31 23:00"), ("America/Los_Angeles", "0000-01-01 01:00"))
+  expect read_in(zone_name, [heading, row(start)]).skipped
+    == [Skipped { line: 2, problem: :no_date }]
+}
+
+test "without a known zone, a Strava row is reported and isn't left in UTC" {
+  text = "{heading}\n{row("May 18, 2024, 9:00:00 PM")}"
+  found = RideLog { text, zone: each(none, "Mars/Olympus", "") }.read()
+  expect found.rides == [] and found.skipped == [Skipped { line: 2, problem: :no_zone }]
+}
+
+test "Strava's dates settle the order of day and month before a zone is chosen" {
+  log = RideLog { text: "{heading}\n{row("04/25/2024 21:00")}" }
+  expect log.likelier_order() == :month_first and log.depends_on_order()
 }

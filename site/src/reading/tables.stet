@@ -1,17 +1,19 @@
 // Reads a log that has a heading, such as a spreadsheet or an export from Strava or Garmin.
 import csv
+import zone { Zone }
 import ../rules/days { Ride }
 import ./columns { Columns, cell_at, columns_in }
 import ./dates { DateOrder, read_date }
 import ./figures { Measure, lone_unit, named_measure, read_distance }
 import ./problem { Problem }
 import ./reading { Reading }
+import ./strava { read_strava_date }
 
 // A spreadsheet often has a title and a note or two above its heading.
 pub const last_heading_row = 5
 
 // Returns none if the text has no heading.
-pub fn read_table(text: Str, usual: Measure, order: DateOrder) -> Reading? {
+pub fn read_table(text: Str, usual: Measure, order: DateOrder, home: read Zone?) -> Reading? {
   // The rows and the lines have to be numbered alike.
   require not text.has('\r')
 
@@ -42,7 +44,7 @@ pub fn read_table(text: Str, usual: Measure, order: DateOrder) -> Reading? {
         if not lines[line - 1].is_blank() { found.skip(line, :joined_rows) }
       }
     } else if columns.is_ride(rows.row) {
-      found.rides.push(read_row(rows.row, columns, usual, order)) catch problem {
+      found.rides.push(read_row(rows.row, columns, usual, order, home)) catch problem {
         found.skip(rows.line, problem)
       }
     } else {
@@ -79,7 +81,13 @@ fn find_heading(edit rows: csv.Reader, order: DateOrder) -> Columns? {
   none
 }
 
-fn read_row(row: [Text], columns: Columns, usual: Measure, order: DateOrder) -> Ride fails Problem {
+fn read_row(
+  row: [Text],
+  columns: Columns,
+  usual: Measure,
+  order: DateOrder,
+  home: read Zone?,
+) -> Ride fails Problem {
   at = columns.distance else fail Problem.unclear_column
 
   // A separator inside a cell shifts the rest along, so the distance might be some other number.
@@ -87,7 +95,13 @@ fn read_row(row: [Text], columns: Columns, usual: Measure, order: DateOrder) -> 
     fail Problem.extra_cells
   }
 
-  (date, _) = read_date(cell_at(row, columns.date), order) else fail Problem.no_date
+  start = cell_at(row, columns.date)
+  date = if columns.is_strava {
+    read_strava_date(start, order, home)
+  } else {
+    (read_date(start, order) else fail Problem.no_date).0
+  }
+
   Ride { date, distance: read_distance(cell_at(row, at), measure_for(row, columns, usual)) }
 }
 

@@ -1,7 +1,9 @@
 import ../rules/helpers { ride }
 import ./reading { Skipped }
 
-fn read(lines: [Text]) -> Reading? { read_table(lines.join("\n"), :miles, :day_first) }
+fn read(lines: [Text]) -> Reading? {
+  read_table(lines.join("\n"), :miles, :day_first, Zone.new_utc())
+}
 
 test "Strava's export is read from its exact meters, without the other sports" {
   found = read([

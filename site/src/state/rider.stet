@@ -1,4 +1,5 @@
 // The rider's log, and all that follows from it alone.
+import locale
 import storage
 import ../reading/log { RideLog }
 import ../rules/days { add_up }
@@ -15,7 +16,9 @@ pub live own_log = @saved_log.value
 // The unit that the square is counted in.
 pub live unit = @saved_unit.value
 
-live reading = (@own_log else sample_log).read()
+pub live browser_zone = locale.zone_name()
+
+live reading = (@own_log else sample_log).or_in_zone(@browser_zone).read()
 pub live unread_lines = @reading.skipped.size
 pub live rides = @reading.rides
 pub live calendar = add_up(@rides)

@@ -32,7 +32,7 @@ live usual_order: DateOrder = @original?.order
 live guessed_order = RideLog { text: @text }.likelier_order() else @usual_order
 live order = @chosen_order else @guessed_order
 live draft = RideLog { text: @text, unit: @unit, order: @order }
-live reading = @draft.read()
+live reading = @draft.or_in_zone(rider.browser_zone).read()
 
 fn open() {
   @is_open = true
@@ -127,8 +127,7 @@ view Source() {
   <DropZone class="stack" on.files={open_file(value)}>
     <p class="muted">
       "Paste a date and a distance on each line, columns from a spreadsheet, or a CSV export "
-      "from Strava or Garmin. Dates count as they’re written, which for Strava is in UTC. "
-      "Your log never leaves this browser."
+      "from Strava or Garmin. Your log never leaves this browser."
     </p>
     <textarea
       aria-label="Rides"

@@ -289,6 +289,6 @@ test "Strava's rides land on the days that the browser's zone had" {
   tab = paste_weekend("Australia/Sydney")
   tab.click("Build my staircase")
   expect text_of(tab, "#side, #totals") == "2 | 100 km in 2 days of riding"
-  tab.click("Days")
+  tab.click(css("[role=tab]", text: "Days"))
   expect rows_of(tab, "#figures") == ["1, 19 May 2024, 60 km", "2, 18 May 2024, 40 km"]
 }

@@ -40,7 +40,10 @@ Where the brief is silent, the page does this:
 
 - It counts in miles or kilometers, and converts exactly. Digits past the sixth decimal are dropped.
 - Distances are shown rounded down to a hundredth, and shortfalls rounded up.
-- Strava's times are in UTC, so a Strava ride counts on the date that the clocks in the browser's zone showed when it began, with daylight saving as it was then. Its rows are those under a heading with `Activity ID` and `Activity Date`. One with no time keeps its date, one with an offset of its own is moved from that, and one whose time can't be read is reported.
+- Strava's times are in UTC, so a Strava ride counts on the date that the clocks in the log's zone showed when it began, with daylight saving as it was then. Its rows are those under a heading with `Activity ID` and `Activity Date`. One with no time keeps its date, one with an offset of its own is moved from that, and one whose time can't be read is reported.
+- For a log with Strava rows, the editor shows the zone. It starts as the browser's, the rider can choose another by name, and it's saved when the log is built. A name that isn't a zone can't be used. A log that was saved without one uses the browser's, and if that isn't known, its timed Strava rows are reported.
+- One zone serves the whole log, so a ride abroad may fall a day away from its local date.
+- The zones' rules come with the page (tz database 2026f), so they're the same in every browser. If a country changes its clocks, the page has to be built again with a newer Stet.
 - All other dates count as written, even with a time or a `Z`.
 - A line that can't be read is left out, and the first 50 are listed with reasons before the log is used. That includes `1,200` and `45m`, which could each mean two things, a ride of over 5,000 miles, and a date with no year. The headline says how many there are.
 - Up to four lines with no date above the first heading are taken for a title, and aren't reported.
@@ -106,7 +109,7 @@ Saving, and all that's drawn, are only tested too. The page tests read the figur
 
 In site/src, reading/ turns text into rides, rules/ ranks them, chart/ lays them out, state/ holds what changes, and views/ draws it.
 
-The page uses Stet's look, data_table, dialog, tabs, toasts, uploads and icons. It leaves three parts that might have fit:
+The page uses Stet's look, combobox, data_table, dialog, tabs, toasts, uploads and icons. It leaves three parts that might have fit:
 
 - tooltips needs an element for each tip, and the bars are a few long paths, so that thousands move smoothly.
 - zoomable would scale the labels along with the bars, and the chart has to set each axis's scale itself.

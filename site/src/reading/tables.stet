@@ -35,6 +35,7 @@ pub fn read_table(text: Str, usual: Measure, order: DateOrder, home: read Zone?)
 
     if not has_row { return found }
     if rows.row.all(cell => cell.is_blank()) { continue }
+    found.has_strava_rows = columns.is_strava
 
     // Notes may run over several lines, but two ditto marks also make one cell of the rows between.
     if lines[rows.line..last_line(rows)].any(

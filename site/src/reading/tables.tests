@@ -13,8 +13,11 @@ test "Strava's export is read from its exact meters, without the other sports" {
     `3,"May 20, 2024, 6:30:00 PM",Indoors,Virtual Ride,40.23,5000,40233.6`,
   ])
 
-  expect found
-    == Reading { rides: [ride("2024-05-18", 62.5), ride("2024-05-20", 25.0)], other_sports: 1 }
+  expect found == Reading {
+    rides: [ride("2024-05-18", 62.5), ride("2024-05-20", 25.0)],
+    other_sports: 1,
+    has_strava_rows: true,
+  }
 }
 
 test "Garmin's export is in the rider's own unit" {

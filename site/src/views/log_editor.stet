@@ -2,6 +2,7 @@
 import icons { Icon }
 import locale
 import router
+import tzdata
 import uploads { DropZone, FileButton }
 import widgets/dialog { Dialog }
 import widgets/toasts
@@ -12,6 +13,7 @@ import ../state/march
 import ../state/plan
 import ../state/rider
 import ./log_preview { LogPreview }
+import ./zone_picker { ZonePicker }
 
 var is_open = false
 
@@ -20,6 +22,7 @@ var is_draft_kept = false
 var text = ""
 var unit = Unit.miles
 var chosen_order: DateOrder? = none
+var chosen_zone: Text? = none
 
 // The saved log that the draft began from. Another tab may have replaced it since.
 var original: RideLog? = none
@@ -31,8 +34,19 @@ live usual_order: DateOrder = @original?.order
 
 live guessed_order = RideLog { text: @text }.likelier_order() else @usual_order
 live order = @chosen_order else @guessed_order
-live draft = RideLog { text: @text, unit: @unit, order: @order }
-live reading = @draft.or_in_zone(rider.browser_zone).read()
+live draft = RideLog { text: @text, unit: @unit, order: @order, zone: @chosen_zone }
+live zoned_draft = @draft.or_in_zone(rider.browser_zone)
+live reading = @zoned_draft.read()
+
+live zone_name = @zoned_draft.zone else ""
+live lacks_zone = @reading.has_strava_rows and tzdata.load(@zone_name) is none
+
+// A zone is only saved once the editor has shown it.
+live built = if @reading.has_strava_rows {
+  @zoned_draft
+} else {
+  RideLog { ..@draft, zone: @original?.zone }
+}
 
 fn open() {
   @is_open = true
@@ -43,6 +57,7 @@ fn start_draft() {
   @original = rider.own_log
   @text = rider.own_log?.text else ""
   @unit = rider.own_log?.unit else rider.unit
+  @chosen_zone = rider.own_log?.zone
 
   // A saved order that goes against the guess was the rider's own choice.
   @chosen_order = if @guessed_order == @usual_order { none } else { @original?.order }
@@ -81,7 +96,7 @@ pub view LogButton() {
   </button>
   if @is_open {
     <Dialog class="editor" aria-label="Your log" on.close={close(keeps_draft: true)}>
-      <form on.submit={finish(@draft)}>
+      <form on.submit={finish(@built)}>
         <h2>"Your log"</h2>
         <Source/>
         <Options/>
@@ -92,7 +107,10 @@ pub view LogButton() {
         <footer>
           if rider.own_log is not none { <Forget/> }
           <button type="button" on.click={close()}>"Cancel"</button>
-          <button class="primary" disabled={@reading.rides.is_empty() or @is_outdated}>
+          <button
+            class="primary"
+            disabled={@reading.rides.is_empty() or @lacks_zone or @is_outdated}
+          >
             "Build my staircase"
           </button>
         </footer>
@@ -163,6 +181,9 @@ view Options() {
           for choice in DateOrder.all { <option value={choice.name}>{choice.label}</option> }
         </select>
       </label>
+    }
+    if @reading.has_strava_rows {
+      <ZonePicker name={@zone_name} is_known={not @lacks_zone} on.choose={@chosen_zone = value}/>
     }
   </div>
 }

@@ -1,6 +1,6 @@
 import json
 import random
-import test_tabs { BrowserTab, css, open_blank_tab }
+import test_tabs { BrowserTab, css, open_blank_tab, role }
 import ../helpers { open_still, open_with, rows_of, small_log, text_of }
 
 with test_tabs
@@ -289,6 +289,80 @@ test "Strava's rides land on the days that the browser's zone had" {
   tab = paste_weekend("Australia/Sydney")
   tab.click("Build my staircase")
   expect text_of(tab, "#side, #totals") == "2 | 100 km in 2 days of riding"
-  tab.click(css("[role=tab]", text: "Days"))
+  tab.click(role(:tab, "Days"))
   expect rows_of(tab, "#figures") == ["1, 19 May 2024, 60 km", "2, 18 May 2024, 40 km"]
+}
+
+test "a log keeps its zone wherever the browser is, until the rider chooses another" {
+  set_time_limit(120s)
+  home = paste_weekend("Australia/Sydney")
+  expect home.value("Time zone") == "Australia/Sydney"
+  home.click("Build my staircase")
+  home.close()
+
+  tab = open_still(zone: "Europe/London")
+  expect text_of(tab, "#side, #totals") == "2 | 100 km in 2 days of riding"
+  tab.click("Edit your log")
+  expect tab.value("Time zone") == "Australia/Sydney"
+  tab.type("Time zone", "lond")
+  tab.click(role(:option, "Europe/London"))
+  tab.click("Build my staircase")
+  expect text_of(tab, "#side, #totals") == "1 | 100 km in 1 day of riding"
+}
+
+test "a zone that doesn't exist can't be used, even if the log has other rides" {
+  set_time_limit(120s)
+  tab = paste_weekend("Australia/Sydney")
+  tab.type("Rides", "2024-05-01 9\n{weekend}")
+  for name in ["Mars/Olympus", ""] {
+    tab.type("Time zone", name)
+    tab.press_in("Time zone", "enter")
+    expect tab.is_disabled("Build my staircase") and tab.stored(:local, "log") is none
+    expect text_of(tab, "#zone-hint") == "Type a large city, and pick its zone."
+  }
+
+  // Without Strava's rows the zone is neither shown nor saved, and doesn't stand in the way.
+  tab.type("Rides", "2024-05-01 9")
+  expect not tab.is_visible("Time zone")
+  tab.click("Build my staircase")
+  expect tab.stored(:local, "log")
+    == json.encode(RideLog { text: "2024-05-01 9", unit: :kilometers, order: :month_first })
+}
+
+test "a log that was saved without a zone follows the browser's, until it's built" {
+  set_time_limit(120s)
+  saved = "\{\"text\":{json.encode(Text(weekend))},\"unit\":\"miles\",\"order\":\"day_first\"}"
+  london = open_still(zone: "Europe/London")
+  london.store(:local, "log", saved)
+  expect text_of(london, "#side") == "1"
+  london.close()
+
+  // A browser's tabs share its zone, so these take turns.
+  tab = open_still(zone: "Australia/Sydney")
+  expect text_of(tab, "#side") == "2"
+
+  // Showing the zone isn't an edit, so there's nothing to ask about.
+  tab.click("Edit your log")
+  expect tab.value("Time zone") == "Australia/Sydney"
+  tab.reload()
+  expect tab.browser_messages() == [] and tab.stored(:local, "log") == saved
+
+  tab.click("Edit your log")
+  tab.click("Build my staircase")
+  tab.close()
+  expect text_of(open_still(zone: "Europe/London"), "#side") == "2"
+}
+
+test "a change of zone is kept by Escape, and dropped by Cancel" {
+  set_time_limit(120s)
+  tab = paste_weekend("Australia/Sydney")
+  tab.click("Build my staircase")
+  tab.click("Edit your log")
+  tab.type("Time zone", "Europe/London")
+  tab.press_in("Rides", "escape")
+  tab.click("Edit your log")
+  expect tab.value("Time zone") == "Europe/London"
+  tab.click("Cancel")
+  tab.click("Edit your log")
+  expect tab.value("Time zone") == "Australia/Sydney"
 }

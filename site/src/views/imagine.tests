@@ -175,3 +175,30 @@ test "on any morning, each way of imagining a ride takes the next Saturday that'
   expect tab.texts(css("#imagined strong"))
     == ["5 mi on {first + 7} Mar 2027", "9 mi on {first} Mar 2027"]
 }
+
+fn rebuild(tab: BrowserTab, log: Str) {
+  tab.click("Edit your log")
+  tab.type("Rides", log)
+  tab.click("Build my staircase")
+}
+
+test "a plan that's been ridden goes, and Undo brings back just that" {
+  set_time_limit(120s)
+  tab = open_with("2024-05-18 30\n2024-05-19 2")
+  add(tab, "69", "2024-05-25")
+  add(tab, "5", "2024-05-19")
+  add(tab, "40", "2024-06-01")
+  log = "2024-05-18 30\n2024-05-19 2\n2024-05-25 61"
+  rebuild(tab, log)
+  others = "40 mi on 1 Jun 2024 | 5 mi on 19 May 2024"
+  expect text_of(tab, "#imagined strong") == others
+  expect tab.is_visible("Removed 1 imagined ride, since you’ve logged that day.")
+
+  built = log_as_seen(tab)
+  tab.click("Undo")
+  expect text_of(tab, "#imagined strong") == "69 mi on 25 May 2024 | {others}"
+  expect text_of(tab, "#totals") == "93 mi in 3 days of riding" and log_as_seen(tab) == built
+
+  rebuild(tab, log)
+  expect tab.count(css("#imagined li")) == 3 and not tab.is_visible("Undo")
+}

@@ -1,6 +1,9 @@
+import json
+import random
 import tasks
 import test_tabs { BrowserTab, css, wait }
 import time { Date }
+import ../rules/helpers as rule_helpers { ride }
 import ../helpers { number_of, open_still, open_with, rows_of, small_log, text_of }
 
 with test_tabs
@@ -201,4 +204,38 @@ test "a plan that's been ridden goes, and Undo brings back just that" {
 
   rebuild(tab, log)
   expect tab.count(css("#imagined li")) == 3 and not tab.is_visible("Undo")
+}
+
+test "whatever an edit does, just the dates that gain a ride lose their plans" {
+  set_time_limit(240s)
+  tab = open_with("2024-06-01 1")
+  var rng = random.new(1), counts = [0; 4], removals = 0
+  plans = List.filled_by(6, at => ride("2024-05-1{at % 4}", F64(at % 2 + 5)))
+  for _ in 0..8 {
+    // A date's rides may grow longer or shorter, and more or fewer.
+    var log = "2024-06-01 1", gainers = List<Int>()
+    for day in 0..4 {
+      count = rng.below(3)
+      for _ in 0..count { log.add("\n2024-05-1{day} {1 + rng.below(9)}") }
+      if count > counts[day] { gainers.push(10 + day) }
+      counts[day] = count
+    }
+
+    tab.store(:local, "imagined", json.encode(plans))
+    rebuild(tab, log)
+    kept = plans.filter(planned => not gainers.has(planned.date.day))
+    expect tab.stored(:local, "imagined") == json.encode(kept)
+    expect tab.is_visible("Undo") == (kept != plans)
+    if kept == plans { continue }
+
+    removals += 1
+    saved_log = tab.stored(:local, "log")
+    expect tab.screen().contains("Removed {plans.size - kept.size} imagined ride")
+    tab.click("Undo")
+    gone = plans.filter(planned => gainers.has(planned.date.day))
+    expect tab.stored(:local, "imagined") == json.encode(kept + gone)
+    expect tab.stored(:local, "log") == saved_log
+  }
+
+  expect removals >= 4
 }

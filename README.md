@@ -13,7 +13,6 @@ It's written in Stet, whose pages are experimental. It has only been tried in Ch
 
 The brief doesn't settle these. Each gives what the page does, and then the alternative.
 
-2. **Should an imagined ride go once it's been ridden?** It stays, and is added to the logged one, so a planned 69 miles that's then ridden shows as an imagined day of 138. The real square isn't affected. It could be dropped when its date gains a logged ride.
 3. **Should a bare comma that might be a decimal mark always be reported?** `2024-05-18,42,5` is 42 and another column, which loses the half. Under `Date,Distance,Notes`, even `42,5 km` is a bare 42 with notes, and so may count as miles. Reporting these would also refuse sound rows.
 4. **Should a table be refused if its heading isn't understood?** Under `Datum,Minuten,Strecke`, the heading is reported and the second column is taken for the distance. An unknown unit, as in `Distance (ft)`, is taken for the log's own. The page could ask the rider to pick the column.
 5. **Is a line with a distance of 0 a day of riding?** It's counted among the days, though it never changes the square. It could be left out as a rest day.
@@ -56,7 +55,8 @@ Where the brief is silent, the page does this:
 - A date such as 03/04/2024 is read in whichever order fits more of the log, or else the browser's. The rider can overrule that.
 - Rows for other sports are left out and counted. Under `Sport`, `Sport Type` or `Activity Type`, that's any name that isn't known as cycling. Under `Type` or `Activity`, it's only those that are known as something else. Indoor and e-bike rides are kept, and a repeated line is a second ride.
 - An imagined ride is added to whatever else is on its date. If several share a date, a target is credited to the one that carries the day past it.
-- Imagined rides are saved, and outlast an edit of the log. They go when the made-up log is swapped for your own, or back. A replay leaves them out.
+- When building the log gives a date more rides than it had, whatever their lengths, that date's imagined rides are removed. A notice says how many, and its Undo brings back just those. A plan that was ridden on another day has to be removed by hand.
+- Other imagined rides are saved, and outlast an edit of the log. They all go when the made-up log is swapped for your own, or back. A replay leaves them out.
 - An edit isn't saved until it's built. The browser asks before the page is left with one, and opening a file over it can be undone.
 - If another tab changes the log while it's being edited, the rider has to choose between the two versions.
 - The targets run up to the longest day or 5,000 miles, whichever is less, and at least 25 past the square.
@@ -81,6 +81,7 @@ For every list of rides:
 - The last target is 25 past the square, or else as far as the longest day goes, up to 5,000 miles.
 - "Imagine those days" makes that many rides, on future Saturdays that are free and all different. They reach the target, and no fewer rides would, whatever their lengths and dates.
 - In the list of imagined rides, each is credited with just those targets above the square that it carries its date past, counting the log and the rides imagined before it. A target's credits add up to the days that it gains.
+- The plans that count as ridden are just those whose dates have more rides after an edit than before. None does if its date has no logged ride, or if the rides haven't changed.
 - Near misses fall short of the target and come closest first. There are as many as were asked for, if the log has them, and no day that's left out came closer.
 - A top-up makes its day qualify, and adds less than a hundredth more than it has to.
 - The timeline has one step for each side up to the square's. Each has the date on which that side was first reached, and the days and distance since the step before.

@@ -77,6 +77,23 @@ proof fn credits_add_up(helps: [Help], imagined: [Ride], logged: [Ride], target:
   credits_add_up(helps[..last], imagined[..last], logged, target, least)
 }
 
+// The imagined rides that have been ridden, when the logged ones change from `before` to `after`.
+pub fn ridden_plans(imagined: [Ride], before: [Ride], after: [Ride]) -> List<Ride> {
+  claim result == imagined.filter(plan =>
+    after.count(ride => ride.date == plan.date) > before.count(ride => ride.date == plan.date))
+
+  // A plan never goes unless its date has a logged ride, nor for a log that hasn't changed.
+  claim every plan in result {
+    any ride in after { ride.date == plan.date }
+  }
+
+  claim if identical(before, after) { result.is_empty() }
+
+  imagined.filter(plan => count_on(after, plan.date) > count_on(before, plan.date))
+}
+
+fn count_on(rides: [Ride], date: Date) -> Int { rides.count(ride => ride.date == date) }
+
 // The shortest extra ride that would have made this day qualify, in whole hundredths of the unit.
 // Distances are shown rounded down to those, so a finer one would look shorter than it has to be.
 pub fn top_up(day: Day, target: Int, unit: Unit) -> Ride {

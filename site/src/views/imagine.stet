@@ -2,7 +2,7 @@
 import icons { Icon }
 import widgets/toasts
 import ../rules/days { Ride }
-import ../rules/imagined { Help, help_from_each }
+import ../rules/imagined { Help, help_from_each, ridden_plans }
 import ../state/plan
 import ../state/rider
 import ./ride_form { RideForm }
@@ -35,12 +35,20 @@ pub view Imagine() {
   </section>
 }
 
-action remove(rides: List<Ride>) {
+action remove(rides: List<Ride>, reason: Text = "") {
   overlap if running
 
   plan.forget(rides)
-  notice = "Removed {rides.size.with_noun("imagined ride", "imagined rides")}."
+  notice = "Removed {rides.size.with_noun("imagined ride", "imagined rides")}{reason}."
   if await toasts.show_with_button(notice, "Undo") { plan.imagine(rides) }
+}
+
+// Removes the plans for each date on which the log has more rides than it had `before`.
+pub fn remove_ridden(before: [Ride]) {
+  ridden = ridden_plans(plan.imagined_rides, before, rider.rides)
+  [first, ..] = ridden else return
+  days = if ridden.all(ride => ride.date == first.date) { "that day" } else { "those days" }
+  remove(ridden, reason: ", since you’ve logged {days}")
 }
 
 live has_own_log = rider.own_log is not none

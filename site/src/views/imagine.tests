@@ -239,3 +239,22 @@ test "whatever an edit does, just the dates that gain a ride lose their plans" {
 
   expect removals >= 4
 }
+
+test "the Undo for ridden plans brings back all of them, unless the log has been forgotten" {
+  set_time_limit(120s)
+  tab = open_with("2024-05-18 30")
+  add(tab, "7", "2024-05-25")
+  add(tab, "8", "2024-05-26")
+  rebuild(tab, "2024-05-25 1\n2024-05-26 1")
+  expect tab.is_visible("Removed 2 imagined rides, since you’ve logged those days.")
+  forgets = each(false, true)
+  if forgets {
+    tab.click("Edit your log")
+    tab.click("Forget my log")
+    tab.click("Forget it")
+  }
+
+  if tab.is_visible("Undo") { tab.click("Undo") }
+  expect text_of(tab, "#imagined strong")
+    == if forgets { "" } else { "8 mi on 26 May 2024 | 7 mi on 25 May 2024" }
+}

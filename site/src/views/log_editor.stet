@@ -12,6 +12,7 @@ import ../rules/distance { Unit }
 import ../state/march
 import ../state/plan
 import ../state/rider
+import ./imagine { remove_ridden }
 import ./log_preview { LogPreview }
 import ./zone_picker { ZonePicker }
 
@@ -80,6 +81,13 @@ fn close(keeps_draft: Bool = false) {
   @is_draft_kept = keeps_draft and @is_edited
 }
 
+// The plans are removed outside `finish`, which is the one place that app.stet lets change the log.
+fn build() {
+  before = rider.rides
+  finish(@built)
+  remove_ridden(before)
+}
+
 fn finish(log: RideLog?) {
   // What was imagined for the made-up rider isn't carried over to a real one, or back.
   if (log is none) != (rider.own_log is none) { plan.forget(plan.imagined_rides) }
@@ -96,7 +104,7 @@ pub view LogButton() {
   </button>
   if @is_open {
     <Dialog class="editor" aria-label="Your log" on.close={close(keeps_draft: true)}>
-      <form on.submit={finish(@built)}>
+      <form on.submit={build()}>
         <h2>"Your log"</h2>
         <Source/>
         <Options/>

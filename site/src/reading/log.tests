@@ -331,3 +331,15 @@ test "any jumble of a log's parts is read without a panic, and reports a line on
   expect reported.all(line => 1 <= line <= lines.size)
   expect found.rides.size + reported.size <= lines.size
 }
+
+test "minutes aren't ranked as miles under a heading that isn't understood" {
+  heading = each("Datum,Minuten,Strecke", "Date,Time,Length")
+  found = RideLog { text: "{heading}\n2024-05-18,95,40" }.read()
+  expect found.rides == [] and found.skipped.map(skipped => skipped.line) == [1, 2]
+}
+
+test "a row is still read if it has one number, or no such heading" {
+  expect RideLog { text: "Datum;Strecke\n2024-05-18;40" }.read().rides == [ride("2024-05-18", 40.0)]
+  top = each("", "My rides\n", "\"Rides, mine\"\n", "Rides, 2024\n", ",,\n", "May,,\n")
+  expect RideLog { text: "{top}2024-05-18,95,40" }.read().rides == [ride("2024-05-18", 95.0)]
+}

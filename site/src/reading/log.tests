@@ -54,9 +54,10 @@ fn distance_cells(entry: Entry, place: UnitPlace) -> List<Text> {
   }
 }
 
-fn Line.write(self, order: DateOrder) -> Text {
+// `before` has any cells that go between the date and the distance.
+fn Line.write(self, order: DateOrder, before: [Text] = []) -> Text {
   date = @entry.date_text(order)
-  var cells = distance_cells(@entry, @place) + [Text(@entry.notes.written)]
+  var cells = before + distance_cells(@entry, @place) + [Text(@entry.notes.written)]
   for at, edit cell in cells {
     is_needed = @layout == :commas and cell.has(',')
     if is_needed or @quoting == :every_cell or (@quoting == :distance and at == 0) {
@@ -342,4 +343,52 @@ test "a row is still read if it has one number, or no such heading" {
   expect RideLog { text: "Datum;Strecke\n2024-05-18;40" }.read().rides == [ride("2024-05-18", 40.0)]
   top = each("", "My rides\n", "\"Rides, mine\"\n", "Rides, 2024\n", ",,\n", "May,,\n")
   expect RideLog { text: "{top}2024-05-18,95,40" }.read().rides == [ride("2024-05-18", 95.0)]
+}
+
+table ExtraCell | written: Str | is_number: Bool {
+  minutes       | "95"         | true
+  hours         | "1,5"        | true
+  frost         | "-3.5"       | true
+  clock         | "1h35"       | false
+  notes         | "lap 2 of 3" | false
+}
+
+test "under an unknown heading, just the rows with several numbers are read differently" (
+  line: Line,
+  extras: List<ExtraCell>,
+  separator: Separator,
+  order: DateOrder,
+) {
+  before = extras[..min(extras.size, 2)]
+  row = line.write(order, before: before.map(extra => Text(extra.written)))
+  heading = ["Datum", "Dauer", "Länge"].join(separator.written)
+  found = RideLog { text: "{heading}\n{row}", order }.read()
+
+  is_bare = line.entry.unit == :bare or line.place == :own_cell
+  if before.count(extra => extra.is_number) + Int(is_bare) > 1 {
+    expect found.rides == [] and found.skipped.map(skipped => skipped.line) == [1, 2]
+    expect found.skipped[1].problem.advice.contains("Date and Miles or Km")
+  } else {
+    expect found == RideLog { text: "Rides\n{row}", order }.read()
+  }
+}
+
+test "an unknown heading holds wherever it stands, until one that's understood" (
+  sheet: Sheet,
+  entry: Entry,
+) {
+  plain = Sheet { ..sheet, is_backward: false }
+  above = each([], ["Date", "Miles", "Notes"], ["Date", "Sport", "Miles"], ["Day", "Km", "Climb"])
+  date = entry.date_text(:day_first)
+  text = plain.row(above.map(name => Text(name)))
+    + plain.row(["Datum", "Minuten", "Strecke"])
+    + plain.row([date, "95", entry.figure()])
+    + plain.row(["Date", "Minutes", "Miles"])
+    + plain.row([date, "95", "40"])
+
+  found = RideLog { text }.read()
+  expect found.rides == [ride("{entry.ride(:miles).date}", 40.0)]
+  expect found.skipped.any(
+    skipped => skipped.line == 3 and skipped.problem.advice.contains("Date and")
+  )
 }

@@ -14,7 +14,7 @@ It's written in Stet, whose pages are experimental. It has only been tried in Ch
 The brief doesn't settle these. Each gives what the page does, and then the alternative.
 
 3. **Should a bare comma that might be a decimal mark always be reported?** `2024-05-18,42,5` is 42 and another column, which loses the half. Under `Date,Distance,Notes`, even `42,5 km` is a bare 42 with notes, and so may count as miles. Reporting these would also refuse sound rows.
-4. **Should a table be refused if its heading isn't understood?** Under `Datum,Minuten,Strecke`, the heading is reported and the second column is taken for the distance. An unknown unit, as in `Distance (ft)`, is taken for the log's own. The page could ask the rider to pick the column.
+4. **Should an unknown unit be refused?** One such as `Distance (ft)` is taken for the log's own.
 5. **Is a line with a distance of 0 a day of riding?** It's counted among the days, though it never changes the square. It could be left out as a rest day.
 6. **Are six decimals enough?** Later digits are dropped from each ride, so 33.3333333 and 66.6666667 on one date fall just short of 100.
 
@@ -49,6 +49,7 @@ Where the brief is silent, the page does this:
 - A unit follows the distance, or has the next cell to itself. With no heading, notes there that begin with another unit than the log's are reported, as `100, km to the coast` is in a log of miles. In a heading, a bare `m` as in `Distance (m)` means meters.
 - Quoted notes in a table may run over several lines. If one of those looks like a ride, as it does between two ditto marks, they're all reported.
 - A heading further down, with a column named `Date`, starts a new table with its own columns and unit.
+- A line with no digits and several cells that aren't empty counts as a heading, even in the middle of a table. If it isn't understood, each row below it with more than one cell that's just a number is reported, until the next heading that is. Other rows are read as if it weren't there, so under `Datum;Minuten;Strecke (km)`, `2024-05-18;95;40 km` is still a bare 95.
 - The distance is a column that's headed plainly, as `Distance (km)` and `Miles ridden` are. One such as `Total distance` only counts if it has no rival, and otherwise the rows are reported.
 - A comma between two digits is part of the distance, unless bare commas separate the cells and it's outside quotes. So `2024-05-18, 42,5` is 42.5, and `2024-05-18,42,5` is 42 and another column. With no heading, `2024-05-18,42,5 km` is reported.
 - A year of two digits has to be joined to its date, as in `18-May-24`, if a comma follows it. `18 May 24, 62` is reported, since it could be a ride of 24 with no year.

@@ -1,5 +1,6 @@
 // Finds the columns that matter in the heading of a spreadsheet or an export.
 import csv
+import unicode
 import ./figures { Measure, named_measure }
 import ./sports { is_cycling, is_other_sport }
 import ./words { words_in }
@@ -51,10 +52,30 @@ pub fn is_heading(line: Str) -> Bool {
     or (cells.any(cell => is_plainly_date(cell)) and columns_in(cells) is not none)
 }
 
+// Whether a row may be a heading, even if it isn't understood. Empty cells don't count, since a
+// spreadsheet pads a title or a month's name with them.
+pub fn may_be_heading(row: [Text]) -> Bool {
+  not row.any(cell => has_digit(cell)) and row.count(cell => not cell.is_blank()) > 1
+}
+
+pub fn has_digit(text: Str) -> Bool { text.bytes.any(byte => byte.is_digit()) }
+
+// Under a heading that isn't understood, any of them might be the distance.
+pub fn has_several_numbers(row: [Text]) -> Bool { row.count(cell => is_number(cell)) > 1 }
+
+// A date such as 18.05.2024 has two points.
+pub fn is_number(cell: Str) -> Bool {
+  trimmed = unicode.trim(cell)
+  figure = trimmed.strip_prefix("-") else trimmed.strip_prefix("+") else trimmed
+  has_digit(figure)
+    and figure.bytes.all(byte => byte is '0'..='9' | '.' | ',')
+    and figure.bytes.count(byte => byte == '.') <= 1
+}
+
 // The distance's name in a heading that may have just spaces between its names, as "Date Km" has.
 pub fn spaced_heading(line: Str) -> Text? {
   words = words_in(line)
-  if words.first() != "date" or line.bytes.any(byte => byte.is_digit()) { return none }
+  if words.first() != "date" or has_digit(line) { return none }
   end = words[1..].find_where(word => not is_plain_word(word)) else words.size - 1
   name = words[1..end + 1].join(" ")
   if may_be_distance(name) { name } else { none }

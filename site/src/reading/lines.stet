@@ -1,7 +1,10 @@
 // Reads a log that isn't a table, in which each line is a date and then a distance.
+import csv
 import ../rules/days { Ride }
 import ../rules/distance { Distance }
-import ./columns { measure_in, spaced_heading }
+import ./columns {
+  has_digit, has_several_numbers, is_number, may_be_heading, measure_in, spaced_heading,
+}
 import ./dates { DateOrder, read_date }
 import ./figures { Measure, lone_unit, named_measure, read_distance }
 import ./problem { Problem }
@@ -12,11 +15,17 @@ const spaces = ascii_set(" ")
 const in_figure = ascii_set("0123456789.")
 
 pub fn read_lines(text: Str, usual: Measure, order: DateOrder) -> Reading {
-  var found = Reading {}, measure = usual
+  var found = Reading {}, measure = usual, is_heading_unknown = false
   for at, line in text.lines() {
     if line.is_blank() { continue }
     if spaced_heading(line) is some(name) {
       measure = measure_in(name) else usual
+      continue
+    }
+
+    if not has_digit(line) and may_be_heading(outline(line, order)) { is_heading_unknown = true }
+    if is_heading_unknown and has_several_numbers(outline(line, order)) {
+      found.skip(at + 1, :unknown_heading)
       continue
     }
 
@@ -32,9 +41,38 @@ pub fn read_lines(text: Str, usual: Measure, order: DateOrder) -> Reading {
   found
 }
 
+// The cells of a line, after any date that it starts with. One in quotes is only given as a number
+// or a word, so that the commas in it don't split it.
+fn outline(line: Str, order: DateOrder) -> List<Text> {
+  pieces = line.split('"').list()
+  var plain = ""
+  for at, piece in pieces {
+    is_quoted = at % 2 == 1 and at < pieces.size - 1 and not piece.is_blank()
+    plain.add(
+      if not is_quoted or (plain.is_blank() and read_date(piece, order) is not none) {
+        piece
+      } else if is_number(piece) {
+        "0"
+      } else {
+        "word"
+      }
+    )
+  }
+
+  cells = match read_date(plain, order) {
+    some((_, rest)) => cells_in(rest[rest.skip(0, spaces)..])
+    none => plain.split(csv.guess_separator(plain)).list()
+  }
+
+  cells.map(cell => Text(cell))
+}
+
 fn read_line(line: Str, usual: Measure, order: DateOrder) -> Ride fails Problem {
   (date, rest) = read_date(line, order) else fail Problem.no_date
-  cells = cells_in(rest[rest.skip(0, spaces)..])
+  after_date = rest[rest.skip(0, spaces)..]
+  cells = cells_in(after_date)
+  has_bare_commas = after_date.starts_with(",") and not after_date.starts_with(", ")
+  if has_bare_commas and may_split_a_figure(cells) { fail Problem.split_figure }
   Ride { date, distance: distance_in(cells, usual) }
 }
 
@@ -50,12 +88,10 @@ fn distance_in(cells: [Str], usual: Measure) -> Distance fails Problem {
 }
 
 // Whatever follows the date separates the cells, so "2024-05-18 42,5" has a decimal comma.
-fn cells_in(after_date: Str) -> List<Str> fails Problem {
+fn cells_in(after_date: Str) -> List<Str> {
   if after_date.starts_with(", ") { return loose_cells(after_date[1..]) }
   if after_date.bytes.first() is some(separator) and separator is ',' | ';' | '\t' | '|' {
-    cells = after_date[1..].split(separator).list()
-    if separator == ',' and may_split_a_figure(cells) { fail Problem.split_figure }
-    return cells
+    return after_date[1..].split(separator).list()
   }
 
   loose_cells(after_date.strip_prefix(":") else after_date.strip_prefix("- ") else after_date)

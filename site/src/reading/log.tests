@@ -392,3 +392,24 @@ test "an unknown heading holds wherever it stands, until one that's understood" 
     skipped => skipped.line == 3 and skipped.problem.advice.contains("Date and")
   )
 }
+
+test "a date, a decimal comma or a quoted note isn't a second number" {
+  text = each(
+    "Datum, Strecke\nMay 18, 2024, 42,5",
+    "Datum,Strecke,Notiz\n2024-05-18,\"42,5\",\"nass, 3, kalt\"",
+    "Date;Miles\nDatum;Strecke\n18.05.2024;42,5",
+  )
+
+  expect RideLog { text }.read().rides == [ride("2024-05-18", 42.5)]
+}
+
+test "a row gets the advice about its heading, even if its date doesn't come first" {
+  found = RideLog { text: "Nr|Datum|Strecke\n1|18.05.2024|40" }.read()
+  expect found.skipped.last() == Skipped { line: 2, problem: :unknown_heading }
+}
+
+test "a table goes on after its own heading, a month's name or the second line of a note" {
+  between = each("Day,Miles,Minutes,Notes", "June,,,", ",,,", "2024-05-31,,,\"Wet,\nand, cold\"")
+  found = RideLog { text: "Day,Miles,Minutes,Notes\n{between}\n2024-06-01,40,95," }.read()
+  expect found.rides == [ride("2024-06-01", 40.0)]
+}

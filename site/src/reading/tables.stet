@@ -2,7 +2,7 @@
 import csv
 import zone { Zone }
 import ../rules/days { Ride }
-import ./columns { Columns, cell_at, columns_in }
+import ./columns { Columns, cell_at, columns_in, has_digit, has_several_numbers, may_be_heading }
 import ./dates { DateOrder, read_date }
 import ./figures { Measure, lone_unit, named_measure, read_distance }
 import ./problem { Problem }
@@ -23,7 +23,7 @@ pub fn read_table(text: Str, usual: Measure, order: DateOrder, home: read Zone?)
   columns = try find_heading(edit rows, order)
 
   lines = text.lines()
-  var found = Reading {}
+  var found = Reading {}, is_heading_unknown = false
   loop {
     done = last_line(rows)
     has_row = rows.next() catch _ {
@@ -37,6 +37,9 @@ pub fn read_table(text: Str, usual: Measure, order: DateOrder, home: read Zone?)
     if rows.row.all(cell => cell.is_blank()) { continue }
     found.has_strava_rows = columns.is_strava
 
+    // A long table may repeat its own heading.
+    if may_be_heading(rows.row) { is_heading_unknown = columns_in(rows.row) != columns }
+
     // Notes may run over several lines, but two ditto marks also make one cell of the rows between.
     if lines[rows.line..last_line(rows)].any(
       line => looks_like_a_row(line, separator, columns, order)
@@ -44,6 +47,8 @@ pub fn read_table(text: Str, usual: Measure, order: DateOrder, home: read Zone?)
       for line in rows.line..=last_line(rows) {
         if not lines[line - 1].is_blank() { found.skip(line, :joined_rows) }
       }
+    } else if is_heading_unknown and has_several_numbers(rows.row) {
+      found.skip(rows.line, :unknown_heading)
     } else if columns.is_ride(rows.row) {
       found.rides.push(read_row(rows.row, columns, usual, order, home)) catch problem {
         found.skip(rows.line, problem)
@@ -67,7 +72,7 @@ fn looks_like_a_row(
 ) -> Bool {
   cells = line.split(separator).list().map(cell => cell.replace("\"", ""))
   read_date(cell_at(cells, columns.date), order) is not none
-    and cell_at(cells, columns.distance).bytes.any(byte => byte.is_digit())
+    and has_digit(cell_at(cells, columns.distance))
 }
 
 fn find_heading(edit rows: csv.Reader, order: DateOrder) -> Columns? {

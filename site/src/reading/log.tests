@@ -1,3 +1,4 @@
+import ../rules/days { Ride }
 import ../rules/helpers { ride }
 import ./entries { Entry, YearlessStyle, quoted }
 import ./reading { Skipped }
@@ -412,4 +413,15 @@ test "a table goes on after its own heading, a month's name or the second line o
   between = each("Day,Miles,Minutes,Notes", "June,,,", ",,,", "2024-05-31,,,\"Wet,\nand, cold\"")
   found = RideLog { text: "Day,Miles,Minutes,Notes\n{between}\n2024-06-01,40,95," }.read()
   expect found.rides == [ride("2024-06-01", 40.0)]
+}
+
+test "feet aren't counted as the log's own unit" {
+  text = each(
+    "Date,Distance (ft)\n2024-05-18,4000\n2024-05-19,30 km",
+    "Date Distance (ft)\n2024-05-18 4000\n2024-05-19 30 km",
+  )
+
+  found = RideLog { text }.read()
+  expect found.skipped.map(skipped => skipped.line) == [2]
+  expect found.rides == [Ride { ..ride("2024-05-19", 0.0), distance: 30 * Unit.kilometers.ticks }]
 }

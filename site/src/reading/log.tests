@@ -1,6 +1,6 @@
 import ../rules/days { Ride }
 import ../rules/helpers { ride }
-import ./entries { Entry, YearlessStyle, quoted }
+import ./entries { Entry, UnitWord, YearlessStyle, quoted }
 import ./reading { Skipped }
 
 test "a log is read with or without a heading, in its own unit" {
@@ -424,4 +424,42 @@ test "feet aren't counted as the log's own unit" {
   found = RideLog { text }.read()
   expect found.skipped.map(skipped => skipped.line) == [2]
   expect found.rides == [Ride { ..ride("2024-05-19", 0.0), distance: 30 * Unit.kilometers.ticks }]
+}
+
+// `word` is none if the brackets have no unit that's known.
+table Bracketed | written: Str | word: UnitWord? {
+  feet          | "ft"         | none
+  yards         | "in yards"   | none
+  laps          | "laps"       | none
+  empty         | ""           | none
+  miles         | "mi"         | :mi
+  kilometers    | "approx. km" | :km
+  meters        | "m"          | :meters
+}
+
+test "a bare number is in the unit that its heading has in brackets, or else is reported" (
+  entry: Entry,
+  bracketed: Bracketed,
+  place: UnitPlace,
+  separator: Separator,
+  unit: Unit,
+) {
+  (opens, closes) = each((" (", ")"), ("[", "]"))
+  name = "Distance{opens}{bracketed.written}{closes}"
+  sheet = Sheet { separator, is_backward: false, heading_unit: none, ending: :unix }
+  heading = each(
+    sheet.row(["Date", name, "Unit", "Climb (ft)"]),
+    sheet.row(["Date", name, "", "Climb (m)"]),
+    "Date {name} Climb (m)\n",
+  )
+
+  // Under a known unit, the cell after the distance is only read if it's headed as the unit.
+  cells = distance_cells(entry, if bracketed.word is none { place } else { :spaced })
+  text = heading + sheet.row([entry.date_text(:day_first)] + cells, quotes_all: true)
+  found = RideLog { text, unit }.read()
+  if (if entry.unit == :bare { bracketed.word } else { entry.unit }) is some(word) {
+    expect found == meaning_of([Entry { ..entry, unit: word }], unit, 2)
+  } else {
+    expect found.rides == [] and found.skipped.map(skipped => skipped.line) == [2]
+  }
 }

@@ -5,6 +5,9 @@ import ./figures { Measure, named_measure }
 import ./sports { is_cycling, is_other_sport }
 import ./words { words_in }
 
+const opening_brackets = ascii_set(`([{`)
+const closing_brackets = ascii_set(`)]}`)
+
 // `distance` is none if the heading leaves it unclear which column that is.
 // `measure` is the unit that the heading gives, and `unit` is a column that gives one for each row.
 // A `sport` column names a sport, while a `kind` column may just as well say "commute" or "race".
@@ -13,6 +16,7 @@ pub data Columns {
   date: Int,
   distance: Int?,
   measure: Measure?,
+  is_unit_unknown: Bool,
   unit: Int?,
   sport: Int?,
   kind: Int?,
@@ -35,6 +39,7 @@ pub fn columns_in(row: [Text]) -> Columns? {
     date,
     distance,
     measure,
+    is_unit_unknown: has_unknown_unit(cell_at(row, distance)),
     unit: names.find_where(name => is_unit_column(name)),
     sport: names.find_where(name => name is "activity type" | "sport" | "sport type"),
     kind: names.find(if names.has("type") { "type" } else { "activity" }),
@@ -73,12 +78,26 @@ pub fn is_number(cell: Str) -> Bool {
 }
 
 // The distance's name in a heading that may have just spaces between its names, as "Date Km" has.
+// It includes any brackets that come straight after it.
 pub fn spaced_heading(line: Str) -> Text? {
   words = words_in(line)
   if words.first() != "date" or has_digit(line) { return none }
   end = words[1..].find_where(word => not is_plain_word(word)) else words.size - 1
   name = words[1..end + 1].join(" ")
-  if may_be_distance(name) { name } else { none }
+  if not may_be_distance(name) { return none }
+  (before, inside) = first_brackets(line) else return name
+  if words_in(before).size <= end + 1 { "{name} ({inside})" } else { name }
+}
+
+// What comes before the first brackets, and what's in them.
+fn first_brackets(text: Str) -> (Str, Str)? {
+  start = try text.bytes.find_in(opening_brackets)
+  rest = text[start + 1..]
+  (text[..start], rest[..rest.bytes.find_in(closing_brackets) else rest.size])
+}
+
+pub fn has_unknown_unit(name: Str) -> Bool {
+  first_brackets(name) is some((_, inside)) and measure_in(inside) is none
 }
 
 fn date_column(names: [Text]) -> Int? {

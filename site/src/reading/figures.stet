@@ -67,8 +67,9 @@ spec fn is_clear(figure: [u8]) -> Bool {
   not after.has(',') and if figure.has('.') { after.find('.') == 3 } else { after.size != 3 }
 }
 
-// Reads text such as "42.5", "42,5 km" or "60mi to the coast". `usual` is for a bare number.
-pub fn read_distance(text: Str, usual: Measure) -> Distance fails Problem {
+// Reads text such as "42.5", "42,5 km" or "60mi to the coast". `usual` is for a bare number, and is
+// none under a heading whose unit isn't known.
+pub fn read_distance(text: Str, usual: Measure?) -> Distance fails Problem {
   spec written = number_in(figure_in(text))
   spec unit = measure_after(text, usual)
   spec ticks = written.millionths() * (unit?.ticks else 0) / 1_000_000
@@ -86,7 +87,8 @@ pub fn read_distance(text: Str, usual: Measure) -> Distance fails Problem {
 
   // Without this step the proof takes far longer to find.
   prove whole * 1_000_000 + millionths == written.millionths()
-  measure = measure_after(text, usual) else fail Problem.unknown_unit
+  measure = measure_after(text, usual)
+    else fail if usual is none { Problem.heading_unit } else { Problem.unknown_unit }
   in_ticks(whole, millionths, measure) else fail Problem.too_long
 }
 
@@ -107,7 +109,7 @@ fn in_ticks(whole: Int, millionths: Int, measure: Measure) -> Distance? {
 }
 
 // What's read is never more than what's written, however many digits that has.
-pub proof fn never_rounded_up(text: Str, usual: Measure) {
+pub proof fn never_rounded_up(text: Str, usual: Measure?) {
   spec written = number_in(figure_in(text))
   claim if read_distance(text, usual) returns distance {
     measure_after(text, usual) is some(measure)
@@ -118,7 +120,7 @@ pub proof fn never_rounded_up(text: Str, usual: Measure) {
 }
 
 // The unit that follows the figure. It's none if some other word does.
-fn measure_after(text: Str, usual: Measure) -> Measure? {
+fn measure_after(text: Str, usual: Measure?) -> Measure? {
   trimmed = text.trim()
   (word, _) = trimmed[trimmed.skip(0, in_number)..].trim().cut(' ')
   if word.is_empty() { usual } else { named_measure(word) }

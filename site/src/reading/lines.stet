@@ -3,7 +3,8 @@ import csv
 import ../rules/days { Ride }
 import ../rules/distance { Distance }
 import ./columns {
-  has_digit, has_several_numbers, is_number, may_be_heading, measure_in, spaced_heading,
+  has_digit, has_several_numbers, has_unknown_unit, is_number, may_be_heading, measure_in,
+  spaced_heading,
 }
 import ./dates { DateOrder, read_date }
 import ./figures { Measure, lone_unit, named_measure, read_distance }
@@ -15,11 +16,11 @@ const spaces = ascii_set(" ")
 const in_figure = ascii_set("0123456789.")
 
 pub fn read_lines(text: Str, usual: Measure, order: DateOrder) -> Reading {
-  var found = Reading {}, measure = usual, is_heading_unknown = false
+  var found = Reading {}, measure: Measure? = usual, is_heading_unknown = false
   for at, line in text.lines() {
     if line.is_blank() { continue }
     if spaced_heading(line) is some(name) {
-      measure = measure_in(name) else usual
+      measure = if has_unknown_unit(name) { none } else { measure_in(name) else usual }
       continue
     }
 
@@ -67,7 +68,7 @@ fn outline(line: Str, order: DateOrder) -> List<Text> {
   cells.map(cell => Text(cell))
 }
 
-fn read_line(line: Str, usual: Measure, order: DateOrder) -> Ride fails Problem {
+fn read_line(line: Str, usual: Measure?, order: DateOrder) -> Ride fails Problem {
   (date, rest) = read_date(line, order) else fail Problem.no_date
   after_date = rest[rest.skip(0, spaces)..]
   cells = cells_in(after_date)
@@ -76,7 +77,7 @@ fn read_line(line: Str, usual: Measure, order: DateOrder) -> Ride fails Problem 
   Ride { date, distance: distance_in(cells, usual) }
 }
 
-fn distance_in(cells: [Str], usual: Measure) -> Distance fails Problem {
+fn distance_in(cells: [Str], usual: Measure?) -> Distance fails Problem {
   next = cells[1..].first_where(cell => not cell.is_blank()) else ""
   if lone_unit(next) is some(unit) { return read_distance("{cells[0]} {unit}", usual) }
   distance = read_distance(cells[0], usual)

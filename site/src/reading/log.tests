@@ -463,3 +463,17 @@ test "a bare number is in the unit that its heading has in brackets, or else is 
     expect found.rides == [] and found.skipped.map(skipped => skipped.line) == [2]
   }
 }
+
+test "only the brackets in the distance's own heading matter, whatever is outside them" {
+  heading = each("Date,Miles (tenths)", "Date Km [tens]", "Date,Distance (ft")
+  expect RideLog { text: "{heading}\n2024-05-18,40" }.read()
+    == Reading { skipped: [Skipped { line: 2, problem: :heading_unit }] }
+
+  other = each(
+    "Date (UTC),Distance",
+    "Date,Distance,Climb (ft)",
+    "Date Distance Climb (ft)",
+    "Date (UTC) Distance",
+  )
+  expect RideLog { text: "{other}\n2024-05-18,40" }.read().rides == [ride("2024-05-18", 40.0)]
+}

@@ -5,6 +5,7 @@ pub table Problem | advice: Str {
   no_zone         | "Choose a time zone, since Strava’s times are in UTC."
   no_distance     | "Give a distance, such as 42.5 or 68 km."
   unknown_unit    | "Write mi or km after the distance."
+  heading_unit    | "The heading’s brackets have no known unit. Put mi or km in them, or after the distance."
   unclear_comma   | "That comma could mean thousands or decimals. Use a point, or leave it out."
   split_figure    | "The comma after the distance might be part of it. Use a point, or put a space after it."
   too_long        | "That's over 5,000 miles. Is it in the right unit?"

@@ -111,14 +111,16 @@ fn read_row(
   Ride { date, distance: read_distance(cell_at(row, at), measure_for(row, columns, usual)) }
 }
 
-// If the heading says nothing of units, one may still have the cell after the distance to itself.
-fn measure_for(row: [Text], columns: Columns, usual: Measure) -> Measure fails Problem {
+// The unit of a bare number. If the heading gives no known one, one may still have the cell after
+// the distance to itself.
+fn measure_for(row: [Text], columns: Columns, usual: Measure) -> Measure? fails Problem {
   word = if not cell_at(row, columns.unit).is_empty() {
     lone_unit(cell_at(row, columns.unit)) else fail Problem.unknown_unit
-  } else if columns.measure is some(named) {
+  } else if not columns.is_unit_unknown and columns.measure is some(named) {
     return named
   } else {
-    lone_unit(cell_at(row, columns.distance.map(at => at + 1))) else return usual
+    lone_unit(cell_at(row, columns.distance.map(at => at + 1)))
+      else return if columns.is_unit_unknown { none } else { usual }
   }
 
   named_measure(word) else fail Problem.unknown_unit

@@ -477,3 +477,22 @@ test "only the brackets in the distance's own heading matter, whatever is outsid
   )
   expect RideLog { text: "{other}\n2024-05-18,40" }.read().rides == [ride("2024-05-18", 40.0)]
 }
+
+test "a heading that gives no unit doesn't hide kilometers" {
+  found = RideLog {
+    text: "Date,Distance,Notes\n2024-05-18,42,5 km\n2024-05-19,42,km to the coast\n2024-05-20,42,5",
+  }.read()
+
+  expect found.skipped
+    == [Skipped { line: 2, problem: :split_figure }, Skipped { line: 3, problem: :unknown_unit }]
+  expect found.rides == [ride("2024-05-20", 42.0)]
+}
+
+test "where a heading or a column gives the unit, the next cell is just notes" {
+  notes = each("5 km of gravel", "km to the coast")
+  text = each(
+    "Date,Miles,Notes\n2024-05-18,42,{notes}",
+    "Date,Distance,Notes,Unit\n2024-05-18,42,{notes},mi",
+  )
+  expect RideLog { text }.read() == Reading { rides: [ride("2024-05-18", 42.0)] }
+}

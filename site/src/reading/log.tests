@@ -236,7 +236,12 @@ test "a distance is never counted in one unit while the next cell names another"
   separator: Separator,
   unit: Unit,
 ) {
-  heading = if dressing.is_notes { none } else { each(none, "", "Notes", "Units", "DistanceUnit") }
+  heading = if dressing.is_notes {
+    each(none, "", "Notes")
+  } else {
+    each(none, "", "Notes", "Units", "DistanceUnit")
+  }
+
   word = if entry.unit == :bare {
     ""
   } else {
@@ -495,4 +500,32 @@ test "where a heading or a column gives the unit, the next cell is just notes" {
     "Date,Distance,Notes,Unit\n2024-05-18,42,{notes},mi",
   )
   expect RideLog { text }.read() == Reading { rides: [ride("2024-05-18", 42.0)] }
+}
+
+table NextCells | written: Str {
+  nothing       | ""
+  number        | "5"
+  decimals      | "5 km"
+  own_cell      | "5,km"
+  apart         | " 5 km"
+  in_quotes     | `"5 km of gravel"`
+  speed         | "18.5 km/h"
+  kilometers    | "km to the coast"
+  miles         | "Mile End loop"
+  after_a_gap   | ",km to the coast"
+  words         | "wet"
+}
+
+test "a row reads the same under a heading that gives no unit as it does with none" (
+  whole: TwoDigits,
+  next: NextCells,
+  separator: Separator,
+  unit: Unit,
+) {
+  figure = each("{whole}", "{whole}.5", "{whole} mi", "\"{whole}\"")
+  heading = each("Date,Distance,Notes,More", "Date,Distance,Notes,More,Unit")
+  row = "2024-05-18,{figure},{next.written}"
+  text = "\n{row}".replace(",", separator.written)
+  expect RideLog { text: heading.replace(",", separator.written) + text, unit }.read()
+    == RideLog { text, unit }.read()
 }

@@ -13,7 +13,6 @@ It's written in Stet, whose pages are experimental. It has only been tried in Ch
 
 The brief doesn't settle these. Each gives what the page does, and then the alternative.
 
-3. **Should a bare comma that might be a decimal mark always be reported?** `2024-05-18,42,5` is 42 and another column, which loses the half. Under `Date,Distance,Notes`, even `42,5 km` is a bare 42 with notes, and so may count as miles. Reporting these would also refuse sound rows.
 5. **Is a line with a distance of 0 a day of riding?** It's counted among the days, though it never changes the square. It could be left out as a rest day.
 6. **Are six decimals enough?** Later digits are dropped from each ride, so 33.3333333 and 66.6666667 on one date fall just short of 100.
 
@@ -45,13 +44,13 @@ Where the brief is silent, the page does this:
 - All other dates count as written, even with a time or a `Z`.
 - A line that can't be read is left out, and the first 50 are listed with reasons before the log is used. That includes `1,200` and `45m`, which could each mean two things, a ride of over 5,000 miles, and a date with no year. The headline says how many there are.
 - Up to four lines with no date above the first heading are taken for a title, and aren't reported.
-- A unit follows the distance, or has the next cell to itself. With no heading, notes there that begin with another unit than the log's are reported, as `100, km to the coast` is in a log of miles. In a heading, a bare `m` as in `Distance (m)` means meters.
+- A unit follows the distance, or has the next cell to itself. Where no heading or unit column gives the unit, notes there that begin with another unit than the log's are reported, as `100, km to the coast` is in a log of miles. In a heading, a bare `m` as in `Distance (m)` means meters.
 - If the distance's heading has brackets with no known unit in them, as `Distance (ft)` and `Miles (GPS)` do, each row that doesn't give its own unit is reported. That needs a heading that's understood, so under `Datum;Strecke (ft)` a bare number is still in the log's unit.
 - Quoted notes in a table may run over several lines. If one of those looks like a ride, as it does between two ditto marks, they're all reported.
 - A heading further down, with a column named `Date`, starts a new table with its own columns and unit.
 - A line with no digits and several cells that aren't empty counts as a heading, even in the middle of a table. If it isn't understood, each row below it with more than one cell that's just a number is reported, until the next heading that is. Other rows are read as if it weren't there, so under `Datum;Minuten;Strecke (km)`, `2024-05-18;95;40 km` is still a bare 95.
 - The distance is a column that's headed plainly, as `Distance (km)` and `Miles ridden` are. One such as `Total distance` only counts if it has no rival, and otherwise the rows are reported.
-- A comma between two digits is part of the distance, unless bare commas separate the cells and it's outside quotes. So `2024-05-18, 42,5` is 42.5, and `2024-05-18,42,5` is 42 and another column. With no heading, `2024-05-18,42,5 km` is reported.
+- A comma between two digits is part of the distance, unless bare commas separate the cells and it's outside quotes. So `2024-05-18, 42,5` is 42.5, and `2024-05-18,42,5` is 42 and another column. Under an understood heading that has commas, every comma outside quotes ends a cell. Where no heading or unit column gives the unit, `2024-05-18,42,5 km` is reported.
 - A year of two digits has to be joined to its date, as in `18-May-24`, if a comma follows it. `18 May 24, 62` is reported, since it could be a ride of 24 with no year.
 - A date such as 03/04/2024 is read in whichever order fits more of the log, or else the browser's. The rider can overrule that.
 - Rows for other sports are left out and counted. Under `Sport`, `Sport Type` or `Activity Type`, that's any name that isn't known as cycling. Under `Type` or `Activity`, it's only those that are known as something else. Indoor and e-bike rides are kept, and a repeated line is a second ride.

@@ -78,15 +78,21 @@ fn read_line(line: Str, usual: Measure?, order: DateOrder) -> Ride fails Problem
 }
 
 fn distance_in(cells: [Str], usual: Measure?) -> Distance fails Problem {
-  next = cells[1..].first_where(cell => not cell.is_blank()) else ""
-  if lone_unit(next) is some(unit) { return read_distance("{cells[0]} {unit}", usual) }
+  if lone_unit(next_cell(cells)) is some(unit) { return read_distance("{cells[0]} {unit}", usual) }
+  distance_before_notes(cells, usual)
+}
+
+// Reads the first cell, unless the notes after it put its unit in doubt.
+pub fn distance_before_notes(cells: [Str], usual: Measure?) -> Distance fails Problem {
   distance = read_distance(cells[0], usual)
 
   // "km to the coast" may begin with the unit, but "Mile End loop" doesn't.
-  hinted = named_measure(words_in(next).first() else "") else return distance
+  hinted = named_measure(words_in(next_cell(cells)).first() else "") else return distance
   if read_distance(cells[0], hinted) != distance { fail Problem.unknown_unit }
   distance
 }
+
+fn next_cell(cells: [Str]) -> Str { cells[1..].first_where(cell => not cell.is_blank()) else "" }
 
 // Whatever follows the date separates the cells, so "2024-05-18 42,5" has a decimal comma.
 fn cells_in(after_date: Str) -> List<Str> {
@@ -113,7 +119,7 @@ fn loose_cells(text: Str) -> List<Str> {
 }
 
 // To take "42,5 km" or "42,5,km" for a bare 42 might count its kilometers as miles.
-fn may_split_a_figure(cells: [Str]) -> Bool {
+pub fn may_split_a_figure(cells: [Str]) -> Bool {
   [whole, next, ..] = cells else return false
   end = next.skip(0, in_figure)
   if whole.bytes.parse_digits(10) is none or end == 0 { return false }

@@ -529,3 +529,12 @@ test "a row reads the same under a heading that gives no unit as it does with no
   expect RideLog { text: heading.replace(",", separator.written) + text, unit }.read()
     == RideLog { text, unit }.read()
 }
+
+test "a space before a split figure doesn't hide its kilometers, nor do other columns" {
+  text = each(
+    "Date,Distance,Notes\n2024-05-18, 42,5 km",
+    "Route,Distance,Notes,Date\nMoor,42,5 km,2024-05-18",
+  )
+  expect RideLog { text }.read()
+    == Reading { skipped: [Skipped { line: 2, problem: :split_figure }] }
+}

@@ -2,9 +2,11 @@
 import csv
 import zone { Zone }
 import ../rules/days { Ride }
+import ../rules/distance { Distance }
 import ./columns { Columns, cell_at, columns_in, has_digit, has_several_numbers, may_be_heading }
 import ./dates { DateOrder, read_date }
 import ./figures { Measure, lone_unit, named_measure, read_distance }
+import ./lines { distance_before_notes, may_split_a_figure }
 import ./problem { Problem }
 import ./reading { Reading }
 import ./strava { read_strava_date }
@@ -41,16 +43,15 @@ pub fn read_table(text: Str, usual: Measure, order: DateOrder, home: read Zone?)
     if may_be_heading(rows.row) { is_heading_unknown = columns_in(rows.row) != columns }
 
     // Notes may run over several lines, but two ditto marks also make one cell of the rows between.
-    if lines[rows.line..last_line(rows)].any(
-      line => looks_like_a_row(line, separator, columns, order)
-    ) {
+    written = lines[rows.line - 1..last_line(rows)]
+    if written[1..].any(line => looks_like_a_row(line, separator, columns, order)) {
       for line in rows.line..=last_line(rows) {
         if not lines[line - 1].is_blank() { found.skip(line, :joined_rows) }
       }
     } else if is_heading_unknown and has_several_numbers(rows.row) {
       found.skip(rows.line, :unknown_heading)
     } else if columns.is_ride(rows.row) {
-      found.rides.push(read_row(rows.row, columns, usual, order, home)) catch problem {
+      found.rides.push(read_row(rows.row, written, columns, usual, order, home)) catch problem {
         found.skip(rows.line, problem)
       }
     } else {
@@ -87,8 +88,10 @@ fn find_heading(edit rows: csv.Reader, order: DateOrder) -> Columns? {
   none
 }
 
+// `written` has the lines that the row was read from.
 fn read_row(
   row: [Text],
+  written: [Str],
   columns: Columns,
   usual: Measure,
   order: DateOrder,
@@ -108,19 +111,32 @@ fn read_row(
     (read_date(start, order) else fail Problem.no_date).0
   }
 
-  Ride { date, distance: read_distance(cell_at(row, at), measure_for(row, columns, usual)) }
+  Ride { date, distance: distance_at(at, row, written, columns, usual) }
 }
 
-// The unit of a bare number. If the heading gives no known one, one may still have the cell after
-// the distance to itself.
-fn measure_for(row: [Text], columns: Columns, usual: Measure) -> Measure? fails Problem {
+fn distance_at(at: Int, row: [Text], written: [Str], columns: Columns, usual: Measure) -> Distance
+    fails Problem {
+  figure = cell_at(row, at)
+  if measure_for(row, columns) is some(measure) { return read_distance(figure, measure) }
+
+  // The cells no longer show whether a bare comma came between them, so the lines are asked.
+  var cells: List<Str> = [figure]
+  for later in at + 1..row.size { cells.push(row[later]) }
+  if may_split_a_figure(cells) and written.any(line => line.contains("{figure},{cells[1]}")) {
+    fail Problem.split_figure
+  }
+
+  distance_before_notes(cells, if columns.is_unit_unknown { none } else { usual })
+}
+
+// If the heading gives no known unit, one may still have the cell after the distance to itself.
+fn measure_for(row: [Text], columns: Columns) -> Measure? fails Problem {
   word = if not cell_at(row, columns.unit).is_empty() {
     lone_unit(cell_at(row, columns.unit)) else fail Problem.unknown_unit
   } else if not columns.is_unit_unknown and columns.measure is some(named) {
     return named
   } else {
-    lone_unit(cell_at(row, columns.distance.map(at => at + 1)))
-      else return if columns.is_unit_unknown { none } else { usual }
+    try lone_unit(cell_at(row, columns.distance.map(at => at + 1)))
   }
 
   named_measure(word) else fail Problem.unknown_unit

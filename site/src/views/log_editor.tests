@@ -366,3 +366,24 @@ test "a change of zone is kept by Escape, and dropped by Cancel" {
   tab.click("Edit your log")
   expect tab.value("Time zone") == "Australia/Sydney"
 }
+
+test "a rest day isn't a day of riding, nor a line that can't be read" {
+  set_time_limit(120s)
+  tab = open_still()
+  tab.click("Paste your log")
+  tab.type(
+    "Rides",
+    "Date,Miles\n2024-05-18,30\n2024-05-19,0\n2024-05-20,0.00\n2024-05-21,0.001\n2024-05-22,",
+  )
+  expect text_of(tab, "#found")
+    == "Found 2 rides on 2 days. The longest day is 30 mi, on 18 May 2024. "
+      + "Left out 2 lines of no distance."
+  expect text_of(tab, "#skipped li")
+    == "Line 6: 2024-05-22, Give a distance, such as 42.5 or 68 km."
+
+  tab.click("Build my staircase")
+  expect text_of(tab, "#totals, #unread")
+    == "30 mi in 2 days of riding | 1 line couldn’t be read. Edit your log to see why."
+  tab.click(role(:tab, "Days"))
+  expect rows_of(tab, "#figures") == ["1, 18 May 2024, 30 mi", "2, 21 May 2024, under 0.01 mi"]
+}

@@ -30,6 +30,9 @@ pub fn RideLog.or_in_zone(self, browser_zone: Text?) -> RideLog {
 
 // The zones come with the page, and not from the browser, so a log reads the same in any.
 pub fn RideLog.read(self) -> Reading {
+  // Every count and drawing starts from these rides, so none of them has a rest day.
+  claim every ride in result.rides { ride.distance > 0 }
+
   // A file that a spreadsheet saved may begin with a byte-order mark.
   text = with_plain_endings(@text.strip_prefix("\u{feff}") else @text)
   lines = text.lines()

@@ -6,7 +6,12 @@ pub data Skipped { key line: Int, problem: Problem }
 
 // What was found in a log. A line that can't be read is reported, and never guessed at.
 // `other_sports` counts the runs, swims and so on that an export has among its rides.
-pub data Reading { rides: List<Ride> = [], skipped: List<Skipped> = [], other_sports: Int = 0, has_strava_rows: Bool = false }
+pub data Reading {
+  rides: List<Ride> = [],
+  skipped: List<Skipped> = [],
+  other_sports: Int = 0,
+  has_strava_rows: Bool = false,
+}
 
 pub fn Reading.skip(edit self, line: Int, problem: Problem) {
   @skipped.push(Skipped { line, problem })

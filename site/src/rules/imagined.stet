@@ -79,8 +79,10 @@ proof fn credits_add_up(helps: [Help], imagined: [Ride], logged: [Ride], target:
 
 // The imagined rides that have been ridden, when the logged ones change from `before` to `after`.
 pub fn ridden_plans(imagined: [Ride], before: [Ride], after: [Ride]) -> List<Ride> {
-  claim result == imagined.filter(plan =>
-    after.count(ride => ride.date == plan.date) > before.count(ride => ride.date == plan.date))
+  claim result == imagined.filter(
+    plan => after.count(ride => ride.date == plan.date)
+      > before.count(ride => ride.date == plan.date)
+  )
 
   // A plan never goes unless its date has a logged ride, nor for a log that hasn't changed.
   claim every plan in result {

@@ -13,7 +13,6 @@ It's written in Stet, whose pages are experimental. It has only been tried in Ch
 
 The brief doesn't settle these. Each gives what the page does, and then the alternative.
 
-5. **Is a line with a distance of 0 a day of riding?** It's counted among the days, though it never changes the square. It could be left out as a rest day.
 6. **Are six decimals enough?** Later digits are dropped from each ride, so 33.3333333 and 66.6666667 on one date fall just short of 100.
 
 ## Using it
@@ -43,6 +42,7 @@ Where the brief is silent, the page does this:
 - The zones' rules come with the page (tz database 2026f), so they're the same in every browser. If a country changes its clocks, the page has to be built again with a newer Stet.
 - All other dates count as written, even with a time or a `Z`.
 - A line that can't be read is left out, and the first 50 are listed with reasons before the log is used. That includes `1,200` and `45m`, which could each mean two things, a ride of over 5,000 miles, and a date with no year. The headline says how many there are.
+- A distance that's read as 0 isn't a ride, and is in no count or drawing. The preview says how many such lines were left out, and the headline doesn't warn of them. A blank distance is reported.
 - Up to four lines with no date above the first heading are taken for a title, and aren't reported.
 - A unit follows the distance, or has the next cell to itself. Where no heading or unit column gives the unit, notes there that begin with another unit than the log's are reported, as `100, km to the coast` is in a log of miles. In a heading, a bare `m` as in `Distance (m)` means meters.
 - If the distance's heading has brackets with no known unit in them, as `Distance (ft)` and `Miles (GPS)` do, each row that doesn't give its own unit is reported. That needs a heading that's understood, so under `Datum;Strecke (ft)` a bare number is still in the log's unit.
@@ -68,6 +68,7 @@ Where the brief is silent, the page does this:
 For every text and every distance:
 
 - A distance is read as the number that's written, to six decimals, and never as more. It's accepted just if its figure is clear, its unit is known and it's at most 5,000 miles.
+- No ride that's read from a log has a distance of 0. That all the others are kept is only tested.
 - A mile is exactly 1,609.344 meters, a kilometer is 1,000, and a log's units are the same size as the square's.
 - The figure that's shown for a distance is that distance rounded down to a hundredth, or "under 0.01".
 

@@ -28,7 +28,7 @@ test "thirty years of riding every day are counted exactly" {
 
 test "the most extreme dates and distances can be drawn in every arrangement" {
   set_time_limit(120s)
-  tab = open_with("9999-12-31 5000\n0001-01-01 0\n2024-02-29 0.000001")
+  tab = open_with("9999-12-31 5000\n0001-01-01 0.5\n2024-02-29 0.000001")
   for stop in ["By date", "Longest first", "The square"] { tab.click(stop) }
   tab.type("Target", "5000")
   expect text_of(tab, "#side, #needed") == "1 | 4,999 more days of at least 5,000 miles"

@@ -49,7 +49,9 @@ pub fn RideLog.read(self) -> Reading {
     start = end
   }
 
-  found
+  rides = found.rides.filter(ride => ride.distance > 0)
+  zero_lines = found.rides.size - rides.size
+  Reading { ..found, rides, zero_lines }
 }
 
 // A spreadsheet often has a title and a note or two above its heading.
@@ -70,10 +72,14 @@ fn RideLog.read_with(self, order: DateOrder) -> Reading {
 
 // The order that makes sense of more of the dates, if either does.
 pub fn RideLog.likelier_order(self) -> DateOrder? {
-  lead = @read_with(:day_first).rides.size - @read_with(:month_first).rides.size
+  lead = dates_read(@read_with(:day_first)) - dates_read(@read_with(:month_first))
   if lead > 0 { :day_first } else if lead < 0 { :month_first } else { none }
 }
 
+// A rest day's date says as much about the order as a ride's does.
+fn dates_read(found: Reading) -> Int { found.rides.size + found.zero_lines }
+
 pub fn RideLog.depends_on_order(self) -> Bool {
-  @read_with(:day_first).rides != @read_with(:month_first).rides
+  (one, other) = (@read_with(:day_first), @read_with(:month_first))
+  one.rides != other.rides or one.zero_lines != other.zero_lines
 }

@@ -77,6 +77,8 @@ fn meaning_of(entries: [Entry], unit: Unit, first_line: Int) -> Reading {
   for at, entry in entries {
     if entry.is_unclear() {
       meant.skipped.push(Skipped { line: first_line + at, problem: :unclear_comma })
+    } else if entry.ride(unit).distance == 0 {
+      meant.zero_lines += 1
     } else {
       meant.rides.push(entry.ride(unit))
     }
@@ -147,6 +149,7 @@ test "sheets that are pasted below a log are each read by their own heading" (
     more = meaning_of(rows.map(row => row.0), sheet.heading_unit else unit, line_count + 2)
     meant.rides.extend(more.rides)
     meant.skipped.extend(more.skipped)
+    meant.zero_lines += more.zero_lines
     line_count += rows.size + 1
   }
 
@@ -336,7 +339,7 @@ test "any jumble of a log's parts is read without a panic, and reports a line on
   reported = found.skipped.map(skipped => skipped.line)
   expect reported == reported.sorted() and Set.of(reported).size == reported.size
   expect reported.all(line => 1 <= line <= lines.size)
-  expect found.rides.size + reported.size <= lines.size
+  expect found.rides.size + found.zero_lines + reported.size <= lines.size
 }
 
 test "minutes aren't ranked as miles under a heading that isn't understood" {
@@ -537,4 +540,15 @@ test "a space before a split figure doesn't hide its kilometers, nor do other co
   )
   expect RideLog { text }.read()
     == Reading { skipped: [Skipped { line: 2, problem: :split_figure }] }
+}
+
+test "a distance that's read as 0 is counted apart, even above a heading" {
+  zero = each("0", "0.00 km", "0.0000009")
+  expect RideLog { text: "2024-05-17 {zero}\nDate,Miles\n2024-05-18,30\n2024-05-19,{zero}" }.read()
+    == Reading { rides: [ride("2024-05-18", 30.0)], zero_lines: 2 }
+}
+
+test "a rest day's date still settles the order" {
+  expect RideLog { text: "03/04/2024 10\n04/25/2024 0" }.likelier_order() == :month_first
+  expect RideLog { text: "2024-03-04 10\n04/25/2024 0" }.depends_on_order()
 }

@@ -6,10 +6,12 @@ pub data Skipped { key line: Int, problem: Problem }
 
 // What was found in a log. A line that can't be read is reported, and never guessed at.
 // `other_sports` counts the runs, swims and so on that an export has among its rides.
+// `zero_lines` counts those whose distance is 0, once the whole log has been read.
 pub data Reading {
   rides: List<Ride> = [],
   skipped: List<Skipped> = [],
   other_sports: Int = 0,
+  zero_lines: Int = 0,
   has_strava_rows: Bool = false,
 }
 

@@ -21,6 +21,9 @@ pub view LogPreview(text: Str, reading: Reading, unit: Unit) {
     if reading.other_sports > 0 {
       " Left out {reading.other_sports.with_noun("activity", "activities")} from other sports."
     }
+    if reading.zero_lines > 0 {
+      " Left out {reading.zero_lines.with_noun("line", "lines")} of no distance."
+    }
   </p>
   if not reading.skipped.is_empty() {
     <div class="skipped" id="skipped">

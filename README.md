@@ -57,6 +57,7 @@ Where the brief is silent, the page does this:
 - An imagined ride is added to whatever else is on its date. If several share a date, a target is credited to the one that carries the day past it.
 - When building the log gives a date more rides than it had, whatever their lengths, that date's imagined rides are removed. A notice says how many, and its Undo brings back just those. A plan that was ridden on another day has to be removed by hand.
 - Other imagined rides are saved, and outlast an edit of the log. They all go when the made-up log is swapped for your own, or back. A replay leaves them out.
+- A saved log is read afresh on each visit. If that leaves no rides, the page says so, and the log can still be edited.
 - An edit isn't saved until it's built. The browser asks before the page is left with one, and opening a file over it can be undone.
 - If another tab changes the log while it's being edited, the rider has to choose between the two versions.
 - The targets run up to the longest day or 5,000 miles, whichever is less, and at least 25 past the square.

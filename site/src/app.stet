@@ -24,7 +24,7 @@ view Page() uses Storage, Files.read_text, Clock, Intl, Window {
       <section class="sheet stage" aria-label="The staircase">
         <header><Headline/><Stops/></header>
         <Chart/>
-        <Timeline/>
+        if not rider.rides.is_empty() { <Timeline/> }
       </section>
       <aside class="stack"><Target/><Imagine/></aside>
       <div class="tables"><TargetsTable/><LogTables/></div>

@@ -150,3 +150,24 @@ test "a day of impossible length doesn't give targets that no ride could reach" 
   tab = open_with("2024-05-18 5000\n".repeat(100))
   expect tab.attribute("Target", "max") == "5000"
 }
+
+test "a saved log whose rides no longer count says so, and can be mended" {
+  set_time_limit(240s)
+  text = each("2024-05-18 0", `Datum,Minuten,Strecke\n2024-05-18,95,40`)
+  tab = open_still()
+  tab.store(:local, "log", "\{\"text\":\"{text}\",\"unit\":\"miles\",\"order\":\"day_first\"}")
+  tab.reload()
+  for stop in ["By date", "Longest first", "The square"] {
+    tab.click(stop)
+    expect not tab.screen().contains("1970")
+  }
+
+  expect text_of(tab, "#side, #totals, #no-rides")
+    == "0 | 0 mi in 0 days of riding | No rides were found in your log. Edit it to mend or add some."
+
+  tab.click("Edit your log")
+  expect tab.value("Rides") == text.replace(`\n`, "\n")
+  tab.type("Rides", "2024-05-18 40")
+  tab.click("Build my staircase")
+  expect text_of(tab, "#side, #no-rides") == "1"
+}

@@ -68,7 +68,7 @@ pub view Chart() {
     >
       <g transform="translate({left_margin} {top_margin})">
         <DistanceAxis frame={@frame} unit={rider.unit}/>
-        if march.progress < 0.5 {
+        if march.progress < 0.5 and not plan.calendar.is_empty() {
           <DateAxis id="date-axis" span={@span} width={@width} y={@height}/>
         } else {
           <RankAxis frame={@frame}/>

@@ -14,6 +14,9 @@ pub view Headline() {
         total = scene.logged.days.sum(day => day.distance)
         "{rider.unit.show(total)} in {count_days(scene.logged.days.size)} of riding"
       </p>
+      if rider.rides.is_empty() {
+        <p id="no-rides" class="danger">"No rides were found in your log. Edit it to mend or add some."</p>
+      }
       if rider.unread_lines > 0 {
         <p id="unread" class="danger">
           "{rider.unread_lines.with_noun("line", "lines")} couldn’t be read. Edit your log to see why."

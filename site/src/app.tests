@@ -26,6 +26,25 @@ test "thirty years of riding every day are counted exactly" {
   expect text_of(tab, "#side, #needed") == "109 | 10 more days of at least 110 miles"
 }
 
+test "thirty years of Strava's rides are each moved to their own day" {
+  set_time_limit(120s)
+
+  // Every other date in UTC has two rides of 50 km, and Sydney's midnight comes between them.
+  var text = "Activity ID,Activity Date,Activity Type,Distance\n"
+  for i in 0..11_000 {
+    date = Date.from_day_number(9000 + i / 2 * 2)
+    text.add("{i},{date} {if i % 2 == 0 { 3 } else { 21 }}:00:00,Ride,50\n")
+  }
+
+  tab = open_still(zone: "Australia/Sydney")
+  tab.add_file("activities.csv", "text/csv", text.bytes)
+  tab.click("km")
+  tab.click("Paste your log")
+  tab.drop_files("Rides", ["activities.csv"])
+  tab.click("Build my staircase")
+  expect text_of(tab, "#side, #totals") == "50 | 550,000 km in 11,000 days of riding"
+}
+
 test "the most extreme dates and distances can be drawn in every arrangement" {
   set_time_limit(120s)
   tab = open_with("9999-12-31 5000\n0001-01-01 0.5\n2024-02-29 0.000001")

@@ -35,6 +35,10 @@ live usual_order: DateOrder = @original?.order
 
 live guessed_order = RideLog { text: @text }.likelier_order() else @usual_order
 live order = @chosen_order else @guessed_order
+
+// This leaves out the zone, so that it isn't worked out again at each letter of a zone's name.
+live depends_on_order = RideLog { text: @text, unit: @unit }.depends_on_order()
+
 live draft = RideLog { text: @text, unit: @unit, order: @order, zone: @chosen_zone }
 live zoned_draft = @draft.or_in_zone(rider.browser_zone)
 live reading = @zoned_draft.read()
@@ -182,7 +186,7 @@ view Options() {
         for choice in Unit.all { <option value={choice.name}>{choice.plural}</option> }
       </select>
     </label>
-    if @draft.depends_on_order() {
+    if @depends_on_order {
       <label>
         "Dates are written"
         <select value={@order} on.change={@chosen_order = value}>

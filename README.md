@@ -9,11 +9,9 @@ It's written in Stet, whose pages are experimental. It has only been tried in Ch
     stet prove
     stet release        # writes the site to site/dist
 
-## Questions for the owner
+## An open question
 
-The brief doesn't settle these. Each gives what the page does, and then the alternative.
-
-6. **Are six decimals enough?** Later digits are dropped from each ride, so 33.3333333 and 66.6666667 on one date fall just short of 100.
+**Should `2024-05-18, 42,5` be 42.5 under `Date,Distance,Notes` too?** The ticket says that it stays 42.5, and with no heading it does. Under that heading it's 42 with a note of 5, as it was before the ticket. To read it as 42.5 would also turn `2024-05-18, 42,95` under `Date,Distance,Minutes` into 42.95.
 
 ## Using it
 
@@ -31,33 +29,45 @@ The page opens on a made-up rider's log.
 2. A distance is never rounded up to qualify.
 3. The square is the largest that the log supports.
 4. Each target lists the exact number of additional qualifying days needed.
+5. A Strava ride counts on the date that the clocks in the log's zone showed when it began.
+6. A saved log that has a zone gives the same square wherever the browser is.
+7. No imagined ride, nor its removal or Undo, changes the log.
 
-Where the brief is silent, the page does this:
+### Which day a ride is on
 
-- It counts in miles or kilometers, and converts exactly. Digits past the sixth decimal are dropped.
-- Distances are shown rounded down to a hundredth, and shortfalls rounded up.
-- Strava's times are in UTC, so a Strava ride counts on the date that the clocks in the log's zone showed when it began, with daylight saving as it was then. Its rows are those under a heading with `Activity ID` and `Activity Date`. One with no time keeps its date, one with an offset of its own is moved from that, and one whose time can't be read is reported.
+- Strava's times are in UTC, so each is moved to the log's zone, with daylight saving as it was then. Its rows are those under a heading with `Activity ID` and `Activity Date`. One with no time keeps its date, one with an offset of its own is moved from that, and one whose time can't be read is reported.
 - For a log with Strava rows, the editor shows the zone. It starts as the browser's, the rider can choose another by name, and it's saved when the log is built. A name that isn't a zone can't be used. A log that was saved without one uses the browser's, and if that isn't known, its timed Strava rows are reported.
 - One zone serves the whole log, so a ride abroad may fall a day away from its local date.
 - The zones' rules come with the page (tz database 2026f), so they're the same in every browser. If a country changes its clocks, the page has to be built again with a newer Stet.
 - All other dates count as written, even with a time or a `Z`.
-- A line that can't be read is left out, and the first 50 are listed with reasons before the log is used. That includes `1,200` and `45m`, which could each mean two things, a ride of over 5,000 miles, and a date with no year. The headline says how many there are.
-- A distance that's read as 0 isn't a ride, and is in no count or drawing. The preview says how many such lines were left out, and the headline doesn't warn of them. A blank distance is reported.
-- Up to four lines with no date above the first heading are taken for a title, and aren't reported.
-- A unit follows the distance, or has the next cell to itself. Where no heading or unit column gives the unit, notes there that begin with another unit than the log's are reported, as `100, km to the coast` is in a log of miles. In a heading, a bare `m` as in `Distance (m)` means meters.
+
+### Imagined rides
+
+- An imagined ride is added to whatever else is on its date. If several share a date, a target is credited to the one that carries the day past it.
+- When building the log gives a date more rides than it had, whatever their lengths, that date's imagined rides are removed. A notice says how many for ten seconds, and its Undo brings back just those. A plan that was ridden on another day has to be removed by hand.
+- Other imagined rides are saved, and outlast an edit of the log. They all go when the made-up log is swapped for your own, or back. A replay leaves them out.
+
+### What counts as a ride's distance
+
+- A line with no digits and several cells that aren't empty counts as a heading, even in the middle of a table. If it isn't understood, each row below it with more than one cell that's just a number is reported, until the next heading that is. Other rows are read as if it weren't there, so under `Datum;Minuten;Strecke (km)`, `2024-05-18;95;40 km` is still a bare 95.
 - If the distance's heading has brackets with no known unit in them, as `Distance (ft)` and `Miles (GPS)` do, each row that doesn't give its own unit is reported. That needs a heading that's understood, so under `Datum;Strecke (ft)` a bare number is still in the log's unit.
+- A unit follows the distance, or has the next cell to itself. Where no heading or unit column gives the unit, notes there that begin with another unit than the log's are reported, as `100, km to the coast` is in a log of miles. In a heading, a bare `m` as in `Distance (m)` means meters.
+- A comma between two digits is part of the distance, unless bare commas separate the cells and it's outside quotes. So `2024-05-18, 42,5` is 42.5, and `2024-05-18,42,5` is 42 and another column. Under an understood heading that has commas, every comma outside quotes ends a cell. Where no heading or unit column gives the unit, `2024-05-18,42,5 km` is reported.
+- A distance that's read as 0 isn't a ride, and is in no count or drawing. The preview says how many such lines were left out, and the headline doesn't warn of them. A blank distance is reported.
+- A saved log is read afresh on each visit. If that leaves no rides, the page says so, and the log can still be edited.
+
+### The rest
+
+- The page counts in miles or kilometers, and converts exactly. Digits past the sixth decimal are dropped from each ride, so 33.3333333 and 66.6666667 on one date fall just short of 100.
+- Distances are shown rounded down to a hundredth, and shortfalls rounded up.
+- A line that can't be read is left out, and the first 50 are listed with reasons before the log is used. That includes `1,200` and `45m`, which could each mean two things, a ride of over 5,000 miles, and a date with no year. The headline says how many there are.
+- Up to four lines with no date above the first heading are taken for a title, and aren't reported.
 - Quoted notes in a table may run over several lines. If one of those looks like a ride, as it does between two ditto marks, they're all reported.
 - A heading further down, with a column named `Date`, starts a new table with its own columns and unit.
-- A line with no digits and several cells that aren't empty counts as a heading, even in the middle of a table. If it isn't understood, each row below it with more than one cell that's just a number is reported, until the next heading that is. Other rows are read as if it weren't there, so under `Datum;Minuten;Strecke (km)`, `2024-05-18;95;40 km` is still a bare 95.
 - The distance is a column that's headed plainly, as `Distance (km)` and `Miles ridden` are. One such as `Total distance` only counts if it has no rival, and otherwise the rows are reported.
-- A comma between two digits is part of the distance, unless bare commas separate the cells and it's outside quotes. So `2024-05-18, 42,5` is 42.5, and `2024-05-18,42,5` is 42 and another column. Under an understood heading that has commas, every comma outside quotes ends a cell. Where no heading or unit column gives the unit, `2024-05-18,42,5 km` is reported.
 - A year of two digits has to be joined to its date, as in `18-May-24`, if a comma follows it. `18 May 24, 62` is reported, since it could be a ride of 24 with no year.
 - A date such as 03/04/2024 is read in whichever order fits more of the log, or else the browser's. The rider can overrule that.
 - Rows for other sports are left out and counted. Under `Sport`, `Sport Type` or `Activity Type`, that's any name that isn't known as cycling. Under `Type` or `Activity`, it's only those that are known as something else. Indoor and e-bike rides are kept, and a repeated line is a second ride.
-- An imagined ride is added to whatever else is on its date. If several share a date, a target is credited to the one that carries the day past it.
-- When building the log gives a date more rides than it had, whatever their lengths, that date's imagined rides are removed. A notice says how many, and its Undo brings back just those. A plan that was ridden on another day has to be removed by hand.
-- Other imagined rides are saved, and outlast an edit of the log. They all go when the made-up log is swapped for your own, or back. A replay leaves them out.
-- A saved log is read afresh on each visit. If that leaves no rides, the page says so, and the log can still be edited.
 - An edit isn't saved until it's built. The browser asks before the page is left with one, and opening a file over it can be undone.
 - If another tab changes the log while it's being edited, the rider has to choose between the two versions.
 - The targets run up to the longest day or 5,000 miles, whichever is less, and at least 25 past the square.
@@ -72,6 +82,11 @@ For every text and every distance:
 - No ride that's read from a log has a distance of 0. That all the others are kept is only tested.
 - A mile is exactly 1,609.344 meters, a kilometer is 1,000, and a log's units are the same size as the square's.
 - The figure that's shown for a distance is that distance rounded down to a hundredth, or "under 0.01".
+
+For every moment and zone:
+
+- A moment is given the date that it falls on, once it's moved by the zone's offset at that moment. It gets none just if that's outside the years 0 to 9999. That each Strava row's start goes through this is only tested.
+- The browser's zone is only put into a log that has none.
 
 For every list of rides:
 
@@ -93,8 +108,8 @@ For every list of rides:
 ### Where the proofs stop
 
 - They cover calls that return. None says that the code can't panic or hang.
-- They begin at a distance's own text. Finding that text in a line or a table, finding its unit, reading its date and telling its sport are only tested.
-- They end at a function's result. That the page gives each rule the right rides, square, unit and date for today, and shows its answer, is only tested. So are the sums in the headline and the timeline's story, and the commas and unit in a figure.
+- They begin at a distance's own text. Finding that text in a line or a table, finding its unit, reading its date and time, and telling its sport are only tested. So are finding a zone by its name and the offsets that it has.
+- They end at a function's result. That the page gives each rule the right rides, square, unit, zone and date for today, and shows its answer, is only tested. So are the sums in the headline and the timeline's story, and the commas and unit in a figure.
 - Summing up the years needs the days in calendar order. Adding up rides is proved to give that, and that the page passes it on is checked at run time, on every call.
 
 ### Checked by the compiler
@@ -104,9 +119,9 @@ For every list of rides:
 
 ### Only tested
 
-Reading a log is tested on generated ones, with and without a heading. They mix date styles, separators, quotes, decimal marks, units, notes and line endings, and each line has to come back as the ride that was written. Others add more columns, more sheets, stray quotes or dates with no year. The Strava and Garmin tests use hand-written rows in those layouts, and not real exports.
+Reading a log is tested on generated ones, with and without a heading. They mix date styles, separators, quotes, decimal marks, units, notes and line endings, and each line has to come back as the ride that was written. Others add more columns, more sheets, stray quotes or dates with no year. The Strava and Garmin tests use hand-written rows in those layouts, and not real exports. Strava's times are drawn at all hours in five zones, and compared with a model of their clocks that shares nothing with the tz database. Rows under an unknown heading, or one with no unit, are compared with how they read under none.
 
-Saving, and all that's drawn, are only tested too. The page tests read the figures and the drawings back, and compare them with answers that were worked out by hand. One plans at random and compares the page with a plain count of the days, and one edits the log at random in two tabs. Another clicks and types at random, in a window too tall to scroll, and only looks for a panic, a hang or a control that moves under a click.
+Saving, and all that's drawn, are only tested too. The page tests read the figures and the drawings back, and compare them with answers that were worked out by hand. One plans at random and compares the page with a plain count of the days, one edits the log at random under a plan, and one does so in two tabs. Another clicks and types at random, in a window too tall to scroll, and only looks for a panic, a hang or a control that moves under a click.
 
 ## The code
 

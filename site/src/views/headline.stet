@@ -15,7 +15,9 @@ pub view Headline() {
         "{rider.unit.show(total)} in {count_days(scene.logged.days.size)} of riding"
       </p>
       if rider.rides.is_empty() {
-        <p id="no-rides" class="danger">"No rides were found in your log. Edit it to mend or add some."</p>
+        <p id="no-rides" class="danger">
+          "No rides were found in your log. Edit it to mend or add some."
+        </p>
       }
       if rider.unread_lines > 0 {
         <p id="unread" class="danger">

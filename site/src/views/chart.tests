@@ -16,7 +16,13 @@ test "the bars descend, and the square stands beneath those that qualify" {
 
 test "a log with no whole mile has no square" {
   set_time_limit(120s)
-  tab = open_with("2024-05-18 {each("0", "0.99")}")
+  tab = open_with("2024-05-18 0.99")
+
+  // A log of just rest days can't be built, but one may have been saved.
+  if each(false, true) {
+    tab.store(:local, "log", `{"text":"2024-05-18 0","unit":"miles","order":"day_first"}`)
+  }
+
   expect number_of(tab, "#square", "width") == 0.0 and bars_in(tab, "#bars .long-days") == []
 }
 

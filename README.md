@@ -11,16 +11,17 @@ It's written in Stet, whose pages are experimental. It has only been tried in Ch
 
 ## An open question
 
-**Should `2024-05-18, 42,5` be 42.5 under `Date,Distance,Notes` too?** The ticket says that it stays 42.5, and with no heading it does. Under that heading it's 42 with a note of 5, as it was before the ticket. To read it as 42.5 would also turn `2024-05-18, 42,95` under `Date,Distance,Minutes` into 42.95.
+**May Add rides give a log a zone that moves its own rides?** A log that was saved before there were zones may have Strava rows, which follow the browser's. The ticket has her choose a zone as she adds, and also says that adding keeps every logged ride as it was. Where the two clash, the second wins: that zone is refused, and she's told to choose it in the editor first.
 
 ## Using it
 
 The page opens on a made-up rider's log.
 
 - **Paste your log,** or open a file. It takes lines such as `2026-05-16 62.5`, a spreadsheet with date and distance columns, or a CSV export from Strava or Garmin. It's kept in your browser, and sent nowhere.
+- **Log a ride** that you've just done, or **add rides** from a newer export. Those that your log already has are left out.
 - **Watch the days march** from the calendar into order. Point at a bar to see its day, or step along the bars with the arrow keys, Home and End.
-- **Replay the years,** or drag along the timeline. The square has a ring for each year's growth.
-- **Choose a target** to see how many days it needs, and which days came closest.
+- **Replay the years,** or drag along the timeline. The square has a ring for each year's growth. Meanwhile the panel beside the chart says that its target is today's.
+- **Choose a target** to see how many days it needs, and which days came closest. The table of targets scrolls to it.
 - **Imagine rides** to see which targets each would help, and how large the square would be.
 
 ## The rules
@@ -32,6 +33,37 @@ The page opens on a made-up rider's log.
 5. A Strava ride counts on the date that the clocks in the log's zone showed when it began.
 6. A saved log that has a zone gives the same square wherever the browser is.
 7. No imagined ride, nor its removal or Undo, changes the log.
+8. Adding keeps every logged ride as it was, and the log gains exactly the rides that the preview promised.
+9. With the ticks left alone, adding the same text twice gives the same log as adding it once.
+
+### Adding to the log
+
+**Log a ride** takes a distance, in the page's unit unless it names one, and a date that starts as today. It refuses 0, a future date and any distance that a log would. It never looks for a duplicate.
+
+**Add rides** takes text or a file in any form that a log can have, with its own unit and date order. Its Strava rows use the log's zone. If the log has none, she chooses one, and it's saved. Unreadable lines, other sports and zeros are reported, and aren't added. The rides are sorted in this order:
+
+1. A Strava row is already logged if a logged ride or an earlier ride in the text has its Activity ID. It isn't added.
+2. Any other is probably logged if it pairs with a logged ride on its date, whose distance differs by at most 5% of the longer. No ride pairs twice. Two Strava rides never pair, nor does a logged ride that rule 1 matched. The closest distances pair first, then the pair with the shortest ride, then the earlier lines.
+3. The rest are new.
+
+Rides under 2 and 3 whose date has logged riding are listed, newest first, with a checkbox. New ones start ticked, and probable ones don't. A tick stays with its ride if the text or the log changes. Nothing is saved until she confirms.
+
+Pairing is a guess, and these are its limits:
+
+- A second ride of about the same length, such as the way home, looks like the first. It has to be ticked.
+- A ride is counted twice if its two records differ by over 5%, or have different dates, as a wrong zone or date order can cause. On a free date it isn't even listed.
+- Rides pair one to one, so a day that's logged as one total doesn't match its separate rides.
+- The closest pair goes first even if another choice would have made more pairs. Times and names aren't compared.
+- A ride that was uploaded to Strava twice has two IDs, and counts twice. One that was corrected there keeps its logged date and distance.
+- Rides in the added text don't pair with each other, so a repeated line without an ID is a second ride.
+- A Strava row with a blank ID pairs as any other ride does, or rule 9 wouldn't hold.
+
+After either kind of adding:
+
+- A notice says how many rides were added, and gives the old and new squares if they differ.
+- The rides are at the end of the editor's text, under a new heading if they need one. Each has its date, exact distance and unit, and Strava's have their IDs and times, so they move with the zone. Names, notes and other columns aren't kept.
+- On the made-up log, her own begins with just these rides, from a square of 0. The page's unit stays as it is.
+- The rides go below the newest saved log, so another tab's changes are kept. But a browser has no lock on its storage, so one of two saves within a few milliseconds may be lost.
 
 ### Which day a ride is on
 
@@ -44,7 +76,7 @@ The page opens on a made-up rider's log.
 ### Imagined rides
 
 - An imagined ride is added to whatever else is on its date. If several share a date, a target is credited to the one that carries the day past it.
-- When building the log gives a date more rides than it had, whatever their lengths, that date's imagined rides are removed. A notice says how many for ten seconds, and its Undo brings back just those. A plan that was ridden on another day has to be removed by hand.
+- When building the log, or adding to it, gives a date more rides than it had, whatever their lengths, that date's imagined rides are removed. A notice says how many for ten seconds, and its Undo brings back just those. A plan that was ridden on another day has to be removed by hand.
 - Other imagined rides are saved, and outlast an edit of the log. They all go when the made-up log is swapped for your own, or back. A replay leaves them out.
 
 ### What counts as a ride's distance
@@ -52,7 +84,7 @@ The page opens on a made-up rider's log.
 - A line with no digits and several cells that aren't empty counts as a heading, even in the middle of a table. If it isn't understood, each row below it with more than one cell that's just a number is reported, until the next heading that is. Other rows are read as if it weren't there, so under `Datum;Minuten;Strecke (km)`, `2024-05-18;95;40 km` is still a bare 95.
 - If the distance's heading has brackets with no known unit in them, as `Distance (ft)` and `Miles (GPS)` do, each row that doesn't give its own unit is reported. That needs a heading that's understood, so under `Datum;Strecke (ft)` a bare number is still in the log's unit.
 - A unit follows the distance, or has the next cell to itself. Where no heading or unit column gives the unit, notes there that begin with another unit than the log's are reported, as `100, km to the coast` is in a log of miles. In a heading, a bare `m` as in `Distance (m)` means meters.
-- A comma between two digits is part of the distance, unless bare commas separate the cells and it's outside quotes. So `2024-05-18, 42,5` is 42.5, and `2024-05-18,42,5` is 42 and another column. Under an understood heading that has commas, every comma outside quotes ends a cell. Where no heading or unit column gives the unit, `2024-05-18,42,5 km` is reported.
+- A comma between two digits is part of the distance, unless bare commas separate the cells and it's outside quotes. So `2024-05-18, 42,5` is 42.5, and `2024-05-18,42,5` is 42 and another column. Under an understood heading that has commas, every comma outside quotes ends a cell, so under `Date,Distance,Notes`, `2024-05-18, 42,5` is 42. Where no heading or unit column gives the unit, `2024-05-18,42,5 km` is reported.
 - A distance that's read as 0 isn't a ride, and is in no count or drawing. The preview says how many such lines were left out, and the headline doesn't warn of them. A blank distance is reported.
 - A saved log is read afresh on each visit. If that leaves no rides, the page says so, and the log can still be edited.
 
@@ -67,9 +99,9 @@ The page opens on a made-up rider's log.
 - The distance is a column that's headed plainly, as `Distance (km)` and `Miles ridden` are. One such as `Total distance` only counts if it has no rival, and otherwise the rows are reported.
 - A year of two digits has to be joined to its date, as in `18-May-24`, if a comma follows it. `18 May 24, 62` is reported, since it could be a ride of 24 with no year.
 - A date such as 03/04/2024 is read in whichever order fits more of the log, or else the browser's. The rider can overrule that.
-- Rows for other sports are left out and counted. Under `Sport`, `Sport Type` or `Activity Type`, that's any name that isn't known as cycling. Under `Type` or `Activity`, it's only those that are known as something else. Indoor and e-bike rides are kept, and a repeated line is a second ride.
+- Rows for other sports are left out and counted. Under `Sport`, `Sport Type` or `Activity Type`, that's any name that isn't known as cycling. Under `Type` or `Activity`, it's only those that are known as something else. Indoor and e-bike rides are kept, and in the editor a repeated line is a second ride, even with the same Activity ID.
 - An edit isn't saved until it's built. The browser asks before the page is left with one, and opening a file over it can be undone.
-- If another tab changes the log while it's being edited, the rider has to choose between the two versions.
+- If another tab changes the log, or rides are added to it, while an edit is unbuilt, the rider has to choose between the two versions.
 - The targets run up to the longest day or 5,000 miles, whichever is less, and at least 25 past the square.
 
 ## What's proved, and what's tested

@@ -11,6 +11,7 @@ const closing_brackets = ascii_set(`)]}`)
 // `distance` is none if the heading leaves it unclear which column that is.
 // `measure` is the unit that the heading gives, and `unit` is a column that gives one for each row.
 // A `sport` column names a sport, while a `kind` column may just as well say "commute" or "race".
+// Only Strava's export has an `activity_id`.
 pub data Columns {
   count: Int,
   date: Int,
@@ -20,7 +21,7 @@ pub data Columns {
   unit: Int?,
   sport: Int?,
   kind: Int?,
-  is_strava: Bool,
+  activity_id: Int?,
 }
 
 // Returns none unless the row names both a date and a distance.
@@ -43,7 +44,7 @@ pub fn columns_in(row: [Text]) -> Columns? {
     unit: names.find_where(name => is_unit_column(name)),
     sport: names.find_where(name => name is "activity type" | "sport" | "sport type"),
     kind: names.find(if names.has("type") { "type" } else { "activity" }),
-    is_strava,
+    activity_id: if is_strava { names.find("activity id") } else { none },
   }
 }
 

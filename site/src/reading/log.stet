@@ -49,9 +49,7 @@ pub fn RideLog.read(self) -> Reading {
     start = end
   }
 
-  rides = found.rides.filter(ride => ride.distance > 0)
-  zero_lines = found.rides.size - rides.size
-  Reading { ..found, rides, zero_lines }
+  found
 }
 
 // A spreadsheet often has a title and a note or two above its heading.

@@ -496,6 +496,11 @@ test "a heading that gives no unit doesn't hide kilometers" {
   expect found.rides == [ride("2024-05-20", 42.0)]
 }
 
+test "under a heading with commas, a space doesn't make the next comma a decimal one" {
+  expect RideLog { text: "Date,Distance,Notes\n2024-05-18, 42,5" }.read()
+    == Reading { rides: [ride("2024-05-18", 42.0)] }
+}
+
 test "where a heading or a column gives the unit, the next cell is just notes" {
   notes = each("5 km of gravel", "km to the coast")
   text = each(

@@ -8,14 +8,17 @@ import ./problem { Problem }
 const clock_patterns: List<Text> = ["%I:%M:%S %p", "%H:%M:%S%.f", "%I:%M %p", "%H:%M"]
 const offset_patterns: List<Text> = ["", " %z", " %Z"]
 
-// `home` is none if the log has no zone that can be used.
-pub fn read_strava_date(text: Str, order: DateOrder, home: read Zone?) -> Date fails Problem {
+// Returns the rider's own date, and the start as an Activity keeps it. `home` is none if the log
+// has no zone that can be used.
+pub fn read_strava_start(text: Str, order: DateOrder, home: read Zone?) -> (Date, Text)
+    fails Problem {
   (written, rest) = read_date_alone(text, order) else fail Problem.no_date
   clock = rest[rest.skip(0, before_time)..]
-  if clock.is_empty() { return written }
+  if clock.is_empty() { return (written, "{written}") }
 
   began = written.start_of_day() + (since_midnight(clock) else fail Problem.unclear_time)
-  date_on_clocks(home else fail Problem.no_zone, began) else fail Problem.no_date
+  date = date_on_clocks(home else fail Problem.no_zone, began) else fail Problem.no_date
+  (date, "{written} {clock.replace("\n", " ")}")
 }
 
 // This counts from midnight in UTC, even if the time has an offset of its own.

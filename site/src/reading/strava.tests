@@ -1,4 +1,5 @@
 import ../rules/helpers { ride }
+import ../rules/recorded { Activity, Recorded }
 import ./entries { Entry, quoted }
 import ./log { RideLog }
 import ./reading { Reading, Skipped }
@@ -156,4 +157,25 @@ test "without a known zone, a Strava row is reported and isn't left in UTC" {
 test "Strava's dates settle the order of day and month before a zone is chosen" {
   log = RideLog { text: "{heading}\n{row("04/25/2024 21:00")}" }
   expect log.likelier_order() == :month_first and log.depends_on_order()
+}
+
+test "an ID stays with its ride, whatever is left out or read above it" {
+  found = read_in("Australia/Sydney", [
+    "2024-05-01 0",
+    "2024-05-02 25",
+    heading,
+    "7,2024-05-03,Rest,Ride,0,0",
+    "8,soon,Out,Ride,40.23,40233.6",
+    " 9 ,04/05/2024 21:00,Out,Ride,40.23,40233.6",
+    ",6 May 2024,Out,Ride,40.23,40233.6",
+  ])
+
+  expect found.recorded() == [
+    Recorded { ride: ride("2024-05-02", 25.0) },
+    Recorded {
+      ride: ride("2024-05-05", 25.0),
+      activity: Activity { id: "9", start: "2024-05-04 21:00" },
+    },
+    Recorded { ride: ride("2024-05-06", 25.0), activity: Activity { id: "", start: "2024-05-06" } },
+  ]
 }

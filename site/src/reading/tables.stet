@@ -1,15 +1,17 @@
 // Reads a log that has a heading, such as a spreadsheet or an export from Strava or Garmin.
 import csv
+import time { Date }
 import zone { Zone }
 import ../rules/days { Ride }
 import ../rules/distance { Distance }
+import ../rules/recorded { Activity, Recorded }
 import ./columns { Columns, cell_at, columns_in, has_digit, has_several_numbers, may_be_heading }
 import ./dates { DateOrder, read_date }
 import ./figures { Measure, lone_unit, named_measure, read_distance }
 import ./lines { distance_before_notes, may_split_a_figure }
 import ./problem { Problem }
 import ./reading { Reading }
-import ./strava { read_strava_date }
+import ./strava { read_strava_start }
 
 // A spreadsheet often has a title and a note or two above its heading.
 pub const last_heading_row = 5
@@ -37,7 +39,7 @@ pub fn read_table(text: Str, usual: Measure, order: DateOrder, home: read Zone?)
 
     if not has_row { return found }
     if rows.row.all(cell => cell.is_blank()) { continue }
-    found.has_strava_rows = columns.is_strava
+    found.has_strava_rows = columns.activity_id is not none
 
     // A long table may repeat its own heading.
     if may_be_heading(rows.row) { is_heading_unknown = columns_in(rows.row) != columns }
@@ -51,7 +53,7 @@ pub fn read_table(text: Str, usual: Measure, order: DateOrder, home: read Zone?)
     } else if is_heading_unknown and has_several_numbers(rows.row) {
       found.skip(rows.line, :unknown_heading)
     } else if columns.is_ride(rows.row) {
-      found.rides.push(read_row(rows.row, written, columns, usual, order, home)) catch problem {
+      found.keep(read_row(rows.row, written, columns, usual, order, home)) catch problem {
         found.skip(rows.line, problem)
       }
     } else {
@@ -96,7 +98,7 @@ fn read_row(
   usual: Measure,
   order: DateOrder,
   home: read Zone?,
-) -> Ride fails Problem {
+) -> Recorded fails Problem {
   at = columns.distance else fail Problem.unclear_column
 
   // A separator inside a cell shifts the rest along, so the distance might be some other number.
@@ -104,14 +106,18 @@ fn read_row(
     fail Problem.extra_cells
   }
 
-  start = cell_at(row, columns.date)
-  date = if columns.is_strava {
-    read_strava_date(start, order, home)
+  when = cell_at(row, columns.date)
+  (date, activity): (Date, Activity?) = if columns.activity_id is none {
+    ((read_date(when, order) else fail Problem.no_date).0, none)
   } else {
-    (read_date(start, order) else fail Problem.no_date).0
+    (own_date, start) = read_strava_start(when, order, home)
+    (own_date, Activity { id: cell_at(row, columns.activity_id).replace("\n", " "), start })
   }
 
-  Ride { date, distance: distance_at(at, row, written, columns, usual) }
+  Recorded {
+    ride: Ride { date, distance: distance_at(at, row, written, columns, usual) },
+    activity,
+  }
 }
 
 fn distance_at(at: Int, row: [Text], written: [Str], columns: Columns, usual: Measure) -> Distance

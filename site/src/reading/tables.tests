@@ -13,8 +13,14 @@ test "Strava's export is read from its exact meters, without the other sports" {
     `3,"May 20, 2024, 6:30:00 PM",Indoors,Virtual Ride,40.23,5000,40233.6`,
   ])
 
+  kept = [
+    (0, Activity { id: "1", start: "2024-05-18 7:30:00 AM" }),
+    (1, Activity { id: "3", start: "2024-05-20 6:30:00 PM" }),
+  ]
+
   expect found == Reading {
     rides: [ride("2024-05-18", 62.5), ride("2024-05-20", 25.0)],
+    activities: Map.of(kept, entry => entry),
     other_sports: 1,
     has_strava_rows: true,
   }

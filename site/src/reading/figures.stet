@@ -7,10 +7,10 @@ import ./problem { Problem }
 import ./words { words_in }
 
 // The units that a log may be written in, which needn't be the one that the square is counted in.
-pub table Measure | ticks: Int {
-  miles           | Unit.miles.ticks
-  kilometers      | Unit.kilometers.ticks
-  meters          | Unit.kilometers.ticks / 1000
+pub table Measure | symbol: Str | ticks: Int {
+  miles           | "mi" | Unit.miles.ticks
+  kilometers      | "km" | Unit.kilometers.ticks
+  meters          | "meters" | Unit.kilometers.ticks / 1000
 }
 
 // Every claim about a distance counts in these, so a wrong size would leave them all true.

@@ -1,0 +1,107 @@
+import ../rules/distance { Unit }
+import ../rules/helpers { ride }
+import ./dates { DateOrder }
+import ./entries { Entry, quoted }
+
+const export_heading = "Activity ID,Activity Date,Activity Name,Activity Type,Distance,Distance"
+const evening = `2,"May 18, 2024, 9:00:00 PM",Out,Ride,60.00,60000.0`
+
+fn rides_in(text: Str) -> List<Recorded> {
+  RideLog { text, zone: "Australia/Sydney" }.read().recorded()
+}
+
+fn text_after(text: Str, added: Str) -> Text? {
+  with_rides(RideLog { text, zone: "Australia/Sydney" }, rides_in(added), none, none)?.text
+}
+
+test "a ride goes straight below lines like it, exactly and with its unit" {
+  expect text_after("", "18 May 2024, 30") == "2024-05-18 30 mi\n"
+  expect text_after(
+    each("2024-05-18 30", "2024-05-18 30\n"),
+    "19/05/2024 42,50 km\n2024-05-20 0.000001\n2024-05-21 1.000001 meters",
+  ) == "2024-05-18 30\n2024-05-19 42.5 km\n2024-05-20 0.000001 mi\n2024-05-21 1.000001 meters\n"
+}
+
+test "below a table or an open quote, rides get a heading, but only once" {
+  top = each("{export_heading}\n{evening}", "Date,Miles,Notes\n2024-05-19,20,\"wet")
+  once = text_after(top, "2024-05-25 61") else panic("it was refused")
+  expect text_after(once, "2024-05-26 5")
+    == "{top}\nDate Distance\n2024-05-25 61 mi\n2024-05-26 5 mi\n"
+}
+
+test "Strava's rides keep their IDs and times, in the order that they came" {
+  added =
+    "{export_heading}\n{evening}\nDate,Km\n2024-05-20,9\n{export_heading}\n3,21/05/2024,,,1,1000"
+  expect text_after("2024-05-18 30", added) == """
+    2024-05-18 30
+    Activity ID,Activity Date,Distance
+    2,2024-05-18 9:00:00 PM,60 km
+    Date Distance
+    2024-05-20 9 km
+    Activity ID,Activity Date,Distance
+    3,2024-05-21,1 km
+
+    """
+}
+
+test "a log takes a zone only if it has none, and its own rides stay where they are" {
+  log = RideLog { text: "{export_heading}\n{evening}" }
+  more = [Recorded { ride: ride("2024-06-01", 5.0) }]
+  expect with_rides(log, more, none, "Australia/Sydney") is some(kept) and kept.zone is none
+  expect with_rides(log, more, "Asia/Tokyo", "Australia/Sydney")?.zone == "Asia/Tokyo"
+  expect with_rides(log, more, "Europe/London", each("Australia/Sydney", none)) is none
+  expect with_rides(RideLog { ..log, zone: "UTC" }, more, "Asia/Tokyo", none)?.zone == "UTC"
+}
+
+const scraps: List<Text> = [
+  "Date,Km\n", "Date;Notes;Distance\n", "Date Distance (ft)\n", "Datum,Minuten,Strecke\n",
+  "{export_heading}\n", "Activity ID,Activity Date,Distance\n", "{evening}\n", "My rides\n",
+  "2024-05-18,40", "03/04/2024;wet;7", "2024-05-18 9", ",", ";", "\t", "\"", "\n", "\r", "\u{feff}",
+]
+
+const odd_ids: List<Text> = [
+  "1",
+  "",
+  "1.2E+10",
+  "1,2",
+  `a ""b""`,
+  "a\nb",
+  "a;b;c;d",
+  "Date;Km;",
+  "=1",
+  "\u{feff}",
+]
+
+// A row with an `id` is Strava's.
+data Row { entry: Entry, id: u8? }
+
+fn Row.write(self, order: DateOrder) -> Text {
+  when = quoted(@entry.date_text(order))
+  distance = quoted("{@entry.figure()} {@entry.unit.written}")
+  pick = @id else return "Date,Distance\n{when},{distance}\n"
+  "{export_heading}\n{quoted(odd_ids[Int(pick) % odd_ids.size])},{when},Out,Ride,1,{distance}\n"
+}
+
+test "whatever a log ends in, rides are never refused, and read as if they'd been pasted apart" (
+  picks: List<u8>,
+  rows: List<Row>,
+  units: (Unit, Unit),
+  orders: (DateOrder, DateOrder),
+) {
+  text = picks.map(pick => scraps[Int(pick) % scraps.size]).join("")
+  log = RideLog { text, unit: units.0, order: orders.0, zone: "Australia/Sydney" }
+  pasted = RideLog {
+    text: "2024-01-01 1\n".repeat(each(0, 1)) + rows.map(row => row.write(orders.1)).join(""),
+    unit: units.1,
+    order: orders.1,
+    zone: log.zone,
+  }
+
+  more = pasted.read().recorded()
+  if more.is_empty() { return }
+  joined = with_rides(log, more, none, none) else panic("they were refused")
+  for zone in ["Australia/Sydney", "America/Los_Angeles"] {
+    expect RideLog { ..joined, zone }.read().recorded()
+      == RideLog { ..log, zone }.read().recorded() + RideLog { ..pasted, zone }.read().recorded()
+  }
+}

@@ -2,17 +2,22 @@ import widgets/toasts
 import ./rules/distance { Unit }
 import ./state/march { Stop }
 import ./state/rider
+import ./views/adding
 import ./views/chart { Chart }
 import ./views/headline { Headline }
 import ./views/imagine { Imagine }
+import ./views/log_a_ride { LogRideButton }
 import ./views/log_editor { LogButton }
 import ./views/log_tables { LogTables }
 import ./views/target { Target }
 import ./views/targets_table { TargetsTable }
 import ./views/timeline { Timeline }
 
-// The log is only replaced by finishing its editor, so no imagined ride can change it.
+// The log is only changed by finishing its editor or confirming an addition, so no imagined ride
+// can change it.
 claim never uses rider.use_log except [log_editor.finish]
+claim never uses rider.add_rides except [adding.add_to_log]
+claim never uses adding.add_to_log except [log_a_ride.confirm]
 
 // Check refuses any effect that isn't listed here, such as a request that would send the log away.
 view Page() uses Storage, Files.read_text, Clock, Intl, Window {
@@ -54,6 +59,7 @@ view Masthead() {
         }
       </div>
       <LogButton/>
+      <div class="row adders"><LogRideButton/></div>
     </div>
   </header>
 }

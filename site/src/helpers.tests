@@ -1,5 +1,7 @@
+import json
 import page { Rect }
 import test_tabs { BrowserTab, css, open_blank_tab }
+import ./reading/log { RideLog }
 
 // Its days are 9, 7.5, 6, 4.999, 4 and 2 miles long, so its square is 4. The 6 miles are two rides,
 // and the square would be 3 if they weren't added up.
@@ -29,6 +31,44 @@ pub fn open_with(log: Str) -> BrowserTab {
   tab.click("Build my staircase")
   tab
 }
+
+// Stores a log as another tab would.
+pub fn store_log(tab: BrowserTab, log: RideLog, is_heard: Bool = true) {
+  tab.store(:local, "log", json.encode(log), is_heard: is_heard)
+}
+
+pub const strava_heading = "Activity ID,Activity Date,Activity Name,Activity Type,Distance,Distance"
+
+// In Sydney this is a Saturday afternoon.
+pub const first_strava_row = `1,"May 18, 2024, 3:00:00 AM",Out,Ride,40.00,40000.0`
+
+pub fn log_a_ride(tab: BrowserTab, distance: Str, date: Str? = none) {
+  tab.click("Log a ride")
+  tab.type("Distance ridden", distance)
+  if date is some(day) { tab.type("Date ridden", day) }
+  tab.click("Save to my log")
+}
+
+pub fn imagine(tab: BrowserTab, distance: Str, date: Str) {
+  tab.type("Distance", distance)
+  tab.type("Date (optional)", date)
+  tab.click("Add")
+}
+
+// The headline has to say this now, after a reload, and after building with no change.
+pub fn expect_to_last(tab: BrowserTab, headline: Str) {
+  shown = "#side, #totals, #unread"
+  expect text_of(tab, shown) == headline
+  tab.reload()
+  expect text_of(tab, shown) == headline
+  saved = tab.stored(:local, "log")
+  tab.click("Edit your log")
+  tab.click("Build my staircase")
+  expect text_of(tab, shown) == headline and tab.stored(:local, "log") == saved
+}
+
+// Each ends in the button that dismisses it.
+pub fn notices(tab: BrowserTab) -> Text { text_of(tab, ".toast").replace(" ×", "") }
 
 pub fn text_of(tab: BrowserTab, selector: Str) -> Text { tab.texts(css(selector)).join(" | ") }
 

@@ -8,9 +8,9 @@ import ./words { words_in }
 
 // The units that a log may be written in, which needn't be the one that the square is counted in.
 pub table Measure | symbol: Str | ticks: Int {
-  miles           | "mi" | Unit.miles.ticks
-  kilometers      | "km" | Unit.kilometers.ticks
-  meters          | "meters" | Unit.kilometers.ticks / 1000
+  miles           | "mi"        | Unit.miles.ticks
+  kilometers      | "km"        | Unit.kilometers.ticks
+  meters          | "meters"    | Unit.kilometers.ticks / 1000
 }
 
 // Every claim about a distance counts in these, so a wrong size would leave them all true.

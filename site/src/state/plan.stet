@@ -13,7 +13,7 @@ live saved = storage.slot("imagined", List<Ride>())
 // A number that suits miles doesn't suit kilometers, so each unit has its own.
 var chosen = Map<Unit, Int>()
 
-var today = date_now()
+pub var today = date_now()
 
 fn date_now() -> Date {
   locale.local_date(Clock.now()) else panic("the clock is far outside the calendar")

@@ -1,10 +1,13 @@
 // The rider's log, and all that follows from it alone.
 import locale
 import storage
+import ../reading/dates { DateOrder }
 import ../reading/log { RideLog }
+import ../reading/writing { with_rides }
 import ../rules/days { add_up }
 import ../rules/distance { Unit }
 import ../rules/history
+import ../rules/recorded { Recorded }
 import ../rules/staircase { Staircase }
 import ../sample { sample_log }
 
@@ -17,6 +20,7 @@ pub live own_log = @saved_log.value
 pub live unit = @saved_unit.value
 
 pub live browser_zone = locale.zone_name()
+pub live browser_order: DateOrder = if locale.is_month_first() { :month_first } else { :day_first }
 
 live reading = (@own_log else sample_log).or_in_zone(@browser_zone).read()
 pub live unread_lines = @reading.skipped.size
@@ -27,10 +31,33 @@ pub live side = @stairs.side()
 pub live steps = history.steps(@calendar, @unit)
 pub live seasons = history.seasons(@calendar, @unit)
 
+// The made-up rider's square isn't hers.
+pub live own_side = if @own_log is none { 0 } else { @side }
+
+// The log as this tab's last adding left it.
+var added_to: RideLog? = none
+pub live was_added_to_here = @own_log is not none and @own_log == @added_to
+
 pub fn count_in(chosen: Unit) { @saved_unit.set(chosen) }
 
 // With none, the page goes back to the sample.
 pub fn use_log(log: RideLog?) {
   if @own_log is none and log is some(first) { count_in(first.unit) }
   @saved_log.set(log)
+}
+
+// A tab that was frozen may have missed what another saved.
+pub fn catch_up() { @saved_log.read_again() }
+
+// If she has no log, it begins as `blank`. If hers has no zone, it takes that one's. Returns false
+// if nothing was added.
+pub fn add_rides(more: [Recorded], blank: RideLog) -> Bool {
+  stand_in = @browser_zone
+  is_added = @saved_log.change(log => {
+    log = with_rides(log else blank, more, blank.zone, stand_in) else return false
+    true
+  })
+
+  if is_added { @added_to = @own_log }
+  is_added
 }

@@ -1,6 +1,5 @@
 // The dialog in which a rider pastes her log, opens a file, or mends what she gave before.
 import icons { Icon }
-import locale
 import router
 import tzdata
 import uploads { DropZone, FileButton }
@@ -25,13 +24,12 @@ var unit = Unit.miles
 var chosen_order: DateOrder? = none
 var chosen_zone: Text? = none
 
-// The saved log that the draft began from. Another tab may have replaced it since.
+// The saved log that the draft began from. Another tab or added rides may have changed it since.
 var original: RideLog? = none
 live is_edited = if @original is some(log) { @draft != log } else { not @text.is_empty() }
 live is_outdated = @original != rider.own_log
 
-live usual_order: DateOrder = @original?.order
-  else if locale.is_month_first() { :month_first } else { :day_first }
+live usual_order: DateOrder = @original?.order else rider.browser_order
 
 live guessed_order = RideLog { text: @text }.likelier_order() else @usual_order
 live order = @chosen_order else @guessed_order
@@ -202,7 +200,13 @@ view Options() {
 
 view Outdated() {
   <div class="row" role="alert">
-    <span class="danger">"Your log has been changed in another tab."</span>
+    <span class="danger">
+      if rider.was_added_to_here {
+        "Rides have been added to your log since this edit began."
+      } else {
+        "Your log has been changed in another tab."
+      }
+    </span>
     <button type="button" on.click={start_draft()}>"Use that version"</button>
     <button type="button" on.click={@original = rider.own_log}>"Keep this one"</button>
   </div>

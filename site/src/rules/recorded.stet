@@ -6,3 +6,8 @@ import ./days { Ride }
 pub data Activity { id: Text, start: Text }
 
 pub data Recorded { ride: Ride, activity: Activity? = none }
+
+// Only an ID tells one Strava ride from another, so a row without one is like any other ride.
+pub fn Recorded.strava_id(self) -> Text? {
+  if @activity is some(activity) and not activity.id.is_empty() { activity.id } else { none }
+}

@@ -30,7 +30,9 @@ fn Side.new(rides: [Candidate]) -> Side {
 fn Side.closest_to(self, other: Candidate) -> Size? {
   on_date = try @by_date.get(other.ride.date)
   free = on_date.filter(at => @partners[at] is none and can_pair(@rides[at], other))
-  free.min_by(at => (gap(@rides[at], other), min(@rides[at].ride.distance, other.ride.distance), at))
+  free.min_by(
+    at => (gap(@rides[at], other), min(@rides[at].ride.distance, other.ride.distance), at)
+  )
 }
 
 // For each added ride, the position of the logged one that it pairs with.

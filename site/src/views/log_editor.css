@@ -2,12 +2,4 @@
 .editor form { max-width: none }
 h2, p { margin: 0 }
 
-textarea {
-  field-sizing: fixed;
-  width: 100%;
-  height: 10rem;
-  font-family: ui-monospace, "Liberation Mono", monospace;
-}
-
-.options { --column-width: 12rem }
 .forget { margin-inline-end: auto }

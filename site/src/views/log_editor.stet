@@ -2,9 +2,7 @@
 import icons { Icon }
 import router
 import tzdata
-import uploads { DropZone, FileButton }
 import widgets/dialog { Dialog }
-import widgets/toasts
 import ../reading/dates { DateOrder }
 import ../reading/log { RideLog }
 import ../rules/distance { Unit }
@@ -12,6 +10,7 @@ import ../state/march
 import ../state/plan
 import ../state/rider
 import ./imagine { remove_ridden }
+import ./log_fields { LogOptions, LogSource }
 import ./log_preview { LogPreview }
 import ./zone_picker { ZonePicker }
 
@@ -108,7 +107,10 @@ pub view LogButton() {
     <Dialog class="editor" aria-label="Your log" on.close={close(keeps_draft: true)}>
       <form on.submit={build()}>
         <h2>"Your log"</h2>
-        <Source/>
+        <LogSource text={edit @text} chosen_order={edit @chosen_order}>
+          "Paste a date and a distance on each line, columns from a spreadsheet, or a CSV export "
+          "from Strava or Garmin. Your log never leaves this browser."
+        </LogSource>
         <Options/>
         if not @text.is_blank() {
           <LogPreview text={@text} reading={@reading} unit={@unit}/>
@@ -129,73 +131,16 @@ pub view LogButton() {
   }
 }
 
-view Source() {
-  var is_unreadable = false
-
-  action open_file(files: List<File>) {
-    restart if running
-
-    file = files.first() else return
-    contents = await Files.read_text(file)
-    @is_unreadable = contents is none
-    opened = contents else return
-    if not @text.is_blank() { offer_undo(@text, @chosen_order) }
-    @text = opened
-    @chosen_order = none
-  }
-
-  action offer_undo(typed: Text, typed_order: DateOrder?) {
-    overlap if running
-
-    if await toasts.show_with_button("The file replaced your text.", "Undo") {
-      (@text, @chosen_order) = (typed, typed_order)
-    }
-  }
-
-  <DropZone class="stack" on.files={open_file(value)}>
-    <p class="muted">
-      "Paste a date and a distance on each line, columns from a spreadsheet, or a CSV export "
-      "from Strava or Garmin. Your log never leaves this browser."
-    </p>
-    <textarea
-      aria-label="Rides"
-      autofocus
-      wrap="off"
-      spellcheck="false"
-      placeholder="2026-05-16 62.5\n17 May 2026, 104 km"
-      value={edit @text}
-    ></textarea>
-    <div class="row">
-      <FileButton accept=".csv,.tsv,.txt" multiple={false} on.files={open_file(value)}>
-        <Icon name={icons.folder_open}/>"Open a file"
-      </FileButton>
-      if @is_unreadable {
-        <span class="danger" role="alert">"That file isn’t UTF-8 text. Try saving it as CSV."</span>
-      }
-    </div>
-  </DropZone>
-}
-
 view Options() {
-  <div class="columns options">
-    <label>
-      "Bare numbers are in"
-      <select value={edit @unit}>
-        for choice in Unit.all { <option value={choice.name}>{choice.plural}</option> }
-      </select>
-    </label>
-    if @depends_on_order {
-      <label>
-        "Dates are written"
-        <select value={@order} on.change={@chosen_order = value}>
-          for choice in DateOrder.all { <option value={choice.name}>{choice.label}</option> }
-        </select>
-      </label>
-    }
+  <LogOptions
+    unit={edit @unit}
+    order={if @depends_on_order { @order } else { none }}
+    on.order={@chosen_order = value}
+  >
     if @reading.has_strava_rows {
       <ZonePicker name={@zone_name} is_known={not @lacks_zone} on.choose={@chosen_zone = value}/>
     }
-  </div>
+  </LogOptions>
 }
 
 view Outdated() {

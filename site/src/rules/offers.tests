@@ -1,0 +1,64 @@
+import random
+import ../reading/log { RideLog }
+import ../reading/writing { with_rides }
+import ./helpers { miles, ride }
+
+fn rides_in(text: Str) -> List<Recorded> { RideLog { text, zone: "UTC" }.read().recorded() }
+
+test "rides on logged dates are listed newest first, with their partners and that day's riding" {
+  logged = rides_in("2024-05-18 10\n2024-05-18 30\n2024-05-20 5")
+  added = rides_in("2024-05-18 29\n2024-05-21 7\n2024-05-20 6\n2024-05-18 2")
+  expect listed(offers(added, logged)).map(offer => (offer.found, offer.partner, offer.that_day))
+    == [
+      (added[2], none, Riding { rides: 1, distance: miles(5.0) }),
+      (added[0], miles(30.0), Riding { rides: 2, distance: miles(40.0) }),
+      (added[3], none, Riding { rides: 2, distance: miles(40.0) }),
+    ]
+}
+
+test "a tick overrules the guess for just its own ride, and never on a free date" {
+  added = rides_in("2024-05-18 10\n2024-05-18 10\n2024-05-18 10\n2024-05-19 10")
+  offered = offers(added, rides_in("2024-05-18 10"))
+  expect offered.map(offer => offer.is_taken(Ticks())) == [false, true, true, true]
+
+  var ticks = Ticks()
+  for (at, is_ticked) in [(0, true), (2, false), (3, false)] {
+    ticks[offered[at].checkbox] = is_ticked
+  }
+
+  expect offered.map(offer => offer.is_taken(ticks)) == [true, true, false, true]
+  expect rides_to_add(offered, ticks).map(found => found.ride)
+    == [ride("2024-05-18", 10.0), ride("2024-05-18", 10.0), ride("2024-05-19", 10.0)]
+}
+
+// Sheets of all kinds, whose rides crowd a few dates and lengths. 160.9344 km is 100 miles.
+fn crowded_text(edit rng: random.Rng) -> Text {
+  lines = List.filled_by(rng.below(8), _ => {
+    (day, length) = (3 + rng.below(2), 97 + rng.below(8))
+    id = if rng.chance(0.2) { "" } else { "{rng.below(8)}" }
+    match rng.below(4) {
+      0 => "Date,Distance\n05/0{day}/2024,{length}"
+      1 => "Date;Km\n2024-05-0{day};{length + 60},9344"
+      else => "Activity ID,Activity Date,Distance,Distance\n"
+        + "{id},2024-05-0{day} {rng.below(24)}:00,0,{length + 60}934.{rng.below(1_000_000)}"
+    }
+  })
+
+  lines.join("\n")
+}
+
+test "with the ticks left alone, a text that's been added has nothing more to add" (seed: u32) {
+  var rng = random.new(seed)
+  var log = RideLog { text: crowded_text(edit rng), zone: "Australia/Sydney" }
+  for _ in 0..3 {
+    added = RideLog { text: crowded_text(edit rng), order: :month_first, zone: log.zone }.read()
+      .recorded()
+    before = log.read().recorded()
+    promised = rides_to_add(offers(added, before), Ticks())
+    if promised.is_empty() { continue }
+
+    log = with_rides(log, promised, none, none) else panic("they were refused")
+    expect log.read().recorded() == before + promised
+    expect rides_to_add(offers(added, log.read().recorded()), Ticks()) == []
+  }
+}

@@ -2,6 +2,7 @@ import widgets/toasts
 import ./rules/distance { Unit }
 import ./state/march { Stop }
 import ./state/rider
+import ./views/add_rides { AddRidesButton }
 import ./views/adding
 import ./views/chart { Chart }
 import ./views/headline { Headline }
@@ -17,7 +18,7 @@ import ./views/timeline { Timeline }
 // can change it.
 claim never uses rider.use_log except [log_editor.finish]
 claim never uses rider.add_rides except [adding.add_to_log]
-claim never uses adding.add_to_log except [log_a_ride.confirm]
+claim never uses adding.add_to_log except [log_a_ride.confirm, add_rides.confirm]
 
 // Check refuses any effect that isn't listed here, such as a request that would send the log away.
 view Page() uses Storage, Files.read_text, Clock, Intl, Window {
@@ -59,7 +60,7 @@ view Masthead() {
         }
       </div>
       <LogButton/>
-      <div class="row adders"><LogRideButton/></div>
+      <div class="row adders"><LogRideButton/><AddRidesButton/></div>
     </div>
   </header>
 }

@@ -49,6 +49,11 @@ pub fn log_a_ride(tab: BrowserTab, distance: Str, date: Str? = none) {
   tab.click("Save to my log")
 }
 
+pub fn paste_more(tab: BrowserTab, text: Str) {
+  tab.click("Add rides")
+  tab.type("Rides", text)
+}
+
 pub fn imagine(tab: BrowserTab, distance: Str, date: Str) {
   tab.type("Distance", distance)
   tab.type("Date (optional)", date)

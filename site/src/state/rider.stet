@@ -31,7 +31,8 @@ pub live side = @stairs.side()
 pub live steps = history.steps(@calendar, @unit)
 pub live seasons = history.seasons(@calendar, @unit)
 
-// The made-up rider's square isn't hers.
+// The made-up rider's rides and square aren't hers.
+pub live own_rides: List<Recorded> = if @own_log is none { [] } else { @reading.recorded() }
 pub live own_side = if @own_log is none { 0 } else { @side }
 
 // The log as this tab's last adding left it.

@@ -60,7 +60,7 @@ view Masthead() {
         }
       </div>
       <LogButton/>
-      <div class="row adders"><LogRideButton/><AddRidesButton/></div>
+      <div class="row"><LogRideButton/><AddRidesButton/></div>
     </div>
   </header>
 }

@@ -10,6 +10,7 @@ import ../rules/offers { Ticks, offers, rides_to_add }
 import ../rules/staircase { Staircase }
 import ../state/rider
 import ./adding { add_to_log, say_log_changed }
+import ./checklist { Checklist }
 import ./log_fields { LogOptions, LogSource }
 import ./log_preview { LogPreview }
 import ./zone_picker { ZonePicker }
@@ -90,6 +91,7 @@ pub view AddRidesButton() {
         <Options/>
         if not @text.is_blank() {
           <LogPreview text={@text} reading={@reading} unit={@unit}/>
+          <Checklist offered={@offered} ticks={edit @ticks}/>
           <Outcome/>
         }
         <footer>

@@ -1,3 +1,4 @@
+header { display: flex; align-items: center; justify-content: space-between; gap: 0.5rem }
 h3 { margin: 0 0 0.25rem; font-size: 1em }
 p { display: grid; margin: 0 }
 

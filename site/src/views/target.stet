@@ -3,6 +3,7 @@ import icons { Icon }
 import ../rules/imagined { top_up }
 import ../state/plan
 import ../state/rider
+import ../state/scene
 import ./close_up { CloseUp }
 import ./words { show_date }
 
@@ -39,7 +40,11 @@ pub view Target() {
 }
 
 view Chooser() {
-  <h2>"To make it {plan.target}"</h2>
+  // The note shares the heading's line, so that the slider doesn't jump as a replay ends.
+  <header>
+    <h2>"To make it {plan.target}"</h2>
+    if not scene.is_present { <span id="todays" class="badge">"Today’s target"</span> }
+  </header>
   <div class="chooser">
     <button
       class="icon small"

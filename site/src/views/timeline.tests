@@ -74,3 +74,16 @@ test "the story splits an odd square unevenly, and has nothing to say of the sma
   tab.click("Build my staircase")
   expect text_of(tab, "#side") == "1" and not tab.has_text(css(".timeline"), "Reaching")
 }
+
+test "during a replay the panel says that its target is today's, and its slider stays put" {
+  set_time_limit(120s)
+  tab = open_with(small_log)
+  slider = tab.bounding_box("Target")
+  expect text_of(tab, "#todays") == ""
+  tab.type("Replay date", "335")
+  expect text_of(tab, "#side, #todays, #needed")
+    == "2 | Today’s target | 2 more days of at least 5 miles"
+  expect tab.bounding_box("Target") == slider
+  tab.click("Back to now")
+  expect text_of(tab, "#todays") == ""
+}

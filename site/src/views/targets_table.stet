@@ -4,6 +4,12 @@ import extra/data_table { Table, column }
 import ../state/plan
 import ../state/rider
 
+// How far down the table the chosen target is put, in pixels.
+const row_offset = 200.0
+
+// A target that's been clicked is in sight, and shouldn't slide from under the pointer.
+var clicked: Int? = none
+
 data TargetRow { target: Int, logged: Int, needed: Int, still_needed: Int }
 TargetRow is Fields
 
@@ -26,9 +32,26 @@ pub view TargetsTable() {
   ].filter(shown => shown.field != "still_needed" or not plan.imagined_rides.is_empty())
   live table = data_table.table(@rows, row => "{row.target}", @columns, is_paged: false)
 
+  task show_chosen {
+    restart on plan.target, plan.first_target
+
+    // Window.reveal_row would scroll the page too.
+    if @clicked != plan.target {
+      Window.scroll_to_row("target-rows", "{plan.target}", -row_offset)
+    }
+
+    @clicked = none
+  }
+
   <section id="targets" class="sheet stack">
     <h2>"The targets ahead"</h2>
-    <Table table={@table} label="Targets" cards={false} style.max-height="29.25rem">
+    <Table
+      id="target-rows"
+      table={@table}
+      label="Targets"
+      cards={false}
+      style.max-height="29.25rem"
+    >
       view cell(row, field) {
         match field {
           "target" => <Aim target={row.target}/>
@@ -46,7 +69,10 @@ view Aim(target: Int) {
     class="link aim"
     aria-label="Aim for {target}"
     aria-current={target == plan.target}
-    on.click={plan.aim_for(target)}
+    on.click={
+      if target != plan.target { @clicked = target }
+      plan.aim_for(target)
+    }
   >
     "{target} {rider.unit.symbol}"
   </button>

@@ -1,5 +1,7 @@
 import json
+import random
 import test_tabs { BrowserTab, css, role }
+import time { Date }
 import ../helpers {
   expect_to_last, first_strava_row, imagine, log_a_ride, notices, open_still, open_with, paste_more,
   rows_of, store_log, strava_heading, text_of,
@@ -166,4 +168,56 @@ test "Escape keeps what was pasted, and Cancel drops it" {
   tab.click("Cancel")
   tab.click("Add rides")
   expect tab.value("Rides") == "" and tab.is_disabled("Add to my log")
+}
+
+// One ride a day, whose lengths run from 1 to 110 km over and over.
+fn export_of(first: Int, end: Int) -> Text {
+  var rows = "{strava_heading}\n"
+  for i in first..end {
+    rows.add("{i},{Date.from_day_number(9000 + i)} 9:00:00,Out,Ride,0,{(i % 110 + 1) * 1000}\n")
+  }
+
+  rows
+}
+
+test "an export that overlaps thirty years of rides adds just the new ones" {
+  set_time_limit(240s)
+  tab = open_still()
+  tab.click("km")
+  store_log(tab, RideLog { text: export_of(0, 10_890), zone: "Europe/London" })
+  tab.add_file("activities.csv", "text/csv", export_of(0, 12_100).bytes)
+  tab.click("Add rides")
+  tab.drop_files("Rides", ["activities.csv"])
+
+  // 110 km comes up 99 times in the log, and 110 times in the export.
+  expect text_of(tab, "#outcome")
+    == "1,210 rides to add, 10,890 already logged, 0 left unticked. Your square goes from 109 to 110."
+  tab.click("Add to my log")
+  expect text_of(tab, "#side, #totals") == "110 | 671,550 km in 12,100 days of riding"
+}
+
+test "however two tabs take turns at adding, each ride is in the log just once" {
+  set_time_limit(240s)
+  tabs = [open_with("2024-05-01 1"), open_still()]
+  var rng = random.new(3), days = Set.of([1]), pasted = [0, 0]
+  for _ in 0..14 {
+    which = rng.below(2)
+    tab = tabs[which]
+    if pasted[which] == 0 {
+      pasted[which] = 1 + rng.below(8)
+      paste_more(tab, "2024-05-0{pasted[which]} 1\n2024-05-0{pasted[which] + 1} 1")
+      continue
+    }
+
+    size = days.size
+    for day in pasted[which]..=pasted[which] + 1 { days.add(day) }
+    expect tab.is_disabled("Add to my log") == (days.size == size)
+    tab.click(if days.size == size { "Cancel" } else { "Add to my log" })
+    pasted[which] = 0
+    for shown in tabs {
+      expect text_of(shown, "#totals") == "{days.size} mi in {days.size} days of riding"
+    }
+  }
+
+  expect days.size > 5
 }

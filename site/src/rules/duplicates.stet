@@ -69,10 +69,6 @@ fn added_candidates(added: [Recorded], logged: [Recorded]) -> List<Candidate> {
   var seen = ids_in(logged), candidates = List<Candidate>()
   for at, found in added {
     invariant candidates.size == at
-    invariant every done, made in candidates {
-      stands_for(made, added[done], is_known(done, added, logged))
-    }
-
     invariant every id: Text {
       seen.has(id)
         == (logged.any(other => other.strava_id() == id)

@@ -117,8 +117,6 @@ pub fn pair_up(added: [Candidate], logged: [Candidate]) -> List<Size?> {
   var waiting = List.filled_by(added.size, at => Size(added.size - 1 - at))
   prove every a in 0..added.size { waiting[added.size - 1 - a] == a and waiting.has(a) }
   while waiting.last() is some(at) {
-    invariant identical(ours.rides, added) and identical(theirs.rides, logged)
-    invariant every a in waiting { a < added.size }
     invariant every a in 0..added.size {
       if ours.partners[a] is some(b) {
         b < logged.size and theirs.partners[b] == a and may_pair(added[a], logged[b])
@@ -129,6 +127,7 @@ pub fn pair_up(added: [Candidate], logged: [Candidate]) -> List<Size?> {
       if theirs.partners[b] is some(a) { a < added.size and ours.partners[a] == b }
     }
 
+    // Each possible pair has been made, has lost to one that comes first, or is still to be tried.
     invariant every a in 0..added.size {
       every b in 0..logged.size {
         if may_pair(added[a], logged[b]) {

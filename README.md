@@ -55,8 +55,10 @@ Pairing is a guess, and these are its limits:
 - Rides pair one to one, so a day that's logged as one total doesn't match its separate rides.
 - The closest pair goes first even if another choice would have made more pairs. Times and names aren't compared.
 - A ride that was uploaded to Strava twice has two IDs, and counts twice. One that was corrected there keeps its logged date and distance.
+- IDs are compared as they're written, so if a spreadsheet has rounded them to `1.2E+10`, different rides look already logged.
 - Rides in the added text don't pair with each other, so a repeated line without an ID is a second ride.
 - A Strava row with a blank ID pairs as any other ride does, or rule 9 wouldn't hold.
+- Its time grows with the square of the rides on one date. 3,000 against 3,000 take a second or two.
 
 After either kind of adding:
 
@@ -120,6 +122,13 @@ For every moment and zone:
 - A moment is given the date that it falls on, once it's moved by the zone's offset at that moment. It gets none just if that's outside the years 0 to 9999. That each Strava row's start goes through this is only tested.
 - The browser's zone is only put into a log that has none.
 
+For every log and every list of rides to add:
+
+- Log a ride takes just a distance above 0 that the reader of distances accepts, on a date up to today, and gives that very ride.
+- A ride is already logged just if a logged ride or an earlier added one has its ID. Whatever is ticked, no ride is added whose ID is in the log.
+- Each pair has one date and distances within 5% of the longer, isn't two Strava rides, and has none that was matched by its ID. No ride pairs twice. Two rides that may pair do, unless one is in a pair that comes first.
+- The other rides are all offered, and one is listed just if its date has logged riding, whose count and total it's given. The list is newest first. Whatever is ticked, a new ride on a free date is added.
+
 For every list of rides:
 
 - Each date with a ride becomes just one day, whose distance is the sum of its rides.
@@ -143,24 +152,30 @@ For every list of rides:
 - They begin at a distance's own text. Finding that text in a line or a table, finding its unit, reading its date and time, and telling its sport are only tested. So are finding a zone by its name and the offsets that it has.
 - They end at a function's result. That the page gives each rule the right rides, square, unit, zone and date for today, and shows its answer, is only tested. So are the sums in the headline and the timeline's story, and the commas and unit in a figure.
 - Summing up the years needs the days in calendar order. Adding up rides is proved to give that, and that the page passes it on is checked at run time, on every call.
+- That adding keeps the logged rides, and gains exactly the ones it's given, is checked on every call: the longer log is read back before it's saved, and nothing is added if it differs. It's proved that no answer skips that check, or loses any of the old text, unit, order or zone. That good rides are never refused is only tested.
+- Rule 9 is only tested. So are finding a row's ID and telling if it's blank, which boxes start ticked, the partner's distance that's shown, and following the ticks.
 
 ### Checked by the compiler
 
 - **The log is sent nowhere.** package.stet forbids requests, navigation, links and loading from an address, and `Page` lists the only effects that the page may have. That doesn't cover index.html, the style sheets or Stet's own runtime.
-- **Imagined rides never change the log.** A claim in app.stet lets only the editor's last step call the function that replaces it, and only rider.stet and plan.stet may use storage. That those two write nothing else over it is only tested: a test imagines and removes rides in each way, and compares the saved log and its figures.
+- **Imagined rides never change the log.** Claims in app.stet let only the editor's last step replace it, and only the two dialogs' confirmations add to it. Only rider.stet and plan.stet may use storage. That those two write nothing else over it is only tested: a test imagines and removes rides in each way, and compares the saved log and its figures.
 
 ### Only tested
 
 Reading a log is tested on generated ones, with and without a heading. They mix date styles, separators, quotes, decimal marks, units, notes and line endings, and each line has to come back as the ride that was written. Others add more columns, more sheets, stray quotes or dates with no year. The Strava and Garmin tests use hand-written rows in those layouts, and not real exports. Strava's times are drawn at all hours in five zones, and compared with a model of their clocks that shares nothing with the tz database. Rows under an unknown heading, or one with no unit, are compared with how they read under none.
 
-Saving, and all that's drawn, are only tested too. The page tests read the figures and the drawings back, and compare them with answers that were worked out by hand. One plans at random and compares the page with a plain count of the days, one edits the log at random under a plan, and one does so in two tabs. Another clicks and types at random, in a window too tall to scroll, and only looks for a panic, a hang or a control that moves under a click.
+Sorting added rides is also compared with a plain model that ranks every pair, on crowded days with many ties. Those are then added twice, for rule 9. Writing is tried below generated jumbles of headings, rows and stray quotes, and read back in two zones.
+
+Saving, and all that's drawn, are only tested too. The page tests read the figures and the drawings back, and compare them with answers that were worked out by hand. One plans at random and compares the page with a plain count of the days, one edits the log at random under a plan, one does so in two tabs, and one adds rides from two tabs. Another clicks and types at random, in a window too tall to scroll, and only looks for a panic, a hang or a control that moves under a click.
 
 ## The code
 
-In site/src, reading/ turns text into rides, rules/ ranks them, chart/ lays them out, state/ holds what changes, and views/ draws it.
+In site/src, reading/ turns text into rides and back, rules/ ranks them and finds duplicates, chart/ lays them out, state/ holds what changes, and views/ draws it.
 
 The page uses Stet's look, combobox, data_table, dialog, tabs, toasts, uploads and icons. It leaves three parts that might have fit:
 
 - tooltips needs an element for each tip, and the bars are a few long paths, so that thousands move smoothly.
 - zoomable would scale the labels along with the bars, and the chart has to set each axis's scale itself.
 - shortcuts has no commands to serve, since the chart's keys only work while it has the focus, and every other control is a button, a field or a slider.
+
+The checklist in Add rides is a long list and not a data_table. Its ticks start from a guess and outlast changes to the rows, while a table keeps a selection of its own.

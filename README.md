@@ -11,7 +11,7 @@ It's written in Stet, whose pages are experimental. It has only been tried in Ch
 
 ## An open question
 
-**May Add rides give a log a zone that moves its own rides?** A log that was saved before there were zones may have Strava rows, which follow the browser's. The ticket has her choose a zone as she adds, and also says that adding keeps every logged ride as it was. Where the two clash, the second wins: that zone is refused, and she's told to choose it in the editor first.
+**Should Add rides still recognize the indoor rides that are left out?** The ticket says that only the editor sees them. But then adding an export again would log its indoor rides twice, against rule 9. So an added ride is still matched with them, by its ID or by pairing. That goes for an outdoor one too, since the same text may have been added before with the box ticked. The rest of the preview leaves them out.
 
 ## Using it
 
@@ -19,6 +19,7 @@ The page opens on a made-up rider's log.
 
 - **Paste your log,** or open a file. It takes lines such as `2026-05-16 62.5`, a spreadsheet with date and distance columns, or a CSV export from Strava or Garmin. It's kept in your browser, and sent nowhere.
 - **Log a ride** that you've just done, or **add rides** from a newer export. Those that your log already has are left out.
+- **Untick Count indoor rides** to count only the road.
 - **Watch the days march** from the calendar into order. Point at a bar to see its day, or step along the bars with the arrow keys, Home and End.
 - **Replay the years,** or drag along the timeline. The square has a ring for each year's growth. Meanwhile the panel beside the chart says that its target is today's.
 - **Choose a target** to see how many days it needs, and which days came closest. The table of targets scrolls to it.
@@ -35,25 +36,44 @@ The page opens on a made-up rider's log.
 7. No imagined ride, nor its removal or Undo, changes the log.
 8. Adding keeps every logged ride as it was, and the log gains exactly the rides that the preview promised.
 9. With the ticks left alone, adding the same text twice gives the same log as adding it once.
+10. With Count indoor rides unticked, the square and the targets are just those of the outdoor rides.
+11. Ticking or unticking it never changes the saved log or the imagined rides.
+
+### Indoor rides
+
+**Count indoor rides** is shown only when the log has one. It starts ticked, and the choice is remembered. While it's unticked:
+
+- Every drawing, figure, list, preview and notice is as though the indoor rides weren't in the log. So logging one doesn't remove that date's imagined rides. Only the editor still shows and previews the whole log.
+- The headline says how many are left out of the whole log, during a replay too. If that's all of them, the square is 0.
+- Add rides still takes indoor rides, and counts them among those that it found and will add, but not toward the square.
+- Add rides still matches rides with the logged indoor ones (see the open question). A ride that pairs with one is listed, even if its date has no other riding.
+
+A ride is indoor if the column that gives its sport contains `indoor` or `virtual`, in any case. That's the first column named `Activity Type`, `Sport` or `Sport Type`. Where that's missing or blank, it's `Type`, or else `Activity`. Every other ride is outdoor, and these are the limits of that:
+
+- Names, notes and other columns aren't looked at, so a trainer ride that was recorded as a plain `Ride` is outdoor. So is `Cycling` under `Sport`, even with `Indoor` beside it under `Type`.
+- No other word counts, such as `Turbo`, `Zwift` or `Spinning`, nor one in another language. E-bike rides are outdoor.
+- A ride with no such column is outdoor, as `2024-05-18, 30 mi, indoor` and those from Log a ride are.
+- Add rides used not to keep the sport, so what it added then is outdoor. Adding those rides again doesn't change them, so they have to be mended in the editor.
+- The row still has to be a ride. `Virtual Run` is another sport, as a bare `Indoor` is under `Sport`. A line of no distance isn't counted among those left out, and one that can't be read is still warned of.
 
 ### Adding to the log
 
 **Log a ride** takes a distance, in the page's unit unless it names one, and a date that starts as today. It refuses 0, a future date and any distance that a log would. It never looks for a duplicate.
 
-**Add rides** takes text or a file in any form that a log can have, with its own unit and date order. Its Strava rows use the log's zone. If the log has none, she chooses one, and it's saved. Unreadable lines, other sports and zeros are reported, and aren't added. The rides are sorted in this order:
+**Add rides** takes text or a file in any form that a log can have, with its own unit and date order. Its Strava rows use the log's zone. If the log has none, she chooses one, and it's saved. A zone that would move the log's own Strava rides is refused, and she's told to choose it in the editor first. Unreadable lines, other sports and zeros are reported, and aren't added. The rides are sorted in this order:
 
 1. A Strava row is already logged if a logged ride or an earlier ride in the text has its Activity ID. It isn't added.
 2. Any other is probably logged if it pairs with a logged ride on its date, whose distance differs by at most 5% of the longer. No ride pairs twice. Two Strava rides never pair, nor does a logged ride that rule 1 matched. The closest distances pair first, then the pair with the shortest ride, then the earlier lines.
 3. The rest are new.
 
-Rides under 2 and 3 whose date has logged riding are listed, newest first, with a checkbox. New ones start ticked, and probable ones don't. A tick stays with its ride if the text or the log changes. Nothing is saved until she confirms.
+Rides under 2 and 3 whose date has logged riding are listed, newest first, with a checkbox. New ones start ticked, and probable ones don't. A tick stays with its ride if the text or the log changes. The counts, the square before and after, and the buttons stay in view while she ticks. Nothing is saved until she confirms.
 
 Pairing is a guess, and these are its limits:
 
 - A second ride of about the same length, such as the way home, looks like the first. It has to be ticked.
 - A ride is counted twice if its two records differ by over 5%, or have different dates, as a wrong zone or date order can cause. On a free date it isn't even listed.
 - Rides pair one to one, so a day that's logged as one total doesn't match its separate rides.
-- The closest pair goes first even if another choice would have made more pairs. Times and names aren't compared.
+- The closest pair goes first even if another choice would have made more pairs. Times, names and sports aren't compared, so an indoor ride may pair with an outdoor one.
 - A ride that was uploaded to Strava twice has two IDs, and counts twice. One that was corrected there keeps its logged date and distance.
 - IDs are compared as they're written, so if a spreadsheet has rounded them to `1.2E+10`, different rides look already logged.
 - Rides in the added text don't pair with each other, so a repeated line without an ID is a second ride.
@@ -63,7 +83,7 @@ Pairing is a guess, and these are its limits:
 After either kind of adding:
 
 - A notice says how many rides were added, and gives the old and new squares if they differ.
-- The rides are at the end of the editor's text, under a new heading if they need one. Each has its date, exact distance and unit, and Strava's have their IDs and times, so they move with the zone. Names, notes and other columns aren't kept.
+- The rides are at the end of the editor's text, under a new heading if they need one. Each has its date, exact distance and unit, and Strava's have their IDs and times, so they move with the zone. If any is indoor, each has `Indoor Ride` or `Ride` as its sport. Names, notes and other columns aren't kept.
 - On the made-up log, her own begins with just these rides, from a square of 0. The page's unit stays as it is.
 - The rides go below the newest saved log, so another tab's changes are kept. But a browser has no lock on its storage, so one of two saves within a few milliseconds may be lost.
 

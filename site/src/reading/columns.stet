@@ -2,7 +2,7 @@
 import csv
 import unicode
 import ./figures { Measure, named_measure }
-import ./sports { is_cycling, is_other_sport }
+import ./sports { is_cycling, is_indoor_sport, is_other_sport }
 import ./words { words_in }
 
 const opening_brackets = ascii_set(`([{`)
@@ -166,6 +166,12 @@ pub fn measure_in(name: Str) -> Measure? {
 pub fn Columns.is_ride(self, row: [Text]) -> Bool {
   sport = cell_at(row, @sport)
   if sport.is_empty() { not is_other_sport(cell_at(row, @kind)) } else { is_cycling(sport) }
+}
+
+// This goes by the same cell that made the row a ride.
+pub fn Columns.is_indoor(self, row: [Text]) -> Bool {
+  sport = cell_at(row, @sport)
+  is_indoor_sport(if sport.is_empty() { cell_at(row, @kind) } else { sport })
 }
 
 // A row may leave off its last cells, which then count as empty.

@@ -557,3 +557,19 @@ test "a rest day's date still settles the order" {
   expect RideLog { text: "03/04/2024 10\n04/25/2024 0" }.likelier_order() == :month_first
   expect RideLog { text: "2024-03-04 10\n04/25/2024 0" }.depends_on_order()
 }
+
+test "an indoor ride is still the same one after other sheets, rest days and unread lines" {
+  text = """
+    2024-05-17, 30 mi, indoor
+    Sport,Date,Distance
+    Indoor Cycling,2024-05-18,0
+    Indoor Cycling,2024-05-19,
+    Virtual Run,2024-05-20,5
+    Cycling,2024-05-21,10
+    Indoor Cycling,2024-05-22,8
+    Cycling,2024-05-23,12
+    """
+
+  expect RideLog { text }.read().recorded().map(found => (found.ride.date.day, found.is_indoor))
+    == [(17, false), (21, false), (22, true), (23, false)]
+}

@@ -7,11 +7,13 @@ pub data Skipped { key line: Int, problem: Problem }
 
 // What was found in a log. A line that can't be read is reported, and never guessed at.
 // `activities` has those of the rides that are Strava's, by their positions in `rides`.
+// `indoor` has the positions of those that were ridden indoors.
 // `other_sports` counts the runs, swims and so on that an export has among its rides.
 // `zero_lines` counts those whose distance is 0, once the whole log has been read.
 pub data Reading {
   rides: List<Ride> = [],
   activities: Map<Int, Activity> = Map(),
+  indoor: Set<Int> = Set(),
   skipped: List<Skipped> = [],
   other_sports: Int = 0,
   zero_lines: Int = 0,
@@ -21,11 +23,12 @@ pub data Reading {
 pub fn Reading.recorded(self) -> List<Recorded> {
   claim result.map(found => found.ride) == @rides
 
-  List.filled_by(@rides.size, at => Recorded { ride: @rides[at], activity: @activities.get(at) })
+  List.filled_by(@rides.size, at => Recorded { ride: @rides[at], activity: @activities.get(at), is_indoor: @indoor.has(at) })
 }
 
 pub fn Reading.keep(edit self, found: Recorded) {
   if found.activity is some(activity) { @activities[@rides.size] = activity }
+  if found.is_indoor { @indoor.add(@rides.size) }
   @rides.push(found.ride)
 }
 

@@ -23,6 +23,11 @@ pub fn is_other_sport(name: Str) -> Bool {
     or (other_sports.has(words.last() else "") and not is_cycling(name))
 }
 
+pub fn is_indoor_sport(name: Str) -> Bool {
+  lower = name.lower_ascii()
+  lower.contains("indoor") or lower.contains("virtual")
+}
+
 fn is_other_mount(name: Str) -> Bool {
   (words_in(name).first() else "") is "motorcycle" | "motorcycling" | "motorbike" | "horse"
     | "horseback"

@@ -117,6 +117,7 @@ fn read_row(
   Recorded {
     ride: Ride { date, distance: distance_at(at, row, written, columns, usual) },
     activity,
+    is_indoor: columns.is_indoor(row),
   }
 }
 

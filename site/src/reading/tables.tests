@@ -21,6 +21,7 @@ test "Strava's export is read from its exact meters, without the other sports" {
   expect found == Reading {
     rides: [ride("2024-05-18", 62.5), ride("2024-05-20", 25.0)],
     activities: Map.of(kept, entry => entry),
+    indoor: Set.of([1]),
     other_sports: 1,
     has_strava_rows: true,
   }
@@ -71,9 +72,11 @@ test "a ride's notes aren't taken for a heading" {
 }
 
 test "indoor and e-bike rides are kept, and a repeated row is a second ride" {
-  row = "2024-05-18,{each("Indoor Cycling", "E-Bike Ride", "eBiking", "Mountain Biking", "")},30"
+  sport = each("Indoor Cycling", "E-Bike Ride", "eBiking", "Mountain Biking", "")
+  row = "2024-05-18,{sport},30"
+  indoor: Set<Int> = if sport == "Indoor Cycling" { Set.of([0, 1]) } else { Set() }
   expect read(["Date,Activity Type,Distance", row, row])
-    == Reading { rides: List.filled(2, ride("2024-05-18", 30.0)) }
+    == Reading { rides: List.filled(2, ride("2024-05-18", 30.0)), indoor }
 }
 
 test "a column of types only leaves out the rows that name another sport" {
@@ -226,10 +229,30 @@ test "a row counts just if its sport is cycling, however that's headed and spell
   heading = each("Activity Type", "Sport", "Sport Type", "sportType", "Type", "Activity")
   name = (rides + other_sports)[each(0..rides.size + other_sports.size)]
   spelled = each(name, name.replace(" ", ""), name.lower_ascii().replace(" ", "_"))
+  indoor: Set<Int> = if name == "Virtual Ride" { Set.of([0]) } else { Set() }
   expect read(["Date,{heading},Distance", "2024-05-18,{spelled},20"])
     == if rides.has(name) {
-      Reading { rides: [ride("2024-05-18", 20.0)] }
+      Reading { rides: [ride("2024-05-18", 20.0)], indoor }
     } else {
       Reading { other_sports: 1 }
     }
+}
+
+test "a ride is indoor if its sport says indoor or virtual, anywhere and in any case" {
+  heading = each("Activity Type", "Sport", "Sport Type", "Type", "Activity")
+  sport = each("Indoor Cycling", "VIRTUALRIDE", "indoor_cycling", "Bike (inDoors)")
+  rows = ["Ride", sport, "Turbo ride"].map(name => "2024-05-18,{name},20")
+  expect read(["Date,{heading},Distance"] + rows)?.indoor == Set.of([1])
+}
+
+test "no other column makes a ride indoor" {
+  heading = each("Title", "Activity Name", "Notes", "Type", "Activity")
+  expect read(["Date,{heading},Sport,Distance", "2024-05-18,Indoor,Ride,20"])
+    == Reading { rides: [ride("2024-05-18", 20.0)] }
+}
+
+test "where the sport is blank, the type says if a ride is indoor, and the title doesn't" {
+  rows: List<Text> = ["2024-05-18,,Out,Indoor,20", "2024-05-18,,Indoor track,,20"]
+  expect read(["Date,Sport,Activity,Type,Distance"] + rows)
+    == Reading { rides: List.filled(2, ride("2024-05-18", 20.0)), indoor: Set.of([0]) }
 }

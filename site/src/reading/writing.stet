@@ -6,9 +6,6 @@ import ../rules/recorded { Recorded }
 import ./figures { Measure }
 import ./log { RideLog }
 
-const plain_heading = "Date Distance\n"
-const strava_heading = "Activity ID,Activity Date,Distance\n"
-
 // `new_zone` is saved if the log has none. Returns none unless the log then reads as it did, with
 // just these rides after its own. A zone that moves some of them can prevent that.
 pub fn with_rides(
@@ -33,11 +30,15 @@ pub fn with_rides(
   before = log.or_in_zone(browser_zone).read()
   wanted = before.recorded() + more
   gap = if log.text.is_empty() or log.text.ends_with("\n") { "" } else { "\n" }
-  rows = try write_rows(more)
+
+  // Only a column of sports can say that a ride is indoor. If one needs it they all get it, or a
+  // winter's rides would change headings every few rows.
+  has_sports = more.any(found => found.is_indoor)
+  rows = try write_rows(more, has_sports)
 
   // A heading shields the rows from other columns or an open quote above, but is often just
   // clutter.
-  for heading in ["", heading_for(try more.first())] {
+  for heading in ["", heading_for(is_strava(try more.first()), has_sports)] {
     longer = RideLog { ..log, text: log.text + gap + heading + rows, zone: log.zone else new_zone }
     after = longer.or_in_zone(browser_zone).read()
     if after.recorded() == wanted and (not heading.is_empty() or after.skipped == before.skipped) {
@@ -48,21 +49,38 @@ pub fn with_rides(
   none
 }
 
-fn heading_for(found: Recorded) -> Str {
-  if found.activity is none { plain_heading } else { strava_heading }
+table heading_for(is_strava: Bool, has_sports: Bool) -> Str {
+  false | false => "Date Distance\n"
+  false | true  => "Date,Distance,Activity Type\n"
+  true  | false => "Activity ID,Activity Date,Distance\n"
+  true  | true  => "Activity ID,Activity Date,Distance,Activity Type\n"
 }
 
+fn is_strava(found: Recorded) -> Bool { found.activity is not none }
+
 // The first row's heading is left out.
-fn write_rows(more: [Recorded]) -> Text? {
-  var text = "", strava_rows = csv.Writer.for_programs(',', line_ending: :lf)
+fn write_rows(more: [Recorded], has_sports: Bool) -> Text? {
+  var text = "", rows = csv.Writer.for_programs(',', line_ending: :lf)
   for at, found in more {
-    if at > 0 and heading_for(found) != heading_for(more[at - 1]) { text.add(heading_for(found)) }
+    if at > 0 and is_strava(found) != is_strava(more[at - 1]) {
+      text.add(heading_for(is_strava(found), has_sports))
+    }
+
     distance = try write_distance(found.ride.distance)
-    if found.activity is some(activity) {
-      strava_rows.write_row([activity.id, activity.start, distance])
-      text.add(strava_rows.take_text())
+    var cells: List<Text> = match found.activity {
+      some(activity) => [activity.id, activity.start, distance]
+      none => ["{found.ride.date}", distance]
+    }
+
+    if has_sports {
+      cells.push(if found.is_indoor { "Indoor Ride" } else { "Ride" })
+    }
+
+    if has_sports or is_strava(found) {
+      rows.write_row(cells)
+      text.add(rows.take_text())
     } else {
-      text.add("{found.ride.date} {distance}\n")
+      text.add("{cells.join(" ")}\n")
     }
   }
 

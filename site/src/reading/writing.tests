@@ -44,6 +44,21 @@ test "Strava's rides keep their IDs and times, in the order that they came" {
     """
 }
 
+test "if a ride is indoor, it and those that are added with it are written with their sports" {
+  added = "Sport,Date,Km\nVirtual Cycling,2024-05-20,9\nMTB,2024-05-21,7\n"
+    + "{export_heading}\n3,22/05/2024,Zwift,VirtualRide,1,1000\n{evening}"
+  expect text_after("2024-05-18 30", added) == """
+    2024-05-18 30
+    Date,Distance,Activity Type
+    2024-05-20,9 km,Indoor Ride
+    2024-05-21,7 km,Ride
+    Activity ID,Activity Date,Distance,Activity Type
+    3,2024-05-22,1 km,Indoor Ride
+    2,2024-05-18 9:00:00 PM,60 km,Ride
+
+    """
+}
+
 test "a log takes a zone only if it has none, and its own rides stay where they are" {
   log = RideLog { text: "{export_heading}\n{evening}" }
   more = [Recorded { ride: ride("2024-06-01", 5.0) }]
@@ -56,6 +71,7 @@ test "a log takes a zone only if it has none, and its own rides stay where they 
 const scraps: List<Text> = [
   "Date,Km\n", "Date;Notes;Distance\n", "Date Distance (ft)\n", "Datum,Minuten,Strecke\n",
   "{export_heading}\n", "Activity ID,Activity Date,Distance\n", "{evening}\n", "My rides\n",
+  "Date,Distance,Activity Type\n", "Date,Distance,Notes\n", "2024-05-18,8,Indoor Ride\n",
   "2024-05-18,40", "03/04/2024;wet;7", "2024-05-18 9", ",", ";", "\t", "\"", "\n", "\r", "\u{feff}",
 ]
 
@@ -73,25 +89,30 @@ const odd_ids: List<Text> = [
 ]
 
 // A row with an `id` is Strava's.
-data Row { entry: Entry, id: u8? }
+data Row { entry: Entry, id: u8?, is_indoor: Bool }
 
 fn Row.write(self, order: DateOrder) -> Text {
   when = quoted(@entry.date_text(order))
   distance = quoted("{@entry.figure()} {@entry.unit.written}")
-  pick = @id else return "Date,Distance\n{when},{distance}\n"
-  "{export_heading}\n{quoted(odd_ids[Int(pick) % odd_ids.size])},{when},Out,Ride,1,{distance}\n"
+  sport = if @is_indoor { "VirtualRide" } else { "Ride" }
+  pick = @id else return "Date,Distance,Sport\n{when},{distance},{sport}\n"
+  "{export_heading}\n{quoted(odd_ids[Int(pick) % odd_ids.size])},{when},Out,{sport},1,{distance}\n"
 }
 
 test "whatever a log ends in, rides are never refused, and read as if they'd been pasted apart" (
   picks: List<u8>,
   rows: List<Row>,
+  has_indoor: Bool,
   units: (Unit, Unit),
   orders: (DateOrder, DateOrder),
 ) {
   text = picks.map(pick => scraps[Int(pick) % scraps.size]).join("")
   log = RideLog { text, unit: units.0, order: orders.0, zone: "Australia/Sydney" }
+
+  // Few long lists would have no indoor ride by chance, and such a list is written another way.
+  written = rows.map(row => Row { ..row, is_indoor: has_indoor and row.is_indoor }.write(orders.1))
   pasted = RideLog {
-    text: "2024-01-01 1\n".repeat(each(0, 1)) + rows.map(row => row.write(orders.1)).join(""),
+    text: "2024-01-01 1\n".repeat(each(0, 1)) + written.join(""),
     unit: units.1,
     order: orders.1,
     zone: log.zone,

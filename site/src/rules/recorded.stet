@@ -5,7 +5,7 @@ import ./days { Ride }
 // time, before they're moved to a zone, and reads the same in either order of day and month.
 pub data Activity { id: Text, start: Text }
 
-pub data Recorded { ride: Ride, activity: Activity? = none }
+pub data Recorded { ride: Ride, activity: Activity? = none, is_indoor: Bool = false }
 
 // Only an ID tells one Strava ride from another, so a row without one is like any other ride.
 pub fn Recorded.strava_id(self) -> Text? {

@@ -7,6 +7,7 @@ import ./views/adding
 import ./views/chart { Chart }
 import ./views/headline { Headline }
 import ./views/imagine { Imagine }
+import ./views/indoor { CountIndoor }
 import ./views/log_a_ride { LogRideButton }
 import ./views/log_editor { LogButton }
 import ./views/log_tables { LogTables }
@@ -52,6 +53,7 @@ view Masthead() {
       </p>
     </hgroup>
     <div class="row">
+      <CountIndoor/>
       <div class="segmented" role="group" aria-label="Count in">
         for unit in Unit.all {
           <button aria-pressed={unit == rider.unit} on.click={rider.count_in(unit)}>

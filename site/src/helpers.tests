@@ -15,6 +15,18 @@ pub const small_log = """
   2026-04-04 9
   """
 
+pub const garmin_heading = "Activity Type,Date,Title,Distance"
+
+// Its square is 4, or 2 without the indoor rides. One of them shares its date with an outdoor ride.
+pub const indoor_log = """
+  {garmin_heading}
+  Road Cycling,2024-05-18,Out,10
+  Road Cycling,2024-05-19,Out,10
+  Road Cycling,2024-05-20,Out,2
+  Indoor Cycling,2024-05-20,Turbo,8
+  Virtual Cycling,2025-01-04,Zwift,10
+  """
+
 // Opens the page with its animations off.
 pub fn open_still(zone: Str = "UTC") -> BrowserTab {
   tab = open_blank_tab()

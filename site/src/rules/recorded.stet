@@ -11,3 +11,5 @@ pub data Recorded { ride: Ride, activity: Activity? = none, is_indoor: Bool = fa
 pub fn Recorded.strava_id(self) -> Text? {
   if @activity is some(activity) and not activity.id.is_empty() { activity.id } else { none }
 }
+
+pub fn Recorded.counts(self, counts_indoor: Bool) -> Bool { counts_indoor or not @is_indoor }

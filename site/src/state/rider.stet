@@ -7,32 +7,41 @@ import ../reading/writing { with_rides }
 import ../rules/days { add_up }
 import ../rules/distance { Unit }
 import ../rules/history
+import ../rules/indoor { counted_rides }
 import ../rules/recorded { Recorded }
 import ../rules/staircase { Staircase }
 import ../sample { sample_log }
 
 live saved_log = storage.slot<RideLog?>("log", none)
 live saved_unit = storage.slot("unit", Unit.miles)
+live saved_counts_indoor = storage.slot("counts_indoor", true)
 
 pub live own_log = @saved_log.value
 
 // The unit that the square is counted in.
 pub live unit = @saved_unit.value
 
+pub live counts_indoor = @saved_counts_indoor.value
+
 pub live browser_zone = locale.zone_name()
 pub live browser_order: DateOrder = if locale.is_month_first() { :month_first } else { :day_first }
 
 live reading = (@own_log else sample_log).or_in_zone(@browser_zone).read()
 pub live unread_lines = @reading.skipped.size
-pub live rides = @reading.rides
+live recorded = @reading.recorded()
+pub live has_indoor_rides = @recorded.any(found => found.is_indoor)
+
+// Every drawing and figure starts from these, so none of them has a ride that's left out.
+pub live rides = counted_rides(@recorded, @counts_indoor)
+pub live rides_left_out = @recorded.size - @rides.size
 pub live calendar = add_up(@rides)
 pub live stairs = Staircase(@calendar, @unit)
 pub live side = @stairs.side()
 pub live steps = history.steps(@calendar, @unit)
 pub live seasons = history.seasons(@calendar, @unit)
 
-// The made-up rider's rides and square aren't hers.
-pub live own_rides: List<Recorded> = if @own_log is none { [] } else { @reading.recorded() }
+// The made-up rider's rides and square aren't hers. Her rides include any that are left out.
+pub live own_rides: List<Recorded> = if @own_log is none { [] } else { @recorded }
 pub live own_side = if @own_log is none { 0 } else { @side }
 
 // The log as this tab's last adding left it.
@@ -40,6 +49,8 @@ var added_to: RideLog? = none
 pub live was_added_to_here = @own_log is not none and @own_log == @added_to
 
 pub fn count_in(chosen: Unit) { @saved_unit.set(chosen) }
+
+pub fn count_indoor(is_wanted: Bool) { @saved_counts_indoor.set(is_wanted) }
 
 // With none, the page goes back to the sample.
 pub fn use_log(log: RideLog?) {

@@ -14,7 +14,11 @@ pub view Headline() {
         total = scene.logged.days.sum(day => day.distance)
         "{rider.unit.show(total)} in {count_days(scene.logged.days.size)} of riding"
       </p>
-      if rider.rides.is_empty() {
+      if rider.rides_left_out > 0 {
+        <p id="left-out" class="muted">
+          "{rider.rides_left_out.with_noun("indoor ride", "indoor rides")} left out"
+        </p>
+      } else if rider.rides.is_empty() {
         <p id="no-rides" class="danger">
           "No rides were found in your log. Edit it to mend or add some."
         </p>

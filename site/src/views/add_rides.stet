@@ -6,6 +6,7 @@ import ../reading/dates { DateOrder }
 import ../reading/log { RideLog }
 import ../rules/days { add_up }
 import ../rules/distance { Unit }
+import ../rules/indoor { counted_rides }
 import ../rules/offers { Ticks, offers, rides_to_add }
 import ../rules/staircase { Staircase }
 import ../state/rider
@@ -43,11 +44,11 @@ live zone_moves_log = @asks_zone
   and rider.own_log is some(log)
   and RideLog { ..log, zone: @zone }.read().recorded() != rider.own_rides
 
-live offered = offers(@reading.recorded(), rider.own_rides)
+live offered = offers(@reading.recorded(), rider.own_rides, rider.counts_indoor)
 live to_add = rides_to_add(@offered, @ticks)
 
-live new_side =
-  Staircase(add_up((rider.own_rides + @to_add).map(found => found.ride)), rider.unit).side()
+live new_rides = counted_rides(rider.own_rides + @to_add, rider.counts_indoor)
+live new_side = Staircase(add_up(@new_rides), rider.unit).side()
 
 fn open() {
   @is_open = true

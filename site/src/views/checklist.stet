@@ -1,5 +1,6 @@
 // The added rides whose dates already have riding, for the rider to take or leave.
 import ../rules/offers { Offer, Ticks, listed }
+import ../rules/recorded { Recorded }
 import ../state/rider
 import ./words { show_date }
 
@@ -33,14 +34,20 @@ pub view Checklist(offered: [Offer], edit ticks: Ticks) {
 
 view Described(offer: Offer) {
   <span>
-    <b>"{rider.unit.show(offer.found.ride.distance)} on {show_date(offer.found.ride.date)}"</b>
+    <b>"{show_length(offer.found)} on {show_date(offer.found.ride.date)}"</b>
     <small>
-      if offer.partner is some(distance) {
-        <span class="probable">"Probably the logged {rider.unit.show(distance)}. "</span>
+      if offer.partner is some(partner) {
+        <span class="probable">"Probably the logged {show_length(partner)}. "</span>
       }
       if offer.that_day is some(day) {
         "That day has {rider.unit.show(day.distance)} in {day.rides.with_noun("ride", "rides")}."
       }
     </small>
   </span>
+}
+
+// A ride that's left out says so, since it's in neither the square nor its day's total.
+fn show_length(found: Recorded) -> Text {
+  length = rider.unit.show(found.ride.distance)
+  if found.counts(rider.counts_indoor) { length } else { "{length} indoors" }
 }

@@ -1,8 +1,8 @@
 import test_tabs { BrowserTab, css, role }
 import ../reading/log { RideLog }
 import ../helpers {
-  garmin_heading, imagine, indoor_log, log_a_ride, notices, open_still, open_with, rows_of,
-  store_log, strava_heading, text_of,
+  expect_to_last, paste_more, garmin_heading, imagine, indoor_log, log_a_ride, notices, open_still,
+  open_with, rows_of, store_log, strava_heading, text_of,
 }
 
 with test_tabs
@@ -124,4 +124,60 @@ test "if all the rides are left out, the square is 0 until she logs one" {
   expect headline(tab) == "1 | 5 mi in 1 day of riding | 1 indoor ride left out"
   tab.click(box)
   expect headline(tab) == "2 | 13 mi in 2 days of riding"
+}
+
+fn open_unticked() -> BrowserTab {
+  tab = open_with(indoor_log)
+  tab.click(box)
+  tab
+}
+
+const more = "{garmin_heading}\nIndoor Cycling,2025-02-01,Turbo,10\nRoad Cycling,2025-02-02,Out,3"
+
+test "unticked, an indoor ride is added and stays indoor, but doesn't grow the square" {
+  set_time_limit(240s)
+  tab = open_unticked()
+  paste_more(tab, more)
+  expect text_of(tab, "#outcome")
+    == "2 rides to add, 0 already logged, 0 left unticked. Your square goes from 2 to 3."
+  tab.click("Add to my log")
+  expect notices(tab) == "Added 2 rides. Your square goes from 2 to 3."
+  expect_to_last(tab, "3 | 25 mi in 4 days of riding")
+  expect text_of(tab, "#left-out") == "3 indoor rides left out"
+  tab.click(box)
+  expect headline(tab) == "5 | 53 mi in 6 days of riding"
+}
+
+test "unticked, the indoor rides that are logged aren't added again" {
+  set_time_limit(240s)
+  tab = open_unticked()
+  export = "{strava_heading}\n7,2025-03-01 9:00,Zwift,Virtual Ride,30,30000"
+  paste_more(tab, export)
+  expect text_of(tab, "#outcome").ends_with("Your square stays at 2.")
+  tab.click("Add to my log")
+  paste_more(tab, "{indoor_log}\n{export}")
+  expect text_of(tab, "#outcome")
+    == "0 rides to add, 1 already logged, 5 left unticked. Your square stays at 2."
+  expect tab.texts(css("#checklist b, #checklist small"))[..6] == [
+    "10 mi indoors on 4 Jan 2025",
+    "Probably the logged 10 mi indoors.",
+    "2 mi on 20 May 2024",
+    "Probably the logged 2 mi. That day has 2 mi in 1 ride.",
+    "8 mi indoors on 20 May 2024",
+    "Probably the logged 8 mi indoors. That day has 2 mi in 1 ride.",
+  ]
+}
+
+test "an indoor ride only removes its date's plans while it counts, whether it's added or built" {
+  set_time_limit(240s)
+  (is_ticked, is_built) = (each(true, false), each(true, false))
+  tab = if is_ticked { open_with(indoor_log) } else { open_unticked() }
+  imagine(tab, "7", "2025-02-01")
+  imagine(tab, "6", "2025-02-02")
+  imagine(tab, "5", "2024-05-20")
+  tab.click(if is_built { "Edit your log" } else { "Add rides" })
+  tab.type("Rides", if is_built { "{indoor_log}\n{more}" } else { more })
+  tab.click(if is_built { "Build my staircase" } else { "Add to my log" })
+  expect text_of(tab, "#imagined strong")
+    == if is_ticked { "5 mi on 20 May 2024" } else { "5 mi on 20 May 2024 | 7 mi on 1 Feb 2025" }
 }

@@ -23,7 +23,11 @@ pub data Reading {
 pub fn Reading.recorded(self) -> List<Recorded> {
   claim result.map(found => found.ride) == @rides
 
-  List.filled_by(@rides.size, at => Recorded { ride: @rides[at], activity: @activities.get(at), is_indoor: @indoor.has(at) })
+  List.filled_by(@rides.size, at => Recorded {
+    ride: @rides[at],
+    activity: @activities.get(at),
+    is_indoor: @indoor.has(at),
+  })
 }
 
 pub fn Reading.keep(edit self, found: Recorded) {

@@ -80,21 +80,23 @@ pub view AddRidesButton() {
   if @is_open {
     <Dialog class="adder" aria-label="Add rides to your log" on.close={@is_open = false}>
       <form on.submit={confirm()}>
-        <h2>"Add rides"</h2>
-        <LogSource text={edit @text} chosen_order={edit @chosen_order}>
-          "Paste rides in any form that a log can have, such as a newer export. "
-          if rider.own_log is none {
-            "They start your own log, in place of the made-up one."
-          } else {
-            "It can overlap your log."
+        <div class="stack fields">
+          <h2>"Add rides"</h2>
+          <LogSource text={edit @text} chosen_order={edit @chosen_order}>
+            "Paste rides in any form that a log can have, such as a newer export. "
+            if rider.own_log is none {
+              "They start your own log, in place of the made-up one."
+            } else {
+              "It can overlap your log."
+            }
+          </LogSource>
+          <Options/>
+          if not @text.is_blank() {
+            <LogPreview text={@text} reading={@reading} unit={@unit}/>
+            <Checklist offered={@offered} ticks={edit @ticks}/>
           }
-        </LogSource>
-        <Options/>
-        if not @text.is_blank() {
-          <LogPreview text={@text} reading={@reading} unit={@unit}/>
-          <Checklist offered={@offered} ticks={edit @ticks}/>
-          <Outcome/>
-        }
+        </div>
+        if not @text.is_blank() { <Outcome/> }
         <footer>
           <button type="button" on.click={close()}>"Cancel"</button>
           <button class="primary" disabled={@to_add.is_empty() or @lacks_zone or @zone_moves_log}>

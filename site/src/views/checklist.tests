@@ -109,11 +109,36 @@ test "on a phone, the oldest of thirty years of probable rides can be reached an
   tab.add_file("rides.txt", "text/plain", text.bytes)
   tab.click("Add rides")
   tab.drop_files("Rides", ["rides.txt"])
-  expect not tab.overflows_horizontally(css("html, dialog, #checklist"))
+  expect not tab.overflows_horizontally(css("html, dialog, .fields, #checklist"))
   tab.scroll_by(css("#checklist"), 0.0, 2_000_000.0)
   toggle(tab, "10 mi on 23 Aug 1994")
   expect text_of(tab, "#outcome")
     .starts_with("1 ride to add, 0 already logged, 10,999 left unticked.")
   tab.click("Add to my log")
   expect text_of(tab, "#totals") == "110,010 mi in 11,000 days of riding"
+}
+
+test "the counts, the square and the buttons are in view as she ticks either end of a long list" {
+  set_time_limit(240s)
+  (width, height) = each((1280, 800), (390, 800), (740, 360))
+  text = List.filled_by(100, i => "{Date.from_day_number(19_723 + i)} 10").join("\n")
+  tab = open_on(text)
+  tab.resize(width, height)
+  tab.click("Add rides")
+  tab.paste("Rides", text)
+  for (ride, outcome) in [
+    ("9 Apr 2024", "1 ride to add, 0 already logged, 99 left unticked."),
+    ("on 1 Jan 2024", "2 rides to add, 0 already logged, 98 left unticked."),
+  ] {
+    toggle(tab, ride)
+    expect text_of(tab, "#outcome") == "{outcome} Your square stays at 10."
+    frame = tab.bounding_box(css("dialog"))
+    expect frame.y >= 0.0 and frame.y + frame.height <= F64(height)
+    for part in [css("#checklist b", showing: ride), css("#outcome"), "Cancel", "Add to my log"] {
+      box = tab.bounding_box(part)
+      expect box.y >= frame.y and box.y + box.height <= frame.y + frame.height
+    }
+
+    tab.scroll_by(css("#checklist"), 0.0, 20_000.0)
+  }
 }

@@ -14,12 +14,18 @@ import ./views/log_tables { LogTables }
 import ./views/target { Target }
 import ./views/targets_table { TargetsTable }
 import ./views/timeline { Timeline }
+import ./state/plan
 
 // The log is only changed by finishing its editor or confirming an addition, so no imagined ride
 // can change it.
 claim never uses rider.use_log except [log_editor.finish]
 claim never uses rider.add_rides except [adding.add_to_log]
 claim never uses adding.add_to_log except [log_a_ride.confirm, add_rides.confirm]
+
+// Imagined rides only go when she removes them, or builds or adds to the log, and never because
+// indoor rides have begun or ceased to count.
+claim never uses plan.forget except [imagine.remove, log_editor.finish, adding.add_to_log]
+claim never uses imagine.remove_ridden except [log_editor.build, adding.add_to_log]
 
 // Check refuses any effect that isn't listed here, such as a request that would send the log away.
 view Page() uses Storage, Files.read_text, Clock, Intl, Window {

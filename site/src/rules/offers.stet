@@ -46,6 +46,12 @@ pub fn offers(added: [Recorded], logged: [Recorded], counts_indoor: Bool) -> Lis
     }
   }
 
+  // With the ticks left alone, just the new rides are added, whether or not indoor ones count.
+  claim if verdicts(added, logged) returns sorted {
+    rides_to_add(result, Ticks())
+      == range_list(0, added.size).filter(at => sorted[at] is :new_ride).map(at => added[at])
+  }
+
   riding = riding_by_date(counted_rides(logged, counts_indoor))
   var seen = Map<(Ride, Bool), Int>(), offered = List<Offer>()
   for at, verdict in verdicts(added, logged) {
@@ -137,5 +143,11 @@ pub proof fn a_new_day_is_added(
   prove range_list(0, added.size).filter(other => not is_known(other, added, logged)).has(at)
   prove if offers(added, logged, counts_indoor) returns offered {
     offered.map(offer => offer.found).has(added[at])
+  }
+
+  prove if offers(added, logged, counts_indoor) returns offered {
+    every offer in offered {
+      if offer.found == added[at] { offer.partner is none and offer.that_day is none }
+    }
   }
 }

@@ -1,4 +1,5 @@
 import test_tabs { BrowserTab, css, role }
+import time { Date }
 import ../reading/log { RideLog }
 import ../helpers {
   expect_to_last, paste_more, garmin_heading, imagine, indoor_log, log_a_ride, notices, open_still,
@@ -180,4 +181,31 @@ test "an indoor ride only removes its date's plans while it counts, whether it's
   tab.click(if is_built { "Build my staircase" } else { "Add to my log" })
   expect text_of(tab, "#imagined strong")
     == if is_ticked { "5 mi on 20 May 2024" } else { "5 mi on 20 May 2024 | 7 mi on 1 Feb 2025" }
+}
+
+// One ride a day, which is 40 km on the road or 100 km on the trainer, by turns.
+fn export_of(days: Size) -> Text {
+  rows = List.filled_by(days, i => {
+    (sport, meters) = if i % 2 == 0 { ("Ride", 40_000) } else { ("Virtual Ride", 100_000) }
+    "{i},{Date.from_day_number(9000 + i)} 9:00:00,Out,{sport},0,{meters}"
+  })
+
+  "{strava_heading}\n{rows.join("\n")}"
+}
+
+test "thirty years of rides are unticked, and added to from an export that overlaps them" {
+  set_time_limit(240s)
+  tab = open_still()
+  tab.click("km")
+  store_log(tab, RideLog { text: export_of(11_000), zone: "Europe/London" })
+  tab.click(box)
+  tab.add_file("activities.csv", "text/csv", export_of(12_000).bytes)
+  tab.click("Add rides")
+  tab.drop_files("Rides", ["activities.csv"])
+  expect text_of(tab, "#outcome")
+    == "1,000 rides to add, 11,000 already logged, 0 left unticked. Your square stays at 40."
+  tab.click("Add to my log")
+  expect headline(tab) == "40 | 240,000 km in 6,000 days of riding | 6,000 indoor rides left out"
+  tab.click(box)
+  expect headline(tab) == "100 | 840,000 km in 12,000 days of riding"
 }

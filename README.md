@@ -46,7 +46,7 @@ The page opens on a made-up rider's log.
 - Every drawing, figure, list, preview and notice is as though the indoor rides weren't in the log. So logging one doesn't remove that date's imagined rides. Only the editor still shows and previews the whole log.
 - The headline says how many are left out of the whole log, during a replay too. If that's all of them, the square is 0.
 - Add rides still takes indoor rides, and counts them among those that it found and will add, but not toward the square.
-- Add rides still matches rides with the logged indoor ones (see the open question). A ride that pairs with one is listed, even if its date has no other riding.
+- Add rides still matches rides with the logged indoor ones (see the open question). A ride that pairs with one is listed, even if its date has no other riding. The list says "indoors" of a ride that doesn't count.
 
 A ride is indoor if the column that gives its sport contains `indoor` or `virtual`, in any case. That's the first column named `Activity Type`, `Sport` or `Sport Type`. Where that's missing or blank, it's `Type`, or else `Activity`. Every other ride is outdoor, and these are the limits of that:
 
@@ -147,7 +147,9 @@ For every log and every list of rides to add:
 - Log a ride takes just a distance above 0 that the reader of distances accepts, on a date up to today, and gives that very ride.
 - A ride is already logged just if a logged ride or an earlier added one has its ID. Whatever is ticked, no ride is added whose ID is in the log.
 - Each pair has one date and distances within 5% of the longer, isn't two Strava rides, and has none that was matched by its ID. No ride pairs twice. Two rides that may pair do, unless one is in a pair that comes first.
-- The other rides are all offered, and one is listed just if its date has logged riding, whose count and total it's given. The list is newest first. Whatever is ticked, a new ride on a free date is added.
+- The other rides are all offered, and one is listed just if it has a partner or its date has logged riding that counts, whose count and total it's given. The list is newest first. Whatever is ticked, a new ride on a free date is added.
+- With the ticks left alone, just the new rides are added, whether or not indoor rides count.
+- With Count indoor rides ticked, every ride counts. Unticked, just the outdoor ones do, each of their dates is a day with just their distance, and the number that's left out is the number of indoor rides.
 
 For every list of rides:
 
@@ -169,24 +171,25 @@ For every list of rides:
 ### Where the proofs stop
 
 - They cover calls that return. None says that the code can't panic or hang.
-- They begin at a distance's own text. Finding that text in a line or a table, finding its unit, reading its date and time, and telling its sport are only tested. So are finding a zone by its name and the offsets that it has.
-- They end at a function's result. That the page gives each rule the right rides, square, unit, zone and date for today, and shows its answer, is only tested. So are the sums in the headline and the timeline's story, and the commas and unit in a figure.
+- They begin at a distance's own text. Finding that text in a line or a table, finding its unit, reading its date and time, and telling its sport and whether that's indoor are only tested. So are finding a zone by its name and the offsets that it has.
+- They end at a function's result. That the page gives each rule the right rides, square, unit, zone, choice about indoor rides and date for today, and shows its answer, is only tested. So are the sums in the headline and the timeline's story, and the commas and unit in a figure.
 - Summing up the years needs the days in calendar order. Adding up rides is proved to give that, and that the page passes it on is checked at run time, on every call.
-- That adding keeps the logged rides, and gains exactly the ones it's given, is checked on every call: the longer log is read back before it's saved, and nothing is added if it differs. It's proved that no answer skips that check, or loses any of the old text, unit, order or zone. That good rides are never refused is only tested.
-- Rule 9 is only tested. So are finding a row's ID and telling if it's blank, which boxes start ticked, the partner's distance that's shown, and following the ticks.
+- That adding keeps the logged rides, and gains exactly the ones it's given, each still indoor or outdoor, is checked on every call: the longer log is read back before it's saved, and nothing is added if it differs. It's proved that no answer skips that check, or loses any of the old text, unit, order or zone. That good rides are never refused is only tested.
+- Rule 9 is only tested. So are finding a row's ID and telling if it's blank, the partner's distance that's shown, and following the ticks.
 
 ### Checked by the compiler
 
 - **The log is sent nowhere.** package.stet forbids requests, navigation, links and loading from an address, and `Page` lists the only effects that the page may have. That doesn't cover index.html, the style sheets or Stet's own runtime.
 - **Imagined rides never change the log.** Claims in app.stet let only the editor's last step replace it, and only the two dialogs' confirmations add to it. Only rider.stet and plan.stet may use storage. That those two write nothing else over it is only tested: a test imagines and removes rides in each way, and compares the saved log and its figures.
+- **Count indoor rides changes neither the log nor the imagined rides.** Its checkbox may only reach storage through the function that saves the choice. Claims in app.stet let imagined rides be removed only by the list's own action, the editor's last step and adding. That nothing else follows from a tick is only tested, in two tabs.
 
 ### Only tested
 
 Reading a log is tested on generated ones, with and without a heading. They mix date styles, separators, quotes, decimal marks, units, notes and line endings, and each line has to come back as the ride that was written. Others add more columns, more sheets, stray quotes or dates with no year. The Strava and Garmin tests use hand-written rows in those layouts, and not real exports. Strava's times are drawn at all hours in five zones, and compared with a model of their clocks that shares nothing with the tz database. Rows under an unknown heading, or one with no unit, are compared with how they read under none.
 
-Sorting added rides is also compared with a plain model that ranks every pair, on crowded days with many ties. Those are then added twice, for rule 9. Writing is tried below generated jumbles of headings, rows and stray quotes, and read back in two zones.
+Sorting added rides is also compared with a plain model that ranks every pair, on crowded days with many ties. Those are then added twice, for rule 9, with indoor rides counted or not. Writing is tried below generated jumbles of headings, rows and stray quotes, and read back in two zones.
 
-Saving, and all that's drawn, are only tested too. The page tests read the figures and the drawings back, and compare them with answers that were worked out by hand. One plans at random and compares the page with a plain count of the days, one edits the log at random under a plan, one does so in two tabs, and one adds rides from two tabs. Another clicks and types at random, in a window too tall to scroll, and only looks for a panic, a hang or a control that moves under a click.
+Saving, and all that's drawn, are only tested too. The page tests read the figures and the drawings back, and compare them with answers that were worked out by hand. One plans at random and compares the page with a plain count of the days, one edits the log at random under a plan, one does so in two tabs, one adds rides from two tabs, and one compares the unticked page with that of a log whose indoor rides were deleted. Another clicks and types at random, in a window too tall to scroll, and only looks for a panic, a hang or a control that moves under a click.
 
 ## The code
 

@@ -1,6 +1,7 @@
 import widgets/toasts
 import ./rules/distance { Unit }
 import ./state/march { Stop }
+import ./state/plan
 import ./state/rider
 import ./views/add_rides { AddRidesButton }
 import ./views/adding
@@ -14,7 +15,6 @@ import ./views/log_tables { LogTables }
 import ./views/target { Target }
 import ./views/targets_table { TargetsTable }
 import ./views/timeline { Timeline }
-import ./state/plan
 
 // The log is only changed by finishing its editor or confirming an addition, so no imagined ride
 // can change it.

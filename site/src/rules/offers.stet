@@ -40,6 +40,7 @@ pub fn offers(added: [Recorded], logged: [Recorded], counts_indoor: Bool) -> Lis
     }
   }
 
+  // Its partner may be any logged ride on that date, even one that doesn't count.
   claim every offer in result {
     if offer.partner is some(partner) {
       logged.has(partner) and partner.ride.date == offer.found.ride.date
@@ -145,6 +146,7 @@ pub proof fn a_new_day_is_added(
     offered.map(offer => offer.found).has(added[at])
   }
 
+  // On a free date it has no checkbox, so no tick applies to it.
   prove if offers(added, logged, counts_indoor) returns offered {
     every offer in offered {
       if offer.found == added[at] { offer.partner is none and offer.that_day is none }

@@ -15,7 +15,6 @@
 .fields > * { flex: none }
 .adder footer { padding-top: 0; border-top: 0 }
 
-
 h2, p { margin: 0 }
 
 #outcome { padding-inline-start: 0.75rem; border-inline-start: 3px solid var(--square) }

@@ -130,58 +130,70 @@ After either kind of adding:
 
 ### Proved
 
-For every text and every distance:
+The proofs cover the sums and choices in the middle. Reading a log's lines comes before them, and saving and drawing come after, and those are only tested. So a misread line gives a wrong square, with every proof still true.
 
-- A distance is read as the number that's written, to six decimals, and never as more. It's accepted just if its figure is clear, its unit is known and it's at most 5,000 miles.
+Distances, once the figure and its unit have been found in a line:
+
+- A distance is read as the number that's written, to six decimals, and never as more. It's refused only if the figure is unclear, its unit is unknown or it's over 5,000 miles, and always then.
 - No ride that's read from a log has a distance of 0. That all the others are kept is only tested.
-- A mile is exactly 1,609.344 meters, a kilometer is 1,000, and a log's units are the same size as the square's.
-- The figure that's shown for a distance is that distance rounded down to a hundredth, or "under 0.01".
+- A mile is exactly 1,609.344 meters and a kilometer is 1,000, both in a log and in the square.
+- A distance is shown rounded down to a hundredth, or as "under 0.01".
 
-For every moment and zone:
+Time zones, once a Strava ride's start has been read:
 
-- A moment is given the date that it falls on, once it's moved by the zone's offset at that moment. It gets none just if that's outside the years 0 to 9999. That each Strava row's start goes through this is only tested.
-- The browser's zone is only put into a log that has none.
+- Its date is the one on the zone's clocks at that moment, for any date in the years 0 to 9999.
+- The browser's zone only stands in for a log that has none.
 
-For every log and every list of rides to add:
-
-- Log a ride takes just a distance above 0 that the reader of distances accepts, on a date up to today, and gives that very ride.
-- A ride is already logged just if a logged ride or an earlier added one has its ID. Whatever is ticked, no ride is added whose ID is in the log.
-- Each pair has one date and distances within 5% of the longer, isn't two Strava rides, and has none that was matched by its ID. No ride pairs twice. Two rides that may pair do, unless one is in a pair that comes first.
-- The other rides are all offered, and one is listed just if it has a partner or its date has logged riding that counts, whose count and total it's given. The list is newest first. Whatever is ticked, a new ride on a free date is added.
-- With the ticks left alone, just the new rides are added, whether or not indoor rides count.
-- With Count indoor rides ticked, every ride counts. Unticked, just the outdoor ones do, each of their dates is a day with just their distance, and the number that's left out is the number of indoor rides.
-
-For every list of rides:
+The square and the targets:
 
 - Each date with a ride becomes just one day, whose distance is the sum of its rides.
+- With Count indoor rides ticked, every ride counts. Unticked, just the outdoor ones do, even on a date that has both, and the number left out is the number of indoor rides.
 - A day qualifies only if it covers the whole distance, and always does if so.
 - The staircase has the same days, longest first.
 - The log supports the square, and supports no larger one.
 - Adding the days that a target is said to need reaches it, and adding fewer doesn't.
-- The last target is 25 past the square, or else as far as the longest day goes, up to 5,000 miles.
-- "Imagine those days" makes that many rides, on future Saturdays that are free and all different. They reach the target, and no fewer rides would, whatever their lengths and dates.
-- In the list of imagined rides, each is credited with just those targets above the square that it carries its date past, counting the log and the rides imagined before it. A target's credits add up to the days that it gains.
-- The plans that count as ridden are just those whose dates have more rides after an edit than before. None does if its date has no logged ride, or if the rides haven't changed.
-- Near misses fall short of the target and come closest first. There are as many as were asked for, if the log has them, and no day that's left out came closer.
+- The last target is 25 past the square, or as far as the longest day goes (up to 5,000 miles) if that's further.
+- The days that came closest all fall short of the target, and are in order. The list is as full as the log allows, and no day that's left out came closer.
+
+Imagined rides:
+
+- "Imagine those days" makes one ride for each day that's needed, on different future Saturdays that are free. They reach the target, and no fewer rides would, whatever their lengths and dates.
 - A top-up makes its day qualify, and adds less than a hundredth more than it has to.
+- Each imagined ride helps just those targets above the square that it carries its date past, counting the log and the rides imagined before it. A target gains as many days as there are rides that help it.
+- An imagined ride counts as ridden when a change to the log gives its date more rides that count, and not otherwise.
+
+The years:
+
 - The timeline has one step for each side up to the square's. Each has the date on which that side was first reached, and the days and distance since the step before.
-- Each year with a ride is listed once, with its days, its distance, its last square and its gain.
+- Each year with a ride is listed once, with its days, its distance, its last square and how much that grew.
 - A replayed date has just the days up to that evening, and its square is the one that the timeline's latest step names.
+
+Adding rides:
+
+- Log a ride takes any readable distance above 0 on a date up to today, and nothing else. It gives that very ride.
+- A ride is "already logged" when a logged ride or an earlier added one has its Strava ID, and not otherwise. Whatever is ticked, no ride is added whose ID is in the log.
+- A ride is "probably logged" only if it pairs with a logged one on its date, within 5% of the longer. Two rides with IDs never pair, nor does one that was matched by its ID, and no ride pairs twice. Two rides that could pair do, unless a closer pair, or one that wins the tie, took either.
+- A ride that isn't already logged is listed if it pairs, or if its date has logged riding that counts, and not otherwise. It's given the count and total of that riding. The list is newest first.
+- With the ticks left alone, just the rides that are neither already nor probably logged are added, whether or not indoor rides count.
+- Whatever is ticked, a new ride is added if its date has no logged ride, indoor or outdoor.
 
 ### Where the proofs stop
 
-- They cover calls that return. None says that the code can't panic or hang.
-- They begin at a distance's own text. Finding that text in a line or a table, finding its unit, reading its date and time, and telling its sport and whether that's indoor are only tested. So are finding a zone by its name and the offsets that it has.
-- They end at a function's result. That the page gives each rule the right rides, square, unit, zone, choice about indoor rides and date for today, and shows its answer, is only tested. So are the sums in the headline and the timeline's story, and the commas and unit in a figure.
-- Summing up the years needs the days in calendar order. Adding up rides is proved to give that, and that the page passes it on is checked at run time, on every call.
-- That adding keeps the logged rides, and gains exactly the ones it's given, each still indoor or outdoor, is checked on every call: the longer log is read back before it's saved, and nothing is added if it differs. It's proved that no answer skips that check, or loses any of the old text, unit, order or zone. That good rides are never refused is only tested.
-- Rule 9 is only tested. So are finding a row's ID and telling if it's blank, the partner's distance that's shown, and following the ticks.
+- **Reading is only tested.** That's finding a line's date, time, distance, unit and ID, and telling whether it's cycling and whether it's indoor. So are finding a zone by its name, its offsets, and that every Strava row is moved to it.
+- **The page is only tested.** That's giving each rule the right rides, square, unit, zone, date for today and choice about indoor rides, and showing its answer. So are the sums in the headline and the timeline's story, and the commas and unit in a figure.
+- **Saving isn't proved or checked.** If the browser's storage is full, the page still says that rides were added, and they're gone after a reload. See REVIEWS.md.
+- **Rule 8 is checked on every call.** The longer log is read back before it's saved. Nothing is added unless it has the old rides and exactly the new ones, each still indoor or outdoor. It's proved that this check is never skipped, and that the old text, unit, date order and zone are kept. That good rides are never refused is only tested.
+- **Rule 9 is only tested.** So is that a ride she ticks is added and one she unticks isn't, and that a probable ride is shown the right partner.
+- The table of years needs the days in calendar order. Adding up rides is proved to give that, and that the page passes it on is checked on every call.
+- No proof says that the code can't panic or hang.
 
 ### Checked by the compiler
 
 - **The log is sent nowhere.** package.stet forbids requests, navigation, links and loading from an address, and `Page` lists the only effects that the page may have. That doesn't cover index.html, the style sheets or Stet's own runtime.
-- **Imagined rides never change the log.** Claims in app.stet let only the editor's last step replace it, and only the two dialogs' confirmations add to it. Only rider.stet and plan.stet may use storage. That those two write nothing else over it is only tested: a test imagines and removes rides in each way, and compares the saved log and its figures.
-- **Count indoor rides changes neither the log nor the imagined rides.** Its checkbox may only reach storage through the function that saves the choice. Claims in app.stet let imagined rides be removed only by the list's own action, the editor's last step and adding. That nothing else follows from a tick is only tested, in two tabs.
+- **Only the editor may replace the log, and only Log a ride and Add rides may add to it.** Only those three and the list of imagined rides may remove an imagined ride.
+- **Count indoor rides may only reach storage through the function that saves that choice.**
+
+The last two say who may call the functions that save, and not what those functions write. They're in rider.stet and plan.stet, the only files that may use storage. So the rest of rules 7 and 11 is only tested: one test imagines and removes rides in each way, another ticks the box in two tabs, and both compare what's saved.
 
 ### Only tested
 

@@ -1,5 +1,8 @@
+import json
+import random
 import test_tabs { BrowserTab, css, wait }
-import ../helpers { log_a_ride, open_still, open_with, paste_more, text_of }
+import ../helpers { log_a_ride, open_still, open_with, paste_more, store_log, text_of }
+import ../reading/log { RideLog }
 
 with test_tabs
 
@@ -47,4 +50,51 @@ test "it says so after building and after Add rides, but only if storage is full
   expect headline(tab) == "2 | 30 mi in 2 days of riding{ending}"
   tab.click("Edit your log")
   expect tab.value("Rides") == "2024-05-18 10\n2024-05-19 20 mi\n"
+}
+
+type Change = build | build_again | log_one | add_more | forget | from_another_tab | reload
+
+const editor = "header > .row > button"
+
+fn Change.make(self, tab: BrowserTab, day: Int) {
+  date = "2024-05-{day.zero_pad(2)}"
+  has_log = tab.is_visible("Edit your log")
+  match self {
+    :build | :build_again => {
+      tab.click(css(editor))
+      if self == :build or not has_log { tab.type("Rides", "{tab.value("Rides")}\n{date} 9") }
+      tab.click("Build my staircase")
+    }
+    :log_one => log_a_ride(tab, "9", date: date)
+    :add_more => {
+      paste_more(tab, "{date} 9")
+      tab.click("Add to my log")
+    }
+    :forget => if has_log {
+      for button in ["Edit your log", "Forget my log", "Forget it"] { tab.click(button) }
+    }
+    :from_another_tab => store_log(tab, RideLog { text: "{date} 9" })
+    :reload => tab.reload()
+  }
+}
+
+test "whatever changes the log, the headline warns just while storage has another" {
+  set_time_limit(240s)
+  tab = open_still()
+  var rng = random.new(each(1, 2)), warnings = 0
+  for day in 1..=28 {
+    change = Change.all[rng.below(Change.all.size)]
+    tab.set_storage_full(change != :from_another_tab and rng.chance(0.5))
+    change.make(tab, day)
+    dismiss_all(tab)
+
+    is_warned = tab.count(css(".headline #unsaved")) == 1
+    saved = json.decode<RideLog?>(tab.stored(:local, "log") else "null")
+    tab.click(css(editor))
+    expect is_warned == (tab.value("Rides") != (saved?.text else ""))
+    tab.click("Cancel")
+    warnings += Int(is_warned)
+  }
+
+  expect 5 < warnings < 23
 }

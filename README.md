@@ -38,6 +38,7 @@ The page opens on a made-up rider's log.
 9. With the ticks left alone, adding the same text twice gives the same log as adding it once.
 10. With Count indoor rides unticked, the square and the targets are just those of the outdoor rides.
 11. Ticking or unticking it never changes the saved log or the imagined rides.
+12. The page never shows an unsaved log without saying so.
 
 ### Indoor rides
 
@@ -86,6 +87,15 @@ After either kind of adding:
 - The rides are at the end of the editor's text, under a new heading if they need one. Each has its date, exact distance and unit, and Strava's have their IDs and times, so they move with the zone. If any is indoor, each has `Indoor Ride` or `Ride` as its sport. Names, notes and other columns aren't kept.
 - On the made-up log, her own begins with just these rides, from a square of 0. The page's unit stays as it is.
 - The rides go below the newest saved log, so another tab's changes are kept. But a browser has no lock on its storage, so one of two saves within a few milliseconds may be lost.
+
+### When the log can't be saved
+
+If the browser's storage is full or refused, what she builds or adds still counts on the page. The headline then says that the log isn't saved, and that she can copy its text from the editor. That can't be dismissed, and goes once the log is saved.
+
+- Saving is tried again each time that she builds or adds, even if she builds with no change.
+- Meanwhile the page doesn't follow other tabs. If one of them saves, adding goes on failing so as not to erase that, while building replaces it.
+- If Forget my log can't be saved, the headline says that the log will be back after a reload.
+- Imagined rides, the unit and Count indoor rides only get a notice if they can't be saved.
 
 ### Which day a ride is on
 
@@ -181,7 +191,7 @@ Adding rides:
 
 - **Reading is only tested.** That's finding a line's date, time, distance, unit and ID, and telling whether it's cycling and whether it's indoor. So are finding a zone by its name, its offsets, and that every Strava row is moved to it.
 - **The page is only tested.** That's giving each rule the right rides, square, unit, zone, date for today and choice about indoor rides, and showing its answer. So are the sums in the headline and the timeline's story, and the commas and unit in a figure.
-- **Saving isn't proved or checked.** If the browser's storage is full, the page still says that rides were added, and they're gone after a reload. See REVIEWS.md.
+- **Rule 12 is only tested.** One test changes the log in every way, with storage full or not, and compares the warning with what's stored.
 - **Rule 8 is checked on every call.** The longer log is read back before it's saved. Nothing is added unless it has the old rides and exactly the new ones, each still indoor or outdoor. It's proved that this check is never skipped, and that the old text, unit, date order and zone are kept. That good rides are never refused is only tested.
 - **Rule 9 is only tested.** So is that a ride she ticks is added and one she unticks isn't, and that a probable ride is shown the right partner.
 - The table of years needs the days in calendar order. Adding up rides is proved to give that, and that the page passes it on is checked on every call.

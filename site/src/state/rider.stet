@@ -18,6 +18,11 @@ live saved_counts_indoor = storage.slot("counts_indoor", true)
 
 pub live own_log = @saved_log.value
 
+// A change that couldn't be saved stays in `saved_log`, and its next save includes it. This slot
+// is never written, so it has what a reload would show.
+live stored_log = storage.slot<RideLog?>("log", none)
+pub live is_unsaved = @saved_log.has_failed and @own_log != @stored_log.value
+
 // The unit that the square is counted in.
 pub live unit = @saved_unit.value
 

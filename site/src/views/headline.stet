@@ -14,6 +14,7 @@ pub view Headline() {
         total = scene.logged.days.sum(day => day.distance)
         "{rider.unit.show(total)} in {count_days(scene.logged.days.size)} of riding"
       </p>
+      if rider.is_unsaved { <Unsaved/> }
       if rider.rides_left_out > 0 {
         <p id="left-out" class="muted">
           "{rider.rides_left_out.with_noun("indoor ride", "indoor rides")} left out"
@@ -33,4 +34,15 @@ pub view Headline() {
       <span id="could-be"><b>"{scene.side}"</b>" imagined"</span>
     }
   </div>
+}
+
+view Unsaved() {
+  <p id="unsaved" class="danger" role="alert">
+    if rider.own_log is none {
+      "Your log couldn’t be removed from this browser, and will be back after a reload."
+    } else {
+      "Your log isn’t saved in this browser, and will be lost when you leave. "
+      "You can copy its text from Edit your log."
+    }
+  </p>
 }

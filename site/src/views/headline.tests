@@ -52,6 +52,30 @@ test "it says so after building and after Add rides, but only if storage is full
   expect tab.value("Rides") == "2024-05-18 10\n2024-05-19 20 mi\n"
 }
 
+test "building with no change only warns of what's unsaved, and saves it once there's room" {
+  set_time_limit(120s)
+  tab = open_with("2024-05-18 10")
+  tab.set_storage_full(true)
+  Change.build_again.make(tab, 1)
+  expect text_of(tab, "#unsaved") == ""
+  Change.log_one.make(tab, 19)
+  expect text_of(tab, "#unsaved") == warning
+
+  tab.set_storage_full(false)
+  Change.build_again.make(tab, 1)
+  expect text_of(tab, "#unsaved") == ""
+  tab.reload()
+  expect text_of(tab, "#totals") == "19 mi in 2 days of riding"
+}
+
+test "the headline says so if the log couldn't be forgotten" {
+  set_time_limit(120s)
+  tab = open_with("2024-05-18 10")
+  tab.set_storage_full(true)
+  Change.forget.make(tab, 1)
+  expect text_of(tab, "#unsaved").starts_with("Your log couldn’t be removed")
+}
+
 type Change = build | build_again | log_one | add_more | forget | from_another_tab | reload
 
 const editor = "header > .row > button"

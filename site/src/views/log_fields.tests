@@ -1,5 +1,7 @@
-import test_tabs { BrowserTab }
-import ../helpers { open_with }
+import random
+import test_tabs { BrowserTab, css }
+import time
+import ../helpers { log_a_ride, open_with }
 
 with test_tabs
 
@@ -43,4 +45,70 @@ test "Undo is no longer offered once she builds, adds or cancels" {
   expect tab.is_visible("Undo")
   tab.click(each(form.confirms, "Cancel"))
   expect not tab.is_visible("Undo")
+}
+
+test "whatever she does meanwhile, each Undo on offer brings back what its file replaced" {
+  set_time_limit(240s)
+  form = each(Form.editor, Form.adder)
+  tab = open_with(logged)
+  tab.click(form.opens)
+
+  // `start` follows the saved log, and `replaced` has a text for each Undo, oldest first.
+  var rng = random.new(5), start = Text(form.start), text = Text(form.start)
+  var replaced = List<Text>(), undone = 0
+  for day in 1..=50 {
+    line = "{time.Date.from_day_number(19_000 + day)} 9"
+    var is_closed = false
+    match rng.below(10) {
+      0 | 1 => {
+        text = "{text}\n{line}"
+        tab.type("Rides", text)
+      }
+      2..=5 if replaced.size < 3 => {
+        if not text.is_empty() { replaced.push(text) }
+        text = if rng.chance(0.3) { start } else { line }
+        open_file(tab, "{day}.txt", text)
+      }
+      6 => {
+        is_confirmed = rng.chance(0.5) and tab.is_enabled(form.confirms)
+        tab.click(if is_confirmed { form.confirms } else { "Cancel" })
+        if is_confirmed and form == :editor { start = text }
+        (text, replaced, is_closed) = (start, [], true)
+      }
+      else => {
+        tab.press_in("Rides", "escape")
+        is_closed = true
+      }
+    }
+
+    if is_closed and rng.chance(0.4) {
+      tab.click(form.opens)
+      is_closed = false
+    }
+
+    // Taking a file back also takes back those that were opened over it.
+    if not replaced.is_empty() and rng.chance(0.4) {
+      at = rng.below(replaced.size)
+      tab.click(
+        css(".toast:nth-last-child({at + 1} of :has(button ~ button)) button", text: "Undo")
+      )
+      text = replaced[at]
+      replaced.truncate(at)
+      undone += 1
+    }
+
+    if is_closed { tab.click(form.opens) }
+    expect tab.value("Rides") == text and tab.count(css("button", text: "Undo")) == replaced.size
+  }
+
+  expect undone > 5
+}
+
+test "a text that Undo brings back doesn't replace a newer log without asking" {
+  set_time_limit(120s)
+  tab = Form.editor.open_wrong_file()
+  tab.press_in("Rides", "escape")
+  log_a_ride(tab, "20", date: "2024-05-19")
+  for button in ["Edit your log", "Use that version", "Undo"] { tab.click(button) }
+  expect tab.value("Rides") == Form.editor.typed() and tab.is_disabled("Build my staircase")
 }

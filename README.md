@@ -39,6 +39,7 @@ The page opens on a made-up rider's log.
 10. With Count indoor rides unticked, the square and the targets are just those of the outdoor rides.
 11. Ticking or unticking it never changes the saved log or the imagined rides.
 12. The page never shows an unsaved log without saying so.
+13. An Undo that's offered does what it says.
 
 ### Indoor rides
 
@@ -132,7 +133,8 @@ If the browser's storage is full or refused, what she builds or adds still count
 - A year of two digits has to be joined to its date, as in `18-May-24`, if a comma follows it. `18 May 24, 62` is reported, since it could be a ride of 24 with no year.
 - A date such as 03/04/2024 is read in whichever order fits more of the log, or else the browser's. The rider can overrule that.
 - Rows for other sports are left out and counted. Under `Sport`, `Sport Type` or `Activity Type`, that's any name that isn't known as cycling. Under `Type` or `Activity`, it's only those that are known as something else. Indoor and e-bike rides are kept, and in the editor a repeated line is a second ride, even with the same Activity ID.
-- An edit isn't saved until it's built. The browser asks before the page is left with one, and opening a file over it can be undone.
+- An edit isn't saved until it's built. The browser asks before the page is left with one.
+- Opening a file over her text can be undone for ten seconds, in the editor and in Add rides, whether the dialog is open, closed or reopened. Building, adding or canceling in that dialog withdraws the offer, and so does undoing an earlier file.
 - If another tab changes the log, or rides are added to it, while an edit is unbuilt, the rider has to choose between the two versions.
 - The targets run up to the longest day or 5,000 miles, whichever is less, and at least 25 past the square.
 
@@ -192,6 +194,7 @@ Adding rides:
 - **Reading is only tested.** That's finding a line's date, time, distance, unit and ID, and telling whether it's cycling and whether it's indoor. So are finding a zone by its name, its offsets, and that every Strava row is moved to it.
 - **The page is only tested.** That's giving each rule the right rides, square, unit, zone, date for today and choice about indoor rides, and showing its answer. So are the sums in the headline and the timeline's story, and the commas and unit in a figure.
 - **Rule 12 is only tested.** One test changes the log in every way, with storage full or not, and compares the warning with what's stored.
+- **Rule 13 is only tested.** One test types, opens files, and closes and reopens the dialogs at random, and checks which Undos are offered and what each brings back.
 - **Rule 8 is checked on every call.** The longer log is read back before it's saved. Nothing is added unless it has the old rides and exactly the new ones, each still indoor or outdoor. It's proved that this check is never skipped, and that the old text, unit, date order and zone are kept. That good rides are never refused is only tested.
 - **Rule 9 is only tested.** So is that a ride she ticks is added and one she unticks isn't, and that a probable ride is shown the right partner.
 - The table of years needs the days in calendar order. Adding up rides is proved to give that, and that the page passes it on is checked on every call.

@@ -12,7 +12,7 @@ import ../rules/staircase { Staircase }
 import ../state/rider
 import ./adding { add_to_log, say_log_changed }
 import ./checklist { Checklist }
-import ./log_fields { LogOptions, LogSource }
+import ./log_fields { LogOptions, LogSource, file_undo }
 import ./log_preview { LogPreview }
 import ./zone_picker { ZonePicker }
 
@@ -24,6 +24,8 @@ var unit = Unit.miles
 var chosen_order: DateOrder? = none
 var chosen_zone: Text? = none
 var ticks = Ticks()
+
+live undo = file_undo<(Text, DateOrder?)>(on.undo: (@text, @chosen_order) = value)
 
 live guessed_order =
   RideLog { text: @text }.likelier_order() else rider.own_log?.order else rider.browser_order
@@ -58,6 +60,7 @@ fn open() {
 fn close() {
   (@is_open, @text, @chosen_order, @chosen_zone) = (false, "", none, none)
   @ticks.clear()
+  @undo.withdraw()
 }
 
 fn confirm() {
@@ -82,7 +85,11 @@ pub view AddRidesButton() {
       <form on.submit={confirm()}>
         <div class="stack fields">
           <h2>"Add rides"</h2>
-          <LogSource text={edit @text} chosen_order={edit @chosen_order}>
+          <LogSource
+            text={edit @text}
+            chosen_order={edit @chosen_order}
+            on.replace={@undo.offer((@text, @chosen_order))}
+          >
             "Paste rides in any form that a log can have, such as a newer export. "
             if rider.own_log is none {
               "They start your own log, in place of the made-up one."

@@ -10,7 +10,7 @@ import ../state/march
 import ../state/plan
 import ../state/rider
 import ./imagine { remove_ridden }
-import ./log_fields { LogOptions, LogSource }
+import ./log_fields { LogOptions, LogSource, file_undo }
 import ./log_preview { LogPreview }
 import ./zone_picker { ZonePicker }
 
@@ -50,6 +50,20 @@ live built = if @reading.has_strava_rows {
   RideLog { ..@draft, zone: @original?.zone }
 }
 
+// Its `original` comes back with it, so that it can't replace a newer log without asking.
+data Typed { text: Text, order: DateOrder?, original: RideLog? }
+
+live undo = file_undo<Typed>(on.undo: bring_back(value))
+
+fn offer_undo() {
+  @undo.offer(Typed { text: @text, order: @chosen_order, original: @original })
+}
+
+fn bring_back(typed: Typed) {
+  (@text, @chosen_order, @original) = (typed.text, typed.order, typed.original)
+  @is_draft_kept = @is_edited
+}
+
 fn open() {
   @is_open = true
   if not @is_draft_kept { start_draft() }
@@ -80,6 +94,7 @@ task ask_before_losing_draft {
 fn close(keeps_draft: Bool = false) {
   @is_open = false
   @is_draft_kept = keeps_draft and @is_edited
+  if not keeps_draft { @undo.withdraw() }
 }
 
 // The plans are removed outside `finish`, which is the one place that app.stet lets change the log.
@@ -107,7 +122,7 @@ pub view LogButton() {
     <Dialog class="editor" aria-label="Your log" on.close={close(keeps_draft: true)}>
       <form on.submit={build()}>
         <h2>"Your log"</h2>
-        <LogSource text={edit @text} chosen_order={edit @chosen_order}>
+        <LogSource text={edit @text} chosen_order={edit @chosen_order} on.replace={offer_undo()}>
           "Paste a date and a distance on each line, columns from a spreadsheet, or a CSV export "
           "from Strava or Garmin. Your log never leaves this browser."
         </LogSource>

@@ -5,8 +5,8 @@ import widgets/toasts
 import ../reading/dates { DateOrder }
 import ../rules/distance { Unit }
 
-// `children` says what to paste.
-pub view LogSource(edit text: Text, edit chosen_order: DateOrder?, children: view()) {
+// `children` says what to paste. `on.replace` comes just before a file replaces her text.
+pub view LogSource(edit text: Text, edit chosen_order: DateOrder?, on.replace, children: view()) {
   var is_unreadable = false
 
   action open_file(files: List<File>) {
@@ -16,17 +16,9 @@ pub view LogSource(edit text: Text, edit chosen_order: DateOrder?, children: vie
     contents = await Files.read_text(file)
     @is_unreadable = contents is none
     opened = contents else return
-    if not @text.is_blank() { offer_undo(@text, @chosen_order) }
+    if not @text.is_blank() { on.replace() }
     @text = opened
     @chosen_order = none
-  }
-
-  action offer_undo(typed: Text, typed_order: DateOrder?) {
-    overlap if running
-
-    if await toasts.show_with_button("The file replaced your text.", "Undo") {
-      (@text, @chosen_order) = (typed, typed_order)
-    }
   }
 
   <DropZone class="stack" on.files={open_file(value)}>
@@ -48,6 +40,29 @@ pub view LogSource(edit text: Text, edit chosen_order: DateOrder?, children: vie
       }
     </div>
   </DropZone>
+}
+
+// Offers to bring back a draft that a file has replaced. It belongs beside the draft's vars, since
+// the offer outlasts the dialog, and a view that has gone can't change them.
+pub helper file_undo<Draft: Copy + Owned>(on.undo: Draft) {
+  var offers = 0
+
+  pub fn offer(draft: Draft) {
+    @offers += 1
+    show(@offers, draft)
+  }
+
+  pub fn withdraw() { show.stop() }
+
+  action show(number: Int, draft: Draft) {
+    skip if running for number
+
+    if not await toasts.show_with_button("The file replaced your text.", "Undo") { return }
+
+    // Any later file is undone too, and its own Undo would now put a file back over her text.
+    for later in number + 1..=@offers { show.stop_for(later) }
+    on.undo(draft)
+  }
 }
 
 // `order` is none if it makes no difference. `children` is for the zone.

@@ -28,8 +28,9 @@ pub const indoor_log = """
   """
 
 // Opens the page with its animations off.
-pub fn open_still(zone: Str = "UTC") -> BrowserTab {
+pub fn open_still(zone: Str = "UTC", language: Str = "en-US") -> BrowserTab {
   tab = open_blank_tab()
+  tab.set_language(language)
   tab.set_time_zone(zone)
   tab.set_reduced_motion(true)
   tab.visit("/")

@@ -6,7 +6,9 @@ import ../reading/log { RideLog }
 
 with test_tabs
 
-fn longest_day(tab: BrowserTab) -> Text { text_of(tab, "#found").cut_text(", on ").1 else "" }
+fn longest_day(tab: BrowserTab) -> Text {
+  (text_of(tab, "#found").cut_text(", on ").1 else "").cut_text(" Left out").0
+}
 
 test "a German browser's dates match the rides that are logged, whichever order was saved" {
   set_time_limit(120s)
@@ -40,4 +42,62 @@ test "a log that was saved with the month first stays so in a German browser" {
   tab.click("Cancel")
   paste_more(tab, "05/06/2024 20")
   expect longest_day(tab) == "6 May 2024."
+}
+
+// The comments show how each writes 3 April in figures.
+table Language  | tag: Str | order: DateOrder {
+  american      | "en-US"  | :month_first  // 4/3/2024
+  south_african | "en-ZA"  | :day_first    // 03/04/2024
+  dutch         | "nl"     | :day_first    // 3-4-2024
+  brazilian     | "pt-BR"  | :day_first    // 03/04/2024
+  swedish       | "sv-SE"  | :day_first    // 3/4
+  arabic        | "ar-EG"  | :day_first    // 3/4/2024, in its own digits
+  filipino      | "fil-PH" | :month_first  // 4/3/2024
+  japanese      | "ja-JP"  | :month_first  // 4/3
+}
+
+// `settles` is whether any of its dates depends on the order.
+table Saved    | text: Str                            | settles: Bool {
+  year_first   | "2024-04-01 30"                      | false
+  named_month  | "1 April 2024, 30, as on 03/04/2023" | false
+  same_both    | "05/05/2024 30"                      | false
+  either_way   | "01/04/2024 30"                      | true
+  one_each     | "25.04.2024 30\n04.26.2024 30"       | true
+  rest_day     | "2024-04-01 30\n02/04/2024 0"        | true
+  not_read_yet | "2024-04-01 30\n02/04/2024 45m"      | true
+}
+
+test "new dates start in the saved log's order if it has a date that needs one, or else the browser's" {
+  set_time_limit(240s)
+  language = Language.all[each(0..Language.all.size)]
+  tab = open_still(language: language.tag)
+  other: DateOrder = if language.order == :day_first { :month_first } else { :day_first }
+
+  // Two languages try every log, and the rest try one.
+  for saved in if language is :american | :dutch { Saved.all } else { Saved.all[..1] } {
+    store_log(tab, RideLog { text: saved.text, order: other })
+    stored = tab.stored(:local, "log")
+    order = if saved.settles { other } else { language.order }
+    for (button, above) in [("Add rides", ""), ("Edit your log", saved.text)] {
+      tab.click(button)
+      tab.type("Rides", "{above}\n06/07/2024 99")
+      expect longest_day(tab) == if order == :day_first { "6 Jul 2024." } else { "7 Jun 2024." }
+      tab.click("Cancel")
+    }
+
+    tab.click("Edit your log")
+    tab.click("Build my staircase")
+    expect tab.stored(:local, "log") == stored
+  }
+}
+
+test "a draft that's kept in place of another tab's log keeps its dates" {
+  set_time_limit(120s)
+  tab = open_still()
+  store_log(tab, RideLog { text: "03/04/2024 30", order: :day_first })
+  tab.click("Edit your log")
+  tab.type("Rides", "03/04/2024 35")
+  store_log(tab, RideLog { text: "2024-05-19 50", order: :day_first })
+  tab.click("Keep this one")
+  expect longest_day(tab) == "3 Apr 2024."
 }

@@ -106,6 +106,16 @@ If the browser's storage is full or refused, what she builds or adds still count
 - The zones' rules come with the page (tz database 2026f), so they're the same in every browser. If a country changes its clocks, the page has to be built again with a newer Stet.
 - All other dates count as written, even with a time or a `Z`.
 
+### Day and month
+
+A date such as 03/04/2024 is read in whichever order fits more of the text. Where both fit, the editor and Add rides start with the saved log's order if any of its own dates depend on it, and otherwise with the browser's, whatever its language. The rider can overrule that. A saved log is always read in the order that it was saved with. These are the limits:
+
+- The browser's order comes from its first language, and not from where it is, so a German who browses in `en-US` starts with the month. If that language puts the year first, the order is that of a date with no year, so Swedish has the day first and Japanese the month.
+- Any cell of the saved log that begins with such a date counts as one of its own, even a rest day's, one in another column or one on a line that isn't read. `05/05/2024` and `1 April 2024` depend on no order.
+- Only the dates of rides and of zeros decide which order fits more. Those of other sports and of blank distances don't.
+- A whole text has one order. So a line that only fits the other can turn every date in the editor around, and Add rides is the place for it.
+- Rides that were saved in the wrong order stay as they are. If they were built, she can choose the other order in the editor. If they were added, their dates were written out in full, and have to be mended by hand.
+
 ### Imagined rides
 
 - An imagined ride is added to whatever else is on its date. If several share a date, a target is credited to the one that carries the day past it.
@@ -131,7 +141,6 @@ If the browser's storage is full or refused, what she builds or adds still count
 - A heading further down, with a column named `Date`, starts a new table with its own columns and unit.
 - The distance is a column that's headed plainly, as `Distance (km)` and `Miles ridden` are. One such as `Total distance` only counts if it has no rival, and otherwise the rows are reported.
 - A year of two digits has to be joined to its date, as in `18-May-24`, if a comma follows it. `18 May 24, 62` is reported, since it could be a ride of 24 with no year.
-- A date such as 03/04/2024 is read in whichever order fits more of the log, or else the browser's. The rider can overrule that.
 - Rows for other sports are left out and counted. Under `Sport`, `Sport Type` or `Activity Type`, that's any name that isn't known as cycling. Under `Type` or `Activity`, it's only those that are known as something else. Indoor and e-bike rides are kept, and in the editor a repeated line is a second ride, even with the same Activity ID.
 - An edit isn't saved until it's built. The browser asks before the page is left with one.
 - Opening a file over her text can be undone for ten seconds, in the editor and in Add rides, whether the dialog is open, closed or reopened. Building, adding or canceling in that dialog withdraws the offer, and so does undoing an earlier file.
@@ -150,6 +159,10 @@ Distances, once the figure and its unit have been found in a line:
 - No ride that's read from a log has a distance of 0. That all the others are kept is only tested.
 - A mile is exactly 1,609.344 meters and a kilometer is 1,000, both in a log and in the square.
 - A distance is shown rounded down to a hundredth, or as "under 0.01".
+
+Day and month:
+
+- The order that's chosen to start with gives the saved log the same rides as its saved order does, with Strava's times left in UTC. That it's the browser's when it should be, and that the dialogs use it, are only tested.
 
 Time zones, once a Strava ride's start has been read:
 

@@ -3,7 +3,7 @@ import json { Json }
 import tzdata
 import ../rules/distance { Unit }
 import ./columns { is_heading }
-import ./dates { DateOrder }
+import ./dates { DateOrder, read_date_alone }
 import ./figures { measure_of }
 import ./lines { read_lines }
 import ./reading { Reading }
@@ -80,4 +80,28 @@ fn dates_read(found: Reading) -> Int { found.rides.size + found.zero_lines }
 pub fn RideLog.depends_on_order(self) -> Bool {
   (one, other) = (@read_with(:day_first), @read_with(:month_first))
   one.rides != other.rides or one.zero_lines != other.zero_lines
+}
+
+// The order to start with, where both fit what's typed into this log or added to it. The saved one
+// says nothing about the rider unless a date depends on it.
+pub fn RideLog.starting_order(self, browser_order: DateOrder) -> DateOrder {
+  // No saved ride changes its date because of where the log is opened.
+  claim @read_with(result).rides == @read_with(@order).rides
+
+  // This saves reading a long log again.
+  if @order == browser_order { return @order }
+  if has_ordered_date(@text) or @depends_on_order() { @order } else { browser_order }
+}
+
+const cell_ends = ascii_set(",;\t|\"\r\n")
+
+// This also finds a date that gives no ride, such as a rest day's or one that she has yet to mend.
+fn has_ordered_date(text: Str) -> Bool {
+  var rest = text
+  loop {
+    cell = rest[..rest.bytes.find_in(cell_ends) else rest.size]
+    if read_date_alone(cell, :day_first) != read_date_alone(cell, :month_first) { return true }
+    if cell.size == rest.size { return false }
+    rest = rest[cell.size + 1..]
+  }
 }

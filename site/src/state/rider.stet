@@ -1,7 +1,6 @@
 // The rider's log, and all that follows from it alone.
 import locale
 import storage
-import ../reading/dates { DateOrder }
 import ../reading/log { RideLog }
 import ../reading/writing { with_rides }
 import ../rules/days { add_up }
@@ -11,6 +10,7 @@ import ../rules/indoor { counted_rides }
 import ../rules/recorded { Recorded }
 import ../rules/staircase { Staircase }
 import ../sample { sample_log }
+import ./language
 
 live saved_log = storage.slot<RideLog?>("log", none)
 live saved_unit = storage.slot("unit", Unit.miles)
@@ -29,7 +29,7 @@ pub live unit = @saved_unit.value
 pub live counts_indoor = @saved_counts_indoor.value
 
 pub live browser_zone = locale.zone_name()
-pub live browser_order: DateOrder = if locale.is_month_first() { :month_first } else { :day_first }
+pub var browser_order = language.date_order()
 
 live reading = (@own_log else sample_log).or_in_zone(@browser_zone).read()
 pub live unread_lines = @reading.skipped.size

@@ -27,8 +27,8 @@ var ticks = Ticks()
 
 live undo = file_undo<(Text, DateOrder?)>(on.undo: (@text, @chosen_order) = value)
 
-live guessed_order =
-  RideLog { text: @text }.likelier_order() else rider.own_log?.order else rider.browser_order
+live usual_order = rider.own_log?.starting_order(rider.browser_order) else rider.browser_order
+live guessed_order = RideLog { text: @text }.likelier_order() else @usual_order
 
 live order = @chosen_order else @guessed_order
 live depends_on_order = RideLog { text: @text, unit: @unit }.depends_on_order()

@@ -28,7 +28,14 @@ var original: RideLog? = none
 live is_edited = if @original is some(log) { @draft != log } else { not @text.is_empty() }
 live is_outdated = @original != rider.own_log
 
-live usual_order: DateOrder = @original?.order else rider.browser_order
+live starting_order = @original?.starting_order(rider.browser_order) else rider.browser_order
+
+// A text that she hasn't touched keeps its order, or opening the editor would count as an edit.
+live usual_order = if @original is some(log) and log.text == @text {
+  log.order
+} else {
+  @starting_order
+}
 
 live guessed_order = RideLog { text: @text }.likelier_order() else @usual_order
 live order = @chosen_order else @guessed_order
@@ -77,6 +84,12 @@ fn start_draft() {
 
   // A saved order that goes against the guess was the rider's own choice.
   @chosen_order = if @guessed_order == @usual_order { none } else { @original?.order }
+}
+
+// The newer log may start in another order, which mustn't move the draft's dates.
+fn keep_draft() {
+  if @depends_on_order { @chosen_order = @order }
+  @original = rider.own_log
 }
 
 task follow_other_tabs {
@@ -168,7 +181,7 @@ view Outdated() {
       }
     </span>
     <button type="button" on.click={start_draft()}>"Use that version"</button>
-    <button type="button" on.click={@original = rider.own_log}>"Keep this one"</button>
+    <button type="button" on.click={keep_draft()}>"Keep this one"</button>
   </div>
 }
 

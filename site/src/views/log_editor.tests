@@ -387,3 +387,23 @@ test "a rest day isn't a day of riding, nor a line that can't be read" {
   tab.click(role(:tab, "Days"))
   expect rows_of(tab, "#figures") == ["1, 18 May 2024, 30 mi", "2, 21 May 2024, under 0.01 mi"]
 }
+
+test "rides that were submitted on one day count on their own, or are reported if that's unclear" {
+  set_time_limit(120s)
+  rows = ["18", "19", "20"].map(day => "2024-06-01,2024-05-{day},Road Cycling,30").join("\n")
+  tab = open_with("Date Submitted,Workout Date,Activity Type,Distance (mi)\n{rows}")
+  expect text_of(tab, "#side, #totals, #unread") == "3 | 90 mi in 3 days of riding"
+
+  tab.click("Edit your log")
+  for dates in ["Date added,Date done", "Date,Ride Date"] {
+    tab.type("Rides", "{dates},Activity Type,Distance (mi)\n{rows}")
+    expect text_of(tab, "#found") == "No rides were found."
+    expect tab.texts(css("#skipped li")) == List.filled_by(3, at => {
+      "Line {at + 2}: {rows.lines()[at]} It isn’t clear which column is the ride’s date. "
+        + "Head just that one Date."
+    })
+  }
+
+  tab.type("Rides", "Start Date,End Date,Miles\n2024-05-18,2024-05-19,30")
+  expect text_of(tab, "#found").ends_with("30 mi, on 18 May 2024.")
+}

@@ -573,3 +573,56 @@ test "an indoor ride is still the same one after other sheets, rest days and unr
   expect RideLog { text }.read().recorded().map(found => (found.ride.date.day, found.is_indoor))
     == [(17, false), (21, false), (22, true), (23, false)]
 }
+
+// `vague` is a name that's only taken for the date if there's no other.
+type DateName = plain | other | vague | unknown
+
+table DateColumn | heading: Str     | kind: DateName {
+  date           | "Date"           | :plain
+  ride           | "Ride Date"      | :plain
+  activity       | "activity_date"  | :plain
+  start          | "Start Date"     | :plain
+  workout        | "WorkoutDate"    | :plain
+  ridden         | "DATE RIDDEN"    | :plain
+  submitted      | "Date Submitted" | :other
+  done           | "Date done"      | :other
+  end            | "End Date"       | :other
+  day            | "Day"            | :vague
+  when           | "When"           | :vague
+  start_time     | "Start Time"     | :vague
+  ridden_on      | "Ridden on"      | :unknown
+}
+
+test "of several columns of dates, only the one with a plain name gives the ride's" (
+  sheet: Sheet,
+  pair: (DateColumn, DateColumn),
+  more: List<DateColumn>,
+  miles_at: u8,
+  order: DateOrder,
+) {
+  columns = [pair.0, pair.1] + more[..min(more.size, 2)]
+  plain = columns.filter(column => column.kind == :plain)
+  if columns.all(column => column.kind == :unknown) { return }
+
+  // The first column's date is 11 May, the next one's is 12 May, and so on.
+  var names = columns.map(column => Text(column.heading))
+  var cells = List.filled_by(columns.size, at => Text("2024-05-{11 + at}"))
+  at = Int(miles_at) % (columns.size + 1)
+  names.insert(at, "Miles")
+  cells.insert(at, "30")
+
+  // The sheet may be below a plain line, or below another whose heading would fit its row.
+  first = columns.find_where(column => column.kind != :unknown) else panic("one has a known name")
+  var above = List.filled(names.size, Text("Notes"))
+  above[at] = "Miles"
+  above[first + Int(first >= at)] = "Date"
+  top = each("", sheet.row(above), "2024-05-01 0\n")
+  found = RideLog { text: top + sheet.row(names) + sheet.row(cells), order }.read()
+  if plain is [only] {
+    day = 11 + (columns.find(only) else panic("it's one of them"))
+    expect found.rides == [ride("2024-05-{day}", 30.0)] and found.skipped == []
+  } else {
+    expect found.rides == []
+    expect found.skipped.last()?.line == top.lines().size + 2
+  }
+}

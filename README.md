@@ -40,6 +40,7 @@ The page opens on a made-up rider's log.
 11. Ticking or unticking it never changes the saved log or the imagined rides.
 12. The page never shows an unsaved log without saying so.
 13. An Undo that's offered does what it says.
+14. Rides on different dates are never added into one day because their sheet has another column of dates.
 
 ### Indoor rides
 
@@ -106,6 +107,18 @@ If the browser's storage is full or refused, what she builds or adds still count
 - The zones' rules come with the page (tz database 2026f), so they're the same in every browser. If a country changes its clocks, the page has to be built again with a newer Stet.
 - All other dates count as written, even with a time or a `Z`.
 
+### Which column is the date
+
+Where a heading has several dates, and just one has a plain name, that's the ride's. The plain names are `Date`, `Ride Date`, `Activity Date`, `Start Date`, `Workout Date` and `Date Ridden`, in any case. Otherwise the rows are reported, with advice to head just the right column `Date`. Strava's export always goes by `Activity Date`. These are the limits:
+
+- A heading's dates are the names with the word `date` in them, apart from totals such as `Year to date`. With none, the date is the first `Day`, `When` or `Start Time`.
+- A plain name is trusted. Under `Date,Ridden on`, the first is the ride's, whatever it holds. A ride under `Start Date,End Date` counts wholly on its first day.
+- Two plain names are reported even if their dates agree, and so are two years side by side that each have a `Date`.
+- If the date's name isn't plain, or the heading isn't understood, a row is also reported when another cell has nothing but a different date. So `Start Time,End Time` reports just the rides that pass midnight. A date that can't be read, such as `Sat 18 May`, isn't noticed.
+- A heading further down isn't seen if one of its names begins with a digit, as `2024 total` does, so its rows are read by the one above.
+- With no heading at all, a line's first date is the ride's, and all that follows its distance is notes.
+- A saved log is read afresh, so one with several dates may now have other days, or reported rows.
+
 ### Day and month
 
 A date such as 03/04/2024 is read in whichever order fits more of the text. Where both fit, the editor and Add rides start with the saved log's order if any of its own dates depend on it, and otherwise with the browser's, whatever its language. The rider can overrule that. A saved log is always read in the order that it was saved with. These are the limits:
@@ -124,7 +137,7 @@ A date such as 03/04/2024 is read in whichever order fits more of the text. Wher
 
 ### What counts as a ride's distance
 
-- A line with no digits and several cells that aren't empty counts as a heading, even in the middle of a table. If it isn't understood, each row below it with more than one cell that's just a number is reported, until the next heading that is. Other rows are read as if it weren't there, so under `Datum;Minuten;Strecke (km)`, `2024-05-18;95;40 km` is still a bare 95.
+- A line with no digits and several cells that aren't empty counts as a heading, even in the middle of a table. If it isn't understood, each row below it with more than one cell that's just a number, or with a second date, is reported, until the next heading that is. Other rows are read as if it weren't there, so under `Datum;Minuten;Strecke (km)`, `2024-05-18;95;40 km` is still a bare 95.
 - If the distance's heading has brackets with no known unit in them, as `Distance (ft)` and `Miles (GPS)` do, each row that doesn't give its own unit is reported. That needs a heading that's understood, so under `Datum;Strecke (ft)` a bare number is still in the log's unit.
 - A unit follows the distance, or has the next cell to itself. Where no heading or unit column gives the unit, notes there that begin with another unit than the log's are reported, as `100, km to the coast` is in a log of miles. In a heading, a bare `m` as in `Distance (m)` means meters.
 - A comma between two digits is part of the distance, unless bare commas separate the cells and it's outside quotes. So `2024-05-18, 42,5` is 42.5, and `2024-05-18,42,5` is 42 and another column. Under an understood heading that has commas, every comma outside quotes ends a cell, so under `Date,Distance,Notes`, `2024-05-18, 42,5` is 42. Where no heading or unit column gives the unit, `2024-05-18,42,5 km` is reported.
@@ -138,7 +151,7 @@ A date such as 03/04/2024 is read in whichever order fits more of the text. Wher
 - A line that can't be read is left out, and the first 50 are listed with reasons before the log is used. That includes `1,200` and `45m`, which could each mean two things, a ride of over 5,000 miles, and a date with no year. The headline says how many there are.
 - Up to four lines with no date above the first heading are taken for a title, and aren't reported.
 - Quoted notes in a table may run over several lines. If one of those looks like a ride, as it does between two ditto marks, they're all reported.
-- A heading further down, with a column named `Date`, starts a new table with its own columns and unit.
+- A heading further down, with a plain name for the date or with several dates, starts a new table with its own columns and unit.
 - The distance is a column that's headed plainly, as `Distance (km)` and `Miles ridden` are. One such as `Total distance` only counts if it has no rival, and otherwise the rows are reported.
 - A year of two digits has to be joined to its date, as in `18-May-24`, if a comma follows it. `18 May 24, 62` is reported, since it could be a ride of 24 with no year.
 - Rows for other sports are left out and counted. Under `Sport`, `Sport Type` or `Activity Type`, that's any name that isn't known as cycling. Under `Type` or `Activity`, it's only those that are known as something else. Indoor and e-bike rides are kept, and in the editor a repeated line is a second ride, even with the same Activity ID.
@@ -208,6 +221,7 @@ Adding rides:
 - **The page is only tested.** That's giving each rule the right rides, square, unit, zone, date for today and choice about indoor rides, and showing its answer. So are the sums in the headline and the timeline's story, and the commas and unit in a figure.
 - **Rule 12 is only tested.** One test changes the log in every way, with storage full or not, and compares the warning with what's stored.
 - **Rule 13 is only tested.** One test types, opens files, and closes and reopens the dialogs at random, and checks which Undos are offered and what each brings back.
+- **Rule 14 is only tested,** on generated sheets with up to four columns of dates. Its limits are under "Which column is the date".
 - **Rule 8 is checked on every call.** The longer log is read back before it's saved. Nothing is added unless it has the old rides and exactly the new ones, each still indoor or outdoor. It's proved that this check is never skipped, and that the old text, unit, date order and zone are kept. That good rides are never refused is only tested.
 - **Rule 9 is only tested.** So is that a ride she ticks is added and one she unticks isn't, and that a probable ride is shown the right partner.
 - The table of years needs the days in calendar order. Adding up rides is proved to give that, and that the page passes it on is checked on every call.

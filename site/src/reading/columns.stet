@@ -1,6 +1,8 @@
 // Finds the columns that matter in the heading of a spreadsheet or an export.
 import csv
+import time { Date }
 import unicode
+import ./dates { DateOrder, read_date }
 import ./figures { Measure, named_measure }
 import ./sports { is_cycling, is_indoor_sport, is_other_sport }
 import ./words { words_in }
@@ -8,13 +10,14 @@ import ./words { words_in }
 const opening_brackets = ascii_set(`([{`)
 const closing_brackets = ascii_set(`)]}`)
 
-// `distance` is none if the heading leaves it unclear which column that is.
+// `date` or `distance` is none if the heading leaves it unclear which column that is.
 // `measure` is the unit that the heading gives, and `unit` is a column that gives one for each row.
 // A `sport` column names a sport, while a `kind` column may just as well say "commute" or "race".
 // Only Strava's export has an `activity_id`.
 pub data Columns {
   count: Int,
-  date: Int,
+  date: Int?,
+  is_date_plain: Bool,
   distance: Int?,
   measure: Measure?,
   is_unit_unknown: Bool,
@@ -28,7 +31,8 @@ pub data Columns {
 pub fn columns_in(row: [Text]) -> Columns? {
   names = row.map(cell => words_in(cell).join(" "))
   is_strava = names.has("activity id") and names.has("activity date")
-  date = try if is_strava { names.find("activity date") } else { date_column(names) }
+  dates = if is_strava { [try names.find("activity date")] } else { date_columns(names) }
+  date = try dates.first()
   (distance, measure) = try if is_strava {
     strava_distance(names)
   } else {
@@ -37,7 +41,8 @@ pub fn columns_in(row: [Text]) -> Columns? {
 
   Columns {
     count: names.size,
-    date,
+    date: if dates.size == 1 { date } else { none },
+    is_date_plain: is_plainly_date(names[date]),
     distance,
     measure,
     is_unit_unknown: has_unknown_unit(cell_at(row, distance)),
@@ -55,7 +60,7 @@ pub fn is_heading(line: Str) -> Bool {
   cells = line.split(csv.guess_separator(line)).list().map(cell => words_in(cell).join(" "))
   if cells.any(cell => cell.bytes.first() is some('0'..='9')) { return false }
   spaced_heading(line) is not none
-    or (cells.any(cell => is_plainly_date(cell)) and columns_in(cells) is not none)
+    or (columns_in(cells) is some(columns) and (columns.is_date_plain or columns.date is none))
 }
 
 // Whether a row may be a heading, even if it isn't understood. Empty cells don't count, since a
@@ -66,8 +71,28 @@ pub fn may_be_heading(row: [Text]) -> Bool {
 
 pub fn has_digit(text: Str) -> Bool { text.bytes.any(byte => byte.is_digit()) }
 
-// Under a heading that isn't understood, any of them might be the distance.
-pub fn has_several_numbers(row: [Text]) -> Bool { row.count(cell => is_number(cell)) > 1 }
+// Whether only a heading can say which of a row's numbers is the distance, or which of its dates is
+// the ride's. `when` begins with the date that would be taken.
+pub fn needs_heading(row: [Text], when: Str, order: DateOrder) -> Bool {
+  row.count(cell => is_number(cell)) > 1 or has_rival_date(row, when, order)
+}
+
+// Whether a cell has nothing but a date, and it isn't the one that `when` begins with.
+pub fn has_rival_date(row: [Text], when: Str, order: DateOrder) -> Bool {
+  (date, _) = read_date_either_way(when, order) else return false
+  row.any(cell => lone_date(cell, order) is some(other) and other != date)
+}
+
+// A figure such as 1,002.20 would otherwise pass for one.
+pub fn lone_date(cell: Str, order: DateOrder) -> Date? {
+  (date, rest) = try read_date_either_way(cell, order)
+  if rest.is_blank() and not is_number(cell) { date } else { none }
+}
+
+// If the wrong order hid a rival, it would seem to fit more of the log.
+fn read_date_either_way(text: Str, order: DateOrder) -> (Date, Str)? {
+  read_date(text, order) else read_date(text, :day_first) else try read_date(text, :month_first)
+}
 
 // A date such as 18.05.2024 has two points.
 pub fn is_number(cell: Str) -> Bool {
@@ -101,10 +126,19 @@ pub fn has_unknown_unit(name: Str) -> Bool {
   first_brackets(name) is some((_, inside)) and measure_in(inside) is none
 }
 
-fn date_column(names: [Text]) -> Int? {
-  if names.find_where(name => is_plainly_date(name)) is some(at) { return at }
-  names.find_where(name => words_in(name).has("date") and not may_be_distance(name))
-    else try names.find_where(name => name is "day" | "when" | "start time")
+// The columns that have the best claim to be the ride's date.
+fn date_columns(names: [Text]) -> List<Int> {
+  plain = columns_where(names, name => is_plainly_date(name))
+  if not plain.is_empty() { return plain }
+  named = columns_where(names, name => is_named_as_date(name))
+  if not named.is_empty() { return named }
+
+  // These may just as well have a weekday or an hour, so only a row can show that they're rivals.
+  [names.find_where(name => name is "day" | "when" | "start time") else return []]
+}
+
+fn columns_where(names: [Text], is_wanted: fn(Str) -> Bool) -> List<Int> {
+  List.filled_by(names.size, at => at).filter(at => is_wanted(names[at]))
 }
 
 // Whatever the rider's settings, Strava gives rounded kilometers and then exact meters.
@@ -129,7 +163,12 @@ fn distance_column(names: [Text], date: Int) -> (Int?, Measure?)? {
 }
 
 fn is_plainly_date(name: Str) -> Bool {
-  name is "date" | "ride date" | "activity date" | "start date"
+  name is "date" | "ride date" | "activity date" | "start date" | "workout date" | "date ridden"
+}
+
+// "Year to date" is a running total.
+fn is_named_as_date(name: Str) -> Bool {
+  words_in(name).has("date") and not may_be_distance(name) and not name.ends_with(" to date")
 }
 
 fn is_unit_column(name: Str) -> Bool {

@@ -3,7 +3,7 @@ import csv
 import ../rules/days { Ride }
 import ../rules/distance { Distance }
 import ./columns {
-  has_digit, has_several_numbers, has_unknown_unit, is_number, may_be_heading, measure_in,
+  has_digit, has_unknown_unit, is_number, lone_date, may_be_heading, measure_in, needs_heading,
   spaced_heading,
 }
 import ./dates { DateOrder, read_date }
@@ -25,13 +25,15 @@ pub fn read_lines(text: Str, usual: Measure, order: DateOrder) -> Reading {
     }
 
     if not has_digit(line) and may_be_heading(outline(line, order)) { is_heading_unknown = true }
-    if is_heading_unknown and has_several_numbers(outline(line, order)) {
+
+    // With spaces for its quotes, a cell such as "42,5" stays in one piece.
+    unquoted = line.replace("\"", " ")
+    if is_heading_unknown and needs_heading(outline(line, order), unquoted, order) {
       found.skip(at + 1, :unknown_heading)
       continue
     }
 
-    // With spaces for its quotes, a cell such as "42,5" stays in one piece.
-    ride = read_line(line.replace("\"", " "), measure, order) catch problem {
+    ride = read_line(unquoted, measure, order) catch problem {
       found.skip(at + 1, problem)
       continue
     }
@@ -42,8 +44,8 @@ pub fn read_lines(text: Str, usual: Measure, order: DateOrder) -> Reading {
   found
 }
 
-// The cells of a line, after any date that it starts with. One in quotes is only given as a number
-// or a word, so that the commas in it don't split it.
+// The cells of a line, after any date that it starts with. One in quotes is only given as a number,
+// a date or a word, so that the commas in it don't split it.
 fn outline(line: Str, order: DateOrder) -> List<Text> {
   pieces = line.split('"').list()
   var plain = ""
@@ -54,6 +56,8 @@ fn outline(line: Str, order: DateOrder) -> List<Text> {
         piece
       } else if is_number(piece) {
         "0"
+      } else if lone_date(piece, order) is some(date) {
+        "{date}"
       } else {
         "word"
       }

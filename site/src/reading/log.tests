@@ -626,3 +626,39 @@ test "of several columns of dates, only the one with a plain name gives the ride
     expect found.skipped.last()?.line == top.lines().size + 2
   }
 }
+
+test "a weekday, an hour, a total or a note is no rival to a date that isn't plainly named" {
+  text = each(
+    "Day,Date of ride,Start time,Miles\nSat,2024-05-18,07:30,30",
+    "Start Time,End Time,Miles\n2024-05-18 07:30,2024-05-18 09:30,30",
+    "Date of ride;Miles;Year to date\n2024-05-18;30;1,002.20",
+    "When,Miles,Notes\n2024-05-18,30,2020-01-01 was wetter",
+  )
+
+  expect RideLog { text }.read() == Reading { rides: [ride("2024-05-18", 30.0)] }
+}
+
+test "a rival date is seen in quotes, and in either order" {
+  text = each(
+    "Date added,Done,Miles\n01/06/2024,18/05/2024,30",
+    "Eingetragen,Strecke,Gefahren\n\"Jun 1, 2024\",30,\"May 18, 2024\"",
+  )
+
+  found = RideLog { text, order: each(:day_first, :month_first) }.read()
+  expect found.rides == [] and found.skipped.last()?.line == 2
+}
+
+test "a heading with no plain date among several gets its own advice, even further down" {
+  expect RideLog {
+    text: "2024-05-01 9\nDate added,Date done,Miles\n2024-05-18,2024-05-18,30",
+  }.read()
+    == Reading {
+      rides: [ride("2024-05-01", 9.0)],
+      skipped: [Skipped { line: 3, problem: :unclear_date }],
+    }
+}
+
+test "Strava's date is its Activity Date, whatever others it has" {
+  text = "Activity ID,Date,Activity Date,Distance\n1,2024-06-01,2024-05-18,100.584"
+  expect RideLog { text }.read().rides == [ride("2024-05-18", 62.5)]
+}

@@ -5,7 +5,9 @@ import zone { Zone }
 import ../rules/days { Ride }
 import ../rules/distance { Distance }
 import ../rules/recorded { Activity, Recorded }
-import ./columns { Columns, cell_at, columns_in, has_digit, has_several_numbers, may_be_heading }
+import ./columns {
+  Columns, cell_at, columns_in, has_digit, has_rival_date, may_be_heading, needs_heading,
+}
 import ./dates { DateOrder, read_date }
 import ./figures { Measure, lone_unit, named_measure, read_distance }
 import ./lines { distance_before_notes, may_split_a_figure }
@@ -50,7 +52,8 @@ pub fn read_table(text: Str, usual: Measure, order: DateOrder, home: read Zone?)
       for line in rows.line..=last_line(rows) {
         if not lines[line - 1].is_blank() { found.skip(line, :joined_rows) }
       }
-    } else if is_heading_unknown and has_several_numbers(rows.row) {
+    } else if is_heading_unknown
+        and needs_heading(rows.row, cell_at(rows.row, columns.date), order) {
       found.skip(rows.line, :unknown_heading)
     } else if columns.is_ride(rows.row) {
       found.keep(read_row(rows.row, written, columns, usual, order, home)) catch problem {
@@ -99,6 +102,8 @@ fn read_row(
   order: DateOrder,
   home: read Zone?,
 ) -> Recorded fails Problem {
+  when = cell_at(row, columns.date else fail Problem.unclear_date)
+  if not columns.is_date_plain and has_rival_date(row, when, order) { fail Problem.unclear_date }
   at = columns.distance else fail Problem.unclear_column
 
   // A separator inside a cell shifts the rest along, so the distance might be some other number.
@@ -106,7 +111,6 @@ fn read_row(
     fail Problem.extra_cells
   }
 
-  when = cell_at(row, columns.date)
   (date, activity): (Date, Activity?) = if columns.activity_id is none {
     ((read_date(when, order) else fail Problem.no_date).0, none)
   } else {

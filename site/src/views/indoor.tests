@@ -209,3 +209,26 @@ test "thirty years of rides are unticked, and added to from an export that overl
   tab.click(box)
   expect headline(tab) == "100 | 840,000 km in 12,000 days of riding"
 }
+
+test "a sport under Activity counts beside a column of types" {
+  set_time_limit(240s)
+  tab = open_still()
+  tab.click("Paste your log")
+  tab.type(
+    "Rides",
+    """
+      Date,Activity,Type,Miles
+      2024-05-17,Cycling,Endurance,30
+      2024-05-18,Running,Race,13.1
+      2024-05-19,Indoor Cycling,Intervals,20
+      2024-05-20,Running,Road,5
+      2024-05-21,Cycling,Indoor,10
+      """,
+  )
+
+  expect text_of(tab, "#found").ends_with("Left out 2 activities from other sports.")
+  tab.click("Build my staircase")
+  expect headline(tab) == "3 | 60 mi in 3 days of riding"
+  tab.click(box)
+  expect headline(tab) == "1 | 30 mi in 1 day of riding | 2 indoor rides left out"
+}

@@ -256,3 +256,47 @@ test "where the sport is blank, the type says if a ride is indoor, and the title
   expect read(["Date,Sport,Activity,Type,Distance"] + rows)
     == Reading { rides: List.filled(2, ride("2024-05-18", 20.0)), indoor: Set.of([0]) }
 }
+
+table SportColumn | heading: Str    | gives_sport: Bool {
+  activity_type   | "Activity Type" | true
+  sport           | "Sport"         | true
+  sport_type      | "Sport Type"    | true
+  activity        | "Activity"      | false
+  kind            | "Type"          | false
+}
+
+type Known = as_cycling | as_other | neither
+
+table SportCell | written: Str    | known: Known | is_indoor: Bool {
+  blank         | ""              | :neither     | false
+  race          | "Race"          | :neither     | false
+  indoor        | "Indoor"        | :neither     | true
+  cycling       | "Cycling"       | :as_cycling  | false
+  road          | "Road"          | :as_cycling  | false
+  virtual       | "Virtual Ride"  | :as_cycling  | true
+  running       | "Running"       | :as_other    | false
+  rowing        | "Indoor Rowing" | :as_other    | true
+}
+
+test "no column hides what another says of the sport, unless it gives the sport itself" (
+  drawn: List<(SportColumn, SportCell)>,
+) {
+  columns = drawn[..min(drawn.size, 4)]
+  found = read([
+    (["Date", "Miles"] + columns.map(((column, _)) => column.heading)).join(","),
+    (["2024-05-18", "20"] + columns.map(((_, cell)) => cell.written)).join(","),
+  ])
+
+  given = columns.first_where(((column, cell)) => column.gives_sport and cell != :blank)
+  (is_ride, is_indoor) = match given {
+    some((_, cell)) => (cell.known == :as_cycling, cell.is_indoor)
+    none => (
+      columns.all(((_, cell)) => cell.known != :as_other),
+      columns.any(((_, cell)) => cell.is_indoor),
+    )
+  }
+
+  expect found?.rides == if is_ride { [ride("2024-05-18", 20.0)] } else { [] }
+  expect found?.other_sports == Int(not is_ride)
+    and found?.indoor.size == Int(is_ride and is_indoor)
+}

@@ -51,7 +51,7 @@ The page opens on a made-up rider's log.
 - Add rides still takes indoor rides, and counts them among those that it found and will add, but not toward the square.
 - Add rides still matches rides with the logged indoor ones (see the open question). A ride that pairs with one is listed, even if its date has no other riding. The list says "indoors" of a ride that doesn't count.
 
-A ride is indoor if the column that gives its sport contains `indoor` or `virtual`, in any case. That's the first column named `Activity Type`, `Sport` or `Sport Type`. Where that's missing or blank, it's `Type`, or else `Activity`. Every other ride is outdoor, and these are the limits of that:
+A ride is indoor if a column that gives its sport contains `indoor` or `virtual`, in any case (see "Which sport a row is"). Every other ride is outdoor, and these are the limits of that:
 
 - Names, notes and other columns aren't looked at, so a trainer ride that was recorded as a plain `Ride` is outdoor. So is `Cycling` under `Sport`, even with `Indoor` beside it under `Type`.
 - No other word counts, such as `Turbo`, `Zwift` or `Spinning`, nor one in another language. E-bike rides are outdoor.
@@ -98,6 +98,17 @@ If the browser's storage is full or refused, what she builds or adds still count
 - Meanwhile the page doesn't follow other tabs. If one of them saves, adding goes on failing so as not to erase that, while building replaces it.
 - If Forget my log can't be saved, the headline says that the log will be back after a reload.
 - Imagined rides, the unit and Count indoor rides only get a notice if they can't be saved.
+
+### Which sport a row is
+
+Rows for other sports are left out and counted. Indoor and e-bike rides are kept.
+
+The sport is in the first column named `Activity Type`, `Sport` or `Sport Type` that isn't blank, and any name there that isn't known as cycling is another sport. Where none of those gives it, both `Activity` and `Type` count. A row is left out if either is known as another sport, and a ride is indoor if either says so. These are the limits:
+
+- Under `Activity` and `Type`, only some English names are known as other sports, such as `Run`, `Running`, `Walk`, `Swim` and `Workout`. `Outdoor Run` and `Treadmill` aren't, so they count as rides, as `School run` does.
+- Cycling in one of the two doesn't outweigh another sport in the other, so `Cycling,Workout` is left out.
+- A title under `Activity` is read as a sport. So `Sunday walk` is left out, and `To the indoor market` is indoor.
+- No other column is looked at, such as `Workout Type`, nor one that's headed in another language.
 
 ### Which day a ride is on
 
@@ -154,7 +165,7 @@ A date such as 03/04/2024 is read in whichever order fits more of the text. Wher
 - A heading further down, with a plain name for the date or with several dates, starts a new table with its own columns and unit.
 - The distance is a column that's headed plainly, as `Distance (km)` and `Miles ridden` are. One such as `Total distance` only counts if it has no rival, and otherwise the rows are reported.
 - A year of two digits has to be joined to its date, as in `18-May-24`, if a comma follows it. `18 May 24, 62` is reported, since it could be a ride of 24 with no year.
-- Rows for other sports are left out and counted. Under `Sport`, `Sport Type` or `Activity Type`, that's any name that isn't known as cycling. Under `Type` or `Activity`, it's only those that are known as something else. Indoor and e-bike rides are kept, and in the editor a repeated line is a second ride, even with the same Activity ID.
+- In the editor a repeated line is a second ride, even with the same Activity ID.
 - An edit isn't saved until it's built. The browser asks before the page is left with one.
 - Opening a file over her text can be undone for ten seconds, in the editor and in Add rides, whether the dialog is open, closed or reopened. Building, adding or canceling in that dialog withdraws the offer, and so does undoing an earlier file.
 - If another tab changes the log, or rides are added to it, while an edit is unbuilt, the rider has to choose between the two versions.

@@ -12,7 +12,7 @@ const closing_brackets = ascii_set(`)]}`)
 
 // `date` or `distance` is none if the heading leaves it unclear which column that is.
 // `measure` is the unit that the heading gives, and `unit` is a column that gives one for each row.
-// A `sport` column names a sport, while a `kind` column may just as well say "commute" or "race".
+// One of `sports` names a sport, while one of `kinds` may just as well say "commute" or "race".
 // Only Strava's export has an `activity_id`.
 pub data Columns {
   count: Int,
@@ -22,8 +22,8 @@ pub data Columns {
   measure: Measure?,
   is_unit_unknown: Bool,
   unit: Int?,
-  sport: Int?,
-  kind: Int?,
+  sports: List<Int>,
+  kinds: List<Int>,
   activity_id: Int?,
 }
 
@@ -47,8 +47,8 @@ pub fn columns_in(row: [Text]) -> Columns? {
     measure,
     is_unit_unknown: has_unknown_unit(cell_at(row, distance)),
     unit: names.find_where(name => is_unit_column(name)),
-    sport: names.find_where(name => name is "activity type" | "sport" | "sport type"),
-    kind: names.find(if names.has("type") { "type" } else { "activity" }),
+    sports: columns_where(names, name => name is "activity type" | "sport" | "sport type"),
+    kinds: columns_where(names, name => name is "type" | "activity"),
     activity_id: if is_strava { names.find("activity id") } else { none },
   }
 }
@@ -203,14 +203,18 @@ pub fn measure_in(name: Str) -> Measure? {
 }
 
 pub fn Columns.is_ride(self, row: [Text]) -> Bool {
-  sport = cell_at(row, @sport)
-  if sport.is_empty() { not is_other_sport(cell_at(row, @kind)) } else { is_cycling(sport) }
+  if @sport_column(row) is some(at) { return is_cycling(cell_at(row, at)) }
+  not @kinds.any(at => is_other_sport(cell_at(row, at)))
 }
 
-// This goes by the same cell that made the row a ride.
+// This goes by the same cells that made the row a ride.
 pub fn Columns.is_indoor(self, row: [Text]) -> Bool {
-  sport = cell_at(row, @sport)
-  is_indoor_sport(if sport.is_empty() { cell_at(row, @kind) } else { sport })
+  if @sport_column(row) is some(at) { return is_indoor_sport(cell_at(row, at)) }
+  @kinds.any(at => is_indoor_sport(cell_at(row, at)))
+}
+
+fn Columns.sport_column(self, row: [Text]) -> Int? {
+  @sports.first_where(at => not cell_at(row, at).is_empty())
 }
 
 // A row may leave off its last cells, which then count as empty.

@@ -190,7 +190,7 @@ test "another sport isn't counted as a ride" {
   expect read(["Date,{heading},Distance", "2024-05-18,{sport},200"]) == Reading { other_sports: 1 }
 }
 
-test "a column of types outranks one of activities, which may be their titles" {
+test "a title under Activity doesn't hide another sport under Type" {
   expect read(["Date,Activity,Type,Distance", "2024-05-18,Round the park,Run,5"])
     == Reading { other_sports: 1 }
 }
@@ -251,10 +251,10 @@ test "no other column makes a ride indoor" {
     == Reading { rides: [ride("2024-05-18", 20.0)] }
 }
 
-test "where the sport is blank, the type says if a ride is indoor, and the title doesn't" {
+test "where the sport is blank, either the type or the activity can say that a ride is indoor" {
   rows: List<Text> = ["2024-05-18,,Out,Indoor,20", "2024-05-18,,Indoor track,,20"]
   expect read(["Date,Sport,Activity,Type,Distance"] + rows)
-    == Reading { rides: List.filled(2, ride("2024-05-18", 20.0)), indoor: Set.of([0]) }
+    == Reading { rides: List.filled(2, ride("2024-05-18", 20.0)), indoor: Set.of([0, 1]) }
 }
 
 table SportColumn | heading: Str    | gives_sport: Bool {

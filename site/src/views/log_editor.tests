@@ -407,3 +407,21 @@ test "rides that were submitted on one day count on their own, or are reported i
   tab.type("Rides", "Start Date,End Date,Miles\n2024-05-18,2024-05-19,30")
   expect text_of(tab, "#found").ends_with("30 mi, on 18 May 2024.")
 }
+
+test "the rows below a rest day are told which line was taken for a heading" {
+  set_time_limit(120s)
+  top = "Date,Miles,Minutes,Notes\n2024-05-17,30,120,fine"
+  rest = "2024-05-19,40,150,fine\n2024-05-20,50,200,fine"
+  reason = "Line 3 was taken for a heading. Remove it if it isn’t one, "
+    + "or else head the columns Date and Miles or Km."
+
+  tab = open_still()
+  tab.click("Paste your log")
+  tab.type("Rides", "{top}\nrest day,,,rain\n{rest}")
+  expect tab.texts(css("#skipped li"))[1..]
+    == ["Line 4: 2024-05-19,40,150,fine {reason}", "Line 5: 2024-05-20,50,200,fine {reason}"]
+
+  tab.type("Rides", "{top}\n{rest}")
+  tab.click("Build my staircase")
+  expect text_of(tab, "#side, #totals, #unread") == "3 | 120 mi in 3 days of riding"
+}

@@ -662,3 +662,29 @@ test "Strava's date is its Activity Date, whatever others it has" {
   text = "Activity ID,Date,Activity Date,Distance\n1,2024-06-01,2024-05-18,100.584"
   expect RideLog { text }.read().rides == [ride("2024-05-18", 62.5)]
 }
+
+table LogLine  | written: Str                | is_ride: Bool {
+  with_minutes | "2024-05-18,30,120,fine"    | true
+  with_upload  | "2024-05-18,30,,2024-06-01" | true
+  bare         | "2024-05-18,30"             | true
+  heading      | "Date,Miles,Minutes,Notes"  | false
+  blank        | ""                          | false
+  rest_day     | "rest day,,,rain"           | false
+  sick         | "sick,in bed"               | false
+}
+
+test "removing the lines that the advice names brings back every ride" (drawn: List<LogLine>) {
+  var lines = drawn
+  loop {
+    found = RideLog { text: lines.map(line => line.written).join("\n") }.read()
+    lost = found.skipped.last_where(skipped => lines[skipped.line - 1].is_ride) else {
+      expect found.rides == List.filled(drawn.count(line => line.is_ride), ride("2024-05-18", 30.0))
+      return
+    }
+
+    blamed = lines[..lost.line].find_last_where(line => line is :rest_day | :sick)
+      else panic("a ride was lost for no reason")
+    expect lost.advice().starts_with("Line {blamed + 1} was taken for a heading. Remove it")
+    _ = lines.remove(blamed)
+  }
+}

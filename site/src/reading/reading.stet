@@ -5,6 +5,8 @@ import ./problem { Problem }
 // Lines are numbered from 1.
 pub data Skipped { key line: Int, problem: Problem }
 
+pub fn Skipped.advice(self) -> Text { @problem.advice }
+
 // What was found in a log. A line that can't be read is reported, and never guessed at.
 // `activities` has those of the rides that are Strava's, by their positions in `rides`.
 // `indoor` has the positions of those that were ridden indoors.

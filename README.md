@@ -148,7 +148,7 @@ A date such as 03/04/2024 is read in whichever order fits more of the text. Wher
 
 ### What counts as a ride's distance
 
-- A line with no digits and several cells that aren't empty counts as a heading, even in the middle of a table. If it isn't understood, each row below it with more than one cell that's just a number, or with a second date, is reported, until the next heading that is. Other rows are read as if it weren't there, so under `Datum;Minuten;Strecke (km)`, `2024-05-18;95;40 km` is still a bare 95.
+- A line with no digits and several cells that aren't empty counts as a heading, even in the middle of a table. If it isn't understood, each row below it with more than one cell that's just a number, or with a second date, is reported, until the next heading that is. The reason gives that line's number, and says to remove it if it isn't a heading, as `rest day,,,rain` isn't. Other rows are read as if it weren't there, so under `Datum;Minuten;Strecke (km)`, `2024-05-18;95;40 km` is still a bare 95.
 - If the distance's heading has brackets with no known unit in them, as `Distance (ft)` and `Miles (GPS)` do, each row that doesn't give its own unit is reported. That needs a heading that's understood, so under `Datum;Strecke (ft)` a bare number is still in the log's unit.
 - A unit follows the distance, or has the next cell to itself. Where no heading or unit column gives the unit, notes there that begin with another unit than the log's are reported, as `100, km to the coast` is in a log of miles. In a heading, a bare `m` as in `Distance (m)` means meters.
 - A comma between two digits is part of the distance, unless bare commas separate the cells and it's outside quotes. So `2024-05-18, 42,5` is 42.5, and `2024-05-18,42,5` is 42 and another column. Under an understood heading that has commas, every comma outside quotes ends a cell, so under `Date,Distance,Notes`, `2024-05-18, 42,5` is 42. Where no heading or unit column gives the unit, `2024-05-18,42,5 km` is reported.

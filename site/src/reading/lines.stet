@@ -16,7 +16,7 @@ const spaces = ascii_set(" ")
 const in_figure = ascii_set("0123456789.")
 
 pub fn read_lines(text: Str, usual: Measure, order: DateOrder) -> Reading {
-  var found = Reading {}, measure: Measure? = usual, is_heading_unknown = false
+  var found = Reading {}, measure: Measure? = usual, unknown_heading: Int? = none
   for at, line in text.lines() {
     if line.is_blank() { continue }
     if spaced_heading(line) is some(name) {
@@ -24,12 +24,12 @@ pub fn read_lines(text: Str, usual: Measure, order: DateOrder) -> Reading {
       continue
     }
 
-    if not has_digit(line) and may_be_heading(outline(line, order)) { is_heading_unknown = true }
+    if not has_digit(line) and may_be_heading(outline(line, order)) { unknown_heading = at + 1 }
 
     // With spaces for its quotes, a cell such as "42,5" stays in one piece.
     unquoted = line.replace("\"", " ")
-    if is_heading_unknown and needs_heading(outline(line, order), unquoted, order) {
-      found.skip(at + 1, :unknown_heading)
+    if unknown_heading is not none and needs_heading(outline(line, order), unquoted, order) {
+      found.skip(at + 1, :unknown_heading, heading: unknown_heading)
       continue
     }
 

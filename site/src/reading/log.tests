@@ -414,7 +414,7 @@ test "a date, a decimal comma or a quoted note isn't a second number" {
 
 test "a row gets the advice about its heading, even if its date doesn't come first" {
   found = RideLog { text: "Nr|Datum|Strecke\n1|18.05.2024|40" }.read()
-  expect found.skipped.last() == Skipped { line: 2, problem: :unknown_heading }
+  expect found.skipped.last() == Skipped { line: 2, problem: :unknown_heading, heading: 1 }
 }
 
 test "a table goes on after its own heading, a month's name or the second line of a note" {

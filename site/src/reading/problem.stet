@@ -12,7 +12,7 @@ pub table Problem | advice: Str {
   extra_cells     | "This row has more cells than the heading has."
   unclear_date    | "It isn’t clear which column is the ride’s date. Head just that one Date."
   unclear_column  | "It isn't clear which column is the distance. Head that one just Miles or Km."
-  unknown_heading | "It isn’t clear which cells are the date and the distance. Head the columns Date and Miles or Km."
+  unknown_heading | "Remove it if it isn’t one, or else head the columns Date and Miles or Km."
   joined_rows     | "Stray quotes join these lines into one row. Remove the quotes."
   broken_quote    | "A stray quote or line break stopped the reading here, so the rest is left out too."
 }

@@ -2,10 +2,13 @@ import ../rules/days { Ride }
 import ../rules/recorded { Activity, Recorded }
 import ./problem { Problem }
 
-// Lines are numbered from 1.
-pub data Skipped { key line: Int, problem: Problem }
+// Lines are numbered from 1. For :unknown_heading, `heading` is the line that was taken for one.
+pub data Skipped { key line: Int, problem: Problem, heading: Int? = none }
 
-pub fn Skipped.advice(self) -> Text { @problem.advice }
+pub fn Skipped.advice(self) -> Text {
+  line = @heading else return @problem.advice
+  "Line {line} was taken for a heading. {@problem.advice}"
+}
 
 // What was found in a log. A line that can't be read is reported, and never guessed at.
 // `activities` has those of the rides that are Strava's, by their positions in `rides`.
@@ -38,8 +41,8 @@ pub fn Reading.keep(edit self, found: Recorded) {
   @rides.push(found.ride)
 }
 
-pub fn Reading.skip(edit self, line: Int, problem: Problem) {
-  @skipped.push(Skipped { line, problem })
+pub fn Reading.skip(edit self, line: Int, problem: Problem, heading: Int? = none) {
+  @skipped.push(Skipped { line, problem, heading })
 }
 
 // Adds what was found further down the log, below this many lines. Its rest days are only counted.
@@ -48,7 +51,11 @@ pub fn Reading.add(edit self, more: Reading, lines_above: Int) {
     if found.ride.distance > 0 { @keep(found) } else { @zero_lines += 1 }
   }
 
-  for skipped in more.skipped { @skip(lines_above + skipped.line, skipped.problem) }
+  for skipped in more.skipped {
+    heading = skipped.heading.map(line => lines_above + line)
+    @skip(lines_above + skipped.line, skipped.problem, heading: heading)
+  }
+
   @other_sports += more.other_sports
   if more.has_strava_rows { @has_strava_rows = true }
 }

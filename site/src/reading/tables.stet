@@ -29,7 +29,7 @@ pub fn read_table(text: Str, usual: Measure, order: DateOrder, home: read Zone?)
   columns = try find_heading(edit rows, order)
 
   lines = text.lines()
-  var found = Reading {}, is_heading_unknown = false
+  var found = Reading {}, unknown_heading: Int? = none
   loop {
     done = last_line(rows)
     has_row = rows.next() catch _ {
@@ -44,7 +44,9 @@ pub fn read_table(text: Str, usual: Measure, order: DateOrder, home: read Zone?)
     found.has_strava_rows = columns.activity_id is not none
 
     // A long table may repeat its own heading.
-    if may_be_heading(rows.row) { is_heading_unknown = columns_in(rows.row) != columns }
+    if may_be_heading(rows.row) {
+      unknown_heading = if columns_in(rows.row) == columns { none } else { rows.line }
+    }
 
     // Notes may run over several lines, but two ditto marks also make one cell of the rows between.
     written = lines[rows.line - 1..last_line(rows)]
@@ -52,9 +54,9 @@ pub fn read_table(text: Str, usual: Measure, order: DateOrder, home: read Zone?)
       for line in rows.line..=last_line(rows) {
         if not lines[line - 1].is_blank() { found.skip(line, :joined_rows) }
       }
-    } else if is_heading_unknown
+    } else if unknown_heading is not none
         and needs_heading(rows.row, cell_at(rows.row, columns.date), order) {
-      found.skip(rows.line, :unknown_heading)
+      found.skip(rows.line, :unknown_heading, heading: unknown_heading)
     } else if columns.is_ride(rows.row) {
       found.keep(read_row(rows.row, written, columns, usual, order, home)) catch problem {
         found.skip(rows.line, problem)

@@ -9,10 +9,6 @@ It's written in Stet, whose pages are experimental. It has only been tried in Ch
     stet prove
     stet release        # writes the site to site/dist
 
-## An open question
-
-**Should Add rides still recognize the indoor rides that are left out?** The ticket says that only the editor sees them. But then adding an export again would log its indoor rides twice, against rule 9. So an added ride is still matched with them, by its ID or by pairing. That goes for an outdoor one too, since the same text may have been added before with the box ticked. The rest of the preview leaves them out.
-
 ## Using it
 
 The page opens on a made-up rider's log.
@@ -49,7 +45,7 @@ The page opens on a made-up rider's log.
 - Every drawing, figure, list, preview and notice is as though the indoor rides weren't in the log. So logging one doesn't remove that date's imagined rides. Only the editor still shows and previews the whole log.
 - The headline says how many are left out of the whole log, during a replay too. If that's all of them, the square is 0.
 - Add rides still takes indoor rides, and counts them among those that it found and will add, but not toward the square.
-- Add rides still matches rides with the logged indoor ones (see the open question). A ride that pairs with one is listed, even if its date has no other riding. The list says "indoors" of a ride that doesn't count.
+- Add rides still recognizes the indoor rides that are left out, by their IDs or by pairing, so adding an export again doesn't log them twice (rule 9). An outdoor ride may pair with one too. A ride that pairs with one is listed, even if its date has no other riding. The list says "indoors" of a ride that doesn't count.
 
 A ride is indoor if a column that gives its sport contains `indoor` or `virtual`, in any case (see "Which sport a row is"). Every other ride is outdoor, and these are the limits of that:
 

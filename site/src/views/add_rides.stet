@@ -27,7 +27,13 @@ var ticks = Ticks()
 
 live undo = file_undo<(Text, DateOrder?)>(on.undo: (@text, @chosen_order) = value)
 
-live usual_order = rider.own_log?.starting_order(rider.browser_order) else rider.browser_order
+// A long log takes a while to look through, so that waits until the order matters.
+live usual_order = if @depends_on_order and rider.own_log is some(log) {
+  log.starting_order(rider.browser_order)
+} else {
+  rider.browser_order
+}
+
 live guessed_order = RideLog { text: @text }.likelier_order() else @usual_order
 
 live order = @chosen_order else @guessed_order

@@ -41,8 +41,8 @@ view Unsaved() {
     if rider.own_log is none {
       "Your log couldn’t be removed from this browser, and will be back after a reload."
     } else {
-      "Your log isn’t saved in this browser, and will be lost when you leave. "
-      "You can copy its text from Edit your log."
+      "Your log isn’t saved, so its changes will be lost when you leave. "
+      "You can copy its text from the editor."
     }
   </p>
 }

@@ -6,8 +6,8 @@ import ../reading/log { RideLog }
 
 with test_tabs
 
-const warning = "Your log isn’t saved in this browser, and will be lost when you leave. "
-  + "You can copy its text from Edit your log."
+const warning = "Your log isn’t saved, so its changes will be lost when you leave. "
+  + "You can copy its text from the editor."
 
 fn headline(tab: BrowserTab) -> Text { text_of(tab, "#side, #totals, .headline #unsaved") }
 

@@ -688,3 +688,24 @@ test "removing the lines that the advice names brings back every ride" (drawn: L
     _ = lines.remove(blamed)
   }
 }
+
+test "four lines above a heading are a title, and five are reported" {
+  (title, table) = ("My rides\nSpring\nBy bike\nAll mine", "Date,Miles\n2024-05-18,30")
+  expect RideLog { text: "{title}\n{table}" }.read()
+    == Reading { rides: [ride("2024-05-18", 30.0)] }
+
+  found = RideLog { text: "{title}\nEnjoy\n{table}" }.read()
+  expect found.rides == [ride("2024-05-18", 30.0)]
+  expect found.skipped.map(skipped => skipped.line) == [1, 2, 3, 4, 5]
+}
+
+test "a ride that passes midnight is reported, unless its start is plainly named as the date" {
+  rows = "2024-05-18 22:00,2024-05-19 03:00,80\n2024-05-20 08:00,2024-05-20 10:00,30"
+  expect RideLog { text: "Start Time,End Time,Miles\n{rows}" }.read() == Reading {
+    rides: [ride("2024-05-20", 30.0)],
+    skipped: [Skipped { line: 2, problem: :unclear_date }],
+  }
+
+  expect RideLog { text: "Date,End Time,Miles\n{rows}" }.read()
+    == Reading { rides: [ride("2024-05-18", 80.0), ride("2024-05-20", 30.0)] }
+}

@@ -221,3 +221,31 @@ test "however two tabs take turns at adding, each ride is in the log just once" 
 
   expect days.size > 5
 }
+
+test "the zone that she chose is kept by Escape, and dropped by Cancel" {
+  set_time_limit(120s)
+  tab = open_with("2024-05-01 7")
+  export = "{strava_heading}\n{second_row}"
+  paste_more(tab, export)
+  tab.type("Time zone", "Australia/Sydney")
+  tab.press_in("Rides", "escape")
+  tab.click("Add rides")
+  expect tab.value("Time zone") == "Australia/Sydney"
+  expect text_of(tab, "#found").ends_with("37.28 mi, on 19 May 2024.")
+  tab.click("Cancel")
+  paste_more(tab, export)
+  expect tab.value("Time zone") == "UTC"
+  expect text_of(tab, "#found").ends_with("37.28 mi, on 18 May 2024.")
+}
+
+test "a bare number is in the page's unit in Log a ride, and in the log's in Add rides" {
+  set_time_limit(120s)
+  tab = open_with("2024-05-18 10")
+  tab.click("km")
+  log_a_ride(tab, "100", date: "2024-05-19")
+  expect text_of(tab, "#totals") == "116.09 km in 2 days of riding"
+  paste_more(tab, "2024-05-20 100")
+  expect tab.value("Bare numbers are in") == "miles"
+  tab.click("Add to my log")
+  expect text_of(tab, "#side, #totals") == "3 | 277.02 km in 3 days of riding"
+}

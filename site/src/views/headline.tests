@@ -122,3 +122,16 @@ test "whatever changes the log, the headline warns just while storage has anothe
 
   expect 5 < warnings < 23
 }
+
+test "adding to an unsaved log doesn't erase what another tab has saved since" {
+  set_time_limit(120s)
+  tab = open_with("2024-05-18 10")
+  tab.set_storage_full(true)
+  log_a_ride(tab, "20", date: "2024-05-19")
+  tab.set_storage_full(false)
+  other = open_still()
+  log_a_ride(other, "30", date: "2024-05-20")
+  log_a_ride(tab, "40", date: "2024-05-21")
+  expect headline(tab) == "3 | 70 mi in 3 days of riding | {warning}"
+  expect headline(other) == "2 | 40 mi in 2 days of riding"
+}

@@ -1,7 +1,7 @@
 import random
 import test_tabs { BrowserTab, css }
 import time
-import ../helpers { log_a_ride, open_with }
+import ../helpers { log_a_ride, open_still, open_with, text_of }
 
 with test_tabs
 
@@ -111,4 +111,16 @@ test "a text that Undo brings back doesn't replace a newer log without asking" {
   log_a_ride(tab, "20", date: "2024-05-19")
   for button in ["Edit your log", "Use that version", "Undo"] { tab.click(button) }
   expect tab.value("Rides") == Form.editor.typed() and tab.is_disabled("Build my staircase")
+}
+
+test "Undo brings back the order of dates that she chose, and a file doesn't inherit it" {
+  set_time_limit(120s)
+  tab = open_still()
+  tab.click(each("Paste your log", "Add rides"))
+  tab.type("Rides", "03/04/2024 30")
+  tab.type("Dates are written", "Day, then month")
+  open_file(tab, "a.txt", "05/06/2024 20")
+  expect text_of(tab, "#found").ends_with("20 mi, on 6 May 2024.")
+  tab.click("Undo")
+  expect text_of(tab, "#found").ends_with("30 mi, on 3 Apr 2024.")
 }

@@ -1,58 +1,30 @@
 // The dialog that adds pasted rides to the log, without counting any twice.
 import icons { Icon }
-import tzdata
 import widgets/dialog { Dialog }
-import ../reading/dates { DateOrder }
 import ../reading/log { RideLog }
 import ../rules/days { add_up }
-import ../rules/distance { Unit }
 import ../rules/indoor { counted_rides }
 import ../rules/offers { Ticks, offers, rides_to_add }
 import ../rules/staircase { Staircase }
+import ../state/draft { log_draft }
 import ../state/rider
 import ./adding { add_to_log, say_log_changed }
 import ./checklist { Checklist }
-import ./log_fields { LogOptions, LogSource, file_undo }
+import ./log_fields { LogOptions, LogSource }
 import ./log_preview { LogPreview }
-import ./zone_picker { ZonePicker }
 
 var is_open = false
-
-// These outlast the dialog, so that a stray click outside doesn't lose them.
-var text = ""
-var unit = Unit.miles
-var chosen_order: DateOrder? = none
-var chosen_zone: Text? = none
 var ticks = Ticks()
 
-live undo = file_undo<(Text, DateOrder?)>(on.undo: (@text, @chosen_order) = value)
-
-// A long log takes a while to look through, so that waits until the order matters.
-live usual_order = if @depends_on_order and rider.own_log is some(log) {
-  log.starting_order(rider.browser_order)
-} else {
-  rider.browser_order
-}
-
-live guessed_order = RideLog { text: @text }.likelier_order() else @usual_order
-
-live order = @chosen_order else @guessed_order
-live depends_on_order = RideLog { text: @text, unit: @unit }.depends_on_order()
-
-live zone = rider.own_log?.zone else @chosen_zone else rider.browser_zone
-live reading = RideLog { text: @text, unit: @unit, order: @order, zone: @zone }.read()
-
-// A zone is only saved once it's been shown.
-live asks_zone = @reading.has_strava_rows and rider.own_log?.zone is none
-live lacks_zone = @asks_zone and tzdata.load(@zone else "") is none
+live draft = log_draft(:adding)
 
 // A log from before there were zones may have Strava rows, which follow the browser's.
-live zone_moves_log = @asks_zone
-  and not @lacks_zone
+live zone_moves_log = @draft.asks_zone
+  and not @draft.lacks_zone
   and rider.own_log is some(log)
-  and RideLog { ..log, zone: @zone }.read().recorded() != rider.own_rides
+  and RideLog { ..log, zone: @draft.zone }.read().recorded() != rider.own_rides
 
-live offered = offers(@reading.recorded(), rider.own_rides, rider.counts_indoor)
+live offered = offers(@draft.reading.recorded(), rider.own_rides, rider.counts_indoor)
 live to_add = rides_to_add(@offered, @ticks)
 
 live new_rides = counted_rides(rider.own_rides + @to_add, rider.counts_indoor)
@@ -60,13 +32,14 @@ live new_side = Staircase(add_up(@new_rides), rider.unit).side()
 
 fn open() {
   @is_open = true
-  if @text.is_blank() { @unit = rider.own_log?.unit else rider.unit }
+  if @draft.text.is_blank() { @draft.choose_unit(rider.own_log?.unit else rider.unit) }
 }
 
 fn close() {
-  (@is_open, @text, @chosen_order, @chosen_zone) = (false, "", none, none)
+  @is_open = false
   @ticks.clear()
-  @undo.withdraw()
+  @draft.start_from(none)
+  @draft.withdraw_undo()
 }
 
 fn confirm() {
@@ -74,12 +47,7 @@ fn confirm() {
   rider.catch_up()
   if @to_add != promised { return say_log_changed() }
 
-  blank = RideLog {
-    text: "",
-    unit: @unit,
-    order: @order,
-    zone: if @asks_zone { @zone } else { none },
-  }
+  blank = RideLog { text: "", unit: @draft.unit, order: @draft.order, zone: @draft.zone_to_save }
 
   if add_to_log(promised, blank) { close() }
 }
@@ -91,11 +59,7 @@ pub view AddRidesButton() {
       <form on.submit={confirm()}>
         <div class="stack fields">
           <h2>"Add rides"</h2>
-          <LogSource
-            text={edit @text}
-            chosen_order={edit @chosen_order}
-            on.replace={@undo.offer((@text, @chosen_order))}
-          >
+          <LogSource draft={@draft}>
             "Paste rides in any form that a log can have, such as a newer export. "
             if rider.own_log is none {
               "They start your own log, in place of the made-up one."
@@ -103,16 +67,20 @@ pub view AddRidesButton() {
               "It can overlap your log."
             }
           </LogSource>
-          <Options/>
-          if not @text.is_blank() {
-            <LogPreview text={@text} reading={@reading} unit={@unit}/>
+          <LogOptions draft={@draft}/>
+          <ZoneNote/>
+          if not @draft.text.is_blank() {
+            <LogPreview text={@draft.text} reading={@draft.reading} unit={@draft.unit}/>
             <Checklist offered={@offered} ticks={edit @ticks}/>
           }
         </div>
-        if not @text.is_blank() { <Outcome/> }
+        if not @draft.text.is_blank() { <Outcome/> }
         <footer>
           <button type="button" on.click={close()}>"Cancel"</button>
-          <button class="primary" disabled={@to_add.is_empty() or @lacks_zone or @zone_moves_log}>
+          <button
+            class="primary"
+            disabled={@to_add.is_empty() or @draft.lacks_zone or @zone_moves_log}
+          >
             "Add to my log"
           </button>
         </footer>
@@ -121,22 +89,13 @@ pub view AddRidesButton() {
   }
 }
 
-view Options() {
-  <LogOptions
-    unit={edit @unit}
-    order={if @depends_on_order { @order } else { none }}
-    on.order={@chosen_order = value}
-  >
-    if @asks_zone {
-      <ZonePicker name={@zone else ""} is_known={not @lacks_zone} on.choose={@chosen_zone = value}/>
-    }
-  </LogOptions>
+view ZoneNote() {
   if @zone_moves_log {
     <p id="zone-note" class="danger" role="alert">
       "That zone would change the Strava rides that your log already has. "
       "To use it, choose it under Edit your log first."
     </p>
-  } else if @reading.has_strava_rows and rider.own_log?.zone is some(name) {
+  } else if @draft.reading.has_strava_rows and rider.own_log?.zone is some(name) {
     <p id="zone-note" class="muted">"Strava’s times are moved to your log’s zone, {name}."</p>
   }
 }
@@ -144,7 +103,7 @@ view Options() {
 view Outcome() {
   <p id="outcome" role="status">
     <strong>"{@to_add.size.with_noun("ride", "rides")} to add"</strong>
-    ", {(@reading.rides.size - @offered.size).with_commas()} already logged, "
+    ", {(@draft.reading.rides.size - @offered.size).with_commas()} already logged, "
     "{(@offered.size - @to_add.size).with_commas()} left unticked. "
     if @new_side == rider.own_side {
       "Your square stays at {@new_side}."

@@ -1,119 +1,65 @@
 // The dialog in which a rider pastes her log, opens a file, or mends what she gave before.
 import icons { Icon }
 import router
-import tzdata
 import widgets/dialog { Dialog }
-import ../reading/dates { DateOrder }
 import ../reading/log { RideLog }
-import ../rules/distance { Unit }
+import ../state/draft { log_draft }
 import ../state/march
 import ../state/plan
 import ../state/rider
 import ./imagine { remove_ridden }
-import ./log_fields { LogOptions, LogSource, file_undo }
+import ./log_fields { LogOptions, LogSource }
 import ./log_preview { LogPreview }
-import ./zone_picker { ZonePicker }
 
 var is_open = false
 
-// The draft outlasts the dialog, so that a stray click outside doesn't lose what was typed.
+// Whether the dialog will reopen on the draft, and not on the saved log.
 var is_draft_kept = false
-var text = ""
-var unit = Unit.miles
-var chosen_order: DateOrder? = none
-var chosen_zone: Text? = none
 
-// The saved log that the draft began from. Another tab or added rides may have changed it since.
-var original: RideLog? = none
-live is_edited = if @original is some(log) { @draft != log } else { not @text.is_empty() }
-live is_outdated = @original != rider.own_log
+live draft = log_draft(:replacing, on.undo: keep_if_edited())
 
-live starting_order = @original?.starting_order(rider.browser_order) else rider.browser_order
+// Another tab or added rides may have changed the log since the draft began.
+live is_outdated = @draft.original != rider.own_log
 
-// A text that she hasn't touched keeps its order, or opening the editor would count as an edit.
-live usual_order = if @original is some(log) and log.text == @text {
-  log.order
-} else {
-  @starting_order
-}
-
-live guessed_order = RideLog { text: @text }.likelier_order() else @usual_order
-live order = @chosen_order else @guessed_order
-
-// This leaves out the zone, so that it isn't worked out again at each letter of a zone's name.
-live depends_on_order = RideLog { text: @text, unit: @unit }.depends_on_order()
-
-live draft = RideLog { text: @text, unit: @unit, order: @order, zone: @chosen_zone }
-live zoned_draft = @draft.or_in_zone(rider.browser_zone)
-live reading = @zoned_draft.read()
-
-live zone_name = @zoned_draft.zone else ""
-live lacks_zone = @reading.has_strava_rows and tzdata.load(@zone_name) is none
-
-// A zone is only saved once the editor has shown it.
-live built = if @reading.has_strava_rows {
-  @zoned_draft
-} else {
-  RideLog { ..@draft, zone: @original?.zone }
-}
-
-// Its `original` comes back with it, so that it can't replace a newer log without asking.
-data Typed { text: Text, order: DateOrder?, original: RideLog? }
-
-live undo = file_undo<Typed>(on.undo: bring_back(value))
-
-fn offer_undo() {
-  @undo.offer(Typed { text: @text, order: @chosen_order, original: @original })
-}
-
-fn bring_back(typed: Typed) {
-  (@text, @chosen_order, @original) = (typed.text, typed.order, typed.original)
-  @is_draft_kept = @is_edited
-}
+fn keep_if_edited() { @is_draft_kept = @draft.is_edited }
 
 fn open() {
   @is_open = true
-  if not @is_draft_kept { start_draft() }
-}
-
-fn start_draft() {
-  @original = rider.own_log
-  @text = rider.own_log?.text else ""
-  @unit = rider.own_log?.unit else rider.unit
-  @chosen_zone = rider.own_log?.zone
-
-  // A saved order that goes against the guess was the rider's own choice.
-  @chosen_order = if @guessed_order == @usual_order { none } else { @original?.order }
-}
-
-// The newer log may start in another order, which mustn't move the draft's dates.
-fn keep_draft() {
-  if @depends_on_order { @chosen_order = @order }
-  @original = rider.own_log
+  if not @is_draft_kept { @draft.start_from(rider.own_log) }
 }
 
 task follow_other_tabs {
   restart on rider.own_log
 
-  if @is_open and not @is_edited { start_draft() }
+  if @is_open and not @draft.is_edited { @draft.start_from(rider.own_log) }
 }
 
 task ask_before_losing_draft {
-  run while (@is_open or @is_draft_kept) and @is_edited
+  run while (@is_open or @is_draft_kept) and @draft.is_edited
 
   await router.ask_before_leaving("Leave without building your staircase?")
 }
 
-fn close(keeps_draft: Bool = false) {
+fn put_aside() {
   @is_open = false
-  @is_draft_kept = keeps_draft and @is_edited
-  if not keeps_draft { @undo.withdraw() }
+  keep_if_edited()
+}
+
+fn close() {
+  (@is_open, @is_draft_kept) = (false, false)
+  @draft.withdraw_undo()
 }
 
 // The plans are removed outside `finish`, which is the one place that app.stet lets change the log.
 fn build() {
   before = rider.rides
-  finish(@built)
+  finish(RideLog {
+    text: @draft.text,
+    unit: @draft.unit,
+    order: @draft.order,
+    zone: @draft.zone_to_save,
+  })
+
   remove_ridden(before)
 }
 
@@ -132,16 +78,16 @@ pub view LogButton() {
     if rider.own_log is none { "Paste your log" } else { "Edit your log" }
   </button>
   if @is_open {
-    <Dialog class="editor" aria-label="Your log" on.close={close(keeps_draft: true)}>
+    <Dialog class="editor" aria-label="Your log" on.close={put_aside()}>
       <form on.submit={build()}>
         <h2>"Your log"</h2>
-        <LogSource text={edit @text} chosen_order={edit @chosen_order} on.replace={offer_undo()}>
+        <LogSource draft={@draft}>
           "Paste a date and a distance on each line, columns from a spreadsheet, or a CSV export "
           "from Strava or Garmin. Your log never leaves this browser."
         </LogSource>
-        <Options/>
-        if not @text.is_blank() {
-          <LogPreview text={@text} reading={@reading} unit={@unit}/>
+        <LogOptions draft={@draft}/>
+        if not @draft.text.is_blank() {
+          <LogPreview text={@draft.text} reading={@draft.reading} unit={@draft.unit}/>
         }
         if @is_outdated { <Outdated/> }
         <footer>
@@ -149,7 +95,7 @@ pub view LogButton() {
           <button type="button" on.click={close()}>"Cancel"</button>
           <button
             class="primary"
-            disabled={@reading.rides.is_empty() or @lacks_zone or @is_outdated}
+            disabled={@draft.reading.rides.is_empty() or @draft.lacks_zone or @is_outdated}
           >
             "Build my staircase"
           </button>
@@ -157,18 +103,6 @@ pub view LogButton() {
       </form>
     </Dialog>
   }
-}
-
-view Options() {
-  <LogOptions
-    unit={edit @unit}
-    order={if @depends_on_order { @order } else { none }}
-    on.order={@chosen_order = value}
-  >
-    if @reading.has_strava_rows {
-      <ZonePicker name={@zone_name} is_known={not @lacks_zone} on.choose={@chosen_zone = value}/>
-    }
-  </LogOptions>
 }
 
 view Outdated() {
@@ -180,8 +114,8 @@ view Outdated() {
         "Your log has been changed in another tab."
       }
     </span>
-    <button type="button" on.click={start_draft()}>"Use that version"</button>
-    <button type="button" on.click={keep_draft()}>"Keep this one"</button>
+    <button type="button" on.click={@draft.start_from(rider.own_log)}>"Use that version"</button>
+    <button type="button" on.click={@draft.keep_in_place_of(rider.own_log)}>"Keep this one"</button>
   </div>
 }
 

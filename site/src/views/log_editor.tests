@@ -2,6 +2,8 @@ import json
 import random
 import test_tabs { BrowserTab, css, open_blank_tab, role }
 import ../helpers { open_still, open_with, rows_of, small_log, text_of }
+import ../rules/distance { Unit }
+import ../reading/dates { DateOrder }
 
 with test_tabs
 

@@ -1,12 +1,13 @@
 // The fields that take a log's text, and say how it's written.
 import icons { Icon }
 import uploads { DropZone, FileButton }
-import widgets/toasts
 import ../reading/dates { DateOrder }
 import ../rules/distance { Unit }
+import ../state/draft { log_draft }
+import ./zone_picker { ZonePicker }
 
-// `children` says what to paste. `on.replace` comes just before a file replaces her text.
-pub view LogSource(edit text: Text, edit chosen_order: DateOrder?, on.replace, children: view()) {
+// `children` says what to paste.
+pub view LogSource(draft: log_draft, children: view()) {
   var is_unreadable = false
 
   action open_file(files: List<File>) {
@@ -15,10 +16,7 @@ pub view LogSource(edit text: Text, edit chosen_order: DateOrder?, on.replace, c
     file = files.first() else return
     contents = await Files.read_text(file)
     @is_unreadable = contents is none
-    opened = contents else return
-    if not @text.is_blank() { on.replace() }
-    @text = opened
-    @chosen_order = none
+    if contents is some(opened) { draft.take_file(opened) }
   }
 
   <DropZone class="stack" on.files={open_file(value)}>
@@ -29,7 +27,8 @@ pub view LogSource(edit text: Text, edit chosen_order: DateOrder?, on.replace, c
       wrap="off"
       spellcheck="false"
       placeholder="2026-05-16 62.5\n17 May 2026, 104 km"
-      value={edit @text}
+      value={draft.text}
+      on.input={draft.set_text(value)}
     ></textarea>
     <div class="row">
       <FileButton accept=".csv,.tsv,.txt" multiple={false} on.files={open_file(value)}>
@@ -42,46 +41,29 @@ pub view LogSource(edit text: Text, edit chosen_order: DateOrder?, on.replace, c
   </DropZone>
 }
 
-// Offers to bring back a draft that a file has replaced. It belongs beside the draft's vars, since
-// the offer outlasts the dialog, and a view that has gone can't change them.
-pub helper file_undo<Draft: Copy + Owned>(on.undo: Draft) {
-  var offers = 0
-
-  pub fn offer(draft: Draft) {
-    @offers += 1
-    show(@offers, draft)
-  }
-
-  pub fn withdraw() { show.stop() }
-
-  action show(number: Int, draft: Draft) {
-    skip if running for number
-
-    if not await toasts.show_with_button("The file replaced your text.", "Undo") { return }
-
-    // Any later file is undone too, and its own Undo would now put a file back over her text.
-    for later in number + 1..=@offers { show.stop_for(later) }
-    on.undo(draft)
-  }
-}
-
-// `order` is none if it makes no difference. `children` is for the zone.
-pub view LogOptions(edit unit: Unit, order: DateOrder?, on.order: DateOrder, children: view()) {
+// The order and the zone are only asked for if they make a difference.
+pub view LogOptions(draft: log_draft) {
   <div class="columns options">
     <label>
       "Bare numbers are in"
-      <select value={edit @unit}>
+      <select value={draft.unit} on.change={draft.choose_unit(value)}>
         for choice in Unit.all { <option value={choice.name}>{choice.plural}</option> }
       </select>
     </label>
-    if order is some(shown) {
+    if draft.depends_on_order {
       <label>
         "Dates are written"
-        <select value={shown} on.change={on.order(value)}>
+        <select value={draft.order} on.change={draft.choose_order(value)}>
           for choice in DateOrder.all { <option value={choice.name}>{choice.label}</option> }
         </select>
       </label>
     }
-    children()
+    if draft.asks_zone {
+      <ZonePicker
+        name={draft.zone else ""}
+        is_known={not draft.lacks_zone}
+        on.choose={draft.choose_zone(value)}
+      />
+    }
   </div>
 }

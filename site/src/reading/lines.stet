@@ -28,8 +28,8 @@ pub fn read_lines(text: Str, usual: Measure, order: DateOrder) -> Reading {
 
     // With spaces for its quotes, a cell such as "42,5" stays in one piece.
     unquoted = line.replace("\"", " ")
-    if unknown_heading is not none and needs_heading(outline(line, order), unquoted, order) {
-      found.skip(at + 1, :unknown_heading, heading: unknown_heading)
+    if unknown_heading is some(heading) and needs_heading(outline(line, order), unquoted, order) {
+      found.skip(at + 1, :unknown_heading(heading))
       continue
     }
 

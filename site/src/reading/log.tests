@@ -376,7 +376,7 @@ test "under an unknown heading, just the rows with several numbers are read diff
   is_bare = line.entry.unit == :bare or line.place == :own_cell
   if before.count(extra => extra.is_number) + Int(is_bare) > 1 {
     expect found.rides == [] and found.skipped.map(skipped => skipped.line) == [1, 2]
-    expect found.skipped[1].problem.advice.contains("Date and Miles or Km")
+    expect found.skipped[1].problem.advice().contains("Date and Miles or Km")
   } else {
     expect found == RideLog { text: "Rides\n{row}", order }.read()
   }
@@ -398,7 +398,7 @@ test "an unknown heading holds wherever it stands, until one that's understood" 
   found = RideLog { text }.read()
   expect found.rides == [ride("{entry.ride(:miles).date}", 40.0)]
   expect found.skipped.any(
-    skipped => skipped.line == 3 and skipped.problem.advice.contains("Date and")
+    skipped => skipped.line == 3 and skipped.problem.advice().contains("Date and")
   )
 }
 
@@ -414,7 +414,7 @@ test "a date, a decimal comma or a quoted note isn't a second number" {
 
 test "a row gets the advice about its heading, even if its date doesn't come first" {
   found = RideLog { text: "Nr|Datum|Strecke\n1|18.05.2024|40" }.read()
-  expect found.skipped.last() == Skipped { line: 2, problem: :unknown_heading, heading: 1 }
+  expect found.skipped.last() == Skipped { line: 2, problem: :unknown_heading(1) }
 }
 
 test "a table goes on after its own heading, a month's name or the second line of a note" {
@@ -684,7 +684,7 @@ test "removing the lines that the advice names brings back every ride" (drawn: L
 
     blamed = lines[..lost.line].find_last_where(line => line is :rest_day | :sick)
       else panic("a ride was lost for no reason")
-    expect lost.advice().starts_with("Line {blamed + 1} was taken for a heading. Remove it")
+    expect lost.problem.advice().starts_with("Line {blamed + 1} was taken for a heading. Remove it")
     _ = lines.remove(blamed)
   }
 }

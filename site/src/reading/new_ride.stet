@@ -7,9 +7,9 @@ import ./problem { Problem }
 
 pub type Refusal = unreadable(Problem) | zero | no_date | future
 
-pub fn Refusal.advice(self) -> Str {
+pub fn Refusal.advice(self) -> Text {
   match self {
-    :unreadable(problem) => problem.advice
+    :unreadable(problem) => problem.advice()
     :zero => "A ride has to be longer than 0."
     :no_date => "Give the date of the ride."
     :future => "That date hasn’t come yet. A ride that you’re planning can be imagined instead."

@@ -2,12 +2,16 @@ import ../rules/days { Ride }
 import ../rules/recorded { Activity, Recorded }
 import ./problem { Problem }
 
-// Lines are numbered from 1. For :unknown_heading, `heading` is the line that was taken for one.
-pub data Skipped { key line: Int, problem: Problem, heading: Int? = none }
+// Lines are numbered from 1.
+pub data Skipped { key line: Int, problem: Problem }
 
-pub fn Skipped.advice(self) -> Text {
-  line = @heading else return @problem.advice
-  "Line {line} was taken for a heading. {@problem.advice}"
+fn Skipped.moved_down(self, lines: Int) -> Skipped {
+  problem: Problem = match @problem {
+    :unknown_heading(line) => :unknown_heading(line + lines)
+    else => @problem
+  }
+
+  Skipped { line: @line + lines, problem }
 }
 
 // What was found in a log. A line that can't be read is reported, and never guessed at.
@@ -41,8 +45,8 @@ pub fn Reading.keep(edit self, found: Recorded) {
   @rides.push(found.ride)
 }
 
-pub fn Reading.skip(edit self, line: Int, problem: Problem, heading: Int? = none) {
-  @skipped.push(Skipped { line, problem, heading })
+pub fn Reading.skip(edit self, line: Int, problem: Problem) {
+  @skipped.push(Skipped { line, problem })
 }
 
 // Adds what was found further down the log, below this many lines. Its rest days are only counted.
@@ -51,11 +55,7 @@ pub fn Reading.add(edit self, more: Reading, lines_above: Int) {
     if found.ride.distance > 0 { @keep(found) } else { @zero_lines += 1 }
   }
 
-  for skipped in more.skipped {
-    heading = skipped.heading.map(line => lines_above + line)
-    @skip(lines_above + skipped.line, skipped.problem, heading: heading)
-  }
-
+  for skipped in more.skipped { @skipped.push(skipped.moved_down(lines_above)) }
   @other_sports += more.other_sports
   if more.has_strava_rows { @has_strava_rows = true }
 }

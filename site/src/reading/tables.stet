@@ -54,9 +54,9 @@ pub fn read_table(text: Str, usual: Measure, order: DateOrder, home: read Zone?)
       for line in rows.line..=last_line(rows) {
         if not lines[line - 1].is_blank() { found.skip(line, :joined_rows) }
       }
-    } else if unknown_heading is not none
+    } else if unknown_heading is some(heading)
         and needs_heading(rows.row, cell_at(rows.row, columns.date), order) {
-      found.skip(rows.line, :unknown_heading, heading: unknown_heading)
+      found.skip(rows.line, :unknown_heading(heading))
     } else if columns.is_ride(rows.row) {
       found.keep(read_row(rows.row, written, columns, usual, order, home)) catch problem {
         found.skip(rows.line, problem)

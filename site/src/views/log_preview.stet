@@ -35,7 +35,7 @@ pub view LogPreview(text: Str, reading: Reading, unit: Unit) {
           <li>
             "Line {skipped.line}: "
             <code>{@lines.get(skipped.line - 1) else ""}</code>
-            " {skipped.advice()}"
+            " {skipped.problem.advice()}"
           </li>
         }
         if reading.skipped.size > most_listed {

@@ -46,7 +46,7 @@ pub view RideForm() {
     <p id="preview" role="status">
       match @entry {
         :blank => ""
-        :unreadable(problem) => <span class="danger">{problem.advice}</span>
+        :unreadable(problem) => <span class="danger">{problem.advice()}</span>
         :ready(ride) => {
           help = help_from(ride, plan.rides, rider.side, rider.unit)
           "{show_date(ride.date)}: {describe_help(ride, help, rider.unit)}"

@@ -2,6 +2,7 @@
 import csv
 import ../rules/days { Ride }
 import ../rules/distance { Distance }
+import ../rules/recorded { Recorded }
 import ./columns {
   has_digit, has_unknown_unit, is_number, lone_date, may_be_heading, measure_in, needs_heading,
   spaced_heading,
@@ -38,7 +39,7 @@ pub fn read_lines(text: Str, usual: Measure, order: DateOrder) -> Reading {
       continue
     }
 
-    found.rides.push(ride)
+    found.recorded.push(Recorded { ride })
   }
 
   found

@@ -1,4 +1,5 @@
 import ../rules/helpers { ride }
+import ./helpers as reading_helpers { outdoor }
 import ./reading { Skipped }
 
 test "a line can be laid out in several ways" {
@@ -15,7 +16,8 @@ test "a line can be laid out in several ways" {
     `"2024-05-18","100.584","km"`,
   )
 
-  expect read_lines(line, :miles, :day_first) == Reading { rides: [ride("2024-05-18", 62.5)] }
+  expect read_lines(line, :miles, :day_first)
+    == Reading { recorded: outdoor([ride("2024-05-18", 62.5)]) }
 }
 
 test "a figure keeps its comma and its unit, so kilometers aren't counted as miles" {
@@ -28,12 +30,14 @@ test "a figure keeps its comma and its unit, so kilometers aren't counted as mil
     `"2024-05-18","100,584.0","metres"`,
   )
 
-  expect read_lines(line, :miles, :day_first) == Reading { rides: [ride("2024-05-18", 62.5)] }
+  expect read_lines(line, :miles, :day_first)
+    == Reading { recorded: outdoor([ride("2024-05-18", 62.5)]) }
 }
 
 test "between bare commas, a number after the distance is another column" {
   line = each("2024-05-18,42,5", "2024-05-18,42,18.5 km/h", "2024-05-18,42.0,67.6 km")
-  expect read_lines(line, :miles, :day_first) == Reading { rides: [ride("2024-05-18", 42.0)] }
+  expect read_lines(line, :miles, :day_first)
+    == Reading { recorded: outdoor([ride("2024-05-18", 42.0)]) }
 }
 
 test "a line that could mean two distances is reported" {
@@ -61,7 +65,7 @@ test "a line that can't be read is reported by its number, and the others are ke
     :day_first,
   )
 
-  expect found.rides == [ride("2024-05-18", 40.0), ride("2024-05-18", 22.0)]
+  expect found.rides() == [ride("2024-05-18", 40.0), ride("2024-05-18", 22.0)]
   expect found.skipped == [
     Skipped { line: 3, problem: :no_date },
     Skipped { line: 4, problem: :no_distance },
@@ -72,5 +76,5 @@ test "a line that can't be read is reported by its number, and the others are ke
 test "every line is either read or reported" (endings: List<Text>) {
   text = endings.map(ending => "2024-05-18{ending}").join("\n")
   found = read_lines(text, :miles, :day_first)
-  expect found.rides.size + found.skipped.size == text.lines().count(line => not line.is_blank())
+  expect found.recorded.size + found.skipped.size == text.lines().count(line => not line.is_blank())
 }

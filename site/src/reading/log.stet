@@ -31,7 +31,7 @@ pub fn RideLog.or_in_zone(self, browser_zone: Text?) -> RideLog {
 // The zones come with the page, and not from the browser, so a log reads the same in any.
 pub fn RideLog.read(self) -> Reading {
   // Every count and drawing starts from these rides, so none of them has a rest day.
-  claim every ride in result.rides { ride.distance > 0 }
+  claim every found in result.recorded { found.ride.distance > 0 }
 
   // A file that a spreadsheet saved may begin with a byte-order mark.
   text = with_plain_endings(@text.strip_prefix("\u{feff}") else @text)
@@ -45,16 +45,17 @@ pub fn RideLog.read(self) -> Reading {
     if end < lines.size and not is_heading(lines[end]) { continue }
     part = lines[start..end].join("\n")
     more = read_table(part, usual, @order, home) else read_lines(part, usual, @order)
-    if start > 0 or end == lines.size or not is_title(more) { found.add(more, start) }
+    if start > 0 or end == lines.size or not is_title(more) { found.append(more, start) }
     start = end
   }
 
+  found.drop_rest_days()
   found
 }
 
 // A spreadsheet often has a title and a note or two above its heading.
 fn is_title(top: Reading) -> Bool {
-  top.rides.is_empty()
+  top.recorded.is_empty()
     and top.other_sports == 0
     and top.skipped.size < last_heading_row
     and top.skipped.all(skipped => skipped.problem == :no_date)
@@ -75,18 +76,18 @@ pub fn RideLog.likelier_order(self) -> DateOrder? {
 }
 
 // A rest day's date says as much about the order as a ride's does.
-fn dates_read(found: Reading) -> Int { found.rides.size + found.zero_lines }
+fn dates_read(found: Reading) -> Int { found.recorded.size + found.zero_lines }
 
 pub fn RideLog.depends_on_order(self) -> Bool {
   (one, other) = (@read_with(:day_first), @read_with(:month_first))
-  one.rides != other.rides or one.zero_lines != other.zero_lines
+  one.rides() != other.rides() or one.zero_lines != other.zero_lines
 }
 
 // The order to start with, where both fit what's typed into this log or added to it. The saved one
 // says nothing about the rider unless a date depends on it.
 pub fn RideLog.starting_order(self, browser_order: DateOrder) -> DateOrder {
   // No saved ride changes its date because of where the log is opened.
-  claim @read_with(result).rides == @read_with(@order).rides
+  claim @read_with(result).rides() == @read_with(@order).rides()
 
   // This saves reading a long log again.
   if @order == browser_order { return @order }

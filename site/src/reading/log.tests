@@ -1,11 +1,14 @@
 import ../rules/days { Ride }
 import ../rules/helpers { ride }
+import ../rules/recorded { Recorded }
 import ./entries { Entry, UnitWord, YearlessStyle, quoted }
+import ./helpers as reading_helpers { outdoor }
 import ./reading { Skipped }
 
 test "a log is read with or without a heading, in its own unit" {
   text = each("\u{feff}2024-05-18,100.584", "\u{feff}Date,Distance\n2024-05-18,100.584")
-  expect RideLog { text, unit: :kilometers }.read() == Reading { rides: [ride("2024-05-18", 62.5)] }
+  expect RideLog { text, unit: :kilometers }.read()
+    == Reading { recorded: outdoor([ride("2024-05-18", 62.5)]) }
 }
 
 test "one date that can only be read one way settles the order" {
@@ -80,7 +83,7 @@ fn meaning_of(entries: [Entry], unit: Unit, first_line: Int) -> Reading {
     } else if entry.ride(unit).distance == 0 {
       meant.zero_lines += 1
     } else {
-      meant.rides.push(entry.ride(unit))
+      meant.recorded.push(Recorded { ride: entry.ride(unit) })
     }
   }
 
@@ -147,7 +150,7 @@ test "sheets that are pasted below a log are each read by their own heading" (
   for (sheet, rows) in sheets {
     text.add(sheet.write(rows, order))
     more = meaning_of(rows.map(row => row.0), sheet.heading_unit else unit, line_count + 2)
-    meant.rides.extend(more.rides)
+    meant.recorded.extend(more.recorded)
     meant.skipped.extend(more.skipped)
     meant.zero_lines += more.zero_lines
     line_count += rows.size + 1
@@ -158,7 +161,7 @@ test "sheets that are pasted below a log are each read by their own heading" (
 
 test "a line that ends in just a carriage return doesn't hide the next in its notes" {
   found = RideLog { text: "2024-05-18,40,wet\r2024-05-19,far\r\n2024-05-20,50,dry\n" }.read()
-  expect found.rides == [ride("2024-05-18", 40.0), ride("2024-05-20", 50.0)]
+  expect found.rides() == [ride("2024-05-18", 40.0), ride("2024-05-20", 50.0)]
   expect found.skipped == [Skipped { line: 2, problem: :no_distance }]
 }
 
@@ -192,7 +195,7 @@ test "a date that has no year never gives a ride, whatever follows it" (
   )
 
   found = RideLog { text, order }.read()
-  expect found.rides == [] and found.skipped.size == 1
+  expect found.rides() == [] and found.skipped.size == 1
 }
 
 test "kilometers that are named in the next cell aren't counted as miles" {
@@ -205,7 +208,7 @@ test "kilometers that are named in the next cell aren't counted as miles" {
     "Date,Distance,Distance unit\n2024-05-18,100.584,km",
   )
 
-  expect RideLog { text }.read() == Reading { rides: [ride("2024-05-18", 62.5)] }
+  expect RideLog { text }.read() == Reading { recorded: outdoor([ride("2024-05-18", 62.5)]) }
 }
 
 test "notes that begin with another unit are reported, unless the distance has its own" {
@@ -221,7 +224,7 @@ test "notes that begin with another unit are reported, unless the distance has i
 
   expect found.skipped
     == [Skipped { line: 1, problem: :unknown_unit }, Skipped { line: 2, problem: :split_figure }]
-  expect found.rides
+  expect found.rides()
     == [ride("2024-05-20", 30.0), ride("2024-05-21", 40.0), ride("2024-05-22", 50.0)]
 }
 
@@ -258,7 +261,7 @@ test "a distance is never counted in one unit while the next cell names another"
   // Only notes may be reported, and only if it matters whether they begin with the unit.
   found = RideLog { text, unit }.read()
   if dressing.is_notes and entry.ride(unit) != Entry { ..entry, unit: :bare }.ride(unit) {
-    expect found.rides == [] and found.skipped.size == 1
+    expect found.rides() == [] and found.skipped.size == 1
   } else {
     expect found == meaning_of([entry], unit, text.lines().size)
   }
@@ -313,7 +316,7 @@ test "a heading counts wherever it is" {
   )
 
   expect RideLog { text: start + more }.read()
-    == Reading { rides: [ride("2024-05-18", 40.0), ride("2024-05-19", 62.5)] }
+    == Reading { recorded: outdoor([ride("2024-05-18", 40.0), ride("2024-05-19", 62.5)]) }
 }
 
 test "a title isn't reported, and neither notes nor a total is taken for a heading" {
@@ -321,7 +324,7 @@ test "a title isn't reported, and neither notes nor a total is taken for a headi
     text: "My rides\n\nDate,Miles,Unit,Notes\n2024-05-18,40,mi,Date\nYear to date,,km\n2024-05-19,30",
   }.read()
 
-  expect found.rides == [ride("2024-05-18", 40.0), ride("2024-05-19", 30.0)]
+  expect found.rides() == [ride("2024-05-18", 40.0), ride("2024-05-19", 30.0)]
   expect found.skipped == [Skipped { line: 5, problem: :no_date }]
 }
 
@@ -339,19 +342,20 @@ test "any jumble of a log's parts is read without a panic, and reports a line on
   reported = found.skipped.map(skipped => skipped.line)
   expect reported == reported.sorted() and Set.of(reported).size == reported.size
   expect reported.all(line => 1 <= line <= lines.size)
-  expect found.rides.size + found.zero_lines + reported.size <= lines.size
+  expect found.recorded.size + found.zero_lines + reported.size <= lines.size
 }
 
 test "minutes aren't ranked as miles under a heading that isn't understood" {
   heading = each("Datum,Minuten,Strecke", "Date,Time,Length")
   found = RideLog { text: "{heading}\n2024-05-18,95,40" }.read()
-  expect found.rides == [] and found.skipped.map(skipped => skipped.line) == [1, 2]
+  expect found.rides() == [] and found.skipped.map(skipped => skipped.line) == [1, 2]
 }
 
 test "a row is still read if it has one number, or no such heading" {
-  expect RideLog { text: "Datum;Strecke\n2024-05-18;40" }.read().rides == [ride("2024-05-18", 40.0)]
+  expect RideLog { text: "Datum;Strecke\n2024-05-18;40" }.read().rides()
+    == [ride("2024-05-18", 40.0)]
   top = each("", "My rides\n", "\"Rides, mine\"\n", "Rides, 2024\n", ",,\n", "May,,\n")
-  expect RideLog { text: "{top}2024-05-18,95,40" }.read().rides == [ride("2024-05-18", 95.0)]
+  expect RideLog { text: "{top}2024-05-18,95,40" }.read().rides() == [ride("2024-05-18", 95.0)]
 }
 
 table ExtraCell | written: Str | is_number: Bool {
@@ -375,7 +379,7 @@ test "under an unknown heading, just the rows with several numbers are read diff
 
   is_bare = line.entry.unit == :bare or line.place == :own_cell
   if before.count(extra => extra.is_number) + Int(is_bare) > 1 {
-    expect found.rides == [] and found.skipped.map(skipped => skipped.line) == [1, 2]
+    expect found.rides() == [] and found.skipped.map(skipped => skipped.line) == [1, 2]
     expect found.skipped[1].problem.advice().contains("Date and Miles or Km")
   } else {
     expect found == RideLog { text: "Rides\n{row}", order }.read()
@@ -396,7 +400,7 @@ test "an unknown heading holds wherever it stands, until one that's understood" 
     + plain.row([date, "95", "40"])
 
   found = RideLog { text }.read()
-  expect found.rides == [ride("{entry.ride(:miles).date}", 40.0)]
+  expect found.rides() == [ride("{entry.ride(:miles).date}", 40.0)]
   expect found.skipped.any(
     skipped => skipped.line == 3 and skipped.problem.advice().contains("Date and")
   )
@@ -409,7 +413,7 @@ test "a date, a decimal comma or a quoted note isn't a second number" {
     "Date;Miles\nDatum;Strecke\n18.05.2024;42,5",
   )
 
-  expect RideLog { text }.read().rides == [ride("2024-05-18", 42.5)]
+  expect RideLog { text }.read().rides() == [ride("2024-05-18", 42.5)]
 }
 
 test "a row gets the advice about its heading, even if its date doesn't come first" {
@@ -420,7 +424,7 @@ test "a row gets the advice about its heading, even if its date doesn't come fir
 test "a table goes on after its own heading, a month's name or the second line of a note" {
   between = each("Day,Miles,Minutes,Notes", "June,,,", ",,,", "2024-05-31,,,\"Wet,\nand, cold\"")
   found = RideLog { text: "Day,Miles,Minutes,Notes\n{between}\n2024-06-01,40,95," }.read()
-  expect found.rides == [ride("2024-06-01", 40.0)]
+  expect found.rides() == [ride("2024-06-01", 40.0)]
 }
 
 test "feet aren't counted as the log's own unit" {
@@ -431,7 +435,7 @@ test "feet aren't counted as the log's own unit" {
 
   found = RideLog { text }.read()
   expect found.skipped.map(skipped => skipped.line) == [2]
-  expect found.rides == [Ride { ..ride("2024-05-19", 0.0), distance: 30 * Unit.kilometers.ticks }]
+  expect found.rides() == [Ride { ..ride("2024-05-19", 0.0), distance: 30 * Unit.kilometers.ticks }]
 }
 
 // `word` is none if the brackets have no unit that's known.
@@ -468,7 +472,7 @@ test "a bare number is in the unit that its heading has in brackets, or else is 
   if (if entry.unit == :bare { bracketed.word } else { entry.unit }) is some(word) {
     expect found == meaning_of([Entry { ..entry, unit: word }], unit, 2)
   } else {
-    expect found.rides == [] and found.skipped.map(skipped => skipped.line) == [2]
+    expect found.rides() == [] and found.skipped.map(skipped => skipped.line) == [2]
   }
 }
 
@@ -483,7 +487,7 @@ test "only the brackets in the distance's own heading matter, whatever is outsid
     "Date Distance Climb (ft)",
     "Date (UTC) Distance",
   )
-  expect RideLog { text: "{other}\n2024-05-18,40" }.read().rides == [ride("2024-05-18", 40.0)]
+  expect RideLog { text: "{other}\n2024-05-18,40" }.read().rides() == [ride("2024-05-18", 40.0)]
 }
 
 test "a heading that gives no unit doesn't hide kilometers" {
@@ -493,12 +497,12 @@ test "a heading that gives no unit doesn't hide kilometers" {
 
   expect found.skipped
     == [Skipped { line: 2, problem: :split_figure }, Skipped { line: 3, problem: :unknown_unit }]
-  expect found.rides == [ride("2024-05-20", 42.0)]
+  expect found.rides() == [ride("2024-05-20", 42.0)]
 }
 
 test "under a heading with commas, a space doesn't make the next comma a decimal one" {
   expect RideLog { text: "Date,Distance,Notes\n2024-05-18, 42,5" }.read()
-    == Reading { rides: [ride("2024-05-18", 42.0)] }
+    == Reading { recorded: outdoor([ride("2024-05-18", 42.0)]) }
 }
 
 test "where a heading or a column gives the unit, the next cell is just notes" {
@@ -507,7 +511,7 @@ test "where a heading or a column gives the unit, the next cell is just notes" {
     "Date,Miles,Notes\n2024-05-18,42,{notes}",
     "Date,Distance,Notes,Unit\n2024-05-18,42,{notes},mi",
   )
-  expect RideLog { text }.read() == Reading { rides: [ride("2024-05-18", 42.0)] }
+  expect RideLog { text }.read() == Reading { recorded: outdoor([ride("2024-05-18", 42.0)]) }
 }
 
 table NextCells | written: Str {
@@ -550,7 +554,7 @@ test "a space before a split figure doesn't hide its kilometers, nor do other co
 test "a distance that's read as 0 is counted apart, even above a heading" {
   zero = each("0", "0.00 km", "0.0000009")
   expect RideLog { text: "2024-05-17 {zero}\nDate,Miles\n2024-05-18,30\n2024-05-19,{zero}" }.read()
-    == Reading { rides: [ride("2024-05-18", 30.0)], zero_lines: 2 }
+    == Reading { recorded: outdoor([ride("2024-05-18", 30.0)]), zero_lines: 2 }
 }
 
 test "a rest day's date still settles the order" {
@@ -570,7 +574,7 @@ test "an indoor ride is still the same one after other sheets, rest days and unr
     Cycling,2024-05-23,12
     """
 
-  expect RideLog { text }.read().recorded().map(found => (found.ride.date.day, found.is_indoor))
+  expect RideLog { text }.read().recorded.map(found => (found.ride.date.day, found.is_indoor))
     == [(17, false), (21, false), (22, true), (23, false)]
 }
 
@@ -620,9 +624,9 @@ test "of several columns of dates, only the one with a plain name gives the ride
   found = RideLog { text: top + sheet.row(names) + sheet.row(cells), order }.read()
   if plain is [only] {
     day = 11 + (columns.find(only) else panic("it's one of them"))
-    expect found.rides == [ride("2024-05-{day}", 30.0)] and found.skipped == []
+    expect found.rides() == [ride("2024-05-{day}", 30.0)] and found.skipped == []
   } else {
-    expect found.rides == []
+    expect found.rides() == []
     expect found.skipped.last()?.line == top.lines().size + 2
   }
 }
@@ -635,7 +639,7 @@ test "a weekday, an hour, a total or a note is no rival to a date that isn't pla
     "When,Miles,Notes\n2024-05-18,30,2020-01-01 was wetter",
   )
 
-  expect RideLog { text }.read() == Reading { rides: [ride("2024-05-18", 30.0)] }
+  expect RideLog { text }.read() == Reading { recorded: outdoor([ride("2024-05-18", 30.0)]) }
 }
 
 test "a rival date is seen in quotes, and in either order" {
@@ -645,7 +649,7 @@ test "a rival date is seen in quotes, and in either order" {
   )
 
   found = RideLog { text, order: each(:day_first, :month_first) }.read()
-  expect found.rides == [] and found.skipped.last()?.line == 2
+  expect found.rides() == [] and found.skipped.last()?.line == 2
 }
 
 test "a heading with no plain date among several gets its own advice, even further down" {
@@ -653,14 +657,14 @@ test "a heading with no plain date among several gets its own advice, even furth
     text: "2024-05-01 9\nDate added,Date done,Miles\n2024-05-18,2024-05-18,30",
   }.read()
     == Reading {
-      rides: [ride("2024-05-01", 9.0)],
+      recorded: outdoor([ride("2024-05-01", 9.0)]),
       skipped: [Skipped { line: 3, problem: :unclear_date }],
     }
 }
 
 test "Strava's date is its Activity Date, whatever others it has" {
   text = "Activity ID,Date,Activity Date,Distance\n1,2024-06-01,2024-05-18,100.584"
-  expect RideLog { text }.read().rides == [ride("2024-05-18", 62.5)]
+  expect RideLog { text }.read().rides() == [ride("2024-05-18", 62.5)]
 }
 
 table LogLine  | written: Str                | is_ride: Bool {
@@ -678,7 +682,8 @@ test "removing the lines that the advice names brings back every ride" (drawn: L
   loop {
     found = RideLog { text: lines.map(line => line.written).join("\n") }.read()
     lost = found.skipped.last_where(skipped => lines[skipped.line - 1].is_ride) else {
-      expect found.rides == List.filled(drawn.count(line => line.is_ride), ride("2024-05-18", 30.0))
+      expect found.rides()
+        == List.filled(drawn.count(line => line.is_ride), ride("2024-05-18", 30.0))
       return
     }
 
@@ -692,20 +697,20 @@ test "removing the lines that the advice names brings back every ride" (drawn: L
 test "four lines above a heading are a title, and five are reported" {
   (title, table) = ("My rides\nSpring\nBy bike\nAll mine", "Date,Miles\n2024-05-18,30")
   expect RideLog { text: "{title}\n{table}" }.read()
-    == Reading { rides: [ride("2024-05-18", 30.0)] }
+    == Reading { recorded: outdoor([ride("2024-05-18", 30.0)]) }
 
   found = RideLog { text: "{title}\nEnjoy\n{table}" }.read()
-  expect found.rides == [ride("2024-05-18", 30.0)]
+  expect found.rides() == [ride("2024-05-18", 30.0)]
   expect found.skipped.map(skipped => skipped.line) == [1, 2, 3, 4, 5]
 }
 
 test "a ride that passes midnight is reported, unless its start is plainly named as the date" {
   rows = "2024-05-18 22:00,2024-05-19 03:00,80\n2024-05-20 08:00,2024-05-20 10:00,30"
   expect RideLog { text: "Start Time,End Time,Miles\n{rows}" }.read() == Reading {
-    rides: [ride("2024-05-20", 30.0)],
+    recorded: outdoor([ride("2024-05-20", 30.0)]),
     skipped: [Skipped { line: 2, problem: :unclear_date }],
   }
 
   expect RideLog { text: "Date,End Time,Miles\n{rows}" }.read()
-    == Reading { rides: [ride("2024-05-18", 80.0), ride("2024-05-20", 30.0)] }
+    == Reading { recorded: outdoor([ride("2024-05-18", 80.0), ride("2024-05-20", 30.0)]) }
 }

@@ -24,10 +24,10 @@ pub fn Problem.advice(self) -> Text {
     :no_distance => "Give a distance, such as 42.5 or 68 km."
     :unknown_unit => "Write mi or km after the distance."
     :heading_unit =>
-      "The heading’s brackets have no known unit. " + "Put mi or km in them, or after the distance."
+      "The heading’s brackets have no known unit. Put mi or km in them, or after the distance."
     :unclear_comma => "That comma could mean thousands or decimals. Use a point, or leave it out."
     :split_figure =>
-      "The comma after the distance might be part of it. " + "Use a point, or put a space after it."
+      "The comma after the distance might be part of it. Use a point, or put a space after it."
     :too_long => "That's over 5,000 miles. Is it in the right unit?"
     :extra_cells => "This row has more cells than the heading has."
     :unclear_date => "It isn’t clear which column is the ride’s date. Head just that one Date."
@@ -37,6 +37,6 @@ pub fn Problem.advice(self) -> Text {
       + "Remove it if it isn’t one, or else head the columns Date and Miles or Km."
     :joined_rows => "Stray quotes join these lines into one row. Remove the quotes."
     :broken_quote =>
-      "A stray quote or line break stopped the reading here, " + "so the rest is left out too."
+      "A stray quote or line break stopped the reading here, so the rest is left out too."
   }
 }

@@ -1,5 +1,5 @@
 import ../rules/days { Ride }
-import ../rules/recorded { Activity, Recorded }
+import ../rules/recorded { Recorded }
 import ./problem { Problem }
 
 // Lines are numbered from 1.
@@ -15,47 +15,37 @@ fn Skipped.moved_down(self, lines: Int) -> Skipped {
 }
 
 // What was found in a log. A line that can't be read is reported, and never guessed at.
-// `activities` has those of the rides that are Strava's, by their positions in `rides`.
-// `indoor` has the positions of those that were ridden indoors.
 // `other_sports` counts the runs, swims and so on that an export has among its rides.
-// `zero_lines` counts those whose distance is 0, once the whole log has been read.
+// `zero_lines` counts the rest days, once they've been dropped.
 pub data Reading {
-  rides: List<Ride> = [],
-  activities: Map<Int, Activity> = Map(),
-  indoor: Set<Int> = Set(),
+  recorded: List<Recorded> = [],
   skipped: List<Skipped> = [],
   other_sports: Int = 0,
   zero_lines: Int = 0,
   has_strava_rows: Bool = false,
 }
 
-pub fn Reading.recorded(self) -> List<Recorded> {
-  claim result.map(found => found.ride) == @rides
+// Just the date and the distance of each.
+pub fn Reading.rides(self) -> List<Ride> {
+  claim result == @recorded.map(found => found.ride)
 
-  List.filled_by(@rides.size, at => Recorded {
-    ride: @rides[at],
-    activity: @activities.get(at),
-    is_indoor: @indoor.has(at),
-  })
-}
-
-pub fn Reading.keep(edit self, found: Recorded) {
-  if found.activity is some(activity) { @activities[@rides.size] = activity }
-  if found.is_indoor { @indoor.add(@rides.size) }
-  @rides.push(found.ride)
+  @recorded.map(found => found.ride)
 }
 
 pub fn Reading.skip(edit self, line: Int, problem: Problem) {
   @skipped.push(Skipped { line, problem })
 }
 
-// Adds what was found further down the log, below this many lines. Its rest days are only counted.
-pub fn Reading.add(edit self, more: Reading, lines_above: Int) {
-  for found in more.recorded() {
-    if found.ride.distance > 0 { @keep(found) } else { @zero_lines += 1 }
-  }
-
+// Adds what was found further down the log, below this many lines.
+pub fn Reading.append(edit self, take more: Reading, lines_above: Int) {
   for skipped in more.skipped { @skipped.push(skipped.moved_down(lines_above)) }
   @other_sports += more.other_sports
   if more.has_strava_rows { @has_strava_rows = true }
+  @recorded.append(take more.recorded)
+}
+
+// A line whose distance is 0 isn't a ride, so it's only counted.
+pub fn Reading.drop_rest_days(edit self) {
+  @zero_lines += @recorded.count(found => found.ride.distance == 0)
+  @recorded.retain(found => found.ride.distance > 0)
 }

@@ -65,7 +65,7 @@ fn TimeStyle.write(self, utc_minute: Int) -> Text {
 
 fn expect_own_days(place: Place, style: TimeStyle, utc_minutes: [Int]) {
   found = read_in(place.zone_name, [Text(heading)] + utc_minutes.map(at => row(style.write(at))))
-  expect found.rides == utc_minutes.map(at => ride("{place.date_at(at)}", 25.0))
+  expect found.rides() == utc_minutes.map(at => ride("{place.date_at(at)}", 25.0))
 }
 
 // These are the years from 2009 to 2069.
@@ -92,7 +92,7 @@ test "any other date counts as it's written, in every zone" (place: Place, entry
   top = each("", "Date;Miles", "Activity Type;Activity Date;Distance")
   start = if top.starts_with("Activity") { "Ride;" } else { "" }
   found = read_in(place.zone_name, [top, "{start}{entry.date_text(:day_first)};25"])
-  expect found.rides == [ride("{Date.from_day_number(entry.day)}", 25.0)]
+  expect found.rides() == [ride("{Date.from_day_number(entry.day)}", 25.0)]
 }
 
 test "an evening ride in UTC is the next morning's in Sydney, however its time is written" {
@@ -105,7 +105,8 @@ test "an evening ride in UTC is the next morning's in Sydney, however its time i
     "2024-05-18T13:00:00-08:00",
   )
 
-  expect read_in("Australia/Sydney", [heading, row("May 18, 2024, 3:00:00 AM"), row(second)]).rides
+  expect read_in("Australia/Sydney", [heading, row("May 18, 2024, 3:00:00 AM"), row(second)])
+      .rides()
     == [ride("2024-05-18", 25.0), ride("2024-05-19", 25.0)]
 }
 
@@ -120,25 +121,25 @@ test "summer time, the hours of twelve and the new year are all followed" {
     ("America/Los_Angeles", "Mar 20, 2006, 7:30:00 AM", "2006-03-19"),
   )
 
-  expect read_in(zone_name, [heading, row(start)]).rides == [ride(day, 25.0)]
+  expect read_in(zone_name, [heading, row(start)]).rides() == [ride(day, 25.0)]
 }
 
 test "only the rows under Strava's heading are moved" {
   plain = "2023-12-31T13:00:00Z,60"
   lines: List<Text> = [plain, heading, row("Dec 31, 2023, 1:00:00 PM"), "Date,Miles", plain]
-  expect read_in("Australia/Sydney", lines).rides
+  expect read_in("Australia/Sydney", lines).rides()
     == [ride("2023-12-31", 60.0), ride("2024-01-01", 25.0), ride("2023-12-31", 60.0)]
 }
 
 test "a Strava row with no time keeps its date" (place: Place) {
-  expect read_in(place.zone_name, [heading, row(each("May 18, 2024", "2024-05-18 "))]).rides
+  expect read_in(place.zone_name, [heading, row(each("May 18, 2024", "2024-05-18 "))]).rides()
     == [ride("2024-05-18", 25.0)]
 }
 
 test "a Strava row with an unreadable time is reported" {
   clock = each("25:00:00", "9:60:00 PM", "13:00:00 AM", "9:00:00 XM", "9.00", "9:00 PST", "noon")
   found = read_in("Australia/Sydney", [heading, row("May 18, 2024, {clock}")])
-  expect found.rides == [] and found.skipped == [Skipped { line: 2, problem: :unclear_time }]
+  expect found.rides() == [] and found.skipped == [Skipped { line: 2, problem: :unclear_time }]
 }
 
 test "a ride that's moved off the end of the calendar is reported" {
@@ -151,7 +152,7 @@ test "a ride that's moved off the end of the calendar is reported" {
 test "without a known zone, a Strava row is reported and isn't left in UTC" {
   text = "{heading}\n{row("May 18, 2024, 9:00:00 PM")}"
   found = RideLog { text, zone: each(none, "Mars/Olympus", "") }.read()
-  expect found.rides == [] and found.skipped == [Skipped { line: 2, problem: :no_zone }]
+  expect found.rides() == [] and found.skipped == [Skipped { line: 2, problem: :no_zone }]
 }
 
 test "Strava's dates settle the order of day and month before a zone is chosen" {
@@ -170,7 +171,7 @@ test "an ID stays with its ride, whatever is left out or read above it" {
     ",6 May 2024,Out,Ride,40.23,40233.6",
   ])
 
-  expect found.recorded() == [
+  expect found.recorded == [
     Recorded { ride: ride("2024-05-02", 25.0) },
     Recorded {
       ride: ride("2024-05-05", 25.0),

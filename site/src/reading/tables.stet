@@ -58,7 +58,7 @@ pub fn read_table(text: Str, usual: Measure, order: DateOrder, home: read Zone?)
         and needs_heading(rows.row, cell_at(rows.row, columns.date), order) {
       found.skip(rows.line, :unknown_heading(heading))
     } else if columns.is_ride(rows.row) {
-      found.keep(read_row(rows.row, written, columns, usual, order, home)) catch problem {
+      found.recorded.push(read_row(rows.row, written, columns, usual, order, home)) catch problem {
         found.skip(rows.line, problem)
       }
     } else {

@@ -1,4 +1,5 @@
 import ../rules/helpers { ride }
+import ./helpers as reading_helpers { indoor, outdoor }
 import ./reading { Skipped }
 
 fn read(lines: [Text]) -> Reading? {
@@ -13,15 +14,18 @@ test "Strava's export is read from its exact meters, without the other sports" {
     `3,"May 20, 2024, 6:30:00 PM",Indoors,Virtual Ride,40.23,5000,40233.6`,
   ])
 
-  kept = [
-    (0, Activity { id: "1", start: "2024-05-18 7:30:00 AM" }),
-    (1, Activity { id: "3", start: "2024-05-20 6:30:00 PM" }),
-  ]
-
   expect found == Reading {
-    rides: [ride("2024-05-18", 62.5), ride("2024-05-20", 25.0)],
-    activities: Map.of(kept, entry => entry),
-    indoor: Set.of([1]),
+    recorded: [
+      Recorded {
+        ride: ride("2024-05-18", 62.5),
+        activity: Activity { id: "1", start: "2024-05-18 7:30:00 AM" },
+      },
+      Recorded {
+        ride: ride("2024-05-20", 25.0),
+        activity: Activity { id: "3", start: "2024-05-20 6:30:00 PM" },
+        is_indoor: true,
+      },
+    ],
     other_sports: 1,
     has_strava_rows: true,
   }
@@ -34,7 +38,7 @@ test "Garmin's export is in the rider's own unit" {
     `Pool Swim,2024-05-19 07:30:00,false,"Laps","1,500","300"`,
   ])
 
-  expect found == Reading { rides: [ride("2024-05-18", 62.5)], other_sports: 1 }
+  expect found == Reading { recorded: outdoor([ride("2024-05-18", 62.5)]), other_sports: 1 }
 }
 
 test "a spreadsheet's unit comes from its heading or its row" {
@@ -47,7 +51,7 @@ test "a spreadsheet's unit comes from its heading or its row" {
     "Distance,Unit,Date\n100.584,km,2024-05-18\n,,",
   )
 
-  expect read([text]) == Reading { rides: [ride("2024-05-18", 62.5)] }
+  expect read([text]) == Reading { recorded: outdoor([ride("2024-05-18", 62.5)]) }
 }
 
 test "a row that can't be trusted is reported by its line" {
@@ -59,7 +63,7 @@ test "a row that can't be trusted is reported by its line" {
     `2024-05-21,"Open,50`,
   ])
 
-  expect found?.rides == [ride("2024-05-20", 30.0)]
+  expect found?.rides() == [ride("2024-05-20", 30.0)]
   expect found?.skipped == [
     Skipped { line: 2, problem: :extra_cells },
     Skipped { line: 3, problem: :no_distance },
@@ -74,14 +78,13 @@ test "a ride's notes aren't taken for a heading" {
 test "indoor and e-bike rides are kept, and a repeated row is a second ride" {
   sport = each("Indoor Cycling", "E-Bike Ride", "eBiking", "Mountain Biking", "")
   row = "2024-05-18,{sport},30"
-  indoor: Set<Int> = if sport == "Indoor Cycling" { Set.of([0, 1]) } else { Set() }
-  expect read(["Date,Activity Type,Distance", row, row])
-    == Reading { rides: List.filled(2, ride("2024-05-18", 30.0)), indoor }
+  meant = Recorded { ride: ride("2024-05-18", 30.0), is_indoor: sport == "Indoor Cycling" }
+  expect read(["Date,Activity Type,Distance", row, row]) == Reading { recorded: [meant, meant] }
 }
 
 test "a column of types only leaves out the rows that name another sport" {
   expect read(["Date,Type,Distance", "2024-05-18,School run,3", "2024-05-19,Run,5"])
-    == Reading { rides: [ride("2024-05-18", 3.0)], other_sports: 1 }
+    == Reading { recorded: outdoor([ride("2024-05-18", 3.0)]), other_sports: 1 }
 }
 
 test "another column isn't taken for the distance or the date" {
@@ -95,7 +98,7 @@ test "another column isn't taken for the distance or the date" {
     "Distance by date\nDate,Miles\n2024-05-18,30",
   )
 
-  expect read([text]) == Reading { rides: [ride("2024-05-18", 30.0)] }
+  expect read([text]) == Reading { recorded: outdoor([ride("2024-05-18", 30.0)]) }
 }
 
 test "the rows are reported if it isn't clear which column is the distance" {
@@ -111,7 +114,7 @@ test "a less plain name is the distance if it has no rival" {
     "Date,Meters\n2024-05-18,100584",
   )
 
-  expect read([text]) == Reading { rides: [ride("2024-05-18", 62.5)] }
+  expect read([text]) == Reading { recorded: outdoor([ride("2024-05-18", 62.5)]) }
 }
 
 test "rows that fall between two ditto marks are reported" {
@@ -123,7 +126,7 @@ test "rows that fall between two ditto marks are reported" {
     "2024-05-21,Coast,70",
   ])
 
-  expect found?.rides == [ride("2024-05-18", 40.0), ride("2024-05-21", 70.0)]
+  expect found?.rides() == [ride("2024-05-18", 40.0), ride("2024-05-21", 70.0)]
   expect found?.skipped.map(skipped => skipped.line) == [3, 4]
 }
 
@@ -135,7 +138,7 @@ test "a quote that stops the reading is reported on the line where it opens" {
 test "notes may begin with a quoted word, or run over several lines" {
   notes = each(`"Big" loop`, "\"Wet,\n2020-01-01 was wetter\"")
   expect read(["Date,Distance,Notes", "2024-05-18,40,{notes}", "2024-05-19,50,"])
-    == Reading { rides: [ride("2024-05-18", 40.0), ride("2024-05-19", 50.0)] }
+    == Reading { recorded: outdoor([ride("2024-05-18", 40.0), ride("2024-05-19", 50.0)]) }
 }
 
 type Column = Int where 0 <= it <= 2
@@ -175,8 +178,8 @@ test "every row is read as written or reported, whatever quotes its notes have" 
     if report is none { unreported.push(meant) }
   }
 
-  expect found.rides == unreported
-  if remarks.all(remark => remark is not :ditto | :opens) { expect found.rides == written }
+  expect found.rides() == unreported
+  if remarks.all(remark => remark is not :ditto | :opens) { expect found.rides() == written }
 }
 
 test "another sport isn't counted as a ride" {
@@ -197,7 +200,7 @@ test "a title under Activity doesn't hide another sport under Type" {
 
 test "a mountain bike ride isn't left out as another sport" {
   expect read(["Date,Sport,Distance", "2024-05-18,MTB,20"])
-    == Reading { rides: [ride("2024-05-18", 20.0)] }
+    == Reading { recorded: outdoor([ride("2024-05-18", 20.0)]) }
 }
 
 const rides: List<Text> = [
@@ -229,32 +232,29 @@ test "a row counts just if its sport is cycling, however that's headed and spell
   heading = each("Activity Type", "Sport", "Sport Type", "sportType", "Type", "Activity")
   name = (rides + other_sports)[each(0..rides.size + other_sports.size)]
   spelled = each(name, name.replace(" ", ""), name.lower_ascii().replace(" ", "_"))
-  indoor: Set<Int> = if name == "Virtual Ride" { Set.of([0]) } else { Set() }
+  meant = Recorded { ride: ride("2024-05-18", 20.0), is_indoor: name == "Virtual Ride" }
   expect read(["Date,{heading},Distance", "2024-05-18,{spelled},20"])
-    == if rides.has(name) {
-      Reading { rides: [ride("2024-05-18", 20.0)], indoor }
-    } else {
-      Reading { other_sports: 1 }
-    }
+    == if rides.has(name) { Reading { recorded: [meant] } } else { Reading { other_sports: 1 } }
 }
 
 test "a ride is indoor if its sport says indoor or virtual, anywhere and in any case" {
   heading = each("Activity Type", "Sport", "Sport Type", "Type", "Activity")
   sport = each("Indoor Cycling", "VIRTUALRIDE", "indoor_cycling", "Bike (inDoors)")
   rows = ["Ride", sport, "Turbo ride"].map(name => "2024-05-18,{name},20")
-  expect read(["Date,{heading},Distance"] + rows)?.indoor == Set.of([1])
+  expect read(["Date,{heading},Distance"] + rows)?.recorded.map(found => found.is_indoor)
+    == [false, true, false]
 }
 
 test "no other column makes a ride indoor" {
   heading = each("Title", "Activity Name", "Notes", "Type", "Activity")
   expect read(["Date,{heading},Sport,Distance", "2024-05-18,Indoor,Ride,20"])
-    == Reading { rides: [ride("2024-05-18", 20.0)] }
+    == Reading { recorded: outdoor([ride("2024-05-18", 20.0)]) }
 }
 
 test "where the sport is blank, either the type or the activity can say that a ride is indoor" {
   rows: List<Text> = ["2024-05-18,,Out,Indoor,20", "2024-05-18,,Indoor track,,20"]
   expect read(["Date,Sport,Activity,Type,Distance"] + rows)
-    == Reading { rides: List.filled(2, ride("2024-05-18", 20.0)), indoor: Set.of([0, 1]) }
+    == Reading { recorded: indoor(List.filled(2, ride("2024-05-18", 20.0))) }
 }
 
 table SportColumn | heading: Str    | gives_sport: Bool {
@@ -296,7 +296,6 @@ test "no column hides what another says of the sport, unless it gives the sport 
     )
   }
 
-  expect found?.rides == if is_ride { [ride("2024-05-18", 20.0)] } else { [] }
-  expect found?.other_sports == Int(not is_ride)
-    and found?.indoor.size == Int(is_ride and is_indoor)
+  meant = Recorded { ride: ride("2024-05-18", 20.0), is_indoor }
+  expect found == if is_ride { Reading { recorded: [meant] } } else { Reading { other_sports: 1 } }
 }

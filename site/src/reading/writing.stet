@@ -15,8 +15,8 @@ pub fn with_rides(
   browser_zone: Text?,
 ) -> RideLog? {
   claim if result is some(longer) {
-    longer.or_in_zone(browser_zone).read().recorded()
-      == log.or_in_zone(browser_zone).read().recorded() + more
+    longer.or_in_zone(browser_zone).read().recorded
+      == log.or_in_zone(browser_zone).read().recorded + more
   }
 
   // Nothing that she wrote or chose is lost, even if it can't be read.
@@ -28,7 +28,7 @@ pub fn with_rides(
   }
 
   before = log.or_in_zone(browser_zone).read()
-  wanted = before.recorded() + more
+  wanted = before.recorded + more
   gap = if log.text.is_empty() or log.text.ends_with("\n") { "" } else { "\n" }
 
   // Only a column of sports can say that a ride is indoor. If one needs it they all get it, or a
@@ -41,7 +41,7 @@ pub fn with_rides(
   for heading in ["", heading_for(is_strava(try more.first()), has_sports)] {
     longer = RideLog { ..log, text: log.text + gap + heading + rows, zone: log.zone else new_zone }
     after = longer.or_in_zone(browser_zone).read()
-    if after.recorded() == wanted and (not heading.is_empty() or after.skipped == before.skipped) {
+    if after.recorded == wanted and (not heading.is_empty() or after.skipped == before.skipped) {
       return longer
     }
   }

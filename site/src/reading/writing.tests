@@ -7,7 +7,7 @@ const export_heading = "Activity ID,Activity Date,Activity Name,Activity Type,Di
 const evening = `2,"May 18, 2024, 9:00:00 PM",Out,Ride,60.00,60000.0`
 
 fn rides_in(text: Str) -> List<Recorded> {
-  RideLog { text, zone: "Australia/Sydney" }.read().recorded()
+  RideLog { text, zone: "Australia/Sydney" }.read().recorded
 }
 
 fn text_after(text: Str, added: Str) -> Text? {
@@ -118,11 +118,11 @@ test "whatever a log ends in, rides are never refused, and read as if they'd bee
     zone: log.zone,
   }
 
-  more = pasted.read().recorded()
+  more = pasted.read().recorded
   if more.is_empty() { return }
   joined = with_rides(log, more, none, none) else panic("they were refused")
   for zone in ["Australia/Sydney", "America/Los_Angeles"] {
-    expect RideLog { ..joined, zone }.read().recorded()
-      == RideLog { ..log, zone }.read().recorded() + RideLog { ..pasted, zone }.read().recorded()
+    expect RideLog { ..joined, zone }.read().recorded
+      == RideLog { ..log, zone }.read().recorded + RideLog { ..pasted, zone }.read().recorded
   }
 }

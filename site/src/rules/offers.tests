@@ -3,7 +3,7 @@ import ../reading/log { RideLog }
 import ../reading/writing { with_rides }
 import ./helpers { miles, ride }
 
-fn rides_in(text: Str) -> List<Recorded> { RideLog { text, zone: "UTC" }.read().recorded() }
+fn rides_in(text: Str) -> List<Recorded> { RideLog { text, zone: "UTC" }.read().recorded }
 
 test "rides on logged dates are listed newest first, with their partners and that day's riding" {
   logged = rides_in("2024-05-18 10\n2024-05-18 30\n2024-05-20 5")
@@ -72,16 +72,16 @@ test "with the ticks left alone, a text that's been added has nothing more to ad
   var rng = random.new(seed)
   var log = RideLog { text: crowded_text(edit rng), zone: "Australia/Sydney" }
   for _ in 0..3 {
-    added = RideLog { text: crowded_text(edit rng), order: :month_first, zone: log.zone }.read()
-      .recorded()
-    before = log.read().recorded()
+    added =
+      RideLog { text: crowded_text(edit rng), order: :month_first, zone: log.zone }.read().recorded
+    before = log.read().recorded
     promised = rides_to_add(offers(added, before, rng.chance(0.5)), Ticks())
     if promised.is_empty() { continue }
 
     log = with_rides(log, promised, none, none) else panic("they were refused")
-    expect log.read().recorded() == before + promised
+    expect log.read().recorded == before + promised
     for counts_indoor in [true, false] {
-      expect rides_to_add(offers(added, log.read().recorded(), counts_indoor), Ticks()) == []
+      expect rides_to_add(offers(added, log.read().recorded, counts_indoor), Ticks()) == []
     }
   }
 }

@@ -33,12 +33,11 @@ pub var browser_order = language.date_order()
 
 live reading = (@own_log else sample_log).or_in_zone(@browser_zone).read()
 pub live unread_lines = @reading.skipped.size
-live recorded = @reading.recorded()
-pub live has_indoor_rides = @recorded.any(found => found.is_indoor)
+pub live has_indoor_rides = @reading.recorded.any(found => found.is_indoor)
 
 // Every drawing and figure starts from these, so none of them has a ride that's left out.
-pub live rides = counted_rides(@recorded, @counts_indoor)
-pub live rides_left_out = @recorded.size - @rides.size
+pub live rides = counted_rides(@reading.recorded, @counts_indoor)
+pub live rides_left_out = @reading.recorded.size - @rides.size
 pub live calendar = add_up(@rides)
 pub live stairs = Staircase(@calendar, @unit)
 pub live side = @stairs.side()
@@ -46,7 +45,7 @@ pub live steps = history.steps(@calendar, @unit)
 pub live seasons = history.seasons(@calendar, @unit)
 
 // The made-up rider's rides and square aren't hers. Her rides include any that are left out.
-pub live own_rides: List<Recorded> = if @own_log is none { [] } else { @recorded }
+pub live own_rides: List<Recorded> = if @own_log is none { [] } else { @reading.recorded }
 pub live own_side = if @own_log is none { 0 } else { @side }
 
 // The log as this tab's last adding left it.

@@ -22,9 +22,9 @@ live draft = log_draft(:adding)
 live zone_moves_log = @draft.asks_zone
   and not @draft.lacks_zone
   and rider.own_log is some(log)
-  and RideLog { ..log, zone: @draft.zone }.read().recorded() != rider.own_rides
+  and RideLog { ..log, zone: @draft.zone }.read().recorded != rider.own_rides
 
-live offered = offers(@draft.reading.recorded(), rider.own_rides, rider.counts_indoor)
+live offered = offers(@draft.reading.recorded, rider.own_rides, rider.counts_indoor)
 live to_add = rides_to_add(@offered, @ticks)
 
 live new_rides = counted_rides(rider.own_rides + @to_add, rider.counts_indoor)
@@ -103,7 +103,7 @@ view ZoneNote() {
 view Outcome() {
   <p id="outcome" role="status">
     <strong>"{@to_add.size.with_noun("ride", "rides")} to add"</strong>
-    ", {(@draft.reading.rides.size - @offered.size).with_commas()} already logged, "
+    ", {(@draft.reading.recorded.size - @offered.size).with_commas()} already logged, "
     "{(@offered.size - @to_add.size).with_commas()} left unticked. "
     if @new_side == rider.own_side {
       "Your square stays at {@new_side}."

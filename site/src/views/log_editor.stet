@@ -95,7 +95,7 @@ pub view LogButton() {
           <button type="button" on.click={close()}>"Cancel"</button>
           <button
             class="primary"
-            disabled={@draft.reading.rides.is_empty() or @draft.lacks_zone or @is_outdated}
+            disabled={@draft.reading.recorded.is_empty() or @draft.lacks_zone or @is_outdated}
           >
             "Build my staircase"
           </button>

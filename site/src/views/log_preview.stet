@@ -8,12 +8,12 @@ import ./words { count_days, show_date }
 const most_listed = 50
 
 pub view LogPreview(text: Str, reading: Reading, unit: Unit) {
-  live days = add_up(reading.rides)
+  live days = add_up(reading.rides())
   live lines = with_plain_endings(text).lines().map(line => Text(line.first_bytes(60)))
 
   <p id="found" role="status">
     if @days.max_by(day => day.distance) is some(longest) {
-      "Found {reading.rides.size.with_noun("ride", "rides")} on {count_days(@days.size)}. "
+      "Found {reading.recorded.size.with_noun("ride", "rides")} on {count_days(@days.size)}. "
       "The longest day is {unit.show(longest.distance)}, on {show_date(longest.date)}."
     } else {
       "No rides were found."

@@ -30,10 +30,10 @@ pub data Columns {
 // Returns none unless the row names both a date and a distance.
 pub fn columns_in(row: [Text]) -> Columns? {
   names = row.map(cell => words_in(cell).join(" "))
-  is_strava = names.has("activity id") and names.has("activity date")
-  dates = if is_strava { [try names.find("activity date")] } else { date_columns(names) }
+  is_strava_export = names.has("activity id") and names.has("activity date")
+  dates = if is_strava_export { [try names.find("activity date")] } else { date_columns(names) }
   date = try dates.first()
-  (distance, measure) = try if is_strava {
+  (distance, measure) = try if is_strava_export {
     strava_distance(names)
   } else {
     distance_column(names, date)
@@ -49,7 +49,7 @@ pub fn columns_in(row: [Text]) -> Columns? {
     unit: names.find_where(name => is_unit_column(name)),
     sports: columns_where(names, name => name is "activity type" | "sport" | "sport type"),
     kinds: columns_where(names, name => name is "type" | "activity"),
-    activity_id: if is_strava { names.find("activity id") } else { none },
+    activity_id: if is_strava_export { names.find("activity id") } else { none },
   }
 }
 

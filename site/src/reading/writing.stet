@@ -38,7 +38,7 @@ pub fn with_rides(
 
   // A heading shields the rows from other columns or an open quote above, but is often just
   // clutter.
-  for heading in ["", heading_for(is_strava(try more.first()), has_sports)] {
+  for heading in ["", heading_for(is_strava_row(try more.first()), has_sports)] {
     longer = RideLog { ..log, text: log.text + gap + heading + rows, zone: log.zone else new_zone }
     after = longer.or_in_zone(browser_zone).read()
     if after.recorded == wanted and (not heading.is_empty() or after.skipped == before.skipped) {
@@ -49,21 +49,22 @@ pub fn with_rides(
   none
 }
 
-table heading_for(is_strava: Bool, has_sports: Bool) -> Str {
+table heading_for(is_strava_row: Bool, has_sports: Bool) -> Str {
   false | false => "Date Distance\n"
   false | true  => "Date,Distance,Activity Type\n"
   true  | false => "Activity ID,Activity Date,Distance\n"
   true  | true  => "Activity ID,Activity Date,Distance,Activity Type\n"
 }
 
-fn is_strava(found: Recorded) -> Bool { found.activity is not none }
+// It goes under Strava's heading even if its ID is blank, so that it still moves with the zone.
+fn is_strava_row(found: Recorded) -> Bool { found.activity is not none }
 
 // The first row's heading is left out.
 fn write_rows(more: [Recorded], has_sports: Bool) -> Text? {
   var text = "", rows = csv.Writer.for_programs(',', line_ending: :lf)
   for at, found in more {
-    if at > 0 and is_strava(found) != is_strava(more[at - 1]) {
-      text.add(heading_for(is_strava(found), has_sports))
+    if at > 0 and is_strava_row(found) != is_strava_row(more[at - 1]) {
+      text.add(heading_for(is_strava_row(found), has_sports))
     }
 
     distance = try write_distance(found.ride.distance)
@@ -76,7 +77,7 @@ fn write_rows(more: [Recorded], has_sports: Bool) -> Text? {
       cells.push(if found.is_indoor { "Indoor Ride" } else { "Ride" })
     }
 
-    if has_sports or is_strava(found) {
+    if has_sports or is_strava_row(found) {
       rows.write_row(cells)
       text.add(rows.take_text())
     } else {

@@ -58,7 +58,7 @@ pub fn verdicts(added: [Recorded], logged: [Recorded]) -> List<Verdict> {
 
 spec fn stands_for(made: Candidate, found: Recorded, is_matched: Bool) -> Bool {
   made.ride == found.ride
-    and made.is_strava == (found.strava_id() is not none)
+    and made.has_id == (found.strava_id() is not none)
     and made.is_matched == is_matched
 }
 
@@ -96,7 +96,7 @@ fn candidate(found: Recorded, ids: Set<Text>) -> Candidate {
   id = found.strava_id()
   Candidate {
     ride: found.ride,
-    is_strava: id is not none,
+    has_id: id is not none,
     is_matched: id is some(known) and ids.has(known),
   }
 }

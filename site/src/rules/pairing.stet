@@ -2,8 +2,8 @@
 import time { Date }
 import ./days { Ride }
 
-// A ride that's been matched by its ID is out of the running.
-pub data Candidate { ride: Ride, is_strava: Bool, is_matched: Bool }
+// `has_id` is for Strava's Activity ID. A ride that's been matched by its ID is out of the running.
+pub data Candidate { ride: Ride, has_id: Bool, is_matched: Bool }
 
 pub spec fn are_alike(one: Ride, other: Ride) -> Bool {
   one.date == other.date
@@ -12,7 +12,7 @@ pub spec fn are_alike(one: Ride, other: Ride) -> Bool {
 
 spec fn may_pair(one: Candidate, other: Candidate) -> Bool {
   are_alike(one.ride, other.ride)
-    and not (one.is_strava and other.is_strava)
+    and not (one.has_id and other.has_id)
     and not (one.is_matched or other.is_matched)
 }
 
@@ -41,7 +41,7 @@ fn can_pair(one: Candidate, other: Candidate) -> Bool {
   longer = max(one.ride.distance, other.ride.distance)
   one.ride.date == other.ride.date
     and gap(one, other) <= longer / 20
-    and not (one.is_strava and other.is_strava)
+    and not (one.has_id and other.has_id)
     and not one.is_matched
     and not other.is_matched
 }

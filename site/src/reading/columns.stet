@@ -4,11 +4,12 @@ import time { Date }
 import unicode
 import ./dates { DateOrder, read_date }
 import ./figures { Measure, named_measure }
+import ./names {
+  first_brackets, has_unknown_unit, is_named_as_date, is_plain_word, is_plainly_date,
+  is_plainly_distance, is_unit_column, may_be_distance, measure_in,
+}
 import ./sports { is_cycling, is_indoor_sport, is_other_sport }
 import ./words { words_in }
-
-const opening_brackets = ascii_set(`([{`)
-const closing_brackets = ascii_set(`)]}`)
 
 // `date` or `distance` is none if the heading leaves it unclear which column that is.
 // `measure` is the unit that the heading gives, and `unit` is a column that gives one for each row.
@@ -115,17 +116,6 @@ pub fn spaced_heading(line: Str) -> Text? {
   if words_in(before).size <= end + 1 { "{name} ({inside})" } else { name }
 }
 
-// What comes before the first brackets, and what's in them.
-fn first_brackets(text: Str) -> (Str, Str)? {
-  start = try text.bytes.find_in(opening_brackets)
-  rest = text[start + 1..]
-  (text[..start], rest[..rest.bytes.find_in(closing_brackets) else rest.size])
-}
-
-pub fn has_unknown_unit(name: Str) -> Bool {
-  first_brackets(name) is some((_, inside)) and measure_in(inside) is none
-}
-
 // The columns that have the best claim to be the ride's date.
 fn date_columns(names: [Text]) -> List<Int> {
   plain = columns_where(names, name => is_plainly_date(name))
@@ -160,46 +150,6 @@ fn distance_column(names: [Text], date: Int) -> (Int?, Measure?)? {
   is_clear = names.count(name => may_be_distance(name)) == 1
     and (names[at].contains("dist") or at == date + 1)
   if is_clear { (at, measure_in(names[at])) } else { (none, none) }
-}
-
-fn is_plainly_date(name: Str) -> Bool {
-  name is "date" | "ride date" | "activity date" | "start date" | "workout date" | "date ridden"
-}
-
-// "Year to date" is a running total.
-fn is_named_as_date(name: Str) -> Bool {
-  words_in(name).has("date") and not may_be_distance(name) and not name.ends_with(" to date")
-}
-
-fn is_unit_column(name: Str) -> Bool {
-  name is "unit" | "units" | "distance unit" | "distance units"
-}
-
-// Meters alone are more likely to be the climbing, and miles per hour are a speed.
-fn may_be_distance(name: Str) -> Bool {
-  words = words_in(name)
-  if is_unit_column(name) or words.any(word => word is "h" | "hr" | "hour" | "speed") {
-    return false
-  }
-
-  name.contains("dist")
-    or words.any(word => word == "mileage" or named_measure(word) is some(:miles | :kilometers))
-}
-
-// Whether the name says nothing but that, as "Distance (km)" and "Miles ridden" do.
-fn is_plainly_distance(name: Str) -> Bool {
-  may_be_distance(name) and words_in(name).all(word => is_plain_word(word))
-}
-
-fn is_plain_word(word: Str) -> Bool {
-  named_measure(word) is not none
-    or word is "distance" | "dist" | "mileage" | "length" | "ride" | "ridden" | "in" | "m"
-}
-
-pub fn measure_in(name: Str) -> Measure? {
-  words = words_in(name)
-  if words.filter_map(word => named_measure(word)).first() is some(named) { return named }
-  if words.has("m") { :meters } else { none }
 }
 
 pub fn Columns.is_ride(self, row: [Text]) -> Bool {

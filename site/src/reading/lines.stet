@@ -3,18 +3,15 @@ import csv
 import ../rules/days { Ride }
 import ../rules/distance { Distance }
 import ../rules/recorded { Recorded }
-import ./columns {
-  has_digit, has_unknown_unit, is_number, lone_date, may_be_heading, measure_in, needs_heading,
-  spaced_heading,
-}
+import ./columns { has_digit, is_number, lone_date, may_be_heading, needs_heading, spaced_heading }
 import ./dates { DateOrder, read_date }
-import ./figures { Measure, lone_unit, named_measure, read_distance }
+import ./distance_cells { distance_before_notes, may_split_a_figure, next_cell }
+import ./figures { Measure, lone_unit, read_distance }
+import ./names { has_unknown_unit, measure_in }
 import ./problem { Problem }
 import ./reading { Reading }
-import ./words { words_in }
 
 const spaces = ascii_set(" ")
-const in_figure = ascii_set("0123456789.")
 
 pub fn read_lines(text: Str, usual: Measure, order: DateOrder) -> Reading {
   var found = Reading {}, measure: Measure? = usual, unknown_heading: Int? = none
@@ -87,18 +84,6 @@ fn distance_in(cells: [Str], usual: Measure?) -> Distance fails Problem {
   distance_before_notes(cells, usual)
 }
 
-// Reads the first cell, unless the notes after it put its unit in doubt.
-pub fn distance_before_notes(cells: [Str], usual: Measure?) -> Distance fails Problem {
-  distance = read_distance(cells[0], usual)
-
-  // "km to the coast" may begin with the unit, but "Mile End loop" doesn't.
-  hinted = named_measure(words_in(next_cell(cells)).first() else "") else return distance
-  if read_distance(cells[0], hinted) != distance { fail Problem.unknown_unit }
-  distance
-}
-
-fn next_cell(cells: [Str]) -> Str { cells[1..].first_where(cell => not cell.is_blank()) else "" }
-
 // Whatever follows the date separates the cells, so "2024-05-18 42,5" has a decimal comma.
 fn cells_in(after_date: Str) -> List<Str> {
   if after_date.starts_with(", ") { return loose_cells(after_date[1..]) }
@@ -121,13 +106,4 @@ fn loose_cells(text: Str) -> List<Str> {
 
   cells.push(text[start..])
   cells
-}
-
-// To take "42,5 km" or "42,5,km" for a bare 42 might count its kilometers as miles.
-pub fn may_split_a_figure(cells: [Str]) -> Bool {
-  [whole, next, ..] = cells else return false
-  end = next.skip(0, in_figure)
-  if whole.bytes.parse_digits(10) is none or end == 0 { return false }
-  unit = if next[end..].is_blank() { cells.get(2) else "" } else { next[end..] }
-  named_measure(words_in(unit.trim().cut(' ').0).join(" ")) is not none
 }

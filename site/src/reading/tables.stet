@@ -9,8 +9,8 @@ import ./columns {
   Columns, cell_at, columns_in, has_digit, has_rival_date, may_be_heading, needs_heading,
 }
 import ./dates { DateOrder, read_date }
+import ./distance_cells { distance_before_notes, may_split_a_figure }
 import ./figures { Measure, lone_unit, named_measure, read_distance }
-import ./lines { distance_before_notes, may_split_a_figure }
 import ./problem { Problem }
 import ./reading { Reading }
 import ./strava { read_strava_start }

@@ -1,8 +1,5 @@
 // Finds the columns that matter in the heading of a spreadsheet or an export.
-import csv
-import time { Date }
-import unicode
-import ./dates { DateOrder, read_date }
+import ./cells { cell_at }
 import ./figures { Measure, named_measure }
 import ./names {
   first_brackets, has_unknown_unit, is_named_as_date, is_plain_word, is_plainly_date,
@@ -54,68 +51,6 @@ pub fn columns_in(row: [Text]) -> Columns? {
   }
 }
 
-// Whether a line is so plainly a heading that it may come in the middle of a log. A ride's line has
-// a cell that starts with a digit, whatever its notes say.
-pub fn is_heading(line: Str) -> Bool {
-  if not line.lower_ascii().contains("date") { return false }
-  cells = line.split(csv.guess_separator(line)).list().map(cell => words_in(cell).join(" "))
-  if cells.any(cell => cell.bytes.first() is some('0'..='9')) { return false }
-  spaced_heading(line) is not none
-    or (columns_in(cells) is some(columns) and (columns.is_date_plain or columns.date is none))
-}
-
-// Whether a row may be a heading, even if it isn't understood. Empty cells don't count, since a
-// spreadsheet pads a title or a month's name with them.
-pub fn may_be_heading(row: [Text]) -> Bool {
-  not row.any(cell => has_digit(cell)) and row.count(cell => not cell.is_blank()) > 1
-}
-
-pub fn has_digit(text: Str) -> Bool { text.bytes.any(byte => byte.is_digit()) }
-
-// Whether only a heading can say which of a row's numbers is the distance, or which of its dates is
-// the ride's. `when` begins with the date that would be taken.
-pub fn needs_heading(row: [Text], when: Str, order: DateOrder) -> Bool {
-  row.count(cell => is_number(cell)) > 1 or has_rival_date(row, when, order)
-}
-
-// Whether a cell has nothing but a date, and it isn't the one that `when` begins with.
-pub fn has_rival_date(row: [Text], when: Str, order: DateOrder) -> Bool {
-  (date, _) = read_date_either_way(when, order) else return false
-  row.any(cell => lone_date(cell, order) is some(other) and other != date)
-}
-
-// A figure such as 1,002.20 would otherwise pass for one.
-pub fn lone_date(cell: Str, order: DateOrder) -> Date? {
-  (date, rest) = try read_date_either_way(cell, order)
-  if rest.is_blank() and not is_number(cell) { date } else { none }
-}
-
-// If the wrong order hid a rival, it would seem to fit more of the log.
-fn read_date_either_way(text: Str, order: DateOrder) -> (Date, Str)? {
-  read_date(text, order) else read_date(text, :day_first) else try read_date(text, :month_first)
-}
-
-// A date such as 18.05.2024 has two points.
-pub fn is_number(cell: Str) -> Bool {
-  trimmed = unicode.trim(cell)
-  figure = trimmed.strip_prefix("-") else trimmed.strip_prefix("+") else trimmed
-  has_digit(figure)
-    and figure.bytes.all(byte => byte is '0'..='9' | '.' | ',')
-    and figure.bytes.count(byte => byte == '.') <= 1
-}
-
-// The distance's name in a heading that may have just spaces between its names, as "Date Km" has.
-// It includes any brackets that come straight after it.
-pub fn spaced_heading(line: Str) -> Text? {
-  words = words_in(line)
-  if words.first() != "date" or has_digit(line) { return none }
-  end = words[1..].find_where(word => not is_plain_word(word)) else words.size - 1
-  name = words[1..end + 1].join(" ")
-  if not may_be_distance(name) { return none }
-  (before, inside) = first_brackets(line) else return name
-  if words_in(before).size <= end + 1 { "{name} ({inside})" } else { name }
-}
-
 // The columns that have the best claim to be the ride's date.
 fn date_columns(names: [Text]) -> List<Int> {
   plain = columns_where(names, name => is_plainly_date(name))
@@ -165,9 +100,4 @@ pub fn Columns.is_indoor(self, row: [Text]) -> Bool {
 
 fn Columns.sport_column(self, row: [Text]) -> Int? {
   @sports.first_where(at => not cell_at(row, at).is_empty())
-}
-
-// A row may leave off its last cells, which then count as empty.
-pub fn cell_at(row: [Text], column: Int?) -> Str {
-  if column is some(at) and row.get(at) is some(cell) { cell.trim() } else { "" }
 }

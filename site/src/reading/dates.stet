@@ -43,6 +43,12 @@ pub fn read_date_alone(text: Str, order: DateOrder) -> (Date, Str)? {
   (try date_of(first, second, third, order), rest)
 }
 
+// This is for spotting a second date in a row. If the wrong order hid one, it would seem to fit
+// more of the log.
+pub fn read_date_either_way(text: Str, order: DateOrder) -> (Date, Str)? {
+  read_date(text, order) else read_date(text, :day_first) else try read_date(text, :month_first)
+}
+
 fn may_follow_an_hour_or_distance(text: Str) -> Bool {
   text.starts_with(",")
     or digit_follows(text, ":")

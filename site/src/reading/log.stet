@@ -2,12 +2,12 @@
 import json { Json }
 import tzdata
 import ../rules/distance { Unit }
-import ./columns { is_heading }
 import ./dates { DateOrder, read_date_alone }
 import ./figures { measure_of }
+import ./headings { is_title, starts_a_part }
 import ./lines { read_lines }
 import ./reading { Reading }
-import ./tables { last_heading_row, read_table }
+import ./tables { read_table }
 
 // `unit` is for the distances that don't name their own. `zone` is for Strava's times, and is a
 // name such as "Australia/Sydney".
@@ -42,7 +42,7 @@ pub fn RideLog.read(self) -> Reading {
   // A sheet may be pasted below another, so each heading starts a part that's read by itself.
   var found = Reading {}, start = 0
   for end in 1..=lines.size {
-    if end < lines.size and not is_heading(lines[end]) { continue }
+    if end < lines.size and not starts_a_part(lines[end]) { continue }
     part = lines[start..end].join("\n")
     more = read_table(part, usual, @order, home) else read_lines(part, usual, @order)
     if start > 0 or end == lines.size or not is_title(more) { found.append(more, start) }
@@ -51,14 +51,6 @@ pub fn RideLog.read(self) -> Reading {
 
   found.drop_rest_days()
   found
-}
-
-// A spreadsheet often has a title and a note or two above its heading.
-fn is_title(top: Reading) -> Bool {
-  top.recorded.is_empty()
-    and top.other_sports == 0
-    and top.skipped.size < last_heading_row
-    and top.skipped.all(skipped => skipped.problem == :no_date)
 }
 
 // A file from an old Mac ends its lines in just a carriage return.

@@ -5,18 +5,15 @@ import zone { Zone }
 import ../rules/days { Ride }
 import ../rules/distance { Distance }
 import ../rules/recorded { Activity, Recorded }
-import ./columns {
-  Columns, cell_at, columns_in, has_digit, has_rival_date, may_be_heading, needs_heading,
-}
+import ./cells { cell_at, contents_of, has_digit, has_rival_date }
+import ./columns { Columns }
 import ./dates { DateOrder, read_date }
 import ./distance_cells { distance_before_notes, may_split_a_figure }
 import ./figures { Measure, lone_unit, named_measure, read_distance }
+import ./headings { UnknownHeading, find_heading }
 import ./problem { Problem }
 import ./reading { Reading }
 import ./strava { read_strava_start }
-
-// A spreadsheet often has a title and a note or two above its heading.
-pub const last_heading_row = 5
 
 // Returns none if the text has no heading.
 pub fn read_table(text: Str, usual: Measure, order: DateOrder, home: read Zone?) -> Reading? {
@@ -29,7 +26,7 @@ pub fn read_table(text: Str, usual: Measure, order: DateOrder, home: read Zone?)
   columns = try find_heading(edit rows, order)
 
   lines = text.lines()
-  var found = Reading {}, unknown_heading: Int? = none
+  var found = Reading {}, unknown_heading = UnknownHeading()
   loop {
     done = last_line(rows)
     has_row = rows.next() catch _ {
@@ -43,26 +40,25 @@ pub fn read_table(text: Str, usual: Measure, order: DateOrder, home: read Zone?)
     if rows.row.all(cell => cell.is_blank()) { continue }
     found.has_strava_rows = columns.activity_id is not none
 
-    // A long table may repeat its own heading.
-    if may_be_heading(rows.row) {
-      unknown_heading = if columns_in(rows.row) == columns { none } else { rows.line }
-    }
-
     // Notes may run over several lines, but two ditto marks also make one cell of the rows between.
     written = lines[rows.line - 1..last_line(rows)]
     if written[1..].any(line => looks_like_a_row(line, separator, columns, order)) {
       for line in rows.line..=last_line(rows) {
         if not lines[line - 1].is_blank() { found.skip(line, :joined_rows) }
       }
-    } else if unknown_heading is some(heading)
-        and needs_heading(rows.row, cell_at(rows.row, columns.date), order) {
-      found.skip(rows.line, :unknown_heading(heading))
-    } else if columns.is_ride(rows.row) {
-      found.recorded.push(read_row(rows.row, written, columns, usual, order, home)) catch problem {
-        found.skip(rows.line, problem)
+
+      continue
+    }
+
+    {
+      unknown_heading.check_row(rows.line, rows.row, columns, order)
+      if columns.is_ride(rows.row) {
+        found.recorded.push(read_row(rows.row, written, columns, usual, order, home))
+      } else {
+        found.other_sports += 1
       }
-    } else {
-      found.other_sports += 1
+    } catch problem {
+      found.skip(rows.line, problem)
     }
   }
 }
@@ -83,18 +79,6 @@ fn looks_like_a_row(
     and has_digit(cell_at(cells, columns.distance))
 }
 
-fn find_heading(edit rows: csv.Reader, order: DateOrder) -> Columns? {
-  for _ in 0..last_heading_row {
-    if not (rows.next() catch _ { false }) { return none }
-
-    // The rides have begun, so a later row that looks like a heading is only a ride's notes.
-    if read_date(cell_at(rows.row, 0), order) is not none { return none }
-    if columns_in(rows.row) is some(columns) { return columns }
-  }
-
-  none
-}
-
 // `written` has the lines that the row was read from.
 fn read_row(
   row: [Text],
@@ -105,7 +89,10 @@ fn read_row(
   home: read Zone?,
 ) -> Recorded fails Problem {
   when = cell_at(row, columns.date else fail Problem.unclear_date)
-  if not columns.is_date_plain and has_rival_date(row, when, order) { fail Problem.unclear_date }
+  if not columns.is_date_plain and has_rival_date(contents_of(row, order), when, order) {
+    fail Problem.unclear_date
+  }
+
   at = columns.distance else fail Problem.unclear_column
 
   // A separator inside a cell shifts the rest along, so the distance might be some other number.

@@ -2,8 +2,8 @@
 import ./cells { cell_at }
 import ./figures { Measure, named_measure }
 import ./names {
-  first_brackets, has_unknown_unit, is_named_as_date, is_plain_word, is_plainly_date,
-  is_plainly_distance, is_unit_column, may_be_distance, measure_in,
+  has_unknown_unit, is_named_as_date, is_plainly_date, is_plainly_distance, is_unit_column,
+  may_be_distance, measure_in,
 }
 import ./sports { is_cycling, is_indoor_sport, is_other_sport }
 import ./words { words_in }

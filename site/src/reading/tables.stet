@@ -15,6 +15,15 @@ import ./problem { Problem }
 import ./reading { Reading }
 import ./strava { read_strava_start }
 
+// All that it takes to read the rows under one heading. `usual` is the log's own unit.
+type Table {
+  columns: Columns,
+  separator: csv.Separator,
+  usual: Measure,
+  order: DateOrder,
+  home: read Zone?,
+}
+
 // Returns none if the text has no heading.
 pub fn read_table(text: Str, usual: Measure, order: DateOrder, home: read Zone?) -> Reading? {
   // The rows and the lines have to be numbered alike.
@@ -24,42 +33,38 @@ pub fn read_table(text: Str, usual: Measure, order: DateOrder, home: read Zone?)
   repaired = csv.repair(text, separator, csv.Leniency { quotes: :allow_stray })
   var rows = csv.reader(repaired, separator)
   columns = try find_heading(edit rows, order)
+  table = Table { columns, separator, usual, order, home }
 
   lines = text.lines()
   var found = Reading {}, unknown_heading = UnknownHeading()
-  loop {
-    done = last_line(rows)
-    has_row = rows.next() catch _ {
-      // The error names the line where the reader gave up, which may be far below the quote.
-      blanks = lines[done..].find_where(line => not line.is_empty()) else panic("a row failed")
-      found.skip(done + blanks + 1, :broken_quote)
-      false
-    }
-
-    if not has_row { return found }
+  while next_row(edit rows, lines, edit found) {
     if rows.row.all(cell => cell.is_blank()) { continue }
     found.has_strava_rows = columns.activity_id is not none
-
-    // Notes may run over several lines, but two ditto marks also make one cell of the rows between.
     written = lines[rows.line - 1..last_line(rows)]
-    if written[1..].any(line => looks_like_a_row(line, separator, columns, order)) {
-      for line in rows.line..=last_line(rows) {
-        if not lines[line - 1].is_blank() { found.skip(line, :joined_rows) }
-      }
-
+    if table.joins_rows(written) {
+      skip_joined(edit found, written, rows.line)
       continue
     }
 
     {
       unknown_heading.check_row(rows.line, rows.row, columns, order)
-      if columns.is_ride(rows.row) {
-        found.recorded.push(read_row(rows.row, written, columns, usual, order, home))
-      } else {
-        found.other_sports += 1
-      }
+      table.count_row(edit found, rows.row, written)
     } catch problem {
       found.skip(rows.line, problem)
     }
+  }
+
+  found
+}
+
+// Returns false at the end, or once it has reported a broken quote.
+fn next_row(edit rows: csv.Reader, lines: [Str], edit found: Reading) -> Bool {
+  done = last_line(rows)
+  rows.next() catch _ {
+    // The error names the line where the reader gave up, which may be far below the quote.
+    blanks = lines[done..].find_where(line => not line.is_empty()) else panic("a row failed")
+    found.skip(done + blanks + 1, :broken_quote)
+    false
   }
 }
 
@@ -68,56 +73,60 @@ fn last_line(rows: csv.Reader) -> Int {
   rows.line + rows.row.sum(cell => cell.bytes.count(byte => byte == '\n'))
 }
 
-fn looks_like_a_row(
-  line: Str,
-  separator: csv.Separator,
-  columns: Columns,
-  order: DateOrder,
-) -> Bool {
-  cells = line.split(separator).list().map(cell => cell.replace("\"", ""))
-  read_date(cell_at(cells, columns.date), order) is not none
-    and has_digit(cell_at(cells, columns.distance))
+// Notes may run over several lines, but two ditto marks also make one cell of the rows between.
+// Here and below, `written` has the lines that a row was read from.
+fn Table.joins_rows(self, written: [Str]) -> Bool {
+  written[1..].any(line => {
+    cells = line.split(@separator).list().map(cell => cell.replace("\"", ""))
+    read_date(cell_at(cells, @columns.date), @order) is not none
+      and has_digit(cell_at(cells, @columns.distance))
+  })
 }
 
-// `written` has the lines that the row was read from.
-fn read_row(
-  row: [Text],
-  written: [Str],
-  columns: Columns,
-  usual: Measure,
-  order: DateOrder,
-  home: read Zone?,
-) -> Recorded fails Problem {
-  when = cell_at(row, columns.date else fail Problem.unclear_date)
-  if not columns.is_date_plain and has_rival_date(contents_of(row, order), when, order) {
+fn skip_joined(edit found: Reading, written: [Str], first_line: Int) {
+  for at, line in written {
+    if not line.is_blank() { found.skip(first_line + at, :joined_rows) }
+  }
+}
+
+fn Table.count_row(self, edit found: Reading, row: [Text], written: [Str]) fails Problem {
+  if @columns.is_ride(row) {
+    found.recorded.push(@read_ride(row, written))
+  } else {
+    found.other_sports += 1
+  }
+}
+
+fn Table.read_ride(self, row: [Text], written: [Str]) -> Recorded fails Problem {
+  when = cell_at(row, @columns.date else fail Problem.unclear_date)
+  if not @columns.is_date_plain and has_rival_date(contents_of(row, @order), when, @order) {
     fail Problem.unclear_date
   }
 
-  at = columns.distance else fail Problem.unclear_column
+  at = @columns.distance else fail Problem.unclear_column
 
   // A separator inside a cell shifts the rest along, so the distance might be some other number.
-  if row.size > columns.count and row[columns.count..].any(cell => not cell.is_blank()) {
+  if row.size > @columns.count and row[@columns.count..].any(cell => not cell.is_blank()) {
     fail Problem.extra_cells
   }
 
-  (date, activity): (Date, Activity?) = if columns.activity_id is none {
-    ((read_date(when, order) else fail Problem.no_date).0, none)
+  (date, activity): (Date, Activity?) = if @columns.activity_id is none {
+    ((read_date(when, @order) else fail Problem.no_date).0, none)
   } else {
-    (own_date, start) = read_strava_start(when, order, home)
-    (own_date, Activity { id: cell_at(row, columns.activity_id).replace("\n", " "), start })
+    (own_date, start) = read_strava_start(when, @order, @home)
+    (own_date, Activity { id: cell_at(row, @columns.activity_id).replace("\n", " "), start })
   }
 
   Recorded {
-    ride: Ride { date, distance: distance_at(at, row, written, columns, usual) },
+    ride: Ride { date, distance: @distance_at(at, row, written) },
     activity,
-    is_indoor: columns.is_indoor(row),
+    is_indoor: @columns.is_indoor(row),
   }
 }
 
-fn distance_at(at: Int, row: [Text], written: [Str], columns: Columns, usual: Measure) -> Distance
-    fails Problem {
+fn Table.distance_at(self, at: Int, row: [Text], written: [Str]) -> Distance fails Problem {
   figure = cell_at(row, at)
-  if measure_for(row, columns) is some(measure) { return read_distance(figure, measure) }
+  if measure_for(row, @columns) is some(measure) { return read_distance(figure, measure) }
 
   // The cells no longer show whether a bare comma came between them, so the lines are asked.
   var cells: List<Str> = [figure]
@@ -126,7 +135,7 @@ fn distance_at(at: Int, row: [Text], written: [Str], columns: Columns, usual: Me
     fail Problem.split_figure
   }
 
-  distance_before_notes(cells, if columns.is_unit_unknown { none } else { usual })
+  distance_before_notes(cells, if @columns.is_unit_unknown { none } else { @usual })
 }
 
 // If the heading gives no known unit, one may still have the cell after the distance to itself.

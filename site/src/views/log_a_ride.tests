@@ -1,5 +1,5 @@
 import tasks
-import test_tabs { BrowserTab, css, wait }
+import test_tabs { css, wait }
 import ../helpers {
   expect_to_last, first_strava_row, imagine, log_a_ride, notices, open_still, open_with, store_log,
   strava_heading, text_of,

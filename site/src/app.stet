@@ -1,10 +1,10 @@
 import widgets/toasts
 import ./rules/distance { Unit }
+import ./state/changes
 import ./state/march { Stop }
 import ./state/plan
 import ./state/rider
 import ./views/add_rides { AddRidesButton }
-import ./views/adding
 import ./views/chart { Chart }
 import ./views/headline { Headline }
 import ./views/imagine { Imagine }
@@ -18,14 +18,16 @@ import ./views/timeline { Timeline }
 
 // The log is only changed by finishing its editor or confirming an addition, so no imagined ride
 // can change it.
-claim never uses rider.use_log except [log_editor.finish]
-claim never uses rider.add_rides except [adding.add_to_log]
-claim never uses adding.add_to_log except [log_a_ride.confirm, add_rides.confirm]
+claim never uses rider.use_log except [changes.replace_log]
+claim never uses changes.replace_log except [log_editor.build, log_editor.forget]
+claim never uses rider.add_rides except [changes.add_to_log]
+claim never uses changes.add_to_log except [log_a_ride.confirm, add_rides.confirm]
 
 // Imagined rides only go when she removes them, or builds or adds to the log, and never because
 // indoor rides have begun or ceased to count.
-claim never uses plan.forget except [imagine.remove, log_editor.finish, adding.add_to_log]
-claim never uses imagine.remove_ridden except [log_editor.build, adding.add_to_log]
+claim never uses plan.forget except [plan.remove, changes.replace_log, changes.add_to_log]
+claim never uses plan.remove except [imagine.Imagine, plan.withdraw_undo, changes.remove_ridden]
+claim never uses changes.remove_ridden except [log_editor.build, changes.add_to_log]
 
 // Check refuses any effect that isn't listed here, such as a request that would send the log away.
 view Page() uses Storage, Files.read_text, Clock, Intl, Window {

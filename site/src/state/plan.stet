@@ -2,6 +2,7 @@
 import locale
 import storage
 import time { Date }
+import widgets/toasts
 import ../rules/days { Ride, add_up }
 import ../rules/distance { Unit }
 import ../rules/imagined { free_saturdays, rides_needed }
@@ -57,4 +58,22 @@ pub fn forget(unwanted: [Ride]) {
       if all.find_last_where(other => other == ride) is some(at) { _ = all.remove(at) }
     }
   })
+}
+
+// Forgets the rides with a notice, whose Undo brings them back.
+pub action remove(rides: List<Ride>, reason: Text = "") {
+  overlap if running
+
+  forget(rides)
+  notice = "Removed {rides.size.with_noun("imagined ride", "imagined rides")}{reason}."
+  if await toasts.show_with_button(notice, "Undo") { imagine(rides) }
+}
+
+live has_own_log = rider.own_log is not none
+
+// What was imagined for the made-up rider isn't brought back for a real one, or the other way.
+task withdraw_undo {
+  restart on @has_own_log
+
+  remove.stop()
 }

@@ -1,6 +1,7 @@
 // The rider's log, and all that follows from it alone.
 import locale
 import storage
+import ../reading/dates { DateOrder }
 import ../reading/log { RideLog }
 import ../reading/writing { with_rides }
 import ../rules/days { add_up }
@@ -44,8 +45,9 @@ pub live side = @stairs.side()
 pub live steps = history.steps(@calendar, @unit)
 pub live seasons = history.seasons(@calendar, @unit)
 
-// The made-up rider's rides and square aren't hers. Her rides include any that are left out.
-pub live own_rides: List<Recorded> = if @own_log is none { [] } else { @reading.recorded }
+// The made-up rider's rides and square aren't hers. These are all of her own as the log has them,
+// even those that are left out.
+pub live all_own_recorded: List<Recorded> = if @own_log is none { [] } else { @reading.recorded }
 pub live own_side = if @own_log is none { 0 } else { @side }
 
 // The log as this tab's last adding left it.
@@ -65,12 +67,18 @@ pub fn use_log(log: RideLog?) {
 // A tab that was frozen may have missed what another saved.
 pub fn catch_up() { @saved_log.read_again() }
 
-// If she has no log, it begins as `blank`. If hers has no zone, it takes that one's. Returns false
-// if nothing was added.
-pub fn add_rides(more: [Recorded], blank: RideLog) -> Bool {
+// If she has no log, it begins with `first_unit` and `first_order`. If it has no zone, it takes
+// `new_zone`. Returns false if nothing was added.
+pub fn add_rides(
+  more: [Recorded],
+  first_unit: Unit,
+  first_order: DateOrder,
+  new_zone: Text?,
+) -> Bool {
+  empty = RideLog { text: "", unit: first_unit, order: first_order }
   stand_in = @browser_zone
   is_added = @saved_log.change(log => {
-    log = with_rides(log else blank, more, blank.zone, stand_in) else return false
+    log = with_rides(log else empty, more, new_zone, stand_in) else return false
     true
   })
 

@@ -6,9 +6,9 @@ import ../rules/days { add_up }
 import ../rules/indoor { counted_rides }
 import ../rules/offers { Ticks, offers, rides_to_add }
 import ../rules/staircase { Staircase }
+import ../state/changes { add_to_log, say_log_changed }
 import ../state/draft { log_draft }
 import ../state/rider
-import ./adding { add_to_log, say_log_changed }
 import ./checklist { Checklist }
 import ./log_fields { LogOptions, LogSource }
 import ./log_preview { LogPreview }
@@ -22,12 +22,12 @@ live draft = log_draft(:adding)
 live zone_moves_log = @draft.asks_zone
   and not @draft.lacks_zone
   and rider.own_log is some(log)
-  and RideLog { ..log, zone: @draft.zone }.read().recorded != rider.own_rides
+  and RideLog { ..log, zone: @draft.zone }.read().recorded != rider.all_own_recorded
 
-live offered = offers(@draft.reading.recorded, rider.own_rides, rider.counts_indoor)
+live offered = offers(@draft.reading.recorded, rider.all_own_recorded, rider.counts_indoor)
 live to_add = rides_to_add(@offered, @ticks)
 
-live new_rides = counted_rides(rider.own_rides + @to_add, rider.counts_indoor)
+live new_rides = counted_rides(rider.all_own_recorded + @to_add, rider.counts_indoor)
 live new_side = Staircase(add_up(@new_rides), rider.unit).side()
 
 fn open() {
@@ -46,10 +46,7 @@ fn confirm() {
   promised = copy @to_add
   rider.catch_up()
   if @to_add != promised { return say_log_changed() }
-
-  blank = RideLog { text: "", unit: @draft.unit, order: @draft.order, zone: @draft.zone_to_save }
-
-  if add_to_log(promised, blank) { close() }
+  if add_to_log(promised, @draft.unit, @draft.order, new_zone: @draft.zone_to_save) { close() }
 }
 
 pub view AddRidesButton() {

@@ -1,8 +1,7 @@
 // The rides that the rider has imagined, and the targets that each would help.
 import icons { Icon }
-import widgets/toasts
 import ../rules/days { Ride }
-import ../rules/imagined { Help, help_from_each, ridden_plans }
+import ../rules/imagined { Help, help_from_each }
 import ../state/plan
 import ../state/rider
 import ./ride_form { RideForm }
@@ -15,7 +14,7 @@ pub view Imagine() {
     <header>
       <h2>"What if you rode…"</h2>
       if plan.imagined_rides.size > 1 {
-        <button class="ghost small" on.click={remove(plan.imagined_rides)}>"Clear all"</button>
+        <button class="ghost small" on.click={plan.remove(plan.imagined_rides)}>"Clear all"</button>
       }
     </header>
     <RideForm/>
@@ -35,31 +34,6 @@ pub view Imagine() {
   </section>
 }
 
-action remove(rides: List<Ride>, reason: Text = "") {
-  overlap if running
-
-  plan.forget(rides)
-  notice = "Removed {rides.size.with_noun("imagined ride", "imagined rides")}{reason}."
-  if await toasts.show_with_button(notice, "Undo") { plan.imagine(rides) }
-}
-
-// Removes the plans for each date on which the log has more rides than it had `before`.
-pub fn remove_ridden(before: [Ride]) {
-  ridden = ridden_plans(plan.imagined_rides, before, rider.rides)
-  [first, ..] = ridden else return
-  days = if ridden.all(ride => ride.date == first.date) { "that day" } else { "those days" }
-  remove(ridden, reason: ", since you’ve logged {days}")
-}
-
-live has_own_log = rider.own_log is not none
-
-// What was imagined for the made-up rider isn't brought back for a real one, or the other way.
-task withdraw_undo {
-  restart on @has_own_log
-
-  remove.stop()
-}
-
 view ImaginedRide(ride: Ride, help: Help) {
   live name = "{rider.unit.show(ride.distance)} on {show_date(ride.date)}"
 
@@ -68,7 +42,7 @@ view ImaginedRide(ride: Ride, help: Help) {
       <strong>{@name}</strong>
       <small>{describe_help(ride, help, rider.unit)}</small>
     </div>
-    <button class="ghost icon small" aria-label="Remove {@name}" on.click={remove([ride])}>
+    <button class="ghost icon small" aria-label="Remove {@name}" on.click={plan.remove([ride])}>
       <Icon name={icons.x}/>
     </button>
     <Reach help={help}/>

@@ -2,13 +2,12 @@
 import icons { Icon }
 import time { Date }
 import widgets/dialog { Dialog }
-import ../reading/log { RideLog }
 import ../reading/new_ride { Refusal, read_new_ride }
 import ../rules/days { Ride }
 import ../rules/recorded { Recorded }
+import ../state/changes { add_to_log }
 import ../state/plan
 import ../state/rider
-import ./adding { add_to_log }
 import ./words { show_date }
 
 var is_open = false
@@ -30,8 +29,7 @@ fn open() { (@is_open, @typed, @date) = (true, "", plan.today) }
 
 fn confirm() {
   :ready(ride) = @entry else return
-  blank = RideLog { text: "", unit: rider.unit, order: rider.browser_order }
-  if add_to_log([Recorded { ride }], blank) { @is_open = false }
+  if add_to_log([Recorded { ride }], rider.unit, rider.browser_order) { @is_open = false }
 }
 
 pub view LogRideButton() {

@@ -4,6 +4,7 @@ import ../helpers {
   expect_to_last, first_strava_row, imagine, log_a_ride, notices, open_still, open_with, store_log,
   strava_heading, text_of,
 }
+import ../reading/log { RideLog }
 
 with test_tabs
 
@@ -17,6 +18,7 @@ test "today's ride goes below a Strava export, and a second just like it is adde
   tab = open_still()
   tab.click("km")
   store_log(tab, RideLog { text: "{strava_heading}\n{first_strava_row}", zone: "Australia/Sydney" })
+
   log_a_ride(tab, "62.5")
   expect notices(tab) == "Added 1 ride. Your square goes from 1 to 2."
   expect_to_last(tab, "2 | 102.5 km in 2 days of riding")

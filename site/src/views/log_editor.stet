@@ -3,11 +3,9 @@ import icons { Icon }
 import router
 import widgets/dialog { Dialog }
 import ../reading/log { RideLog }
+import ../state/changes { build_log, forget_log }
 import ../state/draft { log_draft }
-import ../state/march
-import ../state/plan
 import ../state/rider
-import ./imagine { remove_ridden }
 import ./log_fields { LogOptions, LogSource }
 import ./log_preview { LogPreview }
 
@@ -50,26 +48,19 @@ fn close() {
   @draft.withdraw_undo()
 }
 
-// The plans are removed outside `finish`, which is the one place that app.stet lets change the log.
 fn build() {
-  before = rider.rides
-  finish(RideLog {
+  close()
+  build_log(RideLog {
     text: @draft.text,
     unit: @draft.unit,
     order: @draft.order,
     zone: @draft.zone_to_save,
   })
-
-  remove_ridden(before)
 }
 
-fn finish(log: RideLog?) {
-  // What was imagined for the made-up rider isn't carried over to a real one, or back.
-  if (log is none) != (rider.own_log is none) { plan.forget(plan.imagined_rides) }
-  rider.use_log(log)
-  plan.aim_for_next()
-  march.from_the_start()
+fn forget() {
   close()
+  forget_log()
 }
 
 pub view LogButton() {
@@ -128,7 +119,7 @@ view Forget() {
       <p>"Remove your log and imagined rides from this browser, and go back to the made-up one?"</p>
       <footer>
         <button type="button" on.click={@is_asking = false}>"Keep it"</button>
-        <button type="button" class="danger" on.click={finish(none)}>"Forget it"</button>
+        <button type="button" class="danger" on.click={forget()}>"Forget it"</button>
       </footer>
     </Dialog>
   }

@@ -1,7 +1,7 @@
 import random
 import test_tabs { css, open_tab }
 import time { Date }
-import ./helpers { open_still, open_with, small_log, text_of }
+import ./helpers { imagine, open_file, open_still, open_with, small_log, text_of }
 
 with test_tabs
 
@@ -19,9 +19,8 @@ test "thirty years of riding every day are counted exactly" {
   // Each length from 1 to 110 miles comes up 100 times, so 200 days reach 109 and 100 reach 110.
   lines = List.filled_by(11_000, i => "{Date.from_day_number(9000 + i)} {i * 7 % 110 + 1}")
   tab = open_still()
-  tab.add_file("rides.txt", "text/plain", lines.join("\n").bytes)
   tab.click("Paste your log")
-  tab.drop_files("Rides", ["rides.txt"])
+  open_file(tab, lines.join("\n"))
   tab.click("Build my staircase")
   expect text_of(tab, "#side, #needed") == "109 | 10 more days of at least 110 miles"
 }
@@ -37,10 +36,9 @@ test "thirty years of Strava's rides are each moved to their own day" {
   }
 
   tab = open_still(zone: "Australia/Sydney")
-  tab.add_file("activities.csv", "text/csv", text.bytes)
   tab.click("km")
   tab.click("Paste your log")
-  tab.drop_files("Rides", ["activities.csv"])
+  open_file(tab, text, name: "activities.csv")
   tab.click("Build my staircase")
   expect text_of(tab, "#side, #totals") == "50 | 550,000 km in 11,000 days of riding"
 }
@@ -116,9 +114,7 @@ test "random planning in an ordinary window agrees with a plain count of the day
     match rng.below(8) {
       0..=3 => {
         (date, length) = (dates[rng.below(dates.size)], 1 + 500 * rng.below(12))
-        tab.type("Distance", "{length / 1000}.{(length % 1000).zero_pad(3)}")
-        tab.type("Date (optional)", date)
-        tab.click("Add")
+        imagine(tab, "{length / 1000}.{(length % 1000).zero_pad(3)}", date)
         model.get_or_insert(date, 0) += length
       }
       4 | 5 => {

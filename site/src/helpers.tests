@@ -1,6 +1,7 @@
 import json
 import page { Rect }
 import test_tabs { BrowserTab, css, open_blank_tab }
+import ./reading/exports { garmin_heading }
 import ./reading/log { RideLog }
 
 // Its days are 9, 7.5, 6, 4.999, 4 and 2 miles long, so its square is 4. The 6 miles are two rides,
@@ -14,8 +15,6 @@ pub const small_log = """
   2025-07-05 4.999
   2026-04-04 9
   """
-
-pub const garmin_heading = "Activity Type,Date,Title,Distance"
 
 // Its square is 4, or 2 without the indoor rides. One of them shares its date with an outdoor ride.
 pub const indoor_log = """
@@ -39,21 +38,43 @@ pub fn open_still(zone: Str = "UTC", language: Str = "en-US") -> BrowserTab {
 
 pub fn open_with(log: Str) -> BrowserTab {
   tab = open_still()
-  tab.click("Paste your log")
-  tab.type("Rides", log)
-  tab.click("Build my staircase")
+  build_log(tab, log)
   tab
+}
+
+// Its button is "Paste your log" or "Edit your log".
+pub fn open_editor(tab: BrowserTab) { tab.click(css("header > .row > button")) }
+
+pub fn paste_log(tab: BrowserTab, log: Str) {
+  open_editor(tab)
+  tab.type("Rides", log)
+}
+
+pub fn build_log(tab: BrowserTab, log: Str) {
+  paste_log(tab, log)
+  tab.click("Build my staircase")
+}
+
+// Builds the saved log with no change.
+pub fn build_again(tab: BrowserTab) {
+  tab.click("Edit your log")
+  tab.click("Build my staircase")
+}
+
+pub fn forget_log(tab: BrowserTab) {
+  for button in ["Edit your log", "Forget my log", "Forget it"] { tab.click(button) }
+}
+
+// Drops a file on the dialog that's open.
+pub fn open_file(tab: BrowserTab, text: Str, name: Str = "rides.txt") {
+  tab.add_file(name, if name.ends_with(".csv") { "text/csv" } else { "text/plain" }, text.bytes)
+  tab.drop_files("Rides", [name])
 }
 
 // Stores a log as another tab would.
 pub fn store_log(tab: BrowserTab, log: RideLog, is_heard: Bool = true) {
   tab.store(:local, "log", json.encode(log), is_heard: is_heard)
 }
-
-pub const strava_heading = "Activity ID,Activity Date,Activity Name,Activity Type,Distance,Distance"
-
-// In Sydney this is a Saturday afternoon.
-pub const first_strava_row = `1,"May 18, 2024, 3:00:00 AM",Out,Ride,40.00,40000.0`
 
 pub fn log_a_ride(tab: BrowserTab, distance: Str, date: Str? = none) {
   tab.click("Log a ride")
@@ -80,8 +101,7 @@ pub fn expect_to_last(tab: BrowserTab, headline: Str) {
   tab.reload()
   expect text_of(tab, shown) == headline
   saved = tab.stored(:local, "log")
-  tab.click("Edit your log")
-  tab.click("Build my staircase")
+  build_again(tab)
   expect text_of(tab, shown) == headline and tab.stored(:local, "log") == saved
 }
 

@@ -1,5 +1,10 @@
 import ../rules/days { Ride }
 import ../rules/recorded { Recorded }
+import ./log { RideLog }
+
+pub fn rides_in(text: Str) -> List<Recorded> {
+  RideLog { text, zone: "Australia/Sydney" }.read().recorded
+}
 
 // Rides as a log has them if it says no more than their dates and distances.
 pub fn outdoor(rides: [Ride]) -> List<Recorded> { rides.map(ride => Recorded { ride }) }

@@ -1,10 +1,9 @@
 import ../rules/helpers { ride }
 import ../rules/recorded { Activity, Recorded }
 import ./entries { Entry, quoted }
+import ./exports { strava_heading }
 import ./log { RideLog }
 import ./reading { Reading, Skipped }
-
-const heading = "Activity ID,Activity Date,Activity Name,Activity Type,Distance,Distance"
 
 // A ride of 25 miles.
 fn row(start: Str) -> Text { "1,{quoted(start)},Out,Ride,40.23,40233.6" }
@@ -64,7 +63,8 @@ fn TimeStyle.write(self, utc_minute: Int) -> Text {
 }
 
 fn expect_own_days(place: Place, style: TimeStyle, utc_minutes: [Int]) {
-  found = read_in(place.zone_name, [Text(heading)] + utc_minutes.map(at => row(style.write(at))))
+  found =
+    read_in(place.zone_name, [Text(strava_heading)] + utc_minutes.map(at => row(style.write(at))))
   expect found.rides() == utc_minutes.map(at => ride("{place.date_at(at)}", 25.0))
 }
 
@@ -105,7 +105,7 @@ test "an evening ride in UTC is the next morning's in Sydney, however its time i
     "2024-05-18T13:00:00-08:00",
   )
 
-  expect read_in("Australia/Sydney", [heading, row("May 18, 2024, 3:00:00 AM"), row(second)])
+  expect read_in("Australia/Sydney", [strava_heading, row("May 18, 2024, 3:00:00 AM"), row(second)])
       .rides()
     == [ride("2024-05-18", 25.0), ride("2024-05-19", 25.0)]
 }
@@ -121,42 +121,43 @@ test "summer time, the hours of twelve and the new year are all followed" {
     ("America/Los_Angeles", "Mar 20, 2006, 7:30:00 AM", "2006-03-19"),
   )
 
-  expect read_in(zone_name, [heading, row(start)]).rides() == [ride(day, 25.0)]
+  expect read_in(zone_name, [strava_heading, row(start)]).rides() == [ride(day, 25.0)]
 }
 
 test "only the rows under Strava's heading are moved" {
   plain = "2023-12-31T13:00:00Z,60"
-  lines: List<Text> = [plain, heading, row("Dec 31, 2023, 1:00:00 PM"), "Date,Miles", plain]
+  lines: List<Text> = [plain, strava_heading, row("Dec 31, 2023, 1:00:00 PM"), "Date,Miles", plain]
   expect read_in("Australia/Sydney", lines).rides()
     == [ride("2023-12-31", 60.0), ride("2024-01-01", 25.0), ride("2023-12-31", 60.0)]
 }
 
 test "a Strava row with no time keeps its date" (place: Place) {
-  expect read_in(place.zone_name, [heading, row(each("May 18, 2024", "2024-05-18 "))]).rides()
+  expect read_in(place.zone_name, [strava_heading, row(each("May 18, 2024", "2024-05-18 "))])
+      .rides()
     == [ride("2024-05-18", 25.0)]
 }
 
 test "a Strava row with an unreadable time is reported" {
   clock = each("25:00:00", "9:60:00 PM", "13:00:00 AM", "9:00:00 XM", "9.00", "9:00 PST", "noon")
-  found = read_in("Australia/Sydney", [heading, row("May 18, 2024, {clock}")])
+  found = read_in("Australia/Sydney", [strava_heading, row("May 18, 2024, {clock}")])
   expect found.rides() == [] and found.skipped == [Skipped { line: 2, problem: :unclear_time }]
 }
 
 test "a ride that's moved off the end of the calendar is reported" {
   (zone_name, start) =
     each(("Australia/Sydney", "9999-12-31 23:00"), ("America/Los_Angeles", "0000-01-01 01:00"))
-  expect read_in(zone_name, [heading, row(start)]).skipped
+  expect read_in(zone_name, [strava_heading, row(start)]).skipped
     == [Skipped { line: 2, problem: :no_date }]
 }
 
 test "without a known zone, a Strava row is reported and isn't left in UTC" {
-  text = "{heading}\n{row("May 18, 2024, 9:00:00 PM")}"
+  text = "{strava_heading}\n{row("May 18, 2024, 9:00:00 PM")}"
   found = RideLog { text, zone: each(none, "Mars/Olympus", "") }.read()
   expect found.rides() == [] and found.skipped == [Skipped { line: 2, problem: :no_zone }]
 }
 
 test "Strava's dates settle the order of day and month before a zone is chosen" {
-  log = RideLog { text: "{heading}\n{row("04/25/2024 21:00")}" }
+  log = RideLog { text: "{strava_heading}\n{row("04/25/2024 21:00")}" }
   expect log.likelier_order() == :month_first and log.depends_on_order()
 }
 
@@ -164,7 +165,7 @@ test "an ID stays with its ride, whatever is left out or read above it" {
   found = read_in("Australia/Sydney", [
     "2024-05-01 0",
     "2024-05-02 25",
-    heading,
+    strava_heading,
     "7,2024-05-03,Rest,Ride,0,0",
     "8,soon,Out,Ride,40.23,40233.6",
     " 9 ,04/05/2024 21:00,Out,Ride,40.23,40233.6",

@@ -1,4 +1,5 @@
 import ../rules/helpers { ride }
+import ./exports { strava_heading }
 import ./helpers as reading_helpers { indoor, outdoor }
 import ./reading { Skipped }
 
@@ -8,7 +9,7 @@ fn read(lines: [Text]) -> Reading? {
 
 test "Strava's export is read from its exact meters, without the other sports" {
   found = read([
-    "Activity ID,Activity Date,Activity Name,Activity Type,Distance,Moving Time,Distance",
+    strava_heading.replace("Distance,Distance", "Distance,Moving Time,Distance"),
     `1,"May 18, 2024, 7:30:00 AM","Up, and over",Ride,100.58,14000,100584.0`,
     `2,"May 19, 2024, 7:30:00 AM",Parkrun,Run,5.00,1500,5000.0`,
     `3,"May 20, 2024, 6:30:00 PM",Indoors,Virtual Ride,40.23,5000,40233.6`,

@@ -2,13 +2,8 @@ import ../rules/distance { Unit }
 import ../rules/helpers { ride }
 import ./dates { DateOrder }
 import ./entries { Entry, quoted }
-
-const export_heading = "Activity ID,Activity Date,Activity Name,Activity Type,Distance,Distance"
-const evening = `2,"May 18, 2024, 9:00:00 PM",Out,Ride,60.00,60000.0`
-
-fn rides_in(text: Str) -> List<Recorded> {
-  RideLog { text, zone: "Australia/Sydney" }.read().recorded
-}
+import ./exports { second_strava_row, strava_heading }
+import ./helpers as reading_helpers { rides_in }
 
 fn text_after(text: Str, added: Str) -> Text? {
   with_rides(RideLog { text, zone: "Australia/Sydney" }, rides_in(added), none, none)?.text
@@ -23,15 +18,14 @@ test "a ride goes straight below lines like it, exactly and with its unit" {
 }
 
 test "below a table or an open quote, rides get a heading, but only once" {
-  top = each("{export_heading}\n{evening}", "Date,Miles,Notes\n2024-05-19,20,\"wet")
+  top = each("{strava_heading}\n{second_strava_row}", "Date,Miles,Notes\n2024-05-19,20,\"wet")
   once = text_after(top, "2024-05-25 61") else panic("it was refused")
   expect text_after(once, "2024-05-26 5")
     == "{top}\nDate Distance\n2024-05-25 61 mi\n2024-05-26 5 mi\n"
 }
 
 test "Strava's rides keep their IDs and times, in the order that they came" {
-  added =
-    "{export_heading}\n{evening}\nDate,Km\n2024-05-20,9\n{export_heading}\n3,21/05/2024,,,1,1000"
+  added = "{strava_heading}\n{second_strava_row}\nDate,Km\n2024-05-20,9\n{strava_heading}\n3,21/05/2024,,,1,1000"
   expect text_after("2024-05-18 30", added) == """
     2024-05-18 30
     Activity ID,Activity Date,Distance
@@ -46,7 +40,7 @@ test "Strava's rides keep their IDs and times, in the order that they came" {
 
 test "if a ride is indoor, it and those that are added with it are written with their sports" {
   added = "Sport,Date,Km\nVirtual Cycling,2024-05-20,9\nMTB,2024-05-21,7\n"
-    + "{export_heading}\n3,22/05/2024,Zwift,VirtualRide,1,1000\n{evening}"
+    + "{strava_heading}\n3,22/05/2024,Zwift,VirtualRide,1,1000\n{second_strava_row}"
   expect text_after("2024-05-18 30", added) == """
     2024-05-18 30
     Date,Distance,Activity Type
@@ -60,7 +54,7 @@ test "if a ride is indoor, it and those that are added with it are written with 
 }
 
 test "a log takes a zone only if it has none, and its own rides stay where they are" {
-  log = RideLog { text: "{export_heading}\n{evening}" }
+  log = RideLog { text: "{strava_heading}\n{second_strava_row}" }
   more = [Recorded { ride: ride("2024-06-01", 5.0) }]
   expect with_rides(log, more, none, "Australia/Sydney") is some(kept) and kept.zone is none
   expect with_rides(log, more, "Asia/Tokyo", "Australia/Sydney")?.zone == "Asia/Tokyo"
@@ -69,10 +63,27 @@ test "a log takes a zone only if it has none, and its own rides stay where they 
 }
 
 const scraps: List<Text> = [
-  "Date,Km\n", "Date;Notes;Distance\n", "Date Distance (ft)\n", "Datum,Minuten,Strecke\n",
-  "{export_heading}\n", "Activity ID,Activity Date,Distance\n", "{evening}\n", "My rides\n",
-  "Date,Distance,Activity Type\n", "Date,Distance,Notes\n", "2024-05-18,8,Indoor Ride\n",
-  "2024-05-18,40", "03/04/2024;wet;7", "2024-05-18 9", ",", ";", "\t", "\"", "\n", "\r", "\u{feff}",
+  "Date,Km\n",
+  "Date;Notes;Distance\n",
+  "Date Distance (ft)\n",
+  "Datum,Minuten,Strecke\n",
+  "{strava_heading}\n",
+  "Activity ID,Activity Date,Distance\n",
+  "{second_strava_row}\n",
+  "My rides\n",
+  "Date,Distance,Activity Type\n",
+  "Date,Distance,Notes\n",
+  "2024-05-18,8,Indoor Ride\n",
+  "2024-05-18,40",
+  "03/04/2024;wet;7",
+  "2024-05-18 9",
+  ",",
+  ";",
+  "\t",
+  "\"",
+  "\n",
+  "\r",
+  "\u{feff}",
 ]
 
 const odd_ids: List<Text> = [
@@ -96,7 +107,7 @@ fn Row.write(self, order: DateOrder) -> Text {
   distance = quoted("{@entry.figure()} {@entry.unit.written}")
   sport = if @is_indoor { "VirtualRide" } else { "Ride" }
   pick = @id else return "Date,Distance,Sport\n{when},{distance},{sport}\n"
-  "{export_heading}\n{quoted(odd_ids[Int(pick) % odd_ids.size])},{when},Out,{sport},1,{distance}\n"
+  "{strava_heading}\n{quoted(odd_ids[Int(pick) % odd_ids.size])},{when},Out,{sport},1,{distance}\n"
 }
 
 test "whatever a log ends in, rides are never refused, and read as if they'd been pasted apart" (

@@ -1,9 +1,8 @@
 import random
+import ../reading/helpers as reading_helpers { rides_in }
 import ../reading/log { RideLog }
 import ../reading/writing { with_rides }
 import ./helpers { miles, ride }
-
-fn rides_in(text: Str) -> List<Recorded> { RideLog { text, zone: "UTC" }.read().recorded }
 
 test "rides on logged dates are listed newest first, with their partners and that day's riding" {
   logged = rides_in("2024-05-18 10\n2024-05-18 30\n2024-05-20 5")

@@ -1,6 +1,6 @@
 // What follows a change to the log.
 import test_tabs { BrowserTab }
-import ../helpers { log_a_ride, open_still, open_with, paste_more, text_of }
+import ../helpers { build_again, log_a_ride, open_still, open_with, paste_more, text_of }
 
 with test_tabs
 
@@ -15,8 +15,7 @@ test "adding to her log leaves the chart and the target alone, and building star
   tab.click("By date")
   log_a_ride(tab, "8", date: "2024-05-20")
   expect stop_and_target(tab) == "By date | 3 more days of at least 6 miles"
-  tab.click("Edit your log")
-  tab.click("Build my staircase")
+  build_again(tab)
   expect stop_and_target(tab) == "The square | 1 more day of at least 4 miles"
 }
 

@@ -1,17 +1,14 @@
 import json
 import random
 import test_tabs { BrowserTab, css, role }
-import time { Date }
 import ../helpers {
-  expect_to_last, first_strava_row, imagine, log_a_ride, notices, open_still, open_with, paste_more,
-  rows_of, store_log, strava_heading, text_of,
+  expect_to_last, imagine, log_a_ride, notices, open_file, open_still, open_with, paste_more,
+  rows_of, store_log, text_of,
 }
+import ../reading/exports { export_of, first_strava_row, second_strava_row, strava_heading }
 import ../sample
 
 with test_tabs
-
-// In Sydney this is a Sunday morning.
-const second_row = `2,"May 18, 2024, 9:00:00 PM",Out,Ride,60.00,60000.0`
 
 fn days_in(tab: BrowserTab) -> List<Text> {
   tab.click(role(:tab, "Days"))
@@ -26,8 +23,8 @@ test "Strava's rides are added once each, in the log's zone, and move with it" {
   export = """
     {strava_heading}
     1,"May 18, 2024, 3:00:00 AM",Out,Ride,38.00,38000.0
-    {second_row}
-    {second_row}
+    {second_strava_row}
+    {second_strava_row}
     4,"May 20, 2024, 9:00:00 PM",Out,Run,5.00,5000.0
     """
 
@@ -119,9 +116,8 @@ test "made-up rides never pair, and a file of them begins her own log in the pag
   set_time_limit(240s)
   tab = open_still()
   imagine(tab, "80", "2030-01-01")
-  tab.add_file("a.txt", "text/plain", "{sample.sample_log.text.lines()[0]} mi".bytes)
   tab.click("Add rides")
-  tab.drop_files("Rides", ["a.txt"])
+  open_file(tab, "{sample.sample_log.text.lines()[0]} mi")
   tab.type("Bare numbers are in", "kilometers")
   expect text_of(tab, "#outcome")
     == "1 ride to add, 0 already logged, 0 left unticked. Your square goes from 0 to 1."
@@ -133,7 +129,7 @@ test "a log with no zone takes the one that she chooses, once she confirms" {
   set_time_limit(240s)
   tab = if each(true, false) { open_still() } else { open_with("2024-05-01 1") }
   saved = tab.stored(:local, "log")
-  paste_more(tab, "2024-05-02 1\n{strava_heading}\n{second_row}")
+  paste_more(tab, "2024-05-02 1\n{strava_heading}\n{second_strava_row}")
   expect tab.value("Time zone") == "UTC"
   tab.type("Time zone", "Mars/Olympus")
   expect tab.is_disabled("Add to my log")
@@ -148,7 +144,7 @@ test "a log with no zone takes the one that she chooses, once she confirms" {
 test "a zone that would move the rides of an old log is refused" {
   set_time_limit(240s)
   tab = open_still(zone: "Australia/Sydney")
-  store_log(tab, RideLog { text: "{strava_heading}\n{second_row}" })
+  store_log(tab, RideLog { text: "{strava_heading}\n{second_strava_row}" })
   paste_more(tab, "{strava_heading}\n{first_strava_row}")
   tab.type("Time zone", "Europe/London")
   expect text_of(tab, "#zone-note").starts_with("That zone would change")
@@ -170,24 +166,16 @@ test "Escape keeps what was pasted, and Cancel drops it" {
   expect tab.value("Rides") == "" and tab.is_disabled("Add to my log")
 }
 
-// One ride a day, whose lengths run from 1 to 110 km over and over.
-fn export_of(first: Int, end: Int) -> Text {
-  var rows = "{strava_heading}\n"
-  for i in first..end {
-    rows.add("{i},{Date.from_day_number(9000 + i)} 9:00:00,Out,Ride,0,{(i % 110 + 1) * 1000}\n")
-  }
-
-  rows
-}
+// The lengths run from 1 to 110 km over and over.
+fn rising_ride(day: Int) -> (Text, Int) { ("Ride", (day % 110 + 1) * 1000) }
 
 test "an export that overlaps thirty years of rides adds just the new ones" {
   set_time_limit(240s)
   tab = open_still()
   tab.click("km")
-  store_log(tab, RideLog { text: export_of(0, 10_890), zone: "Europe/London" })
-  tab.add_file("activities.csv", "text/csv", export_of(0, 12_100).bytes)
+  store_log(tab, RideLog { text: export_of(10_890, rising_ride), zone: "Europe/London" })
   tab.click("Add rides")
-  tab.drop_files("Rides", ["activities.csv"])
+  open_file(tab, export_of(12_100, rising_ride), name: "activities.csv")
 
   // 110 km comes up 99 times in the log, and 110 times in the export.
   expect text_of(tab, "#outcome")
@@ -225,7 +213,7 @@ test "however two tabs take turns at adding, each ride is in the log just once" 
 test "the zone that she chose is kept by Escape, and dropped by Cancel" {
   set_time_limit(120s)
   tab = open_with("2024-05-01 7")
-  export = "{strava_heading}\n{second_row}"
+  export = "{strava_heading}\n{second_strava_row}"
   paste_more(tab, export)
   tab.type("Time zone", "Australia/Sydney")
   tab.press_in("Rides", "escape")

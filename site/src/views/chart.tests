@@ -1,5 +1,7 @@
 import test_tabs { BrowserTab, css, open_tab, wait }
-import ../helpers { bars_in, boxes_in, number_of, on_axis, open_with, small_log, text_of }
+import ../helpers {
+  bars_in, boxes_in, build_log, number_of, on_axis, open_with, small_log, text_of,
+}
 
 with test_tabs
 
@@ -51,9 +53,7 @@ test "the bars march into order before the square grows, and do so again for a n
   wait(4s)
   expect on_axis(tab, number_of(tab, "#square", "width")) == 68.0
 
-  tab.click("Paste your log")
-  tab.type("Rides", small_log)
-  tab.click("Build my staircase")
+  build_log(tab, small_log)
   expect not is_descending(tab)
   wait(7.5s)
   expect on_axis(tab, number_of(tab, "#square", "width")) == 4.0

@@ -1,10 +1,8 @@
 import test_tabs { BrowserTab, css }
 import time { Date }
+import ../helpers { expect_to_last, notices, open_file, open_still, paste_more, store_log, text_of }
+import ../reading/exports { first_strava_row, strava_heading }
 import ../reading/log { RideLog }
-import ../helpers {
-  expect_to_last, first_strava_row, notices, open_still, paste_more, store_log, strava_heading,
-  text_of,
-}
 
 with test_tabs
 
@@ -106,9 +104,8 @@ test "on a phone, the oldest of thirty years of probable rides can be reached an
   text = List.filled_by(11_000, i => "{Date.from_day_number(9000 + i)} 10").join("\n")
   tab = open_on(text)
   tab.resize(360, 740)
-  tab.add_file("rides.txt", "text/plain", text.bytes)
   tab.click("Add rides")
-  tab.drop_files("Rides", ["rides.txt"])
+  open_file(tab, text)
   expect not tab.overflows_horizontally(css("html, dialog, .fields, #checklist"))
   tab.scroll_by(css("#checklist"), 0.0, 2_000_000.0)
   toggle(tab, "10 mi on 23 Aug 1994")

@@ -1,6 +1,8 @@
 // Which order of day and month the editor and Add rides start with.
 import test_tabs { BrowserTab }
-import ../helpers { expect_to_last, open_still, open_with, paste_more, store_log, text_of }
+import ../helpers {
+  build_again, expect_to_last, open_still, open_with, paste_log, paste_more, store_log, text_of,
+}
 import ../reading/dates { DateOrder }
 import ../reading/log { RideLog }
 
@@ -27,8 +29,7 @@ test "with no log saved, the editor starts with the browser's order, whatever it
   set_time_limit(240s)
   language = each("de-DE", "fr-FR", "es-ES", "it-IT", "en-GB", "en-US")
   tab = open_still(language: language)
-  tab.click("Paste your log")
-  tab.type("Rides", "03/04/2024 30")
+  paste_log(tab, "03/04/2024 30")
   expect longest_day(tab) == if language == "en-US" { "4 Mar 2024." } else { "3 Apr 2024." }
 }
 
@@ -85,8 +86,7 @@ test "new dates start in the saved log's order if it has a date that needs one, 
       tab.click("Cancel")
     }
 
-    tab.click("Edit your log")
-    tab.click("Build my staircase")
+    build_again(tab)
     expect tab.stored(:local, "log") == stored
   }
 }
@@ -95,8 +95,7 @@ test "a draft that's kept in place of another tab's log keeps its dates" {
   set_time_limit(120s)
   tab = open_still()
   store_log(tab, RideLog { text: "03/04/2024 30", order: :day_first })
-  tab.click("Edit your log")
-  tab.type("Rides", "03/04/2024 35")
+  paste_log(tab, "03/04/2024 35")
   store_log(tab, RideLog { text: "2024-05-19 50", order: :day_first })
   tab.click("Keep this one")
   expect longest_day(tab) == "3 Apr 2024."

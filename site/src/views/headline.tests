@@ -1,7 +1,10 @@
 import json
 import random
 import test_tabs { BrowserTab, css, wait }
-import ../helpers { log_a_ride, open_still, open_with, paste_more, store_log, text_of }
+import ../helpers {
+  build_again, build_log, forget_log, log_a_ride, open_editor, open_still, open_with, paste_more,
+  store_log, text_of,
+}
 import ../reading/log { RideLog }
 
 with test_tabs
@@ -41,9 +44,7 @@ test "it says so after building and after Add rides, but only if storage is full
   (is_full, ending) = each((true, " | {warning}"), (false, ""))
   tab = open_still()
   tab.set_storage_full(is_full)
-  tab.click("Paste your log")
-  tab.type("Rides", "2024-05-18 10")
-  tab.click("Build my staircase")
+  build_log(tab, "2024-05-18 10")
   expect headline(tab) == "1 | 10 mi in 1 day of riding{ending}"
   paste_more(tab, "2024-05-19 20")
   tab.click("Add to my log")
@@ -56,13 +57,13 @@ test "building with no change only warns of what's unsaved, and saves it once th
   set_time_limit(120s)
   tab = open_with("2024-05-18 10")
   tab.set_storage_full(true)
-  Change.build_again.make(tab, 1)
+  build_again(tab)
   expect text_of(tab, "#unsaved") == ""
-  Change.log_one.make(tab, 19)
+  log_a_ride(tab, "9", date: "2024-05-19")
   expect text_of(tab, "#unsaved") == warning
 
   tab.set_storage_full(false)
-  Change.build_again.make(tab, 1)
+  build_again(tab)
   expect text_of(tab, "#unsaved") == ""
   tab.reload()
   expect text_of(tab, "#totals") == "19 mi in 2 days of riding"
@@ -72,20 +73,18 @@ test "the headline says so if the log couldn't be forgotten" {
   set_time_limit(120s)
   tab = open_with("2024-05-18 10")
   tab.set_storage_full(true)
-  Change.forget.make(tab, 1)
+  forget_log(tab)
   expect text_of(tab, "#unsaved").starts_with("Your log couldn’t be removed")
 }
 
 type Change = build | build_again | log_one | add_more | forget | from_another_tab | reload
-
-const editor = "header > .row > button"
 
 fn Change.make(self, tab: BrowserTab, day: Int) {
   date = "2024-05-{day.zero_pad(2)}"
   has_log = tab.is_visible("Edit your log")
   match self {
     :build | :build_again => {
-      tab.click(css(editor))
+      open_editor(tab)
       if self == :build or not has_log { tab.type("Rides", "{tab.value("Rides")}\n{date} 9") }
       tab.click("Build my staircase")
     }
@@ -94,9 +93,7 @@ fn Change.make(self, tab: BrowserTab, day: Int) {
       paste_more(tab, "{date} 9")
       tab.click("Add to my log")
     }
-    :forget => if has_log {
-      for button in ["Edit your log", "Forget my log", "Forget it"] { tab.click(button) }
-    }
+    :forget => if has_log { forget_log(tab) }
     :from_another_tab => store_log(tab, RideLog { text: "{date} 9" })
     :reload => tab.reload()
   }
@@ -114,7 +111,7 @@ test "whatever changes the log, the headline warns just while storage has anothe
 
     is_warned = tab.count(css(".headline #unsaved")) == 1
     saved = json.decode<RideLog?>(tab.stored(:local, "log") else "null")
-    tab.click(css(editor))
+    open_editor(tab)
     expect is_warned == (tab.value("Rides") != (saved?.text else ""))
     tab.click("Cancel")
     warnings += Int(is_warned)

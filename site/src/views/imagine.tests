@@ -3,23 +3,19 @@ import random
 import tasks
 import test_tabs { BrowserTab, css, wait }
 import time { Date }
+import ../helpers {
+  build_log, forget_log, imagine, number_of, open_still, open_with, rows_of, small_log, text_of,
+}
 import ../rules/helpers as rule_helpers { ride }
-import ../helpers { number_of, open_still, open_with, rows_of, small_log, text_of }
 
 with test_tabs
-
-fn add(tab: BrowserTab, distance: Str, date: Str) {
-  tab.type("Distance", distance)
-  tab.type("Date (optional)", date)
-  tab.click("Add")
-}
 
 test "each imagined ride lists the targets that it would help, newest first" {
   set_time_limit(120s)
   tab = open_with(small_log)
-  add(tab, "8.9", "2030-01-01")
-  add(tab, "4.99", "2030-01-02")
-  add(tab, "3", "2024-06-01")
+  imagine(tab, "8.9", "2030-01-01")
+  imagine(tab, "4.99", "2030-01-02")
+  imagine(tab, "3", "2024-06-01")
   expect tab.texts(css("#imagined small")) == [
     "Takes that day to 10.5 mi. Helps targets 8 to 10.",
     "Helps no target.",
@@ -34,8 +30,8 @@ test "each imagined ride lists the targets that it would help, newest first" {
 test "two imagined rides on one date are one day" {
   set_time_limit(120s)
   tab = open_with(small_log)
-  add(tab, "2.5", "2030-01-01")
-  add(tab, "2.5", "2030-01-01")
+  imagine(tab, "2.5", "2030-01-01")
+  imagine(tab, "2.5", "2030-01-01")
   expect text_of(tab, "#imagined small")
     == "Takes that day to 5 mi. Helps target 5. | Helps no target."
   tab.type("Date (optional)", "2030-01-01")
@@ -64,10 +60,10 @@ test "undoing a removal keeps what another tab has added meanwhile" {
   set_time_limit(120s)
   tab = open_with(small_log)
   other = open_still()
-  add(tab, "5", "2030-01-01")
-  add(other, "6", "2030-01-02")
+  imagine(tab, "5", "2030-01-01")
+  imagine(other, "6", "2030-01-02")
   tab.click("Clear all")
-  add(other, "7", "2030-01-03")
+  imagine(other, "7", "2030-01-03")
   tab.click("Undo")
   other.click("Remove 5 mi on 1 Jan 2030")
   tab.reload()
@@ -77,12 +73,10 @@ test "undoing a removal keeps what another tab has added meanwhile" {
 test "imagined rides go with the sample, but outlast an edit of the rider's own log" {
   set_time_limit(120s)
   tab = open_still()
-  add(tab, "80", "2030-01-01")
-  for button in ["Paste your log", "Edit your log"] {
-    tab.click(button)
-    tab.type("Rides", small_log)
-    tab.click("Build my staircase")
-    add(tab, "5", "2030-01-02")
+  imagine(tab, "80", "2030-01-01")
+  for _ in 0..2 {
+    build_log(tab, small_log)
+    imagine(tab, "5", "2030-01-02")
   }
 
   expect text_of(tab, "#imagined strong") == "5 mi on 2 Jan 2030 | 5 mi on 2 Jan 2030"
@@ -101,7 +95,7 @@ test "no way of imagining a ride, or of taking one back, changes the log" {
   expect before.2.size == 3
 
   // This one is just like a logged ride, so removing it by value mustn't take that instead.
-  add(tab, "9", "2026-04-04")
+  imagine(tab, "9", "2026-04-04")
   for button in [
     "Top up 2 Mar 2024",
     "Imagine that day",
@@ -120,11 +114,9 @@ test "no way of imagining a ride, or of taking one back, changes the log" {
 test "Undo doesn't bring the made-up rider's plans into a real log" {
   set_time_limit(120s)
   tab = open_still()
-  add(tab, "80", "2030-01-01")
+  imagine(tab, "80", "2030-01-01")
   tab.click("Remove 80 mi on 1 Jan 2030")
-  tab.click("Paste your log")
-  tab.type("Rides", small_log)
-  tab.click("Build my staircase")
+  build_log(tab, small_log)
   if tab.is_visible("Undo") { tab.click("Undo") }
   expect text_of(tab, "#imagined strong") == ""
 }
@@ -134,17 +126,9 @@ test "whichever tab changes the log, Undo works just if it's still the same ride
   (is_sample, keeps_rider) = each((true, false), (false, false), (false, true))
   tab = if is_sample { open_still() } else { open_with(small_log) }
   editing = if each(true, false) { tab } else { open_still() }
-  add(tab, "80", "2030-01-01")
+  imagine(tab, "80", "2030-01-01")
   tab.click("Remove 80 mi on 1 Jan 2030")
-  editing.click(if is_sample { "Paste your log" } else { "Edit your log" })
-  if is_sample or keeps_rider {
-    editing.type("Rides", "2024-05-18 40")
-    editing.click("Build my staircase")
-  } else {
-    editing.click("Forget my log")
-    editing.click("Forget it")
-  }
-
+  if is_sample or keeps_rider { build_log(editing, "2024-05-18 40") } else { forget_log(editing) }
   if tab.is_visible("Undo") { tab.click("Undo") }
   expect tab.count(css("#imagined li")) == Int(keeps_rider)
 }
@@ -179,20 +163,14 @@ test "on any morning, each way of imagining a ride takes the next Saturday that'
     == ["5 mi on {first + 7} Mar 2027", "9 mi on {first} Mar 2027"]
 }
 
-fn rebuild(tab: BrowserTab, log: Str) {
-  tab.click("Edit your log")
-  tab.type("Rides", log)
-  tab.click("Build my staircase")
-}
-
 test "a plan that's been ridden goes, and Undo brings back just that" {
   set_time_limit(120s)
   tab = open_with("2024-05-18 30\n2024-05-19 2")
-  add(tab, "69", "2024-05-25")
-  add(tab, "5", "2024-05-19")
-  add(tab, "40", "2024-06-01")
+  imagine(tab, "69", "2024-05-25")
+  imagine(tab, "5", "2024-05-19")
+  imagine(tab, "40", "2024-06-01")
   log = "2024-05-18 30\n2024-05-19 2\n2024-05-25 61"
-  rebuild(tab, log)
+  build_log(tab, log)
   others = "40 mi on 1 Jun 2024 | 5 mi on 19 May 2024"
   expect text_of(tab, "#imagined strong") == others
   expect tab.is_visible("Removed 1 imagined ride, since you’ve logged that day.")
@@ -202,7 +180,7 @@ test "a plan that's been ridden goes, and Undo brings back just that" {
   expect text_of(tab, "#imagined strong") == "69 mi on 25 May 2024 | {others}"
   expect text_of(tab, "#totals") == "93 mi in 3 days of riding" and log_as_seen(tab) == built
 
-  rebuild(tab, log)
+  build_log(tab, log)
   expect tab.count(css("#imagined li")) == 3 and not tab.is_visible("Undo")
 }
 
@@ -222,7 +200,7 @@ test "whatever an edit does, just the dates that gain a ride lose their plans" {
     }
 
     tab.store(:local, "imagined", json.encode(plans))
-    rebuild(tab, log)
+    build_log(tab, log)
     kept = plans.filter(planned => not gainers.has(planned.date.day))
     expect tab.stored(:local, "imagined") == json.encode(kept)
     expect tab.is_visible("Undo") == (kept != plans)
@@ -243,16 +221,12 @@ test "whatever an edit does, just the dates that gain a ride lose their plans" {
 test "the Undo for ridden plans brings back all of them, unless the log has been forgotten" {
   set_time_limit(120s)
   tab = open_with("2024-05-18 30")
-  add(tab, "7", "2024-05-25")
-  add(tab, "8", "2024-05-26")
-  rebuild(tab, "2024-05-25 1\n2024-05-26 1")
+  imagine(tab, "7", "2024-05-25")
+  imagine(tab, "8", "2024-05-26")
+  build_log(tab, "2024-05-25 1\n2024-05-26 1")
   expect tab.is_visible("Removed 2 imagined rides, since you’ve logged those days.")
   forgets = each(false, true)
-  if forgets {
-    tab.click("Edit your log")
-    tab.click("Forget my log")
-    tab.click("Forget it")
-  }
+  if forgets { forget_log(tab) }
 
   if tab.is_visible("Undo") { tab.click("Undo") }
   expect text_of(tab, "#imagined strong")

@@ -1,10 +1,10 @@
 import test_tabs { BrowserTab, css, role }
-import time { Date }
-import ../reading/log { RideLog }
 import ../helpers {
-  expect_to_last, paste_more, garmin_heading, imagine, indoor_log, log_a_ride, notices, open_still,
-  open_with, rows_of, store_log, strava_heading, text_of,
+  expect_to_last, imagine, indoor_log, log_a_ride, notices, open_file, open_still, open_with,
+  paste_more, rows_of, store_log, text_of,
 }
+import ../reading/exports { export_of, garmin_heading, strava_heading }
+import ../reading/log { RideLog }
 
 with test_tabs
 
@@ -183,25 +183,19 @@ test "an indoor ride only removes its date's plans while it counts, whether it's
     == if is_ticked { "5 mi on 20 May 2024" } else { "5 mi on 20 May 2024 | 7 mi on 1 Feb 2025" }
 }
 
-// One ride a day, which is 40 km on the road or 100 km on the trainer, by turns.
-fn export_of(days: Size) -> Text {
-  rows = List.filled_by(days, i => {
-    (sport, meters) = if i % 2 == 0 { ("Ride", 40_000) } else { ("Virtual Ride", 100_000) }
-    "{i},{Date.from_day_number(9000 + i)} 9:00:00,Out,{sport},0,{meters}"
-  })
-
-  "{strava_heading}\n{rows.join("\n")}"
+// It's 40 km on the road or 100 km on the trainer, by turns.
+fn road_or_trainer(day: Int) -> (Text, Int) {
+  if day % 2 == 0 { ("Ride", 40_000) } else { ("Virtual Ride", 100_000) }
 }
 
 test "thirty years of rides are unticked, and added to from an export that overlaps them" {
   set_time_limit(240s)
   tab = open_still()
   tab.click("km")
-  store_log(tab, RideLog { text: export_of(11_000), zone: "Europe/London" })
+  store_log(tab, RideLog { text: export_of(11_000, road_or_trainer), zone: "Europe/London" })
   tab.click(box)
-  tab.add_file("activities.csv", "text/csv", export_of(12_000).bytes)
   tab.click("Add rides")
-  tab.drop_files("Rides", ["activities.csv"])
+  open_file(tab, export_of(12_000, road_or_trainer), name: "activities.csv")
   expect text_of(tab, "#outcome")
     == "1,000 rides to add, 11,000 already logged, 0 left unticked. Your square stays at 40."
   tab.click("Add to my log")

@@ -1,9 +1,10 @@
 import tasks
 import test_tabs { css, wait }
 import ../helpers {
-  expect_to_last, first_strava_row, imagine, log_a_ride, notices, open_still, open_with, store_log,
-  strava_heading, text_of,
+  expect_to_last, imagine, log_a_ride, notices, open_still, open_with, paste_log, store_log,
+  text_of,
 }
+import ../reading/exports { first_strava_row, strava_heading }
 import ../reading/log { RideLog }
 
 with test_tabs
@@ -103,8 +104,7 @@ test "what another tab saved is kept, even if this one didn't hear of it" {
 test "with an unbuilt edit waiting, the rider chooses between the versions" {
   set_time_limit(120s)
   tab = open_with("2024-05-18 30")
-  tab.click("Edit your log")
-  tab.type("Rides", "2024-05-18 35")
+  paste_log(tab, "2024-05-18 35")
   tab.press_in("Rides", "escape")
   log_a_ride(tab, "20", date: "2024-05-19")
   tab.click("Edit your log")

@@ -3,7 +3,7 @@ import icons { Icon }
 import router
 import widgets/dialog { Dialog }
 import ../reading/log { RideLog }
-import ../state/changes { build_log, forget_log }
+import ../state/changes
 import ../state/draft { log_draft }
 import ../state/rider
 import ./log_fields { LogOptions, LogSource }
@@ -50,7 +50,7 @@ fn close() {
 
 fn build() {
   close()
-  build_log(RideLog {
+  changes.build_log(RideLog {
     text: @draft.text,
     unit: @draft.unit,
     order: @draft.order,
@@ -60,7 +60,7 @@ fn build() {
 
 fn forget() {
   close()
-  forget_log()
+  changes.forget_log()
 }
 
 pub view LogButton() {

@@ -1,9 +1,13 @@
 import json
 import random
 import test_tabs { BrowserTab, css, open_blank_tab, role }
-import ../helpers { open_still, open_with, rows_of, small_log, text_of }
-import ../rules/distance { Unit }
+import ../helpers {
+  build_again, build_log, open_editor, open_file, open_still, open_with, paste_log, rows_of,
+  small_log, text_of,
+}
 import ../reading/dates { DateOrder }
+import ../reading/exports { first_strava_row, second_strava_row, strava_heading }
+import ../rules/distance { Unit }
 
 with test_tabs
 
@@ -22,8 +26,7 @@ test "a pasted log replaces the sample, in every tab and after a reload" {
 test "the preview says what was found, and which lines weren't read" {
   set_time_limit(120s)
   tab = open_still()
-  tab.click("Paste your log")
-  tab.type("Rides", "last Tuesday 40")
+  paste_log(tab, "last Tuesday 40")
   expect text_of(tab, "#found") == "No rides were found." and tab.is_disabled("Build my staircase")
   tab.type("Rides", "2024-05-18 40\n\n2024-05-19 45 min\n2024-05-18 22.5\n2024-05-20 50")
   expect text_of(tab, "#found")
@@ -35,8 +38,7 @@ test "the preview says what was found, and which lines weren't read" {
 test "the rider can say how her log is written" {
   set_time_limit(120s)
   tab = open_still()
-  tab.click("Paste your log")
-  tab.type("Rides", "2024-04-03 40")
+  paste_log(tab, "2024-04-03 40")
   expect not tab.is_visible("Dates are written")
   tab.type("Rides", "03/04/2024 40")
   tab.type("Dates are written", "Day, then month")
@@ -50,10 +52,9 @@ test "the rider can say how her log is written" {
 test "a file can be dropped in, and one that isn't text changes nothing" {
   set_time_limit(120s)
   tab = open_still()
-  tab.add_file("a.csv", "text/csv", "Date,Sport,Miles\n2024-05-18,Ride,40\n2024-05-19,Run,50")
-  tab.add_file("a.fit", "application/octet-stream", [255, 254, 255])
   tab.click("Paste your log")
-  tab.drop_files("Rides", ["a.csv"])
+  open_file(tab, "Date,Sport,Miles\n2024-05-18,Ride,40\n2024-05-19,Run,50", name: "a.csv")
+  tab.add_file("a.fit", "application/octet-stream", [255, 254, 255])
   tab.drop_files("Rides", ["a.fit"])
   expect tab.is_visible("That file isn’t UTF-8 text. Try saving it as CSV.")
   expect text_of(tab, "#found")
@@ -64,8 +65,7 @@ test "a file can be dropped in, and one that isn't text changes nothing" {
 test "Escape keeps a half-written log, and Cancel drops it" {
   set_time_limit(120s)
   tab = open_with(small_log)
-  tab.click("Edit your log")
-  tab.type("Rides", "2024-05-18 40")
+  paste_log(tab, "2024-05-18 40")
   tab.press("escape")
   expect text_of(tab, "#side") == "4"
   tab.click("Edit your log")
@@ -92,18 +92,15 @@ test "a log is still shown if the browser has no room to save it" {
   set_time_limit(120s)
   tab = open_still()
   tab.set_storage_full(true)
-  tab.click("Paste your log")
-  tab.type("Rides", small_log)
-  tab.click("Build my staircase")
+  build_log(tab, small_log)
   expect text_of(tab, "#side") == "4"
 }
 
 test "the preview quotes the right line of a file from an old Mac" {
   set_time_limit(120s)
   tab = open_still()
-  tab.add_file("a.txt", "text/plain", "2024-05-18,40,wet\r2024-05-19,far\r2024-05-20,50")
   tab.click("Paste your log")
-  tab.drop_files("Rides", ["a.txt"])
+  open_file(tab, "2024-05-18,40,wet\r2024-05-19,far\r2024-05-20,50")
   expect text_of(tab, "#found").starts_with("Found 2 rides")
   expect text_of(tab, "#skipped code") == "2024-05-19,far"
 }
@@ -111,9 +108,8 @@ test "the preview quotes the right line of a file from an old Mac" {
 test "the first 50 unread lines are listed, and the rest are counted" {
   set_time_limit(120s)
   tab = open_still()
-  tab.add_file("a.txt", "text/plain", "2024-05-18 40\n{"rest day\n".repeat(52)}".bytes)
   tab.click("Paste your log")
-  tab.drop_files("Rides", ["a.txt"])
+  open_file(tab, "2024-05-18 40\n{"rest day\n".repeat(52)}")
   listed = tab.texts(css("#skipped li"))
   expect text_of(tab, "#skipped strong") == "52 lines couldn’t be read, and won’t count"
   expect listed.size == 51 and listed[49].starts_with("Line 51:") and listed[50] == "And 2 more."
@@ -127,8 +123,7 @@ test "a date is read in the browser's order, unless the log shows the other" {
   tab = open_blank_tab()
   tab.set_language(language)
   tab.visit("/")
-  tab.click("Paste your log")
-  tab.type("Rides", "03/04/2024 40")
+  paste_log(tab, "03/04/2024 40")
   expect text_of(tab, "#found").ends_with("on {usual} 2024.")
   tab.type("Rides", "03/04/2024 40\n{other_log}")
   expect text_of(tab, "#found").ends_with("on {other} 2024.")
@@ -139,9 +134,7 @@ test "an editor that was left open doesn't undo what another tab has added" {
   tab = open_with("2024-05-18 40")
   other = open_still()
   tab.click("Edit your log")
-  other.click("Edit your log")
-  other.type("Rides", "2024-05-18 40\n2024-05-19 50")
-  other.click("Build my staircase")
+  build_log(other, "2024-05-18 40\n2024-05-19 50")
   tab.click("Build my staircase")
   expect text_of(other, "#totals") == "90 mi in 2 days of riding"
 }
@@ -174,8 +167,7 @@ test "however two tabs take turns at editing, a ride that was saved stays saved"
 test "a draft can replace what another tab has saved, once the rider says so" {
   set_time_limit(120s)
   tab = open_with("2024-05-18 40")
-  tab.click("Edit your log")
-  tab.type("Rides", "2024-05-18 45")
+  paste_log(tab, "2024-05-18 45")
   tab.store(:local, "log", `{"text":"2024-05-19 50","unit":"miles","order":"day_first"}`)
   expect tab.value("Rides") == "2024-05-18 45" and tab.is_disabled("Build my staircase")
   tab.click("Keep this one")
@@ -201,8 +193,7 @@ test "opening the editor and building again changes nothing that's saved" {
       for order in DateOrder.all {
         saved = json.encode(RideLog { text: "03/04/2024 40\n{dates} 1", unit, order })
         tab.store(:local, "log", saved)
-        tab.click("Edit your log")
-        tab.click("Build my staircase")
+        build_again(tab)
         expect tab.stored(:local, "log") == saved
       }
     }
@@ -212,8 +203,7 @@ test "opening the editor and building again changes nothing that's saved" {
 test "a reload doesn't lose a half-written log without asking" {
   set_time_limit(120s)
   tab = open_still()
-  tab.click("Paste your log")
-  tab.type("Rides", "2024-05-18 40")
+  paste_log(tab, "2024-05-18 40")
   tab.reload()
   expect tab.browser_messages() == ["Leave site?"]
 }
@@ -221,10 +211,8 @@ test "a reload doesn't lose a half-written log without asking" {
 test "a file that replaces what was typed can be undone" {
   set_time_limit(120s)
   tab = open_still()
-  tab.add_file("a.txt", "text/plain", "2020-01-01 9")
-  tab.click("Paste your log")
-  tab.type("Rides", "2024-05-18 40")
-  tab.drop_files("Rides", ["a.txt"])
+  paste_log(tab, "2024-05-18 40")
+  open_file(tab, "2020-01-01 9")
   expect tab.value("Rides") == "2020-01-01 9" and tab.is_visible("Undo")
   tab.click("Undo")
   expect tab.value("Rides") == "2024-05-18 40"
@@ -235,9 +223,7 @@ type Mishap = escape | reload | wrong_file
 test "no two mishaps lose a draft without asking, and nothing is asked once it's built" {
   set_time_limit(240s)
   tab = if each(true, false) { open_still() } else { open_with(small_log) }
-  tab.add_file("a.txt", "text/plain", "2020-01-01 9")
-  editor = css("header > .row > button")
-  tab.click(editor)
+  open_editor(tab)
   tab.type("Rides", "2024-05-18 40")
   for first in Mishap.all {
     for second in Mishap.all {
@@ -250,17 +236,17 @@ test "no two mishaps lose a draft without asking, and nothing is asked once it's
             asked = tab.browser_messages().size
             tab.reload()
             expect tab.browser_messages()[asked..] == ["Leave site?"]
-            tab.click(editor)
+            open_editor(tab)
             tab.type("Rides", "2024-05-18 40")
           }
           :wrong_file => if is_editing {
-            tab.drop_files("Rides", ["a.txt"])
+            open_file(tab, "2020-01-01 9")
             if tab.is_visible("Undo") { tab.click("Undo") }
           }
         }
       }
 
-      if tab.count(css("textarea")) == 0 { tab.click(editor) }
+      if tab.count(css("textarea")) == 0 { open_editor(tab) }
       expect tab.value("Rides") == "2024-05-18 40"
     }
   }
@@ -271,18 +257,12 @@ test "no two mishaps lose a draft without asking, and nothing is asked once it's
   expect tab.browser_messages() == warnings
 }
 
-// In Sydney these are a Saturday afternoon and a Sunday morning.
-const weekend = """
-  Activity ID,Activity Date,Activity Name,Activity Type,Distance,Distance
-  1,"May 18, 2024, 3:00:00 AM",Out,Ride,40.00,40000.0
-  2,"May 18, 2024, 9:00:00 PM",Out,Ride,60.00,60000.0
-  """
+const weekend = "{strava_heading}\n{first_strava_row}\n{second_strava_row}"
 
 fn paste_weekend(zone: Str) -> BrowserTab {
   tab = open_still(zone: zone)
   tab.click("km")
-  tab.click("Paste your log")
-  tab.type("Rides", weekend)
+  paste_log(tab, weekend)
   tab
 }
 
@@ -349,8 +329,7 @@ test "a log that was saved without a zone follows the browser's, until it's buil
   tab.reload()
   expect tab.browser_messages() == [] and tab.stored(:local, "log") == saved
 
-  tab.click("Edit your log")
-  tab.click("Build my staircase")
+  build_again(tab)
   tab.close()
   expect text_of(open_still(zone: "Europe/London"), "#side") == "2"
 }
@@ -418,8 +397,7 @@ test "the rows below a rest day are told which line was taken for a heading" {
     + "or else head the columns Date and Miles or Km."
 
   tab = open_still()
-  tab.click("Paste your log")
-  tab.type("Rides", "{top}\nrest day,,,rain\n{rest}")
+  paste_log(tab, "{top}\nrest day,,,rain\n{rest}")
   expect tab.texts(css("#skipped li"))[1..]
     == ["Line 4: 2024-05-19,40,150,fine {reason}", "Line 5: 2024-05-20,50,200,fine {reason}"]
 

@@ -1,7 +1,7 @@
 import random
 import test_tabs { BrowserTab, css }
 import time
-import ../helpers { log_a_ride, open_still, open_with, text_of }
+import ../helpers { log_a_ride, open_file, open_still, open_with, text_of }
 
 with test_tabs
 
@@ -16,16 +16,11 @@ table Form | opens: Str      | confirms: Str        | start: Str {
 
 fn Form.typed(self) -> Text { "{@start}\n2024-05-18 40".trim() }
 
-fn open_file(tab: BrowserTab, name: Str, text: Str) {
-  tab.add_file(name, "text/plain", text.bytes)
-  tab.drop_files("Rides", [name])
-}
-
 fn Form.open_wrong_file(self) -> BrowserTab {
   tab = open_with(logged)
   tab.click(@opens)
   tab.type("Rides", @typed())
-  open_file(tab, "a.txt", wrong_file)
+  open_file(tab, wrong_file)
   tab
 }
 
@@ -67,7 +62,7 @@ test "whatever she does meanwhile, each Undo on offer brings back what its file 
       2..=5 if replaced.size < 3 => {
         if not text.is_empty() { replaced.push(text) }
         text = if rng.chance(0.3) { start } else { line }
-        open_file(tab, "{day}.txt", text)
+        open_file(tab, text, name: "{day}.txt")
       }
       6 => {
         is_confirmed = rng.chance(0.5) and tab.is_enabled(form.confirms)
@@ -119,7 +114,7 @@ test "Undo brings back the order of dates that she chose, and a file doesn't inh
   tab.click(each("Paste your log", "Add rides"))
   tab.type("Rides", "03/04/2024 30")
   tab.type("Dates are written", "Day, then month")
-  open_file(tab, "a.txt", "05/06/2024 20")
+  open_file(tab, "05/06/2024 20")
   expect text_of(tab, "#found").ends_with("20 mi, on 6 May 2024.")
   tab.click("Undo")
   expect text_of(tab, "#found").ends_with("30 mi, on 3 Apr 2024.")

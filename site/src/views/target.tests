@@ -1,5 +1,5 @@
 import test_tabs
-import ../helpers { bars_in, number_of, on_axis, open_with, small_log, text_of }
+import ../helpers { bars_in, build_log, number_of, on_axis, open_with, small_log, text_of }
 
 with test_tabs
 
@@ -32,9 +32,7 @@ test "each unit keeps its own target, until there's a new log" {
   tab.click("mi")
   expect text_of(tab, "#needed") == "20 more days of at least 20 miles"
   expect tab.value("Target") == "20"
-  tab.click("Edit your log")
-  tab.type("Rides", "2024-05-18 40")
-  tab.click("Build my staircase")
+  build_log(tab, "2024-05-18 40")
   expect text_of(tab, "#needed") == "1 more day of at least 2 miles"
 }
 

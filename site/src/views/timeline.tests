@@ -1,5 +1,7 @@
 import test_tabs { css, wait }
-import ../helpers { bars_in, boxes_in, number_of, on_axis, open_with, small_log, text_of }
+import ../helpers {
+  bars_in, boxes_in, build_log, number_of, on_axis, open_with, small_log, text_of,
+}
 
 with test_tabs
 
@@ -69,9 +71,7 @@ test "the story splits an odd square unevenly, and has nothing to say of the sma
   tab = open_with("2024-01-01 9\n2024-01-02 0.5\n2024-01-03 4\n2024-01-04 3\n2024-01-05 1")
   expect text_of(tab, "#side, #story")
     == "3 | Reaching 1 took 9 mi of riding. Going on to 3 took 7.5 mi more."
-  tab.click("Edit your log")
-  tab.type("Rides", "2024-01-01 9")
-  tab.click("Build my staircase")
+  build_log(tab, "2024-01-01 9")
   expect text_of(tab, "#side") == "1" and not tab.has_text(css(".timeline"), "Reaching")
 }
 

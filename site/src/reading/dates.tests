@@ -1,4 +1,8 @@
 import ../rules/helpers { date }
+import ./entries { Entry, YearlessStyle }
+import ./layouts { Layout, TwoDigits }
+import ./log { RideLog }
+import ./reading { Reading, Skipped }
 
 fn date_in(text: Str, order: DateOrder) -> Date? { read_date(text, order).map(found => found.0) }
 
@@ -34,4 +38,35 @@ test "the rest of the line starts after the time" {
 test "a year of two digits is kept wherever it can't be an hour or a distance" {
   text = each("4 Mar 24", "4 Mar 24 62.5", "4 Mar 24\t62", "Mar 4, 24 07:30", "4-Mar-24,62")
   expect date_in(text, :day_first) == date("2024-03-04")
+}
+
+test "an hour or a distance isn't taken for a missing year" {
+  (text, line) = each(
+    ("18-May,62,1200", 1),
+    ("18 May 62,5", 1),
+    ("18 May 07:30, 62.5", 1),
+    ("Date,Distance\n18 May 17:30,30", 2),
+  )
+
+  expect RideLog { text }.read() == Reading { skipped: [Skipped { line, problem: :no_date }] }
+}
+
+test "a date that has no year never gives a ride, whatever follows it" (
+  entry: Entry,
+  style: YearlessStyle,
+  layout: Layout,
+  distance: TwoDigits,
+  climb: u8,
+  order: DateOrder,
+) {
+  date = entry.without_year(style)
+  figure = Entry { ..entry, whole: distance }.figure()
+  text = each(
+    "{date}{layout.first}{figure}{layout.later}{climb}",
+    "Date;Distance\n{date};{figure}",
+    "Date;Distance\n{date} {distance % 3 + 10} am;{figure}",
+  )
+
+  found = RideLog { text, order }.read()
+  expect found.rides() == [] and found.skipped.size == 1
 }

@@ -3,7 +3,7 @@ import ../rules/distance { Unit }
 import ../rules/helpers { ride }
 import ./dates { DateOrder }
 import ./entries { Entry }
-import ./helpers as reading_helpers { outdoor }
+import ./helpers as reading_helpers { outdoor, read_rows }
 import ./layouts { Sheet, meaning_of }
 import ./log { RideLog }
 import ./reading { Reading, Skipped }
@@ -146,4 +146,34 @@ test "a heading with no plain date among several gets its own advice, even furth
 test "Strava's date is its Activity Date, whatever others it has" {
   text = "Activity ID,Date,Activity Date,Distance\n1,2024-06-01,2024-05-18,100.584"
   expect RideLog { text }.read().rides() == [ride("2024-05-18", 62.5)]
+}
+
+test "another column isn't taken for the distance or the date" {
+  text = each(
+    "Date,Miles,Total distance\n2024-05-18,30,1000",
+    "Date,Planned distance,Distance\n2024-05-18,100,30",
+    "Date,Mileage,Distance\n2024-05-18,1000,30",
+    "Date,District,Miles\n2024-05-18,75,30",
+    "Date,Minutes,Miles ridden\n2024-05-18,120,30",
+    "Upload date,Date,Miles\n2024-06-01,2024-05-18,30",
+    "Distance by date\nDate,Miles\n2024-05-18,30",
+  )
+
+  expect read_rows([text]) == Reading { recorded: outdoor([ride("2024-05-18", 30.0)]) }
+}
+
+test "the rows are reported if it isn't clear which column is the distance" {
+  heading = each("Date,Run distance,Bike distance", "Date,Ride,Total miles")
+  expect read_rows([heading, "2024-05-18,10,100"])
+    == Reading { skipped: [Skipped { line: 2, problem: :unclear_column }] }
+}
+
+test "a less plain name is the distance if it has no rival" {
+  text = each(
+    "Date,Avg km/h,Total distance (km)\n2024-05-18,25,100.584",
+    "Date,Km cycled\n2024-05-18,100.584",
+    "Date,Meters\n2024-05-18,100584",
+  )
+
+  expect read_rows([text]) == Reading { recorded: outdoor([ride("2024-05-18", 62.5)]) }
 }

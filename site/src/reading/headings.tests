@@ -1,7 +1,7 @@
 import ../rules/distance { Unit }
 import ../rules/helpers { ride }
 import ./entries { Entry }
-import ./helpers as reading_helpers { outdoor }
+import ./helpers as reading_helpers { outdoor, read_rows }
 import ./layouts { Line, Separator, Sheet }
 import ./log { RideLog }
 import ./reading { Skipped }
@@ -144,4 +144,8 @@ test "removing the lines that the advice names brings back every ride" (drawn: L
     expect lost.problem.advice().starts_with("Line {blamed + 1} was taken for a heading. Remove it")
     _ = lines.remove(blamed)
   }
+}
+
+test "a ride's notes aren't taken for a heading" {
+  expect read_rows(["2024-05-18,40,first date,long distance", "2024-05-19,30,,"]) is none
 }

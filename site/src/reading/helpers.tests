@@ -1,6 +1,9 @@
+import zone { Zone }
 import ../rules/days { Ride }
 import ../rules/recorded { Recorded }
 import ./log { RideLog }
+import ./reading { Reading }
+import ./tables { read_table }
 
 pub fn rides_in(text: Str) -> List<Recorded> {
   RideLog { text, zone: "Australia/Sydney" }.read().recorded
@@ -11,4 +14,9 @@ pub fn outdoor(rides: [Ride]) -> List<Recorded> { rides.map(ride => Recorded { r
 
 pub fn indoor(rides: [Ride]) -> List<Recorded> {
   rides.map(ride => Recorded { ride, is_indoor: true })
+}
+
+// Reads a table in miles, with the day first.
+pub fn read_rows(lines: [Text]) -> Reading? {
+  read_table(lines.join("\n"), :miles, :day_first, Zone.new_utc())
 }

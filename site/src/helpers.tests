@@ -1,6 +1,6 @@
 import json
 import page { Rect }
-import test_tabs { BrowserTab, css, open_blank_tab }
+import test_tabs { BrowserTab, css, open_blank_tab, role }
 import ./reading/exports { garmin_heading }
 import ./reading/log { RideLog }
 
@@ -139,4 +139,9 @@ pub fn rows_of(tab: BrowserTab, selector: Str) -> List<Text> {
   columns = tab.count(css("{selector} thead th"))
   cells = tab.texts(css("{selector} tbody td")).filter(cell => not cell.is_empty())
   cells.chunks(columns).map(row => row.join(", "))
+}
+
+pub fn days_in(tab: BrowserTab) -> List<Text> {
+  tab.click(role(:tab, "Days"))
+  rows_of(tab, "#figures")
 }

@@ -1,19 +1,13 @@
-import json
 import random
-import test_tabs { BrowserTab, css, role }
+import test_tabs { css }
 import ../helpers {
-  expect_to_last, imagine, log_a_ride, notices, open_file, open_still, open_with, paste_more,
-  rows_of, store_log, text_of,
+  days_in, expect_to_last, imagine, log_a_ride, notices, open_file, open_still, open_with,
+  paste_more, store_log, text_of,
 }
 import ../reading/exports { export_of, first_strava_row, second_strava_row, strava_heading }
 import ../sample
 
 with test_tabs
-
-fn days_in(tab: BrowserTab) -> List<Text> {
-  tab.click(role(:tab, "Days"))
-  rows_of(tab, "#figures")
-}
 
 test "Strava's rides are added once each, in the log's zone, and move with it" {
   set_time_limit(240s)
@@ -125,35 +119,6 @@ test "made-up rides never pair, and a file of them begins her own log in the pag
   expect text_of(tab, "#meaning, #imagined li") == "1 day of at least 1 mile"
 }
 
-test "a log with no zone takes the one that she chooses, once she confirms" {
-  set_time_limit(240s)
-  tab = if each(true, false) { open_still() } else { open_with("2024-05-01 1") }
-  saved = tab.stored(:local, "log")
-  paste_more(tab, "2024-05-02 1\n{strava_heading}\n{second_strava_row}")
-  expect tab.value("Time zone") == "UTC"
-  tab.type("Time zone", "Mars/Olympus")
-  expect tab.is_disabled("Add to my log")
-  tab.type("Time zone", "sydn")
-  tab.click(role(:option, "Australia/Sydney"))
-  expect tab.stored(:local, "log") == saved
-  tab.click("Add to my log")
-  expect json.decode<RideLog>(tab.stored(:local, "log") else "").zone == "Australia/Sydney"
-  expect days_in(tab)[0] == "1, 19 May 2024, 37.28 mi"
-}
-
-test "a zone that would move the rides of an old log is refused" {
-  set_time_limit(240s)
-  tab = open_still(zone: "Australia/Sydney")
-  store_log(tab, RideLog { text: "{strava_heading}\n{second_strava_row}" })
-  paste_more(tab, "{strava_heading}\n{first_strava_row}")
-  tab.type("Time zone", "Europe/London")
-  expect text_of(tab, "#zone-note").starts_with("That zone would change")
-  expect tab.is_disabled("Add to my log")
-  tab.type("Time zone", "Australia/Brisbane")
-  tab.click("Add to my log")
-  expect_to_last(tab, "2 | 62.13 mi in 2 days of riding")
-}
-
 test "Escape keeps what was pasted, and Cancel drops it" {
   set_time_limit(240s)
   tab = open_with("2024-05-18 30")
@@ -208,22 +173,6 @@ test "however two tabs take turns at adding, each ride is in the log just once" 
   }
 
   expect days.size > 5
-}
-
-test "the zone that she chose is kept by Escape, and dropped by Cancel" {
-  set_time_limit(120s)
-  tab = open_with("2024-05-01 7")
-  export = "{strava_heading}\n{second_strava_row}"
-  paste_more(tab, export)
-  tab.type("Time zone", "Australia/Sydney")
-  tab.press_in("Rides", "escape")
-  tab.click("Add rides")
-  expect tab.value("Time zone") == "Australia/Sydney"
-  expect text_of(tab, "#found").ends_with("37.28 mi, on 19 May 2024.")
-  tab.click("Cancel")
-  paste_more(tab, export)
-  expect tab.value("Time zone") == "UTC"
-  expect text_of(tab, "#found").ends_with("37.28 mi, on 18 May 2024.")
 }
 
 test "a bare number is in the page's unit in Log a ride, and in the log's in Add rides" {

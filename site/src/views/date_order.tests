@@ -1,5 +1,5 @@
 // Which order of day and month the editor and Add rides start with.
-import test_tabs { BrowserTab }
+import test_tabs { BrowserTab, open_blank_tab }
 import ../helpers {
   build_again, expect_to_last, open_still, open_with, paste_log, paste_more, store_log, text_of,
 }
@@ -99,4 +99,28 @@ test "a draft that's kept in place of another tab's log keeps its dates" {
   store_log(tab, RideLog { text: "2024-05-19 50", order: :day_first })
   tab.click("Keep this one")
   expect longest_day(tab) == "3 Apr 2024."
+}
+
+test "a date is read in the browser's order, unless the log shows the other" {
+  set_time_limit(120s)
+  (language, usual, other_log, other) =
+    each(("en-US", "4 Mar", "25/04/2024 1", "3 Apr"), ("en-GB", "3 Apr", "04/25/2024 1", "4 Mar"))
+
+  tab = open_blank_tab()
+  tab.set_language(language)
+  tab.visit("/")
+  paste_log(tab, "03/04/2024 40")
+  expect text_of(tab, "#found").ends_with("on {usual} 2024.")
+  tab.type("Rides", "03/04/2024 40\n{other_log}")
+  expect text_of(tab, "#found").ends_with("on {other} 2024.")
+}
+
+test "a date order that the rider has overruled stays overruled" {
+  set_time_limit(120s)
+  tab = open_with("03/04/2024 40\n25/04/2024 1")
+  tab.click("Edit your log")
+  tab.type("Dates are written", "Month, then day")
+  if each(false, true) { tab.press("escape") } else { tab.click("Build my staircase") }
+  tab.click("Edit your log")
+  expect text_of(tab, "#found").ends_with("on 4 Mar 2024.")
 }

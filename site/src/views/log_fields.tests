@@ -1,7 +1,7 @@
 import random
 import test_tabs { BrowserTab, css }
 import time
-import ../helpers { log_a_ride, open_file, open_still, open_with, text_of }
+import ../helpers { log_a_ride, open_file, open_still, open_with, paste_log, text_of }
 
 with test_tabs
 
@@ -118,4 +118,41 @@ test "Undo brings back the order of dates that she chose, and a file doesn't inh
   expect text_of(tab, "#found").ends_with("20 mi, on 6 May 2024.")
   tab.click("Undo")
   expect text_of(tab, "#found").ends_with("30 mi, on 3 Apr 2024.")
+}
+
+test "the rider can say how her log is written" {
+  set_time_limit(120s)
+  tab = open_still()
+  paste_log(tab, "2024-04-03 40")
+  expect not tab.is_visible("Dates are written")
+  tab.type("Rides", "03/04/2024 40")
+  tab.type("Dates are written", "Day, then month")
+  tab.type("Bare numbers are in", "kilometers")
+  tab.click("Build my staircase")
+  expect text_of(tab, "#totals") == "40 km in 1 day of riding"
+  tab.click("Edit your log")
+  expect text_of(tab, "#found").ends_with("40 km, on 3 Apr 2024.")
+}
+
+test "a file can be dropped in, and one that isn't text changes nothing" {
+  set_time_limit(120s)
+  tab = open_still()
+  tab.click("Paste your log")
+  open_file(tab, "Date,Sport,Miles\n2024-05-18,Ride,40\n2024-05-19,Run,50", name: "a.csv")
+  tab.add_file("a.fit", "application/octet-stream", [255, 254, 255])
+  tab.drop_files("Rides", ["a.fit"])
+  expect tab.is_visible("That file isn’t UTF-8 text. Try saving it as CSV.")
+  expect text_of(tab, "#found")
+    == "Found 1 ride on 1 day. The longest day is 40 mi, on 18 May 2024. "
+      + "Left out 1 activity from other sports."
+}
+
+test "a file that replaces what was typed can be undone" {
+  set_time_limit(120s)
+  tab = open_still()
+  paste_log(tab, "2024-05-18 40")
+  open_file(tab, "2020-01-01 9")
+  expect tab.value("Rides") == "2020-01-01 9" and tab.is_visible("Undo")
+  tab.click("Undo")
+  expect tab.value("Rides") == "2024-05-18 40"
 }

@@ -1,4 +1,3 @@
-import ../rules/days { Ride }
 import ../rules/distance { Unit }
 import ../rules/helpers { ride }
 import ./dates { DateOrder }

@@ -1,4 +1,3 @@
-import ../rules/distance { Unit }
 import ../rules/helpers { ride }
 import ./entries { Entry }
 import ./helpers as reading_helpers { outdoor, read_rows }

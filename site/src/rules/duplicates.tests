@@ -42,7 +42,8 @@ test "the closest pair goes first, then the one with the shortest ride, then the
     == [:probably_logged(0), :probably_logged(1), :new_ride]
 }
 
-// The ticket's rules, step by step. It ranks every pair, and shares no code with `verdicts`.
+// The three steps under "Adding rides" in README.md, one by one. It ranks every pair, and shares no
+// code with `verdicts`.
 fn model(added: [Recorded], logged: [Recorded]) -> List<Verdict> {
   added_ids = added.map(found => Text(found.activity?.id else ""))
   logged_ids = logged.map(found => Text(found.activity?.id else ""))

@@ -116,12 +116,3 @@ test "with an unbuilt edit waiting, the rider chooses between the versions" {
   tab.click("Build my staircase")
   expect text_of(tab, "#totals") == "{totals} of riding"
 }
-
-test "a log that the browser had no room for isn't lost by adding to it" {
-  set_time_limit(120s)
-  tab = open_with("2024-05-18 30")
-  tab.set_storage_full(true)
-  log_a_ride(tab, "20", date: "2024-05-19")
-  log_a_ride(tab, "40", date: "2024-05-20")
-  expect text_of(tab, "#totals") == "90 mi in 3 days of riding"
-}

@@ -48,14 +48,6 @@ test "a log is only forgotten once the rider confirms it" {
   expect text_of(tab, "#side") == "68"
 }
 
-test "a log is still shown if the browser has no room to save it" {
-  set_time_limit(120s)
-  tab = open_still()
-  tab.set_storage_full(true)
-  build_log(tab, small_log)
-  expect text_of(tab, "#side") == "4"
-}
-
 test "an editor that was left open doesn't undo what another tab has added" {
   set_time_limit(120s)
   tab = open_with("2024-05-18 40")

@@ -10,7 +10,9 @@ const spaces = ascii_set(" ")
 pub type Content = blank | number | date(Date) | other
 
 pub fn content_of(cell: Str, order: DateOrder) -> Content {
-  if cell.is_blank() { return :blank }
+  if not has_digit(cell) {
+    return if cell.is_blank() { :blank } else { :other }
+  }
 
   // This comes first, since a figure such as 1,002.20 would pass for a date.
   if is_number(cell) { return :number }
@@ -22,12 +24,11 @@ pub fn contents_of(row: [Text], order: DateOrder) -> List<Content> {
   row.map(cell => content_of(cell, order))
 }
 
-// A date such as 18.05.2024 has two points.
+// `cell` has a digit. A date such as 18.05.2024 has two points.
 fn is_number(cell: Str) -> Bool {
   trimmed = unicode.trim(cell)
   figure = trimmed.strip_prefix("-") else trimmed.strip_prefix("+") else trimmed
-  has_digit(figure)
-    and figure.bytes.all(byte => byte is '0'..='9' | '.' | ',')
+  figure.bytes.all(byte => byte is '0'..='9' | '.' | ',')
     and figure.bytes.count(byte => byte == '.') <= 1
 }
 

@@ -46,6 +46,7 @@ pub fn Reading.append(edit self, take more: Reading, lines_above: Int) {
 
 // A line whose distance is 0 isn't a ride, so it's only counted.
 pub fn Reading.drop_rest_days(edit self) {
-  @zero_lines += @recorded.count(found => found.ride.distance == 0)
+  count = @recorded.size
   @recorded.retain(found => found.ride.distance > 0)
+  @zero_lines += count - @recorded.size
 }

@@ -13,6 +13,16 @@ test "the page opens on the sample's number, in either unit" {
   expect tab.texts(css("#side, #meaning")) == ["97", "97 days of at least 97 kilometers"]
 }
 
+test "the example in README.md gives the square and the target that it shows" {
+  set_time_limit(120s)
+  tab = open_with("2026-05-02 12\n2026-05-09 2.5\n2026-05-09 2\n2026-05-16 3.99\n2026-05-23 10 km")
+  expect text_of(tab, "#side, #meaning, #totals")
+    == "3 | 3 days of at least 3 miles | 26.7 mi in 4 days of riding"
+  expect tab.is_visible("To make it 4")
+  expect text_of(tab, "#needed, #so-far")
+    == "1 more day of at least 4 miles | Your log has 3 of the 4."
+}
+
 test "thirty years of riding every day are counted exactly" {
   set_time_limit(120s)
 
